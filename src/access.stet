@@ -3,7 +3,7 @@ import json { Json }
 import keys
 import sql { Row }
 import server/auth
-import server/http { Staff }
+import server/http { SignedIn, Staff }
 import server/tables
 
 // ## Callers
@@ -16,13 +16,22 @@ pub Role is Row
 // The library knows a role by its number. The admin is its "staff", and isn't one of the people.
 pub const admin_rank: Int = Role.all.size
 
-// The admin's token is a setting.
+data TokenOwner is Row { id: Int, role: Role }
+
+// The admin's token is a setting. Every other is stored, as its hash.
 pub fn sign_in(request: http.SignInRequest, admin_token: keys.Key) -> auth.SignIn<Text> {
   proof = auth.verify_key("ADMIN_TOKEN", request.bearer(), admin_token) catch e {
     return auth.key_unavailable(e)
   }
 
-  auth.by_proof_lookup(proof, _ => :found("admin", admin_rank))
+  if proof is not none {
+    return auth.by_proof_lookup(proof, _ => :found("admin", admin_rank))
+  }
+
+  auth.by_hash(request.bearer(), hash => {
+    owner = People.whole().find_by_token<TokenOwner>("token_hash", hash) else return :unknown
+    :found("{owner.id}", Int(owner.role))
+  })
 }
 
 // ## Tables
@@ -37,3 +46,8 @@ People is tables.OfMember {
 pub fn people_for_admin(admin: Staff<Text>) -> sql.Writable<People, sql.Everyone> {
   People.whole().for_staff(admin)
 }
+
+pub data Colleague is Json, Row { id: Int, name: Text, role: Role }
+
+// Everyone's name and role, without their token's hash.
+pub fn colleagues() -> sql.Rows<Colleague> { People.whole().any_owner_read<Colleague>("true") }

@@ -1,13 +1,22 @@
-// The admin adds the people who work on blasts.
+// The admin adds the people who work on blasts, and hands out their tokens.
 import json { Json }
 import sql { Row }
-import server/db { Tx }
-import server/http { Created, Staff }
+import server/auth
+import server/db { Page, Tx }
+import server/http { Created, SignedIn, Staff }
+import server/owned
 import server/row
 import server/verbs { Verbs }
-import ./access { Role }
+import ./access { Colleague, Role }
 
-pub fn add_routes(edit router: http.Router<Text>) { router.change("POST /people", add_person) }
+pub fn add_routes(edit router: http.Router<Text>) {
+  router.change("POST /people", add_person)
+  router.read("GET /people", list_people)
+
+  // A token is never stored, so a retry can't be sent the same one. It gets a new one.
+  router.change("POST /people/:id/token", replace_token, key: :ignored)
+  router.change("DELETE /people/:id/token", revoke_token, key: :ignored)
+}
 
 pub type Name = Text
   where it.char_count() <= 100 and not it.is_blank(), "must be 1 to 100 characters, and not blank"
@@ -20,4 +29,20 @@ fn add_person(admin: Staff<Text>, edit tx: Tx, new: NewPerson) -> Created<Added>
     insert into {access.people_for_admin(admin)} (name, role) values ({new.name}, {new.role})
     returning id
     """)))
+}
+
+fn list_people(_: SignedIn<Text>, paging: owned.Wanted<100>) -> Page<Colleague> {
+  db.page<Colleague>(access.colleagues(), "id", paging.page())
+}
+
+// The person's last token stops working.
+fn replace_token(admin: Staff<Text>, edit tx: Tx, id: Int) -> http.Response {
+  token = auth.new_token()
+  people = access.people_for_admin(admin)
+  tx.must_change("update {people} set token_hash = {token.hash} where id = {id}")
+  http.json_with_token(201, "token", token)
+}
+
+fn revoke_token(admin: Staff<Text>, edit tx: Tx, id: Int) {
+  tx.must_change("update {access.people_for_admin(admin)} set token_hash = null where id = {id}")
 }

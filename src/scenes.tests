@@ -1,4 +1,5 @@
 // Helpers for tests that run the real server beside an empty database, on a simulated clock.
+import json
 import server/db { Schema }
 import server/scenarios { TestClient, as_user }
 import server/test_db
@@ -17,3 +18,11 @@ pub fn with_token(name: Str, token: Str) -> TestClient {
 }
 
 pub fn admin() -> TestClient { with_token("admin", admin_token) }
+
+pub data Worker { id: Int, client: TestClient }
+
+pub fn hire(name: Str, role: Str) -> Worker {
+  body = json.object().text("name", name).text("role", role).finish()
+  id = admin().post("/people", body).int_at("id")
+  Worker { id, client: with_token(name, admin().post("/people/{id}/token", "").text_at("token")) }
+}
