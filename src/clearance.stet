@@ -1,0 +1,98 @@
+// Whether a blast is clear to fire, judged from its records and the time.
+//
+// Whatever is said about a blast is an event, and its events are numbered from 1. Each belongs to a
+// round, which is one pass through the whole sequence. A reset begins the next round.
+import json { Json }
+
+pub type AgeLimit = Int where 1 <= it <= 86_400  // in seconds
+
+pub data Person is Json { id: Int, name: Text }
+pub data Assignment is Json { sentry: Person, event: Int }
+
+pub type Word = confirmed | withdrew
+pub data Report is Json { word: Word, sentry_id: Int, event: Int, round: Int, at: Moment }
+
+pub data Zone is Json { number: Int, name: Text, assignment: Assignment?, last_report: Report? }
+
+pub data StepDone is Json { number: Int, round: Int }
+
+// A blast as it stands after its latest event.
+pub data Blast {
+  id: Int,
+  name: Text,
+  supervisor: Person,
+  blaster: Person,
+  max_age_seconds: AgeLimit,
+  round: Int,
+  step_count: Int,
+  last_step: StepDone?,
+  zones: List<Zone>,
+}
+
+// Why a zone is holding up its blast.
+pub type Hold = unguarded | unconfirmed | withdrawn | reset | stale | future_dated
+pub Hold is Json
+
+pub spec fn has_fresh_all_clear(blast: Blast, zone: Zone, now: Moment) -> Bool {
+  zone.assignment is some(assignment)
+    and zone.last_report is some(report)
+    and report.word == :confirmed
+    and report.sentry_id == assignment.sentry.id
+    and report.event > assignment.event
+    and report.round == blast.round
+    and 0 <= now.micros() - report.at.micros() <= blast.max_age_seconds * 1_000_000
+}
+
+pub spec fn may_fire(blast: Blast, now: Moment) -> Bool {
+  blast.last_step is some(step)
+    and step.round == blast.round
+    and step.number == blast.step_count
+    and blast.step_count > 0
+    and blast.zones.size > 0
+    and every zone in blast.zones { has_fresh_all_clear(blast, zone, now) }
+}
+
+// Returns none if the zone is clear.
+pub fn Blast.hold_on(self, zone: Zone, now: Moment) -> Hold? {
+  claim (result is none) == has_fresh_all_clear(self, zone, now)
+
+  assignment = zone.assignment else return :unguarded
+  report = zone.last_report else return :unconfirmed
+  if report.sentry_id != assignment.sentry.id { return :unconfirmed }
+
+  // A sentry who's been relieved and then put back has to look again.
+  if report.event <= assignment.event { return :unconfirmed }
+  if report.word == :withdrew { return :withdrawn }
+  if report.round != @round { return :reset }
+
+  // The clock has been set back, so there's no telling how old the all-clear is.
+  if report.at > now { return :future_dated }
+  if now - report.at > Duration.from_seconds(@max_age_seconds) { return :stale }
+  none
+}
+
+// Steps are done in order, so the latest one of this round says how many are done.
+pub fn Blast.steps_done(self) -> Int {
+  if @last_step is some(step) and step.round == @round { step.number } else { 0 }
+}
+
+pub fn Blast.is_checklist_complete(self) -> Bool {
+  @step_count > 0 and @steps_done() == @step_count
+}
+
+pub fn Blast.is_clear(self, now: Moment) -> Bool {
+  claim result == may_fire(self, now)
+
+  // A plan that guards nothing is never clear.
+  claim if @zones.is_empty() { not result }
+
+  @is_checklist_complete()
+    and not @zones.is_empty()
+    and @zones.all(zone => @hold_on(zone, now) is none)
+}
+
+// If the sentries fall silent, authority ends by itself and no wait brings it back.
+pub proof fn silence_ends_authority(blast: Blast, now: Moment, later: Moment) {
+  require later.micros() - now.micros() > blast.max_age_seconds * 1_000_000
+  claim not (blast.is_clear(now) and blast.is_clear(later))
+}

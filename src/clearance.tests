@@ -1,0 +1,43 @@
+import ./samples { all_clear, ann, clear_blast, cy, noon }
+
+// Judges Ann's zone, and checks that the whole blast follows it.
+fn hold_with(last_report: Report?, now: Moment = noon) -> Hold? {
+  var blast = clear_blast()
+  blast.zones[0].last_report = last_report
+  hold = blast.hold_on(blast.zones[0], now)
+  expect blast.is_clear(now) == (hold is none)
+  hold
+}
+
+test "an all-clear is fresh up to the limit, and not a microsecond more" {
+  expect hold_with(all_clear(ann), noon) is none
+  expect hold_with(all_clear(ann), noon + 60s) is none
+  expect hold_with(all_clear(ann), noon + 60s + 1us) == :stale
+  expect hold_with(all_clear(ann), noon - 1us) == :future_dated
+}
+
+test "only this round's all-clear from the zone's own sentry counts" {
+  expect hold_with(none) == :unconfirmed
+  expect hold_with(all_clear(cy)) == :unconfirmed
+  expect hold_with(Report { ..all_clear(ann), event: 2 }) == :unconfirmed
+  expect hold_with(Report { ..all_clear(ann), round: 1 }) == :reset
+  expect hold_with(Report { ..all_clear(ann), word: :withdrew }) == :withdrawn
+}
+
+test "a zone with no sentry holds up the blast" {
+  var blast = clear_blast()
+  blast.zones[1].assignment = none
+  expect blast.hold_on(blast.zones[1], noon) == :unguarded
+  expect not blast.is_clear(noon)
+}
+
+test "the checklist has to be finished in this round" {
+  last_step: StepDone? =
+    each(none, StepDone { number: 1, round: 2 }, StepDone { number: 2, round: 1 })
+  expect not Blast { ..clear_blast(), last_step }.is_clear(noon)
+}
+
+test "a blast with no zones or no steps is never clear" {
+  expect not Blast { ..clear_blast(), zones: [] }.is_clear(noon)
+  expect not Blast { ..clear_blast(), step_count: 0, last_step: none }.is_clear(noon)
+}

@@ -1,0 +1,31 @@
+// A blast for the tests of the rules. It's clear to fire at `noon`, in its second round.
+import ./clearance { Assignment, Blast, Person, Report, StepDone, Zone }
+
+pub const noon: Moment = Moment.from_seconds(1_800_014_400)
+
+pub const sue: Person = Person { id: 1, name: "Sue" }
+pub const bob: Person = Person { id: 2, name: "Bob" }
+pub const ann: Person = Person { id: 3, name: "Ann" }
+pub const cy: Person = Person { id: 4, name: "Cy" }
+
+pub fn all_clear(sentry: Person) -> Report {
+  Report { word: :confirmed, sentry_id: sentry.id, event: 10, round: 2, at: noon }
+}
+
+fn clear_zone(number: Int, name: Str, sentry: Person) -> Zone {
+  Zone { number, name, assignment: Assignment { sentry, event: 3 }, last_report: all_clear(sentry) }
+}
+
+pub fn clear_blast() -> Blast {
+  Blast {
+    id: 1,
+    name: "Bench 4",
+    supervisor: sue,
+    blaster: bob,
+    max_age_seconds: 60,
+    round: 2,
+    step_count: 2,
+    last_step: StepDone { number: 2, round: 2 },
+    zones: [clear_zone(1, "Haul road", ann), clear_zone(2, "Footpath", cy)],
+  }
+}
