@@ -1,10 +1,12 @@
 // Who is calling, and which rows they may reach. A statement takes each table from a function here.
+import error
 import json { Json }
 import keys
 import sql { Row }
 import server/auth
 import server/http { SignedIn, Staff }
 import server/tables
+import server/verbs
 
 // ## Callers
 
@@ -34,6 +36,20 @@ pub fn sign_in(request: http.SignInRequest, admin_token: keys.Key) -> auth.SignI
   })
 }
 
+fn person_id(caller: SignedIn<Text>) -> Int {
+  caller.id.to_int() else panic("sign_in gives everyone but the admin their row's id")
+}
+
+pub check Supervisor { pub readonly id: Int }
+
+pub Supervisor is verbs.Caller<Text> {
+  checks = ["supervisor"]
+  fn admit(take by: SignedIn<Text>, _given: (), edit _tx: verbs.NoDatabase) -> Supervisor {
+    if by.role != Int(Role.supervisor) { fail error.forbidden() }
+    Supervisor { id: person_id(by) }
+  }
+}
+
 // ## Tables
 
 pub type People {}
@@ -51,3 +67,20 @@ pub data Colleague is Json, Row { id: Int, name: Text, role: Role }
 
 // Everyone's name and role, without their token's hash.
 pub fn colleagues() -> sql.Rows<Colleague> { People.whole().any_owner_read<Colleague>("true") }
+
+// The whole quarry shares the records of its blasts, and only records.stet may ask for these.
+pub type Blasts {}
+Blasts is tables.Shared { name = "blast" }
+pub fn blasts() -> sql.Writable<Blasts, sql.Everyone> { Blasts.rows() }
+
+pub type Zones {}
+Zones is tables.Shared { name = "zone" }
+pub fn zones() -> sql.Writable<Zones, sql.Everyone> { Zones.rows() }
+
+pub type Steps {}
+Steps is tables.Shared { name = "step" }
+pub fn steps() -> sql.Writable<Steps, sql.Everyone> { Steps.rows() }
+
+pub type Events {}
+Events is tables.Shared { name = "event" }
+pub fn events() -> sql.Writable<Events, sql.Everyone> { Events.rows() }

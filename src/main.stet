@@ -9,11 +9,15 @@ import server/config
 import server/db { Db }
 import server/http
 import ./access
+import ./blasts
 import ./database
 import ./people
+import ./reports
 
 fn add_routes(edit router: http.Router<Text>) {
   people.add_routes(edit router)
+  blasts.add_routes(edit router)
+  reports.add_routes(edit router)
   router.health("/healthz", () => true)
 }
 

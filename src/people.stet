@@ -46,3 +46,7 @@ fn replace_token(admin: Staff<Text>, edit tx: Tx, id: Int) -> http.Response {
 fn revoke_token(admin: Staff<Text>, edit tx: Tx, id: Int) {
   tx.must_change("update {access.people_for_admin(admin)} set token_hash = null where id = {id}")
 }
+
+pub fn has_role(edit tx: Tx, id: Int, role: Role) -> Bool {
+  tx.find<Colleague>(access.colleagues(), id) is some(person) and person.role == role
+}

@@ -1,7 +1,7 @@
 // Helpers for tests that run the real server beside an empty database, on a simulated clock.
 import json
 import server/db { Schema }
-import server/scenarios { TestClient, as_user }
+import server/scenarios { Reply, TestClient, as_user }
 import server/test_db
 import ./database
 import ./main
@@ -26,3 +26,31 @@ pub fn hire(name: Str, role: Str) -> Worker {
   id = admin().post("/people", body).int_at("id")
   Worker { id, client: with_token(name, admin().post("/people/{id}/token", "").text_at("token")) }
 }
+
+// A blast and its crew. Sue supervises it, Bob fires it, and Ann and Cy are sentries.
+pub data Site { path: Text, sue: Worker, bob: Worker, ann: Worker, cy: Worker }
+
+pub fn plan_body(
+  blaster_id: Int,
+  zones: List<Text> = ["Haul road", "Footpath"],
+  steps: List<Text> = ["Holes stemmed", "Siren sounded"],
+  max_age_seconds: Int = 60,
+) -> Text {
+  json.object()
+    .put("name", "Bench 4")
+    .put("blaster_id", blaster_id)
+    .put("max_age_seconds", max_age_seconds)
+    .put("zones", zones)
+    .put("steps", steps)
+    .finish()
+}
+
+// It has two zones, two steps and a limit of a minute, and nobody is assigned yet.
+pub fn planned_site() -> Site {
+  (sue, bob) = (hire("Sue", "supervisor"), hire("Bob", "blaster"))
+  (ann, cy) = (hire("Ann", "sentry"), hire("Cy", "sentry"))
+  id = sue.client.post("/blasts", plan_body(bob.id)).int_at("id")
+  Site { path: "/blasts/{id}", sue, bob, ann, cy }
+}
+
+pub fn Site.show(self) -> Reply { @bob.client.get(@path) }

@@ -1,0 +1,17 @@
+// What can be said about a blast. Once it's planned, it only changes by gaining these.
+import json { Json }
+import sql { Row }
+import ./clearance { AgeLimit }
+
+pub type Kind = planned
+pub Kind is Json
+pub Kind is Row
+
+pub data Event is Json, Row {
+  number: Int,
+  round: Int,
+  at: Moment,
+  person_id: Int,  // who said it
+  kind: Kind,
+  max_age_seconds: AgeLimit? = none,
+}

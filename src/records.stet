@@ -1,0 +1,118 @@
+// Reads and writes the records of blasts.
+import error
+import json
+import sql { Row }
+import server/db { Tx }
+import server/row
+import ./access { Supervisor }
+import ./clearance { AgeLimit, Blast, Person, Zone }
+import ./events { Event }
+
+// Every copy of the server goes by the database's clock. Read it after the records that it's to
+// judge, so that a wait for those can't make an all-clear look younger than it is.
+pub fn now(edit tx: Tx) -> Moment { row.required(tx.one<Moment>("select clock_timestamp()")) }
+
+data BlastRow is Row {
+  id: Int,
+  name: Text,
+  supervisor_id: Int,
+  supervisor_name: Text,
+  blaster_id: Int,
+  blaster_name: Text,
+  max_age_seconds: AgeLimit,
+  round: Int,
+  step_count: Int,
+  zones: json.AsText<List<Zone>>,
+}
+
+fn BlastRow.to_blast(self) -> Blast {
+  Blast {
+    id: @id,
+    name: @name,
+    supervisor: Person { id: @supervisor_id, name: @supervisor_name },
+    blaster: Person { id: @blaster_id, name: @blaster_name },
+    max_age_seconds: @max_age_seconds,
+    round: @round,
+    step_count: @step_count,
+    last_step: none,
+    zones: @zones.value,
+  }
+}
+
+// The one query that says how blasts stand. It only gathers the latest facts, and clearance.stet
+// judges them. Each comes straight from an index, so a long history doesn't slow it.
+fn standing() -> sql.Rows<BlastRow> {
+  (people, history) = (access.colleagues(), access.events())
+  """
+    select b.id, b.name, b.supervisor_id, b.blaster_id,
+      (select p.name from {people} p where p.id = b.supervisor_id) as supervisor_name,
+      (select p.name from {people} p where p.id = b.blaster_id) as blaster_name,
+      (select e.max_age_seconds from {history} e
+        where e.blast_id = b.id and e.max_age_seconds is not null
+        order by e.number desc limit 1) as max_age_seconds,
+      (select e.round from {history} e where e.blast_id = b.id
+        order by e.number desc limit 1) as round,
+      (select count(*) from {access.steps()} s where s.blast_id = b.id) as step_count,
+      (select coalesce(json_agg(json_build_object(
+          'number', z.number,
+          'name', z.name
+        ) order by z.number), '[]')
+        from {access.zones()} z
+        where z.blast_id = b.id) as zones
+    from {access.blasts()} b
+    """
+}
+
+// Fails with 404 if there's no such blast.
+pub fn load(edit tx: Tx, id: Int) -> Blast {
+  error.found(tx.find<BlastRow>(standing(), id)).to_blast()
+}
+
+pub fn step_titles(edit tx: Tx, id: Int) -> List<Text> {
+  tx.all<Text>("select title from {access.steps()} where blast_id = {id} order by number")
+}
+
+pub data Plan {
+  name: Text,
+  blaster_id: Int,
+  max_age_seconds: AgeLimit,
+  zones: List<Text>,
+  steps: List<Text>,
+}
+
+// Returns the new blast's id.
+pub fn add_blast(edit tx: Tx, supervisor: Supervisor, plan: Plan) -> Int {
+  id = row.required(tx.execute_one<Int>("""
+    insert into {access.blasts()} (name, supervisor_id, blaster_id)
+    values ({plan.name}, {supervisor.id}, {plan.blaster_id}) returning id
+    """))
+
+  tx.execute("""
+    insert into {access.zones()} (blast_id, number, name)
+    select {id}, number, name from unnest({plan.zones}::text[]) with ordinality given (name, number)
+    """)
+
+  tx.execute("""
+    insert into {access.steps()} (blast_id, number, title)
+    select {id}, number, title
+    from unnest({plan.steps}::text[]) with ordinality given (title, number)
+    """)
+
+  planned = Event {
+    number: 1,
+    round: 1,
+    at: now(edit tx),
+    person_id: supervisor.id,
+    kind: :planned,
+    max_age_seconds: plan.max_age_seconds,
+  }
+
+  append(edit tx, id, planned)
+  id
+}
+
+data EventRow is Row { blast_id: Int, event: Event }
+
+fn append(edit tx: Tx, blast_id: Int, event: Event) {
+  tx.insert(access.events(), EventRow { blast_id, event })
+}
