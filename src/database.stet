@@ -1,5 +1,6 @@
 // The tables, and the rules that the database keeps whoever writes to it.
 import server/db
+import server/db_rules
 import server/idempotency_sql
 
 pub type Migrations {}
@@ -48,6 +49,25 @@ pub Migrations is db.Schema {
           max_age_seconds bigint check (max_age_seconds between 1 and 86400),
           primary key (blast_id, number));
         create index event_limits on event (blast_id, number) where max_age_seconds is not null
+        """,
+    ),
+    // History is never altered, and nor are the names and plans that give it its meaning.
+    db_rules.on_update("event_is_final", "event", "false"),
+    db_rules.on_delete("event_is_kept", "event", "false"),
+    db_rules.on_update("blast_is_final", "blast", "false"),
+    db_rules.on_update("zone_is_final", "zone", "false"),
+    db_rules.on_delete("zone_is_kept", "zone", "false"),
+    db_rules.on_update("step_is_final", "step", "false"),
+    db_rules.on_delete("step_is_kept", "step", "false"),
+    db_rules.on_update("person_is_final", "person", "new.name = old.name and new.role = old.role"),
+
+    // A truncate isn't a delete, so the rules above don't see it.
+    db.step(
+      "refuse_truncate",
+      """
+        create function refuse_truncate() returns trigger language plpgsql
+          as 'begin raise exception ''history is never altered''; end';
+        create trigger event_is_whole before truncate on event execute function refuse_truncate()
         """,
     ),
   ]

@@ -1,8 +1,9 @@
 // Reads and writes the records of blasts.
 import error
-import json
+import format
+import json { Json }
 import sql { Row }
-import server/db { Tx }
+import server/db { Page, Tx }
 import server/row
 import ./access { Supervisor }
 import ./clearance { AgeLimit, Blast, Person, Zone }
@@ -70,6 +71,20 @@ pub fn load(edit tx: Tx, id: Int) -> Blast {
 
 pub fn step_titles(edit tx: Tx, id: Int) -> List<Text> {
   tx.all<Text>("select title from {access.steps()} where blast_id = {id} order by number")
+}
+
+pub data HistoryEntry is Json, Row { event: format.Flat<Event>, person_name: Text }
+
+// Oldest first. Fails with 404 if there's no such blast.
+pub fn history(edit tx: Tx, id: Int, wanted: db.PageRequest) -> Page<HistoryEntry> {
+  _ = error.found(tx.one<Int>("select id from {access.blasts()} where id = {id}"))
+  entries: sql.Rows<HistoryEntry> = """
+    select e.*, p.name as person_name
+    from {access.events()} e join {access.colleagues()} p on p.id = e.person_id
+    where e.blast_id = {id}
+    """
+
+  tx.page<HistoryEntry>(entries, "number", wanted)
 }
 
 pub data Plan {

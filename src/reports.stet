@@ -1,12 +1,16 @@
 // The routes that show how blasts stand. Anyone who's signed in may read them.
 import json { Json }
-import server/db { Tx }
+import server/db { Page, Tx }
 import server/http { SignedIn }
+import server/owned
 import server/verbs { Verbs }
 import ./clearance { Blast, Hold, Person, Zone }
 import ./records
 
-pub fn add_routes(edit router: http.Router<Text>) { router.query("GET /blasts/:id", show_blast) }
+pub fn add_routes(edit router: http.Router<Text>) {
+  router.query("GET /blasts/:id", show_blast)
+  router.query("GET /blasts/:id/history", show_history)
+}
 
 data ZoneView { number: Int, name: Text, sentry: Person?, last_reported_at: Moment?, hold: Hold? }
 
@@ -53,4 +57,13 @@ fn show_blast(_: SignedIn<Text>, edit tx: Tx, id: Int) -> BlastView {
     steps,
     zones: blast.zones.map(zone => view_zone(blast, zone, now)),
   }
+}
+
+fn show_history(
+  _: SignedIn<Text>,
+  edit tx: Tx,
+  id: Int,
+  paging: owned.Wanted<1000>,
+) -> Page<records.HistoryEntry> {
+  records.history(edit tx, id, paging.page())
 }

@@ -54,3 +54,5 @@ pub fn planned_site() -> Site {
 }
 
 pub fn Site.show(self) -> Reply { @bob.client.get(@path) }
+
+pub fn Site.history(self) -> Reply { @bob.client.get("{@path}/history") }
