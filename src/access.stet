@@ -40,6 +40,17 @@ fn person_id(caller: SignedIn<Text>) -> Int {
   caller.id.to_int() else panic("sign_in gives everyone but the admin their row's id")
 }
 
+// Anyone but the admin. What they may do to a blast depends on their part in it (sequence.stet).
+pub check Crew { pub readonly id: Int }
+
+pub Crew is verbs.Caller<Text> {
+  checks = ["crew"]
+  fn admit(take by: SignedIn<Text>, _given: (), edit _tx: verbs.NoDatabase) -> Crew {
+    if by.role == admin_rank { fail error.forbidden() }
+    Crew { id: person_id(by) }
+  }
+}
+
 pub check Supervisor { pub readonly id: Int }
 
 pub Supervisor is verbs.Caller<Text> {

@@ -1,16 +1,20 @@
-// The routes that plan a blast.
+// The routes that plan a blast and work through it.
 import error
 import json { Json }
 import server/db { Tx }
 import server/http { Created }
 import server/verbs { Verbs }
-import ./access { Supervisor }
-import ./clearance { AgeLimit }
+import ./access { Crew, Supervisor }
+import ./clearance { AgeLimit, Blast }
+import ./events { Event }
 import ./people { Name }
 import ./records { Plan }
+import ./sequence { Refusal, Request }
 
 pub fn add_routes(edit router: http.Router<Text>) {
   router.with(http.Options { max_body: 1 << 20 }, group => group.change("POST /blasts", plan_blast))
+  router.change("POST /blasts/:id/zones/:zone/assign", assign_sentry)
+  router.change("POST /blasts/:id/limit", set_limit)
 }
 
 type Title = Text
@@ -45,4 +49,35 @@ fn plan_blast(supervisor: Supervisor, edit tx: Tx, new: NewBlast) -> Created<Pla
   }
 
   Created(Planned { id: records.add_blast(edit tx, supervisor, plan) })
+}
+
+data NewSentry is Json { sentry_id: Int }
+
+fn assign_sentry(caller: Crew, edit tx: Tx, id: Int, zone: Int, new: NewSentry) -> Created<Event> {
+  if not people.has_role(edit tx, new.sentry_id, :sentry) {
+    fail error.bad_request("sentry_id isn't a sentry's id", code: "not_a_sentry")
+  }
+
+  record(edit tx, caller, id, :assign(zone, new.sentry_id))
+}
+
+data NewLimit is Json { max_age_seconds: AgeLimit }
+
+fn set_limit(caller: Crew, edit tx: Tx, id: Int, new: NewLimit) -> Created<Event> {
+  record(edit tx, caller, id, :set_limit(new.max_age_seconds))
+}
+
+fn record(edit tx: Tx, caller: Crew, id: Int, request: Request) -> Created<Event> {
+  Created(act(edit tx, caller, id, request).0)
+}
+
+fn act(edit tx: Tx, caller: Crew, id: Int, request: Request) -> (Event, Blast) {
+  records.act(edit tx, caller, id, request) catch Refusal(refusal) { fail explain(refusal) }
+}
+
+fn explain(refusal: Refusal) -> error.Error {
+  match refusal {
+    :no_such_zone => error.new(404, "The blast has no such zone.", code: "no_such_zone")
+    :not_supervisor => error.new(403, "Only the blast's supervisor may.", code: "not_supervisor")
+  }
 }

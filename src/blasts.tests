@@ -1,5 +1,5 @@
 import server/scenarios { anonymous, checkpoint, move_clock }
-import ./scenes { admin, plan_body, planned_site, with_server }
+import ./scenes { Site, admin, hire, plan_body, planned_site, with_server }
 
 with scenarios
 
@@ -50,5 +50,42 @@ test "a blast is shown as of the moment of asking" {
     site = planned_site()
     move_clock(48h)
     expect site.show().text_at("as_of").starts_with("2027-03-03T09:00")
+  })
+}
+
+test "the supervisor assigns and replaces sentries" {
+  with_server(() => {
+    site = planned_site()
+    expect site.assign(1, site.ann).status() == 201
+    expect site.show().text_at("zones.0.sentry.name") == "Ann"
+    expect site.show().text_at("zones.0.hold") == "unconfirmed"
+    expect site.assign(1, site.cy).status() == 201
+    expect site.show().text_at("zones.0.sentry.name") == "Cy"
+    expect site.show().text_at("zones.1.hold") == "unguarded"
+
+    expect site.assign(3, site.ann).text_at("code") == "no_such_zone"
+    expect site.assign(2, site.bob).text_at("code") == "not_a_sentry"
+    expect Site { ..copy site, path: "/blasts/99" }.assign(1, site.ann).status() == 404
+    expect site.history().int_at("items.size") == 3
+  })
+}
+
+test "the supervisor changes the age limit" {
+  with_server(() => {
+    site = planned_site()
+    expect site.set_limit(30).status() == 201 and site.set_limit(0).status() == 400
+    expect site.show().int_at("max_age_seconds") == 30
+  })
+}
+
+test "nobody but the blast's own supervisor runs it" {
+  with_server(() => {
+    site = planned_site()
+    others = [hire("Sam", "supervisor").client, site.bob.client, site.ann.client, admin()]
+    for client in others {
+      usurped = Site { ..copy site, sue: scenes.Worker { id: 0, client } }
+      expect usurped.assign(1, site.ann).status() == 403
+      expect usurped.set_limit(600).status() == 403
+    }
   })
 }

@@ -24,6 +24,7 @@ pub data Blast {
   blaster: Person,
   max_age_seconds: AgeLimit,
   round: Int,
+  last_event: Int,
   step_count: Int,
   last_step: StepDone?,
   zones: List<Zone>,

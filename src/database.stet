@@ -70,5 +70,16 @@ pub Migrations is db.Schema {
         create trigger event_is_whole before truncate on event execute function refuse_truncate()
         """,
     ),
+    db.step(
+      "add_assignments",
+      """
+        alter table event
+          add column zone bigint,
+          add column sentry_id bigint references person,
+          add foreign key (blast_id, zone) references zone,
+          add check ((kind = 'assigned') = (sentry_id is not null));
+        create index event_assignments on event (blast_id, zone, number) where kind = 'assigned'
+        """,
+    ),
   ]
 }

@@ -3,7 +3,7 @@ import json { Json }
 import sql { Row }
 import ./clearance { AgeLimit }
 
-pub type Kind = planned
+pub type Kind = planned | assigned | limit_set
 pub Kind is Json
 pub Kind is Row
 
@@ -13,5 +13,7 @@ pub data Event is Json, Row {
   at: Moment,
   person_id: Int,  // who said it
   kind: Kind,
+  zone: Int? = none,
+  sentry_id: Int? = none,  // who was assigned
   max_age_seconds: AgeLimit? = none,
 }

@@ -5,9 +5,10 @@ import json { Json }
 import sql { Row }
 import server/db { Page, Tx }
 import server/row
-import ./access { Supervisor }
+import ./access { Crew, Supervisor }
 import ./clearance { AgeLimit, Blast, Person, Zone }
 import ./events { Event }
+import ./sequence { Request }
 
 // Every copy of the server goes by the database's clock. Read it after the records that it's to
 // judge, so that a wait for those can't make an all-clear look younger than it is.
@@ -22,6 +23,7 @@ data BlastRow is Row {
   blaster_name: Text,
   max_age_seconds: AgeLimit,
   round: Int,
+  last_event: Int,
   step_count: Int,
   zones: json.AsText<List<Zone>>,
 }
@@ -34,6 +36,7 @@ fn BlastRow.to_blast(self) -> Blast {
     blaster: Person { id: @blaster_id, name: @blaster_name },
     max_age_seconds: @max_age_seconds,
     round: @round,
+    last_event: @last_event,
     step_count: @step_count,
     last_step: none,
     zones: @zones.value,
@@ -45,22 +48,32 @@ fn BlastRow.to_blast(self) -> Blast {
 fn standing() -> sql.Rows<BlastRow> {
   (people, history) = (access.colleagues(), access.events())
   """
-    select b.id, b.name, b.supervisor_id, b.blaster_id,
+    select b.id, b.name, b.supervisor_id, b.blaster_id, latest.round, latest.number as last_event,
       (select p.name from {people} p where p.id = b.supervisor_id) as supervisor_name,
       (select p.name from {people} p where p.id = b.blaster_id) as blaster_name,
       (select e.max_age_seconds from {history} e
         where e.blast_id = b.id and e.max_age_seconds is not null
         order by e.number desc limit 1) as max_age_seconds,
-      (select e.round from {history} e where e.blast_id = b.id
-        order by e.number desc limit 1) as round,
       (select count(*) from {access.steps()} s where s.blast_id = b.id) as step_count,
       (select coalesce(json_agg(json_build_object(
           'number', z.number,
-          'name', z.name
+          'name', z.name,
+          'assignment', case when assigned.number is not null then json_build_object(
+            'sentry', json_build_object('id', assigned.sentry_id, 'name', assigned.sentry_name),
+            'event', assigned.number) end
         ) order by z.number), '[]')
         from {access.zones()} z
+        left join lateral (
+          select e.number, e.sentry_id,
+            (select p.name from {people} p where p.id = e.sentry_id) as sentry_name
+          from {history} e
+          where e.blast_id = z.blast_id and e.zone = z.number and e.kind = 'assigned'
+          order by e.number desc limit 1) assigned on true
         where z.blast_id = b.id) as zones
     from {access.blasts()} b
+    cross join lateral (
+      select e.number, e.round from {history} e where e.blast_id = b.id
+      order by e.number desc limit 1) latest
     """
 }
 
@@ -124,6 +137,22 @@ pub fn add_blast(edit tx: Tx, supervisor: Supervisor, plan: Plan) -> Int {
 
   append(edit tx, id, planned)
   id
+}
+
+// Every change to a planned blast goes through here. Returns the event that it added, and the blast
+// as it was just before.
+pub fn act(edit tx: Tx, caller: Crew, id: Int, request: Request) -> (Event, Blast) {
+  lock(edit tx, id)
+  blast = load(edit tx, id)
+  event = sequence.decide(blast, caller.id, request, now(edit tx))
+  append(edit tx, id, event)
+  (event, blast)
+}
+
+// A blast's requests take turns, across all copies of the server. This has to be a statement of its
+// own, so that the next one sees what the last holder saved.
+fn lock(edit tx: Tx, id: Int) {
+  _ = error.found(tx.one<Int>("select id from {access.blasts()} where id = {id} for no key update"))
 }
 
 data EventRow is Row { blast_id: Int, event: Event }

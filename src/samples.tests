@@ -24,6 +24,7 @@ pub fn clear_blast() -> Blast {
     blaster: bob,
     max_age_seconds: 60,
     round: 2,
+    last_event: 12,
     step_count: 2,
     last_step: StepDone { number: 2, round: 2 },
     zones: [clear_zone(1, "Haul road", ann), clear_zone(2, "Footpath", cy)],

@@ -56,3 +56,14 @@ pub fn planned_site() -> Site {
 pub fn Site.show(self) -> Reply { @bob.client.get(@path) }
 
 pub fn Site.history(self) -> Reply { @bob.client.get("{@path}/history") }
+
+pub fn Site.assign(self, zone: Int, sentry: Worker) -> Reply {
+  @sue.client.post(
+    "{@path}/zones/{zone}/assign",
+    json.object().put("sentry_id", sentry.id).finish(),
+  )
+}
+
+pub fn Site.set_limit(self, seconds: Int) -> Reply {
+  @sue.client.post("{@path}/limit", json.object().put("max_age_seconds", seconds).finish())
+}
