@@ -15,6 +15,7 @@ pub fn add_routes(edit router: http.Router<Text>) {
   router.with(http.Options { max_body: 1 << 20 }, group => group.change("POST /blasts", plan_blast))
   router.change("POST /blasts/:id/zones/:zone/assign", assign_sentry)
   router.change("POST /blasts/:id/limit", set_limit)
+  router.change("POST /blasts/:id/steps/:step/complete", complete_step)
 }
 
 type Title = Text
@@ -67,6 +68,12 @@ fn set_limit(caller: Crew, edit tx: Tx, id: Int, new: NewLimit) -> Created<Event
   record(edit tx, caller, id, :set_limit(new.max_age_seconds))
 }
 
+data InRound is Json { round: Int }
+
+fn complete_step(caller: Crew, edit tx: Tx, id: Int, step: Int, seen: InRound) -> Created<Event> {
+  record(edit tx, caller, id, :complete_step(step, seen.round))
+}
+
 fn record(edit tx: Tx, caller: Crew, id: Int, request: Request) -> Created<Event> {
   Created(act(edit tx, caller, id, request).0)
 }
@@ -78,6 +85,10 @@ fn act(edit tx: Tx, caller: Crew, id: Int, request: Request) -> (Event, Blast) {
 fn explain(refusal: Refusal) -> error.Error {
   match refusal {
     :no_such_zone => error.new(404, "The blast has no such zone.", code: "no_such_zone")
+    :no_such_step => error.new(404, "The blast has no such step.", code: "no_such_step")
     :not_supervisor => error.new(403, "Only the blast's supervisor may.", code: "not_supervisor")
+    :wrong_round =>
+      error.conflict("That isn't the current round. Check again.", code: "wrong_round")
+    :out_of_order => error.conflict("That isn't the next step.", code: "out_of_order")
   }
 }

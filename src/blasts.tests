@@ -86,6 +86,21 @@ test "nobody but the blast's own supervisor runs it" {
       usurped = Site { ..copy site, sue: scenes.Worker { id: 0, client } }
       expect usurped.assign(1, site.ann).status() == 403
       expect usurped.set_limit(600).status() == 403
+      expect usurped.complete(1).status() == 403
     }
+  })
+}
+
+test "the checklist is done in order, each step once" {
+  with_server(() => {
+    site = planned_site()
+    expect site.complete(2).text_at("code") == "out_of_order"
+    expect site.complete(1, round: 2).text_at("code") == "wrong_round"
+    expect site.complete(1).status() == 201
+    expect site.show().int_at("steps_done") == 1
+    expect site.complete(1).text_at("code") == "out_of_order"
+    expect site.complete(2).status() == 201
+    expect site.complete(3).status() == 404 and site.complete(0).status() == 404
+    expect site.show().int_at("steps_done") == 2
   })
 }

@@ -81,5 +81,16 @@ pub Migrations is db.Schema {
         create index event_assignments on event (blast_id, zone, number) where kind = 'assigned'
         """,
     ),
+    db.step(
+      "add_checklist",
+      """
+        alter table event
+          add column step bigint,
+          add foreign key (blast_id, step) references step,
+          add check ((kind = 'step_done') = (step is not null));
+        create index event_steps on event (blast_id, number) where kind = 'step_done';
+        create unique index step_done_once on event (blast_id, round, step) where step is not null
+        """,
+    ),
   ]
 }

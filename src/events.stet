@@ -3,7 +3,7 @@ import json { Json }
 import sql { Row }
 import ./clearance { AgeLimit }
 
-pub type Kind = planned | assigned | limit_set
+pub type Kind = planned | assigned | limit_set | step_done
 pub Kind is Json
 pub Kind is Row
 
@@ -15,5 +15,6 @@ pub data Event is Json, Row {
   kind: Kind,
   zone: Int? = none,
   sentry_id: Int? = none,  // who was assigned
+  step: Int? = none,
   max_age_seconds: AgeLimit? = none,
 }

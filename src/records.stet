@@ -6,7 +6,7 @@ import sql { Row }
 import server/db { Page, Tx }
 import server/row
 import ./access { Crew, Supervisor }
-import ./clearance { AgeLimit, Blast, Person, Zone }
+import ./clearance { AgeLimit, Blast, Person, StepDone, Zone }
 import ./events { Event }
 import ./sequence { Request }
 
@@ -25,6 +25,7 @@ data BlastRow is Row {
   round: Int,
   last_event: Int,
   step_count: Int,
+  last_step: json.AsText<StepDone>?,
   zones: json.AsText<List<Zone>>,
 }
 
@@ -38,7 +39,7 @@ fn BlastRow.to_blast(self) -> Blast {
     round: @round,
     last_event: @last_event,
     step_count: @step_count,
-    last_step: none,
+    last_step: @last_step?.value,
     zones: @zones.value,
   }
 }
@@ -55,6 +56,9 @@ fn standing() -> sql.Rows<BlastRow> {
         where e.blast_id = b.id and e.max_age_seconds is not null
         order by e.number desc limit 1) as max_age_seconds,
       (select count(*) from {access.steps()} s where s.blast_id = b.id) as step_count,
+      (select json_build_object('number', e.step, 'round', e.round) from {history} e
+        where e.blast_id = b.id and e.kind = 'step_done'
+        order by e.number desc limit 1) as last_step,
       (select coalesce(json_agg(json_build_object(
           'number', z.number,
           'name', z.name,

@@ -67,3 +67,9 @@ pub fn Site.assign(self, zone: Int, sentry: Worker) -> Reply {
 pub fn Site.set_limit(self, seconds: Int) -> Reply {
   @sue.client.post("{@path}/limit", json.object().put("max_age_seconds", seconds).finish())
 }
+
+fn in_round(round: Int) -> Text { json.object().put("round", round).finish() }
+
+pub fn Site.complete(self, step: Int, round: Int = 1) -> Reply {
+  @sue.client.post("{@path}/steps/{step}/complete", in_round(round))
+}

@@ -2,9 +2,14 @@
 import ./clearance { AgeLimit, Blast, Zone }
 import ./events { Event, Kind }
 
-pub type Request = assign(zone: Int, sentry_id: Int) | set_limit(AgeLimit)
+// A step names the round that its sender saw, so that one which is delayed or sent again can't
+// count after a reset.
+pub type Request =
+  | assign(zone: Int, sentry_id: Int)
+  | set_limit(AgeLimit)
+  | complete_step(step: Int, round: Int)
 
-pub type Refusal = no_such_zone | not_supervisor
+pub type Refusal = no_such_zone | no_such_step | not_supervisor | wrong_round | out_of_order
 
 // Returns the event that's to follow the blast's latest.
 pub fn decide(blast: Blast, person_id: Int, request: Request, now: Moment) -> Event {
@@ -12,7 +17,16 @@ pub fn decide(blast: Blast, person_id: Int, request: Request, now: Moment) -> Ev
     result.number == blast.last_event + 1 and result.person_id == person_id and result.at == now
   }
 
-  claim if succeeds and result.kind is :assigned | :limit_set { person_id == blast.supervisor.id }
+  claim if succeeds and result.kind is :assigned | :limit_set | :step_done {
+    person_id == blast.supervisor.id
+  }
+
+  // No step is skipped, repeated or carried over from another round.
+  claim if succeeds and result.kind == :step_done {
+    request == :complete_step(blast.steps_done() + 1, blast.round)
+      and result.step == blast.steps_done() + 1
+      and blast.steps_done() < blast.step_count
+  }
 
   match request {
     :assign(zone, sentry_id) => {
@@ -24,6 +38,13 @@ pub fn decide(blast: Blast, person_id: Int, request: Request, now: Moment) -> Ev
       check_supervisor(blast, person_id)
       Event { ..next_event(blast, person_id, :limit_set, now), max_age_seconds }
     }
+    :complete_step(step, round) => {
+      check_supervisor(blast, person_id)
+      if not (1 <= step <= blast.step_count) { fail Refusal.no_such_step }
+      check_round(blast, round)
+      if step - 1 != blast.steps_done() { fail Refusal.out_of_order }
+      Event { ..next_event(blast, person_id, :step_done, now), step }
+    }
   }
 }
 
@@ -33,6 +54,10 @@ fn next_event(blast: Blast, person_id: Int, kind: Kind, now: Moment) -> Event {
 
 fn check_supervisor(blast: Blast, person_id: Int) {
   if person_id != blast.supervisor.id { fail Refusal.not_supervisor }
+}
+
+fn check_round(blast: Blast, round: Int) {
+  if round != blast.round { fail Refusal.wrong_round }
 }
 
 fn find_zone(blast: Blast, number: Int) -> read Zone {
