@@ -16,6 +16,7 @@ pub fn add_routes(edit router: http.Router<Text>) {
   router.change("POST /blasts/:id/zones/:zone/assign", assign_sentry)
   router.change("POST /blasts/:id/limit", set_limit)
   router.change("POST /blasts/:id/steps/:step/complete", complete_step)
+  router.change("POST /blasts/:id/zones/:zone/confirm", confirm)
 }
 
 type Title = Text
@@ -74,6 +75,10 @@ fn complete_step(caller: Crew, edit tx: Tx, id: Int, step: Int, seen: InRound) -
   record(edit tx, caller, id, :complete_step(step, seen.round))
 }
 
+fn confirm(caller: Crew, edit tx: Tx, id: Int, zone: Int, seen: InRound) -> Created<Event> {
+  record(edit tx, caller, id, :confirm(zone, seen.round))
+}
+
 fn record(edit tx: Tx, caller: Crew, id: Int, request: Request) -> Created<Event> {
   Created(act(edit tx, caller, id, request).0)
 }
@@ -87,6 +92,7 @@ fn explain(refusal: Refusal) -> error.Error {
     :no_such_zone => error.new(404, "The blast has no such zone.", code: "no_such_zone")
     :no_such_step => error.new(404, "The blast has no such step.", code: "no_such_step")
     :not_supervisor => error.new(403, "Only the blast's supervisor may.", code: "not_supervisor")
+    :not_sentry => error.new(403, "Only the zone's sentry may.", code: "not_sentry")
     :wrong_round =>
       error.conflict("That isn't the current round. Check again.", code: "wrong_round")
     :out_of_order => error.conflict("That isn't the next step.", code: "out_of_order")

@@ -1,5 +1,5 @@
 import server/scenarios { anonymous, checkpoint, move_clock }
-import ./scenes { Site, admin, hire, plan_body, planned_site, with_server }
+import ./scenes { Site, admin, guarded_site, hire, plan_body, planned_site, with_server }
 
 with scenarios
 
@@ -102,5 +102,44 @@ test "the checklist is done in order, each step once" {
     expect site.complete(2).status() == 201
     expect site.complete(3).status() == 404 and site.complete(0).status() == 404
     expect site.show().int_at("steps_done") == 2
+  })
+}
+
+test "only a zone's own sentry confirms it" {
+  with_server(() => {
+    unguarded = planned_site()
+    expect unguarded.confirm(1, unguarded.ann).text_at("code") == "not_sentry"
+
+    site = guarded_site()
+    for other in [site.cy, site.sue, site.bob] { expect site.confirm(1, other).status() == 403 }
+    expect site.confirm(3, site.ann).status() == 404
+
+    confirmed = site.confirm(1, site.ann)
+    expect site.hold(1) == "clear" and site.hold(2) == "unconfirmed"
+    expect site.show().text_at("zones.0.last_reported_at") == confirmed.text_at("at")
+  })
+}
+
+test "an all-clear goes stale, and repeating its request doesn't renew it" {
+  with_server(() => {
+    site = guarded_site()
+    retrying = scenes.Worker { id: 0, client: site.ann.client.with_header("idempotency-key", "k") }
+    first = site.confirm(1, retrying)
+    move_clock(55s)
+    expect site.confirm(1, retrying).body == first.body and site.hold(1) == "clear"
+    move_clock(6s)
+    expect site.hold(1) == "stale"
+    expect site.confirm(1, site.ann).status() == 201 and site.hold(1) == "clear"
+  })
+}
+
+test "an all-clear ends with its sentry's assignment, even if they're put back" {
+  with_server(() => {
+    site = guarded_site()
+    _ = site.confirm(1, site.ann)
+    _ = site.assign(1, site.cy)
+    expect site.hold(1) == "unconfirmed" and site.confirm(1, site.ann).status() == 403
+    _ = site.assign(1, site.ann)
+    expect site.hold(1) == "unconfirmed"
   })
 }

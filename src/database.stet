@@ -92,5 +92,9 @@ pub Migrations is db.Schema {
         create unique index step_done_once on event (blast_id, round, step) where step is not null
         """,
     ),
+    db.step(
+      "add_reports",
+      "create index event_reports on event (blast_id, zone, person_id, number) where zone is not null",
+    ),
   ]
 }

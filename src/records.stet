@@ -64,7 +64,14 @@ fn standing() -> sql.Rows<BlastRow> {
           'name', z.name,
           'assignment', case when assigned.number is not null then json_build_object(
             'sentry', json_build_object('id', assigned.sentry_id, 'name', assigned.sentry_name),
-            'event', assigned.number) end
+            'event', assigned.number) end,
+          'last_report', (
+            select json_build_object(
+              'word', e.kind, 'sentry_id', e.person_id, 'event', e.number, 'round', e.round,
+              'at', e.at)
+            from {history} e
+            where e.blast_id = z.blast_id and e.zone = z.number and e.person_id = assigned.sentry_id
+            order by e.number desc limit 1)
         ) order by z.number), '[]')
         from {access.zones()} z
         left join lateral (

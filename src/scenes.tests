@@ -73,3 +73,20 @@ fn in_round(round: Int) -> Text { json.object().put("round", round).finish() }
 pub fn Site.complete(self, step: Int, round: Int = 1) -> Reply {
   @sue.client.post("{@path}/steps/{step}/complete", in_round(round))
 }
+
+pub fn Site.confirm(self, zone: Int, sentry: Worker, round: Int = 1) -> Reply {
+  sentry.client.post("{@path}/zones/{zone}/confirm", in_round(round))
+}
+
+// Ann guards zone 1, and Cy zone 2.
+pub fn guarded_site() -> Site {
+  site = planned_site()
+  expect site.assign(1, site.ann).status() == 201 and site.assign(2, site.cy).status() == 201
+  site
+}
+
+// Why the zone is holding up the blast, or "clear".
+pub fn Site.hold(self, zone: Int) -> Text {
+  (shown, field) = (@show(), "zones.{zone - 1}.hold")
+  if shown.json_at(field) == "null" { "clear" } else { shown.text_at(field) }
+}

@@ -2,14 +2,21 @@
 import ./clearance { AgeLimit, Blast, Zone }
 import ./events { Event, Kind }
 
-// A step names the round that its sender saw, so that one which is delayed or sent again can't
-// count after a reset.
+// A step or an all-clear names the round that its sender saw, so that one which is delayed or sent
+// again can't count after a reset.
 pub type Request =
   | assign(zone: Int, sentry_id: Int)
   | set_limit(AgeLimit)
   | complete_step(step: Int, round: Int)
+  | confirm(zone: Int, round: Int)
 
-pub type Refusal = no_such_zone | no_such_step | not_supervisor | wrong_round | out_of_order
+pub type Refusal =
+  | no_such_zone
+  | no_such_step
+  | not_supervisor
+  | not_sentry
+  | wrong_round
+  | out_of_order
 
 // Returns the event that's to follow the blast's latest.
 pub fn decide(blast: Blast, person_id: Int, request: Request, now: Moment) -> Event {
@@ -28,6 +35,16 @@ pub fn decide(blast: Blast, person_id: Int, request: Request, now: Moment) -> Ev
       and blast.steps_done() < blast.step_count
   }
 
+  // An all-clear comes from the zone's own sentry, and was meant for this round.
+  claim if succeeds and result.kind == :confirmed {
+    any zone in blast.zones {
+      result.zone == zone.number
+        and request == :confirm(zone.number, blast.round)
+        and zone.assignment is some(assignment)
+        and assignment.sentry.id == person_id
+    }
+  }
+
   match request {
     :assign(zone, sentry_id) => {
       check_supervisor(blast, person_id)
@@ -44,6 +61,11 @@ pub fn decide(blast: Blast, person_id: Int, request: Request, now: Moment) -> Ev
       check_round(blast, round)
       if step - 1 != blast.steps_done() { fail Refusal.out_of_order }
       Event { ..next_event(blast, person_id, :step_done, now), step }
+    }
+    :confirm(zone, round) => {
+      if find_zone(blast, zone).assignment?.sentry.id != person_id { fail Refusal.not_sentry }
+      check_round(blast, round)
+      Event { ..next_event(blast, person_id, :confirmed, now), zone }
     }
   }
 }
