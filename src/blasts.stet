@@ -17,6 +17,13 @@ pub fn add_routes(edit router: http.Router<Text>) {
   router.change("POST /blasts/:id/limit", set_limit)
   router.change("POST /blasts/:id/steps/:step/complete", complete_step)
   router.change("POST /blasts/:id/zones/:zone/confirm", confirm)
+
+  // These always run, even if the caller has hung up or reused an idempotency key, and they read no
+  // body that could be refused. A second reset only costs time, but a lost one could cost a life.
+  router.with(http.Options { slow: :finish }, group => {
+    group.change("POST /blasts/:id/zones/:zone/withdraw", withdraw, key: :ignored)
+    group.change("POST /blasts/:id/reset", reset, key: :ignored)
+  })
 }
 
 type Title = Text
@@ -79,6 +86,14 @@ fn confirm(caller: Crew, edit tx: Tx, id: Int, zone: Int, seen: InRound) -> Crea
   record(edit tx, caller, id, :confirm(zone, seen.round))
 }
 
+fn withdraw(caller: Crew, edit tx: Tx, id: Int, zone: Int) -> Created<Event> {
+  record(edit tx, caller, id, :withdraw(zone))
+}
+
+fn reset(caller: Crew, edit tx: Tx, id: Int) -> Created<Event> {
+  record(edit tx, caller, id, :reset)
+}
+
 fn record(edit tx: Tx, caller: Crew, id: Int, request: Request) -> Created<Event> {
   Created(act(edit tx, caller, id, request).0)
 }
@@ -93,6 +108,7 @@ fn explain(refusal: Refusal) -> error.Error {
     :no_such_step => error.new(404, "The blast has no such step.", code: "no_such_step")
     :not_supervisor => error.new(403, "Only the blast's supervisor may.", code: "not_supervisor")
     :not_sentry => error.new(403, "Only the zone's sentry may.", code: "not_sentry")
+    :not_in_charge => error.new(403, "Only its supervisor or blaster may.", code: "not_in_charge")
     :wrong_round =>
       error.conflict("That isn't the current round. Check again.", code: "wrong_round")
     :out_of_order => error.conflict("That isn't the next step.", code: "out_of_order")

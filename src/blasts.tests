@@ -123,7 +123,7 @@ test "only a zone's own sentry confirms it" {
 test "an all-clear goes stale, and repeating its request doesn't renew it" {
   with_server(() => {
     site = guarded_site()
-    retrying = scenes.Worker { id: 0, client: site.ann.client.with_header("idempotency-key", "k") }
+    retrying = site.ann.with_key("k")
     first = site.confirm(1, retrying)
     move_clock(55s)
     expect site.confirm(1, retrying).body == first.body and site.hold(1) == "clear"
@@ -141,5 +141,59 @@ test "an all-clear ends with its sentry's assignment, even if they're put back" 
     expect site.hold(1) == "unconfirmed" and site.confirm(1, site.ann).status() == 403
     _ = site.assign(1, site.ann)
     expect site.hold(1) == "unconfirmed"
+  })
+}
+
+test "a withdrawal resets the checklist and every zone" {
+  with_server(() => {
+    site = guarded_site()
+    site.clear()
+    expect site.is_clear()
+
+    expect site.withdraw(1, site.ann).int_at("round") == 2
+    expect not site.is_clear() and site.show().int_at("steps_done") == 0
+    expect site.hold(1) == "withdrawn" and site.hold(2) == "reset"
+
+    // Cy's all-clear is only seconds old, but it's from before the reset.
+    _ = (site.complete(1, round: 2), site.complete(2, round: 2), site.confirm(1, site.ann, 2))
+    expect not site.is_clear()
+    _ = site.confirm(2, site.cy, round: 2)
+    expect site.is_clear()
+  })
+}
+
+test "what was sent before a reset doesn't count when it arrives after" {
+  with_server(() => {
+    site = guarded_site()
+    retrying = site.cy.with_key("k")
+    _ = site.confirm(2, retrying)
+    _ = site.withdraw(1, site.ann)
+
+    expect site.confirm(2, site.cy, round: 1).text_at("code") == "wrong_round"
+    expect site.complete(1, round: 1).text_at("code") == "wrong_round"
+    expect site.confirm(2, retrying).int_at("round") == 1
+    expect site.hold(2) == "reset"
+  })
+}
+
+test "a sentry can withdraw without having confirmed, again, and after being relieved" {
+  with_server(() => {
+    site = guarded_site()
+    ann = site.ann.with_key("always the same")
+    expect site.withdraw(1, ann).int_at("round") == 2
+    expect site.withdraw(1, ann).int_at("round") == 3
+    _ = site.assign(1, site.cy)
+    expect ann.client.post("{site.path}/zones/1/withdraw", "\{ garbled").int_at("round") == 4
+    expect site.withdraw(2, ann).status() == 403
+  })
+}
+
+test "the supervisor and the blaster can reset the sequence too" {
+  with_server(() => {
+    site = guarded_site()
+    site.clear()
+    expect site.reset(hire("Bea", "blaster")).status() == 403 and site.is_clear()
+    expect site.reset(each(site.sue, site.bob)).int_at("round") == 2
+    expect site.hold(1) == "reset" and site.show().int_at("steps_done") == 0
   })
 }

@@ -12,7 +12,13 @@ pub data Assignment is Json { sentry: Person, event: Int }
 pub type Word = confirmed | withdrew
 pub data Report is Json { word: Word, sentry_id: Int, event: Int, round: Int, at: Moment }
 
-pub data Zone is Json { number: Int, name: Text, assignment: Assignment?, last_report: Report? }
+pub data Zone is Json {
+  number: Int,
+  name: Text,
+  assignment: Assignment?,
+  last_report: Report?,      // by its present sentry
+  sentries_ever: List<Int>,  // everyone who has been assigned to it
+}
 
 pub data StepDone is Json { number: Int, round: Int }
 
@@ -96,4 +102,10 @@ pub fn Blast.is_clear(self, now: Moment) -> Bool {
 pub proof fn silence_ends_authority(blast: Blast, now: Moment, later: Moment) {
   require later.micros() - now.micros() > blast.max_age_seconds * 1_000_000
   claim not (blast.is_clear(now) and blast.is_clear(later))
+}
+
+// One all-clear from before a reset stops the blast, whatever the time, the limit and the rest are.
+pub proof fn old_word_never_counts(blast: Blast, zone: Zone, now: Moment) {
+  require blast.zones.has(zone), zone.last_report is some(report) and report.round < blast.round
+  claim not blast.is_clear(now)
 }

@@ -96,5 +96,16 @@ pub Migrations is db.Schema {
       "add_reports",
       "create index event_reports on event (blast_id, zone, person_id, number) where zone is not null",
     ),
+    // Nothing is slipped into the past, and a new round begins at each reset and only then.
+    db_rules.on_insert(
+      "event_follows_the_last",
+      "event",
+      """
+        (new.number = 1 and new.round = 1 and new.kind = 'planned') or exists (
+          select 1 from event prior
+          where prior.blast_id = new.blast_id and prior.number = new.number - 1
+            and new.round = prior.round + case when new.kind in ('withdrew', 'reset') then 1 else 0 end)
+        """,
+    ),
   ]
 }

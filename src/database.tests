@@ -46,3 +46,14 @@ test "the database refuses to alter history" {
     expect site.history().body == before
   })
 }
+
+test "the database refuses an event that's out of turn or in the wrong round" {
+  with_server(() => {
+    _ = planned_site()
+    expect is_refused("insert into event values (1, 0, 1, now(), 1, 'limit_set', 5)")
+    expect is_refused("insert into event values (1, 3, 1, now(), 1, 'limit_set', 5)")
+    expect is_refused("insert into event values (1, 2, 1, now(), 1, 'reset')")
+    expect not is_refused("insert into event values (1, 2, 2, now(), 1, 'reset')")
+    expect is_refused("insert into event values (1, 3, 1, now(), 1, 'limit_set', 5)")
+  })
+}

@@ -3,7 +3,7 @@ import json { Json }
 import sql { Row }
 import ./clearance { AgeLimit }
 
-pub type Kind = planned | assigned | limit_set | step_done | confirmed
+pub type Kind = planned | assigned | limit_set | step_done | confirmed | withdrew | reset
 pub Kind is Json
 pub Kind is Row
 

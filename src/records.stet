@@ -45,7 +45,7 @@ fn BlastRow.to_blast(self) -> Blast {
 }
 
 // The one query that says how blasts stand. It only gathers the latest facts, and clearance.stet
-// judges them. Each comes straight from an index, so a long history doesn't slow it.
+// judges them. Each comes from an index, so a long run of all-clears doesn't slow it.
 fn standing() -> sql.Rows<BlastRow> {
   (people, history) = (access.colleagues(), access.events())
   """
@@ -71,7 +71,10 @@ fn standing() -> sql.Rows<BlastRow> {
               'at', e.at)
             from {history} e
             where e.blast_id = z.blast_id and e.zone = z.number and e.person_id = assigned.sentry_id
-            order by e.number desc limit 1)
+            order by e.number desc limit 1),
+          'sentries_ever', array(
+            select distinct e.sentry_id from {history} e
+            where e.blast_id = z.blast_id and e.zone = z.number and e.kind = 'assigned')
         ) order by z.number), '[]')
         from {access.zones()} z
         left join lateral (

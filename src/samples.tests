@@ -13,7 +13,13 @@ pub fn all_clear(sentry: Person) -> Report {
 }
 
 fn clear_zone(number: Int, name: Str, sentry: Person) -> Zone {
-  Zone { number, name, assignment: Assignment { sentry, event: 3 }, last_report: all_clear(sentry) }
+  Zone {
+    number,
+    name,
+    assignment: Assignment { sentry, event: 3 },
+    last_report: all_clear(sentry),
+    sentries_ever: [sentry.id],
+  }
 }
 
 pub fn clear_blast() -> Blast {

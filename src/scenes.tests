@@ -90,3 +90,22 @@ pub fn Site.hold(self, zone: Int) -> Text {
   (shown, field) = (@show(), "zones.{zone - 1}.hold")
   if shown.json_at(field) == "null" { "clear" } else { shown.text_at(field) }
 }
+
+pub fn Site.withdraw(self, zone: Int, sentry: Worker) -> Reply {
+  sentry.client.post("{@path}/zones/{zone}/withdraw", "")
+}
+
+pub fn Site.reset(self, by: Worker) -> Reply { by.client.post("{@path}/reset", "") }
+
+// Does the whole sequence on a guarded site.
+pub fn Site.clear(self, round: Int = 1) {
+  expect @complete(1, round).status() == 201 and @complete(2, round).status() == 201
+  expect @confirm(1, @ann, round).status() == 201 and @confirm(2, @cy, round).status() == 201
+}
+
+pub fn Site.is_clear(self) -> Bool { @show().json_at("is_clear") == "true" }
+
+// The same person, sending one idempotency key with every request.
+pub fn Worker.with_key(self, key: Str) -> Worker {
+  Worker { id: @id, client: @client.with_header("idempotency-key", key) }
+}

@@ -9,14 +9,22 @@ pub type Request =
   | set_limit(AgeLimit)
   | complete_step(step: Int, round: Int)
   | confirm(zone: Int, round: Int)
+  | withdraw(zone: Int)
+  | reset
 
 pub type Refusal =
   | no_such_zone
   | no_such_step
   | not_supervisor
   | not_sentry
+  | not_in_charge
   | wrong_round
   | out_of_order
+
+spec fn has_guarded(blast: Blast, number: Int, person_id: Int) -> Bool {
+  blast.zones.first_where(zone => zone.number == number) is some(found)
+    and found.sentries_ever.has(person_id)
+}
 
 // Returns the event that's to follow the blast's latest.
 pub fn decide(blast: Blast, person_id: Int, request: Request, now: Moment) -> Event {
@@ -45,6 +53,16 @@ pub fn decide(blast: Blast, person_id: Int, request: Request, now: Moment) -> Ev
     }
   }
 
+  // Each withdrawal or reset begins a new round, and nothing goes back to an old one.
+  claim if succeeds {
+    result.round == if request is :withdraw(_) | :reset { blast.round + 1 } else { blast.round }
+  }
+
+  // Nothing about the state of the blast can refuse a sentry's withdrawal.
+  claim if request is :withdraw(number) and has_guarded(blast, number, person_id) {
+    succeeds and result.kind == :withdrew
+  }
+
   match request {
     :assign(zone, sentry_id) => {
       check_supervisor(blast, person_id)
@@ -66,6 +84,19 @@ pub fn decide(blast: Blast, person_id: Int, request: Request, now: Moment) -> Ev
       if find_zone(blast, zone).assignment?.sentry.id != person_id { fail Refusal.not_sentry }
       check_round(blast, round)
       Event { ..next_event(blast, person_id, :confirmed, now), zone }
+    }
+    // A sentry who has been relieved may still withdraw, since they may have seen something as they
+    // left, or sent it a moment too late.
+    :withdraw(zone) => {
+      if not find_zone(blast, zone).sentries_ever.has(person_id) { fail Refusal.not_sentry }
+      Event { ..next_event(blast, person_id, :withdrew, now), round: blast.round + 1, zone }
+    }
+    :reset => {
+      if person_id != blast.supervisor.id and person_id != blast.blaster.id {
+        fail Refusal.not_in_charge
+      }
+
+      Event { ..next_event(blast, person_id, :reset, now), round: blast.round + 1 }
     }
   }
 }
