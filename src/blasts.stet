@@ -9,6 +9,7 @@ import ./clearance { AgeLimit, Blast }
 import ./events { Event }
 import ./people { Name }
 import ./records { Plan }
+import ./reports { Holdups }
 import ./sequence { Refusal, Request }
 
 pub fn add_routes(edit router: http.Router<Text>) {
@@ -24,6 +25,9 @@ pub fn add_routes(edit router: http.Router<Text>) {
     group.change("POST /blasts/:id/zones/:zone/withdraw", withdraw, key: :ignored)
     group.change("POST /blasts/:id/reset", reset, key: :ignored)
   })
+
+  // Each request is judged afresh, since a stored "yes" could be replayed after a withdrawal.
+  router.change("POST /blasts/:id/authority", ask_authority, key: :ignored)
 }
 
 type Title = Text
@@ -94,6 +98,20 @@ fn reset(caller: Crew, edit tx: Tx, id: Int) -> Created<Event> {
   record(edit tx, caller, id, :reset)
 }
 
+data Answer is Json { granted: Bool, event: Event, holdups: Holdups }
+
+// A "no" is a 409, so a client that only looks at the status can't take it for a "yes".
+fn ask_authority(caller: Crew, edit tx: Tx, id: Int) -> http.Response {
+  claim if succeeds and result.status != 409 {
+    any records.act(_, _, _, _) returned acted { acted.0.kind == :granted }
+  }
+
+  (event, blast) = act(edit tx, caller, id, :ask_authority)
+  granted = event.kind == :granted
+  body = json.encode(Answer { granted, event, holdups: reports.holdups(blast, event.at) })
+  if granted { http.json(200, body) } else { http.json(409, body).as_saved_refusal() }
+}
+
 fn record(edit tx: Tx, caller: Crew, id: Int, request: Request) -> Created<Event> {
   Created(act(edit tx, caller, id, request).0)
 }
@@ -108,6 +126,7 @@ fn explain(refusal: Refusal) -> error.Error {
     :no_such_step => error.new(404, "The blast has no such step.", code: "no_such_step")
     :not_supervisor => error.new(403, "Only the blast's supervisor may.", code: "not_supervisor")
     :not_sentry => error.new(403, "Only the zone's sentry may.", code: "not_sentry")
+    :not_blaster => error.new(403, "Only the blast's blaster may.", code: "not_blaster")
     :not_in_charge => error.new(403, "Only its supervisor or blaster may.", code: "not_in_charge")
     :wrong_round =>
       error.conflict("That isn't the current round. Check again.", code: "wrong_round")

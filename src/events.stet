@@ -3,7 +3,17 @@ import json { Json }
 import sql { Row }
 import ./clearance { AgeLimit }
 
-pub type Kind = planned | assigned | limit_set | step_done | confirmed | withdrew | reset
+pub type Kind =
+  | planned
+  | assigned
+  | limit_set
+  | step_done
+  | confirmed
+  | withdrew
+  | reset
+  | granted
+  | denied
+
 pub Kind is Json
 pub Kind is Row
 

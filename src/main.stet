@@ -10,9 +10,20 @@ import server/db { Db }
 import server/http
 import ./access
 import ./blasts
+import ./clearance
 import ./database
 import ./people
+import ./records
 import ./reports
+
+// Whatever route saves a grant, it's the blaster's, and the blast as just read could be fired.
+claim before records.append(_, id, event) inside db.change {
+  if event.kind == :granted {
+    last records.load(id: id) returned blast
+      and event.person_id == blast.blaster.id
+      and clearance.may_fire(blast, event.at)
+  }
+}
 
 fn add_routes(edit router: http.Router<Text>) {
   people.add_routes(edit router)

@@ -156,6 +156,17 @@ pub fn add_blast(edit tx: Tx, supervisor: Supervisor, plan: Plan) -> Int {
 // Every change to a planned blast goes through here. Returns the event that it added, and the blast
 // as it was just before.
 pub fn act(edit tx: Tx, caller: Crew, id: Int, request: Request) -> (Event, Blast) {
+  // The records are read under the lock, and the clock after the records.
+  claim before load(_, loaded) { lock(id: loaded) returned _ }
+  claim before now(_) { load returned _ }
+
+  // The caller is told only what was saved, and that was judged on those records at that time.
+  claim if succeeds {
+    (any append(_, saved_to, saved) returned _ { saved_to == id and saved == result.0 })
+      and (any load(_, read_from) returned loaded { read_from == id and loaded == result.1 })
+      and (any now(_) returned moment { moment == result.0.at })
+  }
+
   lock(edit tx, id)
   blast = load(edit tx, id)
   event = sequence.decide(blast, caller.id, request, now(edit tx))

@@ -12,7 +12,13 @@ pub fn add_routes(edit router: http.Router<Text>) {
   router.query("GET /blasts/:id/history", show_history)
 }
 
-data ZoneView { number: Int, name: Text, sentry: Person?, last_reported_at: Moment?, hold: Hold? }
+pub data ZoneView {
+  number: Int,
+  name: Text,
+  sentry: Person?,
+  last_reported_at: Moment?,
+  hold: Hold?,
+}
 
 ZoneView is Json { writes_null = true }
 
@@ -23,6 +29,19 @@ fn view_zone(blast: Blast, zone: Zone, now: Moment) -> ZoneView {
     sentry: zone.assignment?.sentry,
     last_reported_at: zone.last_report?.at,
     hold: blast.hold_on(zone, now),
+  }
+}
+
+// What stands between a blast and its firing.
+pub data Holdups is Json { steps_done: Int, step_count: Int, zones: List<ZoneView> }
+
+pub fn holdups(blast: Blast, now: Moment) -> Holdups {
+  Holdups {
+    steps_done: blast.steps_done(),
+    step_count: blast.step_count,
+    zones: blast.zones
+      .map(zone => view_zone(blast, zone, now))
+      .filter(zone => zone.hold is not none),
   }
 }
 

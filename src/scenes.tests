@@ -109,3 +109,5 @@ pub fn Site.is_clear(self) -> Bool { @show().json_at("is_clear") == "true" }
 pub fn Worker.with_key(self, key: Str) -> Worker {
   Worker { id: @id, client: @client.with_header("idempotency-key", key) }
 }
+
+pub fn Site.ask(self) -> Reply { @bob.client.post("{@path}/authority", "") }

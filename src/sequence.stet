@@ -1,5 +1,5 @@
 // Who may say what about a blast, and when. Each request becomes one event, or is refused.
-import ./clearance { AgeLimit, Blast, Zone }
+import ./clearance { AgeLimit, Blast, Zone, may_fire }
 import ./events { Event, Kind }
 
 // A step or an all-clear names the round that its sender saw, so that one which is delayed or sent
@@ -11,12 +11,14 @@ pub type Request =
   | confirm(zone: Int, round: Int)
   | withdraw(zone: Int)
   | reset
+  | ask_authority
 
 pub type Refusal =
   | no_such_zone
   | no_such_step
   | not_supervisor
   | not_sentry
+  | not_blaster
   | not_in_charge
   | wrong_round
   | out_of_order
@@ -63,6 +65,10 @@ pub fn decide(blast: Blast, person_id: Int, request: Request, now: Moment) -> Ev
     succeeds and result.kind == :withdrew
   }
 
+  // The blaster gets authority exactly when the blast may be fired, and nobody else ever does.
+  claim (succeeds and result.kind == :granted)
+    == (request is :ask_authority and person_id == blast.blaster.id and may_fire(blast, now))
+
   match request {
     :assign(zone, sentry_id) => {
       check_supervisor(blast, person_id)
@@ -97,6 +103,11 @@ pub fn decide(blast: Blast, person_id: Int, request: Request, now: Moment) -> Ev
       }
 
       Event { ..next_event(blast, person_id, :reset, now), round: blast.round + 1 }
+    }
+    // A "no" is an event too, so that the history has every time that the blaster asked.
+    :ask_authority => {
+      if person_id != blast.blaster.id { fail Refusal.not_blaster }
+      next_event(blast, person_id, if blast.is_clear(now) { :granted } else { :denied }, now)
     }
   }
 }

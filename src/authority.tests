@@ -1,0 +1,112 @@
+import tasks
+import server/scenarios { kill, move_clock, set_peer, start }
+import server/test_db
+import ./scenes { Site, admin, guarded_site, hire, with_server }
+
+with scenarios
+
+test "authority comes once the checklist is complete and every zone is clear" {
+  with_server(() => {
+    site = guarded_site()
+    _ = (site.complete(1), site.confirm(1, site.ann))
+    denied = site.ask()
+    expect denied.status() == 409 and denied.json_at("granted") == "false"
+    expect denied.int_at("holdups.steps_done") == 1 and denied.int_at("holdups.zones.size") == 1
+    expect denied.text_at("holdups.zones.0.sentry.name") == "Cy"
+
+    _ = site.confirm(2, site.cy)
+    expect site.ask().status() == 409
+    _ = site.complete(2)
+    granted = site.ask()
+    expect granted.status() == 200 and granted.json_at("granted") == "true"
+
+    answers = test_db.rows("select kind from event where person_id = 2 order by number")
+    expect answers == [["denied"], ["denied"], ["granted"]]
+  })
+}
+
+test "only the blast's own blaster gets authority" {
+  with_server(() => {
+    site = guarded_site()
+    site.clear()
+    for client in [hire("Bea", "blaster").client, site.sue.client, site.ann.client, admin()] {
+      expect client.post("{site.path}/authority", "").status() == 403
+    }
+  })
+}
+
+test "freshness is judged at each asking, against the limit at that time" {
+  with_server(() => {
+    site = guarded_site()
+    site.clear()
+    move_clock(58s)
+    expect site.ask().status() == 200
+    _ = site.confirm(1, site.ann)
+    move_clock(3s)
+    expect site.ask().text_at("holdups.zones.0.name") == "Footpath"
+    _ = site.set_limit(120)
+    expect site.ask().status() == 200
+    _ = site.set_limit(2)
+    expect site.ask().int_at("holdups.zones.size") == 2
+  })
+}
+
+test "there's no authority if the clock is set back to before an all-clear" {
+  with_server(() => {
+    site = guarded_site()
+    site.clear()
+    move_clock(-1h)
+    expect site.ask().text_at("holdups.zones.0.hold") == "future_dated"
+  })
+}
+
+test "repeating a granted request after a withdrawal doesn't repeat the grant" {
+  with_server(() => {
+    guarded = guarded_site()
+    site = Site { ..copy guarded, bob: guarded.bob.with_key("k") }
+    site.clear()
+    expect site.ask().status() == 200
+    _ = site.withdraw(2, site.cy)
+    kill()
+    start([])
+    expect site.ask().status() == 409
+  })
+}
+
+test "there's no authority while the database is away" {
+  with_server(() => {
+    site = guarded_site()
+    site.clear()
+    set_peer("sql", :down)
+    expect site.ask().status() == 503
+  })
+}
+
+test "when a withdrawal races with the others, nothing from before it counts after it" {
+  with_server(() => {
+    site = guarded_site()
+    site.clear()
+    (withdrawn, asked, confirmed) = simulate(only: [], () => {
+      tasks.all(() => site.withdraw(1, site.ann), () => site.ask(), () => site.confirm(2, site.cy))
+    })
+
+    withdrawal = withdrawn.int_at("number")
+    expect asked.status() == if asked.int_at("event.number") < withdrawal { 200 } else { 409 }
+    expect confirmed.end is :status(409) or confirmed.int_at("number") < withdrawal
+    expect site.hold(2) == "reset" and site.ask().status() == 409
+  })
+}
+
+test "whatever fails, a withdrawal that was answered stops the blast" {
+  set_time_limit(5m)
+  with_server(() => {
+    site = guarded_site()
+    _ = site.set_limit(86_400)  // So that an outage can't stop the blast by making it stale.
+    site.clear()
+    withdrawn = simulate(() => site.withdraw(1, site.ann))
+
+    was_saved = not test_db.rows("select 1 from event where kind = 'withdrew'").is_empty()
+    if withdrawn.end is :status(201) { expect was_saved }
+    expect site.ask().status() == if was_saved { 409 } else { 200 }
+  })
+}
