@@ -107,5 +107,38 @@ pub Migrations is db.Schema {
             and new.round = prior.round + case when new.kind in ('withdrew', 'reset') then 1 else 0 end)
         """,
     ),
+    // A second opinion on each grant, which shares nothing with the server's query or its rule.
+    db_rules.on_insert(
+      "grant_follows_the_checklist",
+      "event",
+      """
+        new.kind <> 'granted' or not exists (
+          select 1 from step where step.blast_id = new.blast_id and not exists (
+            select 1 from event done
+            where done.blast_id = new.blast_id and done.round = new.round and done.step = step.number))
+        """,
+    ),
+    db_rules.on_insert(
+      "grant_follows_every_all_clear",
+      "event",
+      """
+        new.kind <> 'granted' or not exists (
+          select 1 from zone where zone.blast_id = new.blast_id and (
+            select said.kind = 'confirmed' and said.round = new.round and said.number > post.number
+              and extract(epoch from new.at - said.at) between 0 and (
+                select e.max_age_seconds from event e
+                where e.blast_id = new.blast_id and e.max_age_seconds is not null
+                order by e.number desc limit 1)
+            from (
+              select e.number, e.sentry_id from event e
+              where e.blast_id = new.blast_id and e.zone = zone.number and e.kind = 'assigned'
+              order by e.number desc limit 1) post
+            cross join lateral (
+              select e.kind, e.round, e.number, e.at from event e
+              where e.blast_id = new.blast_id and e.zone = zone.number and e.person_id = post.sentry_id
+              order by e.number desc limit 1) said
+          ) is not true)
+        """,
+    ),
   ]
 }

@@ -3,7 +3,7 @@ import sql
 import server/db
 import server/scenarios
 import server/test_db
-import ./scenes { planned_site, with_server }
+import ./scenes { guarded_site, planned_site, with_server }
 
 with scenarios
 
@@ -55,5 +55,32 @@ test "the database refuses an event that's out of turn or in the wrong round" {
     expect is_refused("insert into event values (1, 2, 1, now(), 1, 'reset')")
     expect not is_refused("insert into event values (1, 2, 2, now(), 1, 'reset')")
     expect is_refused("insert into event values (1, 3, 1, now(), 1, 'limit_set', 5)")
+  })
+}
+
+const forged_grant: Sql = """
+  insert into event (blast_id, number, round, at, person_id, kind)
+  select 1, max(number) + 1, max(round), now(), 2, 'granted' from event
+  """
+
+test "the database refuses a grant that hasn't been earned" {
+  with_server(() => {
+    site = guarded_site()
+    _ = (site.complete(1), site.confirm(1, site.ann), site.confirm(2, site.cy))
+    expect is_refused(forged_grant)
+    _ = site.complete(2)
+    expect not is_refused(forged_grant)
+
+    scenarios.move_clock(61s)
+    _ = site.confirm(1, site.ann)
+    expect is_refused(forged_grant)
+    _ = (site.confirm(2, site.cy), site.assign(2, site.cy))
+    expect is_refused(forged_grant)
+
+    _ = (site.confirm(2, site.cy), site.withdraw(1, site.ann))
+    _ = (site.complete(1, round: 2), site.complete(2, round: 2), site.confirm(1, site.ann, 2))
+    expect is_refused(forged_grant)
+    _ = site.confirm(2, site.cy, round: 2)
+    expect not is_refused(forged_grant)
   })
 }
