@@ -96,6 +96,12 @@ pub fn load(edit tx: Tx, id: Int) -> Blast {
   error.found(tx.find<BlastRow>(standing(), id)).to_blast()
 }
 
+// Oldest first.
+pub fn load_page(edit tx: Tx, wanted: db.PageRequest) -> Page<Blast> {
+  page = tx.page<BlastRow>(standing(), "id", wanted)
+  Page { items: page.items.map(found => found.to_blast()), next: page.next }
+}
+
 pub fn step_titles(edit tx: Tx, id: Int) -> List<Text> {
   tx.all<Text>("select title from {access.steps()} where blast_id = {id} order by number")
 }

@@ -4,10 +4,11 @@ import server/db { Page, Tx }
 import server/http { SignedIn }
 import server/owned
 import server/verbs { Verbs }
-import ./clearance { Blast, Hold, Person, Zone }
+import ./clearance { Blast, Hold, Person, Zone, has_fresh_all_clear }
 import ./records
 
 pub fn add_routes(edit router: http.Router<Text>) {
+  router.query("GET /holdups", list_holdups)
   router.query("GET /blasts/:id", show_blast)
   router.query("GET /blasts/:id/history", show_history)
 }
@@ -35,7 +36,25 @@ fn view_zone(blast: Blast, zone: Zone, now: Moment) -> ZoneView {
 // What stands between a blast and its firing.
 pub data Holdups is Json { steps_done: Int, step_count: Int, zones: List<ZoneView> }
 
+spec fn shows(view: ZoneView, zone: Zone) -> Bool {
+  view.number == zone.number
+    and view.name == zone.name
+    and view.sentry == zone.assignment?.sentry
+    and view.last_reported_at == zone.last_report?.at
+}
+
 pub fn holdups(blast: Blast, now: Moment) -> Holdups {
+  // It lists every zone that would stop the blast, and no other.
+  claim every zone in blast.zones {
+    has_fresh_all_clear(blast, zone, now) or any view in result.zones { shows(view, zone) }
+  }
+
+  claim every view in result.zones {
+    any zone in blast.zones {
+      shows(view, zone) and not has_fresh_all_clear(blast, zone, now)
+    }
+  }
+
   Holdups {
     steps_done: blast.steps_done(),
     step_count: blast.step_count,
@@ -43,6 +62,30 @@ pub fn holdups(blast: Blast, now: Moment) -> Holdups {
       .map(zone => view_zone(blast, zone, now))
       .filter(zone => zone.hold is not none),
   }
+}
+
+data HeldBlast is Json {
+  id: Int,
+  name: Text,
+  round: Int,
+  as_of: Moment,
+  is_clear: Bool,
+  holdups: Holdups,
+}
+
+fn list_holdups(_: SignedIn<Text>, edit tx: Tx, paging: owned.Wanted<50>) -> Page<HeldBlast> {
+  page = records.load_page(edit tx, paging.page())
+  now = records.now(edit tx)
+  items = page.items.map(blast => HeldBlast {
+    id: blast.id,
+    name: blast.name,
+    round: blast.round,
+    as_of: now,
+    is_clear: blast.is_clear(now),
+    holdups: holdups(blast, now),
+  })
+
+  Page { items, next: page.next }
 }
 
 data BlastView is Json {
