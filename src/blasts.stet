@@ -18,6 +18,7 @@ pub fn add_routes(edit router: http.Router<Text>) {
   router.change("POST /blasts/:id/limit", set_limit)
   router.change("POST /blasts/:id/steps/:step/complete", complete_step)
   router.change("POST /blasts/:id/zones/:zone/confirm", confirm)
+  router.change("POST /blasts/:id/close", close)
 
   // These always run, even if the caller has hung up or reused an idempotency key, and they read no
   // body that could be refused. A second reset only costs time, but a lost one could cost a life.
@@ -98,7 +99,11 @@ fn reset(caller: Crew, edit tx: Tx, id: Int) -> Created<Event> {
   record(edit tx, caller, id, :reset)
 }
 
-data Answer is Json { granted: Bool, event: Event, holdups: Holdups }
+fn close(caller: Crew, edit tx: Tx, id: Int) -> Created<Event> {
+  record(edit tx, caller, id, :close)
+}
+
+data Answer is Json { granted: Bool, is_closed: Bool, event: Event, holdups: Holdups }
 
 // A "no" is a 409, so a client that only looks at the status can't take it for a "yes".
 fn ask_authority(caller: Crew, edit tx: Tx, id: Int) -> http.Response {
@@ -108,7 +113,8 @@ fn ask_authority(caller: Crew, edit tx: Tx, id: Int) -> http.Response {
 
   (event, blast) = act(edit tx, caller, id, :ask_authority)
   granted = event.kind == :granted
-  body = json.encode(Answer { granted, event, holdups: reports.holdups(blast, event.at) })
+  holdups = reports.holdups(blast, event.at)
+  body = json.encode(Answer { granted, is_closed: blast.is_closed, event, holdups })
   if granted { http.json(200, body) } else { http.json(409, body).as_saved_refusal() }
 }
 
@@ -131,5 +137,6 @@ fn explain(refusal: Refusal) -> error.Error {
     :wrong_round =>
       error.conflict("That isn't the current round. Check again.", code: "wrong_round")
     :out_of_order => error.conflict("That isn't the next step.", code: "out_of_order")
+    :closed => error.conflict("The blast is closed.", code: "closed")
   }
 }

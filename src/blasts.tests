@@ -87,6 +87,7 @@ test "nobody but the blast's own supervisor runs it" {
       expect usurped.assign(1, site.ann).status() == 403
       expect usurped.set_limit(600).status() == 403
       expect usurped.complete(1).status() == 403
+      expect usurped.close().status() == 403
     }
   })
 }
@@ -195,5 +196,24 @@ test "the supervisor and the blaster can reset the sequence too" {
     expect site.reset(hire("Bea", "blaster")).status() == 403 and site.is_clear()
     expect site.reset(each(site.sue, site.bob)).int_at("round") == 2
     expect site.hold(1) == "reset" and site.show().int_at("steps_done") == 0
+  })
+}
+
+test "a closed blast is never fired, and leaves the hold-ups but not the records" {
+  with_server(() => {
+    (site, _) = (guarded_site(), guarded_site())
+    site.clear()
+    expect site.close().status() == 201
+    expect site.ask().status() == 409 and site.ask().json_at("is_closed") == "true"
+    for refused in [site.close(), site.confirm(1, site.ann), site.set_limit(5)] {
+      expect refused.text_at("code") == "closed"
+    }
+
+    expect site.withdraw(1, site.ann).status() == 201
+
+    held = site.sue.client.get("/holdups")
+    expect held.int_at("items.size") == 1 and held.int_at("items.0.id") == 2
+    expect site.sue.client.get("/blasts").json_at("items")
+      == `[{"id":2,"name":"Bench 4","is_closed":false},{"id":1,"name":"Bench 4","is_closed":true}]`
   })
 }

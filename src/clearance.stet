@@ -29,6 +29,7 @@ pub data Blast {
   supervisor: Person,
   blaster: Person,
   max_age_seconds: AgeLimit,
+  is_closed: Bool,  // It has been fired or called off.
   round: Int,
   last_event: Int,
   step_count: Int,
@@ -51,7 +52,8 @@ pub spec fn has_fresh_all_clear(blast: Blast, zone: Zone, now: Moment) -> Bool {
 }
 
 pub spec fn may_fire(blast: Blast, now: Moment) -> Bool {
-  blast.last_step is some(step)
+  not blast.is_closed
+    and blast.last_step is some(step)
     and step.round == blast.round
     and step.number == blast.step_count
     and blast.step_count > 0
@@ -93,7 +95,8 @@ pub fn Blast.is_clear(self, now: Moment) -> Bool {
   // A plan that guards nothing is never clear.
   claim if @zones.is_empty() { not result }
 
-  @is_checklist_complete()
+  not @is_closed
+    and @is_checklist_complete()
     and not @zones.is_empty()
     and @zones.all(zone => @hold_on(zone, now) is none)
 }

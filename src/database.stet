@@ -140,5 +140,9 @@ pub Migrations is db.Schema {
           ) is not true)
         """,
     ),
+    db.step(
+      "add_closing",
+      "create unique index blast_closed_once on event (blast_id) where kind = 'closed'",
+    ),
   ]
 }

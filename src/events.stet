@@ -13,6 +13,7 @@ pub type Kind =
   | reset
   | granted
   | denied
+  | closed
 
 pub Kind is Json
 pub Kind is Row

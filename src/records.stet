@@ -22,6 +22,7 @@ data BlastRow is Row {
   blaster_id: Int,
   blaster_name: Text,
   max_age_seconds: AgeLimit,
+  is_closed: Bool,
   round: Int,
   last_event: Int,
   step_count: Int,
@@ -36,6 +37,7 @@ fn BlastRow.to_blast(self) -> Blast {
     supervisor: Person { id: @supervisor_id, name: @supervisor_name },
     blaster: Person { id: @blaster_id, name: @blaster_name },
     max_age_seconds: @max_age_seconds,
+    is_closed: @is_closed,
     round: @round,
     last_event: @last_event,
     step_count: @step_count,
@@ -55,6 +57,7 @@ fn standing() -> sql.Rows<BlastRow> {
       (select e.max_age_seconds from {history} e
         where e.blast_id = b.id and e.max_age_seconds is not null
         order by e.number desc limit 1) as max_age_seconds,
+      exists (select 1 from {history} e where e.blast_id = b.id and e.kind = 'closed') as is_closed,
       (select count(*) from {access.steps()} s where s.blast_id = b.id) as step_count,
       (select json_build_object('number', e.step, 'round', e.round) from {history} e
         where e.blast_id = b.id and e.kind = 'step_done'
@@ -97,9 +100,16 @@ pub fn load(edit tx: Tx, id: Int) -> Blast {
 }
 
 // Oldest first.
-pub fn load_page(edit tx: Tx, wanted: db.PageRequest) -> Page<Blast> {
-  page = tx.page<BlastRow>(standing(), "id", wanted)
+pub fn load_open(edit tx: Tx, wanted: db.PageRequest) -> Page<Blast> {
+  page = tx.page<BlastRow>(standing().where("not is_closed"), "id", wanted)
   Page { items: page.items.map(found => found.to_blast()), next: page.next }
+}
+
+pub data Summary is Json, Row { id: Int, name: Text, is_closed: Bool }
+
+// Every blast, newest first.
+pub fn summaries(edit tx: Tx, wanted: db.PageRequest) -> Page<Summary> {
+  tx.page<Summary>(standing(), "id desc", wanted)
 }
 
 pub fn step_titles(edit tx: Tx, id: Int) -> List<Text> {

@@ -9,6 +9,7 @@ import ./records
 
 pub fn add_routes(edit router: http.Router<Text>) {
   router.query("GET /holdups", list_holdups)
+  router.query("GET /blasts", list_blasts)
   router.query("GET /blasts/:id", show_blast)
   router.query("GET /blasts/:id/history", show_history)
 }
@@ -74,7 +75,7 @@ data HeldBlast is Json {
 }
 
 fn list_holdups(_: SignedIn<Text>, edit tx: Tx, paging: owned.Wanted<50>) -> Page<HeldBlast> {
-  page = records.load_page(edit tx, paging.page())
+  page = records.load_open(edit tx, paging.page())
   now = records.now(edit tx)
   items = page.items.map(blast => HeldBlast {
     id: blast.id,
@@ -88,12 +89,17 @@ fn list_holdups(_: SignedIn<Text>, edit tx: Tx, paging: owned.Wanted<50>) -> Pag
   Page { items, next: page.next }
 }
 
+fn list_blasts(_: SignedIn<Text>, edit tx: Tx, paging: owned.Wanted<100>) -> Page<records.Summary> {
+  records.summaries(edit tx, paging.page())
+}
+
 data BlastView is Json {
   id: Int,
   name: Text,
   supervisor: Person,
   blaster: Person,
   max_age_seconds: Int,
+  is_closed: Bool,
   round: Int,
   as_of: Moment,
   is_clear: Bool,
@@ -112,6 +118,7 @@ fn show_blast(_: SignedIn<Text>, edit tx: Tx, id: Int) -> BlastView {
     supervisor: blast.supervisor,
     blaster: blast.blaster,
     max_age_seconds: blast.max_age_seconds,
+    is_closed: blast.is_closed,
     round: blast.round,
     as_of: now,
     is_clear: blast.is_clear(now),

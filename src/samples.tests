@@ -29,6 +29,7 @@ pub fn clear_blast() -> Blast {
     supervisor: sue,
     blaster: bob,
     max_age_seconds: 60,
+    is_closed: false,
     round: 2,
     last_event: 12,
     step_count: 2,

@@ -111,3 +111,5 @@ pub fn Worker.with_key(self, key: Str) -> Worker {
 }
 
 pub fn Site.ask(self) -> Reply { @bob.client.post("{@path}/authority", "") }
+
+pub fn Site.close(self) -> Reply { @sue.client.post("{@path}/close", "") }

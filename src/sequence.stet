@@ -12,6 +12,7 @@ pub type Request =
   | withdraw(zone: Int)
   | reset
   | ask_authority
+  | close
 
 pub type Refusal =
   | no_such_zone
@@ -22,6 +23,7 @@ pub type Refusal =
   | not_in_charge
   | wrong_round
   | out_of_order
+  | closed
 
 spec fn has_guarded(blast: Blast, number: Int, person_id: Int) -> Bool {
   blast.zones.first_where(zone => zone.number == number) is some(found)
@@ -34,7 +36,7 @@ pub fn decide(blast: Blast, person_id: Int, request: Request, now: Moment) -> Ev
     result.number == blast.last_event + 1 and result.person_id == person_id and result.at == now
   }
 
-  claim if succeeds and result.kind is :assigned | :limit_set | :step_done {
+  claim if succeeds and result.kind is :assigned | :limit_set | :step_done | :closed {
     person_id == blast.supervisor.id
   }
 
@@ -68,6 +70,8 @@ pub fn decide(blast: Blast, person_id: Int, request: Request, now: Moment) -> Ev
   // The blaster gets authority exactly when the blast may be fired, and nobody else ever does.
   claim (succeeds and result.kind == :granted)
     == (request is :ask_authority and person_id == blast.blaster.id and may_fire(blast, now))
+
+  if blast.is_closed and request is not :withdraw(_) | :ask_authority { fail Refusal.closed }
 
   match request {
     :assign(zone, sentry_id) => {
@@ -108,6 +112,10 @@ pub fn decide(blast: Blast, person_id: Int, request: Request, now: Moment) -> Ev
     :ask_authority => {
       if person_id != blast.blaster.id { fail Refusal.not_blaster }
       next_event(blast, person_id, if blast.is_clear(now) { :granted } else { :denied }, now)
+    }
+    :close => {
+      check_supervisor(blast, person_id)
+      next_event(blast, person_id, :closed, now)
     }
   }
 }
