@@ -1,0 +1,134 @@
+#!/usr/bin/env python3
+"""Runs two copies of the built server on one database: a rush of requests, then the largest plans."""
+import http.client
+import json
+import os
+import secrets
+import subprocess
+import time
+from concurrent.futures import ThreadPoolExecutor
+
+ADMIN = secrets.token_hex(16)
+PORTS = [int(os.environ["PORT"]), int(os.environ["PORT"]) + 1]
+
+
+def send(token, method, path, body=None, copy=0):
+    connection = http.client.HTTPConnection("127.0.0.1", PORTS[copy % 2], timeout=60)
+    try:
+        headers = {"authorization": f"Bearer {token}", "content-type": "application/json"}
+        connection.request(method, path, None if body is None else json.dumps(body), headers)
+        reply = connection.getresponse()
+        return reply.status, json.loads(reply.read()) if path != "/healthz" else None
+    finally:
+        connection.close()
+
+
+def must(*request, **options):
+    status, body = send(*request, **options)
+    assert status in (200, 201), (request[1:3], status, body)
+    return body
+
+
+def wait_until_up(copy):
+    for _ in range(600):
+        try:
+            return must(ADMIN, "GET", "/healthz", copy=copy)
+        except ConnectionError:
+            time.sleep(0.1)
+    raise TimeoutError("the server didn't start")
+
+
+def hire(name, role):
+    person = must(ADMIN, "POST", "/people", {"name": name, "role": role})["id"]
+    return person, must(ADMIN, "POST", f"/people/{person}/token")["token"]
+
+
+class Blast:
+    def __init__(self, name, zones, steps):
+        _, self.supervisor = hire(name, "supervisor")
+        blaster_id, self.blaster = hire(name, "blaster")
+        self.sentry_id, self.sentry = hire(name, "sentry")
+        self.zones, self.steps = range(1, len(zones) + 1), range(1, len(steps) + 1)
+        plan = dict(name=name, blaster_id=blaster_id, max_age_seconds=86400, zones=zones, steps=steps)
+        self.path = f"/blasts/{must(self.supervisor, 'POST', '/blasts', plan)['id']}"
+
+    def post(self, token, path, body=None, copy=0):
+        return must(token, "POST", self.path + path, body, copy=copy)
+
+    def guard(self):
+        for zone in self.zones:
+            self.post(self.supervisor, f"/zones/{zone}/assign", {"sentry_id": self.sentry_id})
+
+    def clear(self, round):
+        for step in self.steps:
+            self.post(self.supervisor, f"/steps/{step}/complete", {"round": round})
+        for zone in self.zones:
+            self.post(self.sentry, f"/zones/{zone}/confirm", {"round": round})
+
+    def ask(self, copy=0):
+        return send(self.blaster, "POST", self.path + "/authority", copy=copy)
+
+
+def withdrawal_wins_a_rush():
+    blast = Blast("Rush", ["North", "South"], ["Siren"])
+    blast.guard()
+    for round in range(1, 16):
+        blast.clear(round)
+        assert blast.ask()[0] == 200
+
+        def withdraw():
+            event = blast.post(blast.sentry, "/zones/1/withdraw", copy=round)
+            assert blast.ask(copy=round + 1)[0] == 409
+            return event["number"]
+
+        def confirm(copy):
+            return send(blast.sentry, "POST", blast.path + "/zones/2/confirm", {"round": round}, copy)
+
+        with ThreadPoolExecutor(41) as pool:
+            asks = [pool.submit(blast.ask, copy) for copy in range(10)]
+            confirms = [pool.submit(confirm, copy) for copy in range(10)]
+            withdrawn = pool.submit(withdraw)
+            asks += [pool.submit(blast.ask, copy) for copy in range(10)]
+            confirms += [pool.submit(confirm, copy) for copy in range(10)]
+
+        for status, answer in (ask.result() for ask in asks):
+            assert status == (200 if answer["event"]["number"] < withdrawn.result() else 409)
+        for status, event in (each.result() for each in confirms):
+            assert status == 409 or (status == 201 and event["number"] < withdrawn.result())
+
+
+def largest_plans():
+    # JSON escapes each of these characters in 12 bytes.
+    def wide(size, which=0):
+        return chr(0x1F600 + which) * size
+
+    zones, steps = [wide(100, zone) for zone in range(100)], [wide(300)] * 200
+    blasts = [Blast(wide(100), zones, steps) for _ in range(50)]
+    last = blasts[-1]
+    last.guard()
+    assert len(last.ask()[1]["holdups"]["zones"]) == 100
+    last.clear(1)
+    assert last.ask()[0] == 200
+    assert must(last.blaster, "GET", last.path)["steps"] == steps
+
+    history = must(last.blaster, "GET", last.path + "/history")["items"]
+    assert [event["number"] for event in history] == list(range(1, 404))
+
+    page = must(last.blaster, "GET", "/holdups")
+    assert sum(len(blast["holdups"]["zones"]) for blast in page["items"][1:]) == 4900
+    assert must(last.blaster, "GET", f"/holdups?after={page['next']}")["items"][0]["is_clear"]
+
+
+servers = []
+try:
+    for copy, port in enumerate(PORTS):
+        settings = {**os.environ, "PORT": str(port), "ADMIN_TOKEN": ADMIN}
+        with open(f"server{copy}.log", "w") as log:
+            servers.append(subprocess.Popen([os.environ["PROGRAM"]], env=settings, stderr=log))
+        wait_until_up(copy)
+    withdrawal_wins_a_rush()
+    largest_plans()
+finally:
+    for server in servers:
+        server.terminate()
+        server.wait()
