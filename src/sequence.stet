@@ -40,11 +40,18 @@ pub fn decide(blast: Blast, person_id: Int, request: Request, now: Moment) -> Ev
     person_id == blast.supervisor.id
   }
 
+  claim if succeeds and result.max_age_seconds is not none { person_id == blast.supervisor.id }
+
   // No step is skipped, repeated or carried over from another round.
   claim if succeeds and result.kind == :step_done {
     request == :complete_step(blast.steps_done() + 1, blast.round)
       and result.step == blast.steps_done() + 1
       and blast.steps_done() < blast.step_count
+  }
+
+  // The same harm, without trusting `steps_done`.
+  claim if succeeds and result.step is some(step) and step != 1 {
+    blast.last_step is some(prior) and prior.number == step - 1 and prior.round == result.round
   }
 
   // An all-clear comes from the zone's own sentry, and was meant for this round.
