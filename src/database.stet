@@ -94,7 +94,10 @@ pub Migrations is db.Schema {
     ),
     db.step(
       "add_reports",
-      "create index event_reports on event (blast_id, zone, person_id, number) where zone is not null",
+      """
+        create index event_reports on event (blast_id, zone, person_id, number)
+          where zone is not null
+        """,
     ),
     // Nothing is slipped into the past, and a new round begins at each reset and only then.
     db_rules.on_insert(
@@ -104,7 +107,8 @@ pub Migrations is db.Schema {
         (new.number = 1 and new.round = 1 and new.kind = 'planned') or exists (
           select 1 from event prior
           where prior.blast_id = new.blast_id and prior.number = new.number - 1
-            and new.round = prior.round + case when new.kind in ('withdrew', 'reset') then 1 else 0 end)
+            and new.round = prior.round
+              + case when new.kind in ('withdrew', 'reset') then 1 else 0 end)
         """,
     ),
     // A second opinion on each grant, which shares nothing with the server's query or its rule.
@@ -115,7 +119,8 @@ pub Migrations is db.Schema {
         new.kind <> 'granted' or not exists (
           select 1 from step where step.blast_id = new.blast_id and not exists (
             select 1 from event done
-            where done.blast_id = new.blast_id and done.round = new.round and done.step = step.number))
+            where done.blast_id = new.blast_id and done.round = new.round
+              and done.step = step.number))
         """,
     ),
     db_rules.on_insert(
@@ -135,7 +140,8 @@ pub Migrations is db.Schema {
               order by e.number desc limit 1) post
             cross join lateral (
               select e.kind, e.round, e.number, e.at from event e
-              where e.blast_id = new.blast_id and e.zone = zone.number and e.person_id = post.sentry_id
+              where e.blast_id = new.blast_id and e.zone = zone.number
+                and e.person_id = post.sentry_id
               order by e.number desc limit 1) said
           ) is not true)
         """,

@@ -1,5 +1,5 @@
 #!/usr/bin/env python3
-"""Runs two copies of the built server on one database: a rush of requests, then the largest plans."""
+"""Sends a rush of requests, then the largest plans, to two built servers on one database."""
 import http.client
 import json
 import os
@@ -49,7 +49,8 @@ class Blast:
         blaster_id, self.blaster = hire(name, "blaster")
         self.sentry_id, self.sentry = hire(name, "sentry")
         self.zones, self.steps = range(1, len(zones) + 1), range(1, len(steps) + 1)
-        plan = dict(name=name, blaster_id=blaster_id, max_age_seconds=86400, zones=zones, steps=steps)
+        plan = dict(name=name, zones=zones, steps=steps)
+        plan.update(blaster_id=blaster_id, max_age_seconds=86400)
         self.path = f"/blasts/{must(self.supervisor, 'POST', '/blasts', plan)['id']}"
 
     def post(self, token, path, body=None, copy=0):
@@ -82,7 +83,8 @@ def withdrawal_wins_a_rush():
             return event["number"]
 
         def confirm(copy):
-            return send(blast.sentry, "POST", blast.path + "/zones/2/confirm", {"round": round}, copy)
+            path = blast.path + "/zones/2/confirm"
+            return send(blast.sentry, "POST", path, {"round": round}, copy)
 
         with ThreadPoolExecutor(41) as pool:
             asks = [pool.submit(blast.ask, copy) for copy in range(10)]
