@@ -19,3 +19,19 @@
    runs it, and only its blaster gets authority.
 6. The history of who said what and when is never altered.
 7. The list of hold-ups shows every zone that would stop a blast, and no other.
+
+## Other rules that a user would notice
+- An all-clear's age counts from when the server records it. One that's exactly as old as the limit
+  is still fresh.
+- Ages go by the database's clock, which is trusted. If it's set back, all-clears look younger by
+  that much, and one that's dated in the future doesn't count.
+- Zones may be confirmed before, during or after the checklist.
+- Every assignment needs a new all-clear, even if it names the same sentry.
+- A sentry may withdraw from any zone that they've ever guarded on that blast, even after it's closed.
+- A reset keeps the assignments and the age limit.
+- A blast's zones, steps, supervisor and blaster can't be changed. Close it and plan another.
+- A person's name and role can't be changed, and nobody is deleted.
+- Revoking a token doesn't take back what was said with it. If it was stolen, reset the blast.
+- A request that's refused leaves nothing in the history, except for a blaster who's denied authority.
+- Names have up to 100 characters and steps up to 300. A blast has 1 to 100 zones with different
+  names, 1 to 200 steps, and an age limit from a second to a day.

@@ -1,4 +1,89 @@
 # Blast Clearance Controller
 
-An HTTP service on Postgres that runs quarry blast checklists, and grants authority to fire only
-while every zone's all-clear is fresh. SPEC.md is the brief, and NOTES.md has the rules.
+An HTTP service on Postgres that runs quarry blast checklists. It grants authority to fire only
+while the checklist is complete and every zone has a fresh all-clear from its own sentry.
+
+Each pass through the sequence is a *round*. A withdrawal begins the next, where the checklist and
+every zone start again. A step or an all-clear names the round that it's for, so one that was still
+on its way at a withdrawal is refused. NOTES.md has the rules and the open questions.
+
+## Running it
+It needs Postgres 14 or later, and makes its own tables. Several copies can share one database.
+
+    stet release
+    export ADMIN_TOKEN=$(openssl rand -hex 16)
+    DATABASE_URL=postgres://localhost/quarry out/main &
+
+It listens on 127.0.0.1:8080, unless `HOST` and `PORT` say otherwise. If it's called by a name, put
+that in `HOSTS`. The admin can issue anyone's token, so guard `ADMIN_TOKEN` well.
+
+This takes a blast from its plan to a withdrawal, on an empty database:
+
+    get() { curl -s "127.0.0.1:${PORT:-8080}$2" -H "Authorization: Bearer $1"; echo; }
+    post() { curl -s "127.0.0.1:${PORT:-8080}$2" -H "Authorization: Bearer $1" --json "${3:-}"; echo; }
+    token() { post $ADMIN_TOKEN /people/$1/token | cut -d'"' -f4; }
+
+    post $ADMIN_TOKEN /people '{"name": "Sue", "role": "supervisor"}'
+    post $ADMIN_TOKEN /people '{"name": "Bob", "role": "blaster"}'
+    post $ADMIN_TOKEN /people '{"name": "Ann", "role": "sentry"}'
+    SUE=$(token 1) BOB=$(token 2) ANN=$(token 3)
+
+    post $SUE /blasts '{"name": "Bench 4", "blaster_id": 2, "max_age_seconds": 120,
+                        "zones": ["Haul road"], "steps": ["Siren sounded"]}'
+    post $SUE /blasts/1/zones/1/assign '{"sentry_id": 3}'
+    post $SUE /blasts/1/steps/1/complete '{"round": 1}'
+    post $ANN /blasts/1/zones/1/confirm '{"round": 1}'
+    post $BOB /blasts/1/authority         # "granted":true
+    post $ANN /blasts/1/zones/1/withdraw
+    post $BOB /blasts/1/authority         # "granted":false
+    get $SUE /holdups
+
+## Routes
+| Route | Who | Body, or what it gives |
+|-|-|-|
+| `POST /people` | The admin | `name`, and a `role` of `supervisor`, `sentry` or `blaster` |
+| `POST /people/:id/token` | The admin | Gives a new token, and ends the last. `DELETE` only ends it |
+| `POST /blasts` | A supervisor | `name`, `blaster_id`, `max_age_seconds`, `zones`, `steps` |
+| `POST /blasts/:id/zones/:zone/assign` | Its supervisor | `sentry_id` |
+| `POST /blasts/:id/limit` | Its supervisor | `max_age_seconds` |
+| `POST /blasts/:id/steps/:step/complete` | Its supervisor | `round` |
+| `POST /blasts/:id/zones/:zone/confirm` | The zone's sentry | `round` |
+| `POST /blasts/:id/zones/:zone/withdraw` | The zone's sentry, or a former one | Resets the sequence |
+| `POST /blasts/:id/reset` | Its supervisor or blaster | Resets the sequence |
+| `POST /blasts/:id/authority` | Its blaster | 200 if granted, or 409 with the hold-ups |
+| `POST /blasts/:id/close` | Its supervisor | Ends a blast that's been fired or called off |
+| `GET /holdups` | Anyone signed in | For each open blast, the zones that hold it up, their sentries and when they last reported |
+| `GET /blasts/:id` | Anyone signed in | Its round, its checklist and all of its zones |
+| `GET /blasts/:id/history` | Anyone signed in | Who said what and when, oldest first |
+| `GET /blasts`, `GET /people` | Anyone signed in | Lists |
+| `GET /healthz` | Anyone | Whether the server is ready |
+
+- **A grant is true of the moment in its reply, and no later.** Ask just before firing, and take
+  anything but a 200 as a no.
+- Zones, steps and rounds are numbered from 1.
+- A zone's `hold` is `unguarded`, `unconfirmed`, `withdrawn`, `reset`, `stale` or `future_dated`, or
+  null if it's clear.
+- A list gives `items`, and if there are more, a `next` to pass as `?after=`.
+- A write that's sent again with the same `idempotency-key` header gets its first reply. Withdrawals,
+  resets, authority and tokens ignore that header, and run each time.
+
+## How sure it is
+**Proved,** given a blast's records as the database query returns them:
+- The blaster is granted authority exactly when the blast is open, its last step is done in this
+  round, and it has zones, each with a fresh all-clear from its present sentry in this round. No
+  route records any other grant, and the authority route gives a 200 only for a recorded grant.
+- A blast is locked before its records are read for a decision, and the clock is read after them.
+- A withdrawal or a reset begins a new round, and the rules never refuse a withdrawal by one of the
+  zone's sentries.
+- A step is accepted only if it's the next, and an all-clear only from the zone's sentry. Each has
+  to name the current round.
+- Only the blast's supervisor assigns, sets the limit, does steps and closes it.
+- A blast's hold-ups have every zone that lacks a fresh all-clear, and no other.
+
+**Checked by the database on every write:** history, plans and names are never changed or deleted,
+events and rounds follow in order, and each grant has its whole checklist and all of its
+all-clears. Someone who can alter the schema could remove those checks.
+
+**Only tested:** the query that gathers the records, signing in, the replies' JSON, that fair
+requests are accepted, and that the lock makes requests take turns. The tests compare the server
+with a plain model, crash it, cut off its database, and race two real copies.
