@@ -82,6 +82,9 @@ pub fn Blast.hold_on(self, zone: Zone, now: Moment) -> Hold? {
 
 // Steps are done in order, so the latest one of this round says how many are done.
 pub fn Blast.steps_done(self) -> Int {
+  // Other claims rely on this count. A step from another round adds nothing to it.
+  claim if @last_step?.round == @round { result == @last_step?.number } else { result == 0 }
+
   if @last_step is some(step) and step.round == @round { step.number } else { 0 }
 }
 

@@ -30,11 +30,74 @@ spec fn has_guarded(blast: Blast, number: Int, person_id: Int) -> Bool {
     and found.sentries_ever.has(person_id)
 }
 
+spec fn guards_now(blast: Blast, number: Int, person_id: Int) -> Bool {
+  blast.zones.first_where(zone => zone.number == number) is some(found)
+    and found.assignment is some(assignment)
+    and assignment.sentry.id == person_id
+}
+
+// Whether the request is this person's to make.
+pub spec fn may_ask(blast: Blast, person_id: Int, request: Request) -> Bool {
+  match request {
+    :assign(_, _) | :set_limit(_) | :complete_step(_, _) | :close =>
+      person_id == blast.supervisor.id
+    :confirm(zone, _) => guards_now(blast, zone, person_id)
+    :withdraw(zone) => has_guarded(blast, zone, person_id)
+    :reset => person_id == blast.supervisor.id or person_id == blast.blaster.id
+    :ask_authority => person_id == blast.blaster.id
+  }
+}
+
+// Whether the blast can take the request as it stands, whoever makes it.
+pub spec fn is_in_turn(blast: Blast, request: Request) -> Bool {
+  match request {
+    :withdraw(_) | :ask_authority => true
+    :set_limit(_) | :reset | :close => not blast.is_closed
+    :assign(number, _) => not blast.is_closed and blast.zones.any(zone => zone.number == number)
+    :confirm(_, round) => not blast.is_closed and round == blast.round
+    :complete_step(step, round) => not blast.is_closed
+      and round == blast.round
+      and step == blast.steps_done() + 1
+      and 1 <= step <= blast.step_count
+  }
+}
+
+// Whether the event says what was asked for, and nothing more.
+pub spec fn says(event: Event, request: Request) -> Bool {
+  said = (event.kind, event.zone, event.sentry_id, event.step, event.max_age_seconds)
+  match request {
+    :assign(zone, sentry_id) => said == (:assigned, zone, sentry_id, none, none)
+    :set_limit(seconds) => said == (:limit_set, none, none, none, seconds)
+    :complete_step(step, round) =>
+      said == (:step_done, none, none, step, none) and event.round == round
+    :confirm(zone, round) => said == (:confirmed, zone, none, none, none) and event.round == round
+    :withdraw(zone) => said == (:withdrew, zone, none, none, none)
+    :reset => said == (:reset, none, none, none, none)
+    :ask_authority => said is (:granted | :denied, none, none, none, none)
+    :close => said == (:closed, none, none, none, none)
+  }
+}
+
 // Returns the event that's to follow the blast's latest.
 pub fn decide(blast: Blast, person_id: Int, request: Request, now: Moment) -> Event {
   claim if succeeds {
     result.number == blast.last_event + 1 and result.person_id == person_id and result.at == now
   }
+
+  // Every fair request is accepted, and no other, and it's recorded as it was made.
+  claim succeeds == (may_ask(blast, person_id, request) and is_in_turn(blast, request))
+  claim if succeeds { says(result, request) }
+
+  // A stranger to the blast leaves no mark on it.
+  claim if succeeds {
+    person_id == blast.supervisor.id or person_id == blast.blaster.id or any zone in blast.zones {
+      result.zone == zone.number
+        and (zone.sentries_ever.has(person_id) or zone.assignment?.sentry.id == person_id)
+    }
+  }
+
+  // Once a blast is closed, nothing is recorded that could bring it nearer to firing.
+  claim if succeeds and blast.is_closed { result.kind is :withdrew | :denied }
 
   claim if succeeds and result.kind is :assigned | :limit_set | :step_done | :closed {
     person_id == blast.supervisor.id
