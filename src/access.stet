@@ -46,6 +46,8 @@ pub check Crew { pub readonly id: Int }
 pub Crew is verbs.Caller<Text> {
   checks = ["crew"]
   fn admit(take by: SignedIn<Text>, _given: (), edit _tx: verbs.NoDatabase) -> Crew {
+    claim if succeeds { by.role != admin_rank and by.id.to_int() == result.id }
+
     if by.role == admin_rank { fail error.forbidden() }
     Crew { id: person_id(by) }
   }
@@ -56,6 +58,10 @@ pub check Supervisor { pub readonly id: Int }
 pub Supervisor is verbs.Caller<Text> {
   checks = ["supervisor"]
   fn admit(take by: SignedIn<Text>, _given: (), edit _tx: verbs.NoDatabase) -> Supervisor {
+    claim if succeeds {
+      by.role == Int(Role.supervisor) and by.id.to_int() == result.id
+    }
+
     if by.role != Int(Role.supervisor) { fail error.forbidden() }
     Supervisor { id: person_id(by) }
   }

@@ -15,6 +15,7 @@ import ./database
 import ./people
 import ./records
 import ./reports
+import ./sequence
 
 // Whatever route saves a grant, it's the blaster's, and the blast as just read could be fired.
 claim before records.append(_, id, event) inside db.change {
@@ -24,6 +25,39 @@ claim before records.append(_, id, event) inside db.change {
       and clearance.may_fire(blast, event.at)
   }
 }
+
+// Whatever route saves an event, it's in the name of whoever was let in for that request.
+claim before records.append(_, _, event) inside db.change {
+  if event.kind == :planned {
+    any access.Supervisor.admit(_, _, _) returned caller { caller.id == event.person_id }
+  } else {
+    any access.Crew.admit(_, _, _) returned caller { caller.id == event.person_id }
+  }
+}
+
+// Each event after a blast's first is what the rules decided, on its records as just read.
+claim before records.append(_, id, event) inside db.change {
+  if event.kind == :planned {
+    event.number == 1
+  } else {
+    last records.load(id: id) returned blast
+      and records.lock(id: id) returned _
+      and any sequence.decide(judged, person_id, _, _) returned decided {
+        judged == blast and person_id == event.person_id and decided == event
+      }
+  }
+}
+
+// No other code writes to the database, so no route can avoid those rules.
+claim never uses records.append except [records.act, records.add_blast]
+
+claim never uses Db.write except [
+  records.append,
+  records.add_blast,
+  people.add_person,
+  people.replace_token,
+  people.revoke_token,
+]
 
 fn add_routes(edit router: http.Router<Text>) {
   people.add_routes(edit router)

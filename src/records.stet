@@ -140,6 +140,18 @@ pub data Plan {
 
 // Returns the new blast's id.
 pub fn add_blast(edit tx: Tx, supervisor: Supervisor, plan: Plan) -> Int {
+  // Its history begins with who planned it and the limit that they chose, and nothing else.
+  claim never uses access.events except [append]
+  claim append.calls.size <= 1
+  claim if succeeds {
+    any append(_, id, event) returned _ {
+      id == result
+        and event.kind == :planned
+        and event.person_id == supervisor.id
+        and event.max_age_seconds == plan.max_age_seconds
+    }
+  }
+
   id = row.required(tx.execute_one<Int>("""
     insert into {access.blasts()} (name, supervisor_id, blaster_id)
     values ({plan.name}, {supervisor.id}, {plan.blaster_id}) returning id
@@ -181,6 +193,25 @@ pub fn act(edit tx: Tx, caller: Crew, id: Int, request: Request) -> (Event, Blas
     (any append(_, saved_to, saved) returned _ { saved_to == id and saved == result.0 })
       and (any load(_, read_from) returned loaded { read_from == id and loaded == result.1 })
       and (any now(_) returned moment { moment == result.0.at })
+  }
+
+  // It's what this caller asked for, and nothing else is saved with it.
+  claim if succeeds {
+    result.0.person_id == caller.id and sequence.says(result.0, request)
+  }
+
+  claim append.calls.size <= 1
+
+  // Only the rules or the database can refuse it.
+  claim before sequence.decide(judged, person_id, asked, _) {
+    last load(id: id) returned loaded
+      and judged == loaded
+      and person_id == caller.id
+      and asked == request
+  }
+
+  claim if fails {
+    sequence.decide failed _ or lock failed _ or load failed _ or now failed _
   }
 
   lock(edit tx, id)
