@@ -50,6 +50,16 @@ data NewBlast is Json {
 data Planned is Json { id: Int }
 
 fn plan_blast(supervisor: Supervisor, edit tx: Tx, new: NewBlast) -> Created<Planned> {
+  claim before records.add_blast(_, by, plan) {
+    by.id == supervisor.id
+      and plan.name == new.name
+      and plan.blaster_id == new.blaster_id
+      and plan.max_age_seconds == new.max_age_seconds
+      and plan.zones == new.zones
+      and plan.steps == new.steps
+      and people.has_role(id: new.blaster_id, role: :blaster) returned true
+  }
+
   if not people.has_role(edit tx, new.blaster_id, :blaster) {
     fail error.bad_request("blaster_id isn't a blaster's id", code: "not_a_blaster")
   }
@@ -65,9 +75,24 @@ fn plan_blast(supervisor: Supervisor, edit tx: Tx, new: NewBlast) -> Created<Pla
   Created(Planned { id: records.add_blast(edit tx, supervisor, plan) })
 }
 
+// Whether `event` was added to this blast's history, and says that this caller made this request.
+spec fn was_saved(event: Event, caller: Crew, id: Int, request: Request) -> Bool {
+  event.person_id == caller.id
+    and sequence.says(event, request)
+    and any records.append(_, saved_to, saved) returned _ { saved_to == id and saved == event }
+}
+
 data NewSentry is Json { sentry_id: Int }
 
 fn assign_sentry(caller: Crew, edit tx: Tx, id: Int, zone: Int, new: NewSentry) -> Created<Event> {
+  claim if succeeds {
+    was_saved(result.value, caller, id, :assign(zone, new.sentry_id))
+  }
+
+  claim before records.act(_, _, _, _) {
+    people.has_role(id: new.sentry_id, role: :sentry) returned true
+  }
+
   if not people.has_role(edit tx, new.sentry_id, :sentry) {
     fail error.bad_request("sentry_id isn't a sentry's id", code: "not_a_sentry")
   }
@@ -78,28 +103,49 @@ fn assign_sentry(caller: Crew, edit tx: Tx, id: Int, zone: Int, new: NewSentry) 
 data NewLimit is Json { max_age_seconds: AgeLimit }
 
 fn set_limit(caller: Crew, edit tx: Tx, id: Int, new: NewLimit) -> Created<Event> {
+  claim if succeeds {
+    was_saved(result.value, caller, id, :set_limit(new.max_age_seconds))
+  }
+
   record(edit tx, caller, id, :set_limit(new.max_age_seconds))
 }
 
 data InRound is Json { round: Int }
 
 fn complete_step(caller: Crew, edit tx: Tx, id: Int, step: Int, seen: InRound) -> Created<Event> {
+  claim if succeeds {
+    was_saved(result.value, caller, id, :complete_step(step, seen.round))
+  }
+
   record(edit tx, caller, id, :complete_step(step, seen.round))
 }
 
 fn confirm(caller: Crew, edit tx: Tx, id: Int, zone: Int, seen: InRound) -> Created<Event> {
+  claim if succeeds {
+    was_saved(result.value, caller, id, :confirm(zone, seen.round))
+  }
+
   record(edit tx, caller, id, :confirm(zone, seen.round))
 }
 
 fn withdraw(caller: Crew, edit tx: Tx, id: Int, zone: Int) -> Created<Event> {
+  claim if succeeds { was_saved(result.value, caller, id, :withdraw(zone)) }
+
+  // The route has no refusal of its own.
+  claim if fails { records.act failed _ }
+
   record(edit tx, caller, id, :withdraw(zone))
 }
 
 fn reset(caller: Crew, edit tx: Tx, id: Int) -> Created<Event> {
+  claim if succeeds { was_saved(result.value, caller, id, :reset) }
+
   record(edit tx, caller, id, :reset)
 }
 
 fn close(caller: Crew, edit tx: Tx, id: Int) -> Created<Event> {
+  claim if succeeds { was_saved(result.value, caller, id, :close) }
+
   record(edit tx, caller, id, :close)
 }
 
