@@ -35,6 +35,18 @@ test "only the blast's own blaster gets authority" {
   })
 }
 
+test "a closed blast's answer is a no in its status, its body and its history" {
+  with_server(() => {
+    site = guarded_site()
+    site.clear()
+    _ = site.close()
+    denied = site.ask()
+    expect denied.status() == 409 and denied.json_at("granted") == "false"
+    expect denied.text_at("event.kind") == "denied"
+    expect test_db.rows("select kind from event where person_id = 2") == [["denied"]]
+  })
+}
+
 test "freshness is judged at each asking, against the limit at that time" {
   with_server(() => {
     site = guarded_site()

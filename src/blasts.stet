@@ -5,7 +5,7 @@ import server/db { Tx }
 import server/http { Created }
 import server/verbs { Verbs }
 import ./access { Crew, Supervisor }
-import ./clearance { AgeLimit, Blast }
+import ./clearance { AgeLimit, Blast, may_fire }
 import ./events { Event }
 import ./people { Name }
 import ./records { Plan }
@@ -156,6 +156,24 @@ fn ask_authority(caller: Crew, edit tx: Tx, id: Int) -> http.Response {
   claim if succeeds and result.status != 409 {
     any records.act(_, _, _, _) returned acted { acted.0.kind == :granted }
   }
+
+  // The status and the body both give the decision that was saved for this request.
+  claim if succeeds {
+    result.bytes() is some(sent) and any answer: Answer {
+      json.spells(sent, answer)
+        and was_saved(answer.event, caller, id, :ask_authority)
+        and answer.granted == (answer.event.kind == :granted)
+        and result.status == if answer.granted { 200 } else { 409 }
+        and any records.load(_, read_from) returned blast {
+          read_from == id
+            and answer.granted == may_fire(blast, answer.event.at)
+            and answer.is_closed == blast.is_closed
+        }
+    }
+  }
+
+  // A "no" isn't rolled back, as other refusals are.
+  claim if succeeds and result.status == 409 { result.is_saved_refusal }
 
   (event, blast) = act(edit tx, caller, id, :ask_authority)
   granted = event.kind == :granted
