@@ -168,6 +168,7 @@ fn ask_authority(caller: Crew, edit tx: Tx, id: Int) -> http.Response {
           read_from == id
             and answer.granted == may_fire(blast, answer.event.at)
             and answer.is_closed == blast.is_closed
+            and reports.lists_holdups(answer.holdups, blast, answer.event.at)
         }
     }
   }

@@ -61,9 +61,26 @@ pub spec fn may_fire(blast: Blast, now: Moment) -> Bool {
     and every zone in blast.zones { has_fresh_all_clear(blast, zone, now) }
 }
 
+// Whether it's a true reason to give. Several may be.
+pub spec fn is_true_of(hold: Hold, blast: Blast, zone: Zone, now: Moment) -> Bool {
+  match hold {
+    :unguarded => zone.assignment is none
+    :unconfirmed => zone.assignment is some(assignment)
+      and not (zone.last_report is some(report)
+        and report.sentry_id == assignment.sentry.id
+        and report.event > assignment.event)
+    :withdrawn => zone.last_report is some(report) and report.word == :withdrew
+    :reset => zone.last_report is some(report) and report.round != blast.round
+    :stale => zone.last_report is some(report)
+      and now.micros() - report.at.micros() > blast.max_age_seconds * 1_000_000
+    :future_dated => zone.last_report is some(report) and report.at.micros() > now.micros()
+  }
+}
+
 // Returns none if the zone is clear.
 pub fn Blast.hold_on(self, zone: Zone, now: Moment) -> Hold? {
   claim (result is none) == has_fresh_all_clear(self, zone, now)
+  claim if result is some(hold) { is_true_of(hold, self, zone, now) }
 
   assignment = zone.assignment else return :unguarded
   report = zone.last_report else return :unconfirmed

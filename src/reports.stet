@@ -4,7 +4,7 @@ import server/db { Page, Tx }
 import server/http { SignedIn }
 import server/owned
 import server/verbs { Verbs }
-import ./clearance { Blast, Hold, Person, Zone, has_fresh_all_clear }
+import ./clearance { Blast, Hold, Person, Zone, has_fresh_all_clear, is_true_of, may_fire }
 import ./records
 
 pub fn add_routes(edit router: http.Router<Text>) {
@@ -44,17 +44,26 @@ spec fn shows(view: ZoneView, zone: Zone) -> Bool {
     and view.last_reported_at == zone.last_report?.at
 }
 
-pub fn holdups(blast: Blast, now: Moment) -> Holdups {
-  // It lists every zone that would stop the blast, and no other.
-  claim every zone in blast.zones {
-    has_fresh_all_clear(blast, zone, now) or any view in result.zones { shows(view, zone) }
-  }
+spec fn explains(view: ZoneView, blast: Blast, zone: Zone, now: Moment) -> Bool {
+  shows(view, zone)
+    and (view.hold is none) == has_fresh_all_clear(blast, zone, now)
+    and if view.hold is some(hold) { is_true_of(hold, blast, zone, now) }
+}
 
-  claim every view in result.zones {
-    any zone in blast.zones {
-      shows(view, zone) and not has_fresh_all_clear(blast, zone, now)
+// Whether it has every zone that would stop the blast, each with a true reason, and no other.
+pub spec fn lists_holdups(listed: Holdups, blast: Blast, now: Moment) -> Bool {
+  listed.steps_done == blast.steps_done()
+    and listed.step_count == blast.step_count
+    and (every zone in blast.zones {
+      has_fresh_all_clear(blast, zone, now) or any view in listed.zones { shows(view, zone) }
+    })
+    and every view in listed.zones {
+      view.hold is not none and any zone in blast.zones { explains(view, blast, zone, now) }
     }
-  }
+}
+
+pub fn holdups(blast: Blast, now: Moment) -> Holdups {
+  claim lists_holdups(result, blast, now)
 
   Holdups {
     steps_done: blast.steps_done(),
@@ -74,7 +83,28 @@ data HeldBlast is Json {
   holdups: Holdups,
 }
 
+spec fn reports_on(item: HeldBlast, blast: Blast, now: Moment) -> Bool {
+  item.id == blast.id
+    and item.round == blast.round
+    and item.as_of == now
+    and item.is_clear == may_fire(blast, now)
+    and lists_holdups(item.holdups, blast, now)
+}
+
 fn list_holdups(_: SignedIn<Text>, edit tx: Tx, paging: owned.Wanted<50>) -> Page<HeldBlast> {
+  claim before records.now(_) { records.load_open returned _ }
+
+  // Every blast that was read is listed, and judged at the time that was read after it.
+  claim if succeeds {
+    any records.load_open(_, _) returned page {
+      result.next == page.next
+        and result.items.size == page.items.size
+        and any records.now(_) returned now {
+          every at, item in result.items { reports_on(item, page.items[at], now) }
+        }
+    }
+  }
+
   page = records.load_open(edit tx, paging.page())
   now = records.now(edit tx)
   items = page.items.map(blast => HeldBlast {
@@ -109,6 +139,19 @@ data BlastView is Json {
 }
 
 fn show_blast(_: SignedIn<Text>, edit tx: Tx, id: Int) -> BlastView {
+  claim before records.now(_) { records.load returned _ }
+
+  // It's judged as a request for authority would be, at the time that was read after it.
+  claim if succeeds {
+    records.now returned result.as_of and any records.load(_, read_from) returned blast {
+      read_from == id
+        and result.round == blast.round
+        and result.is_clear == may_fire(blast, result.as_of)
+        and result.zones.size == blast.zones.size
+        and every at, view in result.zones { explains(view, blast, blast.zones[at], result.as_of) }
+    }
+  }
+
   blast = records.load(edit tx, id)
   steps = records.step_titles(edit tx, id)
   now = records.now(edit tx)
