@@ -150,5 +150,40 @@ pub Migrations is db.Schema {
       "add_closing",
       "create unique index blast_closed_once on event (blast_id) where kind = 'closed'",
     ),
+    // A foreign key isn't enough, since it lets one statement put a new row in an old one's place.
+    db_rules.on_delete("person_is_kept", "person", "false"),
+    db_rules.on_update("person_keeps_their_id", "person", "new.id = old.id"),
+    db_rules.on_delete("blast_is_kept", "blast", "false"),
+
+    // A plan is saved whole, in one transaction, and its first event seals it.
+    db_rules.on_insert(
+      "blast_is_planned_in_full",
+      "blast",
+      """
+        exists (select 1 from zone where zone.blast_id = new.id)
+          and exists (select 1 from step where step.blast_id = new.id)
+          and exists (select 1 from event where event.blast_id = new.id)
+        """,
+    ),
+    // A rule can't say this, since it's checked at the commit, when even a new plan has its event.
+    // It looks for the blast too, in case another transaction is just about to commit that.
+    db.step(
+      "seal_plans",
+      """
+        create function refuse_addition() returns trigger language plpgsql as '
+          begin
+            if not exists (
+              select 1 from blast where blast.id = new.blast_id
+                and not exists (select 1 from event where event.blast_id = new.blast_id))
+            then raise exception ''a plan is never added to'';
+            end if;
+            return new;
+          end';
+        create trigger zones_are_sealed before insert on zone
+          for each row execute function refuse_addition();
+        create trigger steps_are_sealed before insert on step
+          for each row execute function refuse_addition()
+        """,
+    ),
   ]
 }

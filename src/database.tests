@@ -7,12 +7,26 @@ import ./scenes { guarded_site, planned_site, with_server }
 
 with scenarios
 
-fn is_refused(statement: Sql) -> Bool {
+// Sends them in one transaction, and returns why it was refused.
+fn refusal(statements: [Sql]) -> Text? {
   with db.Pool = db.new_pool(), db.Db = test_db.of_scene() {
-    _ = db.execute(db.unchecked(statement)) catch _ { return true }
+    db.transaction(tx => {
+      for statement in statements { tx.execute(db.unchecked(statement)) }
+    }) catch e {
+      // It has to come from a constraint or a trigger, and not from a slip in the statement.
+      // P0001 is our own triggers' code, and a rule refuses a truncate with 55000.
+      expect e.code.starts_with("23") or e.code == "P0001" or e.code == "55000"
+      return "{e.reason}"
+    }
   }
 
-  false
+  none
+}
+
+fn is_refused(statement: Sql) -> Bool { refusal([statement]) is not none }
+
+fn breaks(rule: Str, statements: [Sql]) -> Bool {
+  refusal(statements) == "it broke the rule {rule}"
 }
 
 test "the history says who planned a blast, and when" {
@@ -44,6 +58,54 @@ test "the database refuses to alter history" {
     expect is_refused("update step set title = 'Nothing'")
     expect is_refused("delete from step")
     expect site.history().body == before
+  })
+}
+
+test "the database refuses to add to a plan" {
+  with_server(() => {
+    site = planned_site()
+    expect is_refused("insert into zone values (1, 3, 'Added later')")
+    expect is_refused("insert into step values (1, 3, 'Added later')")
+    expect site.show().int_at("zones.size") == 2 and site.show().int_at("steps.size") == 2
+  })
+}
+
+test "the database refuses a blast that isn't planned in full" {
+  with_server(() => {
+    _ = planned_site()
+    blast: Sql = "insert into blast values (2, 'Bench 5', 1, 2)"
+    zone: Sql = "insert into zone values (2, 1, 'Gate')"
+    step: Sql = "insert into step values (2, 1, 'Siren sounded')"
+    planned: Sql = "insert into event values (2, 1, 1, now(), 1, 'planned', 60)"
+    expect breaks("blast_is_planned_in_full", [blast, step, planned])
+    expect breaks("blast_is_planned_in_full", [blast, zone, planned])
+    expect breaks("blast_is_planned_in_full", [blast, zone, step])
+    expect refusal([blast, zone, step, planned]) is none
+  })
+}
+
+test "the database keeps every person, even one with no events" {
+  with_server(() => {
+    _ = planned_site()
+    expect is_refused("delete from person where name = 'Cy'")
+    expect is_refused("update person set id = 99 where name = 'Cy'")
+    expect is_refused("update person set role = 'blaster' where name = 'Cy'")
+  })
+}
+
+// A foreign key allows these, since its row is there again by the end of the statement.
+test "the database refuses to swap a person or a blast for another with the same id" {
+  with_server(() => {
+    _ = planned_site()
+    expect is_refused("""
+      with gone as (delete from person where name = 'Sue' returning id, role)
+      insert into person select id, 'Someone else', role from gone
+      """)
+
+    expect is_refused("""
+      with gone as (delete from blast returning id, name, supervisor_id)
+      insert into blast select id, name || ' again', supervisor_id, 2 from gone
+      """)
   })
 }
 
