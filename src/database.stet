@@ -185,5 +185,35 @@ pub Migrations is db.Schema {
           for each row execute function refuse_addition()
         """,
     ),
+    // A withdrawal or a reset can only stop a blast, so those aren't checked. Nor is an all-clear,
+    // since a grant only counts one from the zone's own sentry.
+    db_rules.on_insert(
+      "event_is_in_the_right_name",
+      "event",
+      """
+        exists (
+          select 1 from blast where blast.id = new.blast_id
+            and (new.kind not in ('granted', 'denied') or new.person_id = blast.blaster_id)
+            and (new.person_id = blast.supervisor_id or (new.max_age_seconds is null
+              and new.kind not in ('planned', 'assigned', 'limit_set', 'step_done', 'closed'))))
+        """,
+    ),
+    db_rules.on_insert(
+      "grant_is_for_an_open_blast",
+      "event",
+      """
+        new.kind <> 'granted' or not exists (
+          select 1 from event e where e.blast_id = new.blast_id and e.kind = 'closed')
+        """,
+    ),
+    // The other rules go by a grant's own time, and by the events that there are at its commit.
+    db_rules.on_insert(
+      "grant_is_made_now",
+      "event",
+      """
+        new.kind <> 'granted' or (new.at >= now() and not exists (
+          select 1 from event e where e.blast_id = new.blast_id and e.number > new.number))
+        """,
+    ),
   ]
 }

@@ -129,20 +129,76 @@ test "the database refuses a grant that hasn't been earned" {
   with_server(() => {
     site = guarded_site()
     _ = (site.complete(1), site.confirm(1, site.ann), site.confirm(2, site.cy))
-    expect is_refused(forged_grant)
+    expect breaks("grant_follows_the_checklist", [forged_grant])
     _ = site.complete(2)
     expect not is_refused(forged_grant)
 
     scenarios.move_clock(61s)
     _ = site.confirm(1, site.ann)
-    expect is_refused(forged_grant)
+    expect breaks("grant_follows_every_all_clear", [forged_grant])
     _ = (site.confirm(2, site.cy), site.assign(2, site.cy))
-    expect is_refused(forged_grant)
+    expect breaks("grant_follows_every_all_clear", [forged_grant])
 
     _ = (site.confirm(2, site.cy), site.withdraw(1, site.ann))
     _ = (site.complete(1, round: 2), site.complete(2, round: 2), site.confirm(1, site.ann, 2))
-    expect is_refused(forged_grant)
+    expect breaks("grant_follows_every_all_clear", [forged_grant])
     _ = site.confirm(2, site.cy, round: 2)
     expect not is_refused(forged_grant)
+  })
+}
+
+const grant_by_sentry: Sql = """
+  insert into event (blast_id, number, round, at, person_id, kind)
+  select 1, max(number) + 1, max(round), now(), 3, 'granted' from event
+  """
+
+test "the database refuses a grant in anyone's name but the blaster's, or on a closed blast" {
+  with_server(() => {
+    site = guarded_site()
+    site.clear()
+    expect breaks("event_is_in_the_right_name", [grant_by_sentry])
+    expect not is_refused(forged_grant)
+    _ = site.close()
+    expect breaks("grant_is_for_an_open_blast", [forged_grant])
+  })
+}
+
+test "the database refuses a grant that's dated back to when the all-clears were fresh" {
+  with_server(() => {
+    guarded_site().clear()
+    scenarios.move_clock(61s)
+    backdated: Sql = "insert into event values (1, 8, 1, now() - interval '30s', 2, 'granted')"
+    expect breaks("grant_is_made_now", [backdated])
+  })
+}
+
+test "the database refuses a grant that's only earned by what comes after it" {
+  with_server(() => {
+    site = guarded_site()
+    _ = (site.complete(1), site.confirm(1, site.ann), site.confirm(2, site.cy))
+    last_step: Sql = """
+      insert into event (blast_id, number, round, at, person_id, kind, step)
+      select 1, max(number) + 1, 1, now(), 1, 'step_done', 2 from event
+      """
+
+    expect breaks("grant_is_made_now", [forged_grant, last_step])
+    expect refusal([last_step, forged_grant]) is none
+  })
+}
+
+test "the database refuses the supervisor's part in anyone else's name" {
+  with_server(() => {
+    _ = planned_site()
+
+    // The columns after the kind are the limit, the zone, the sentry and the step.
+    by_bob: List<Sql> = [
+      "insert into event values (1, 2, 1, now(), 2, 'limit_set', 600)",
+      "insert into event values (1, 2, 1, now(), 2, 'denied', 600)",
+      "insert into event values (1, 2, 1, now(), 2, 'assigned', null, 1, 3)",
+      "insert into event values (1, 2, 1, now(), 2, 'step_done', null, null, null, 1)",
+      "insert into event values (1, 2, 1, now(), 2, 'closed')",
+    ]
+
+    for statement in by_bob { expect breaks("event_is_in_the_right_name", [statement]) }
   })
 }
