@@ -83,7 +83,7 @@ test "nobody but the blast's own supervisor runs it" {
     site = planned_site()
     others = [hire("Sam", "supervisor").client, site.bob.client, site.ann.client, admin()]
     for client in others {
-      usurped = Site { ..copy site, sue: scenes.Worker { id: 0, client } }
+      usurped = Site { ..copy site, sue: scenes.Worker { id: 0, name: "", client } }
       expect usurped.assign(1, site.ann).status() == 403
       expect usurped.set_limit(600).status() == 403
       expect usurped.complete(1).status() == 403

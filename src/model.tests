@@ -1,118 +1,292 @@
-// Runs generated shifts on the server and on a plain model that's written from the spec alone. The
-// model has no rounds or history. It just forgets whatever no longer counts.
-import server/scenarios { kill, move_clock, start }
-import ./scenes { Site, Worker, guarded_site, with_server }
+// Runs generated shifts on the server and on a plain model that's written from SPEC.md and NOTES.md
+// alone. The model doesn't search a history. It just crosses out whatever no longer counts.
+import server/scenarios { Reply, kill, move_clock, start }
+import ./scenes { Site, Worker, hire, plan_body, planned_site, with_server }
 
 with scenarios
 
+// Sue and Bob run the first blast, and Sam and Bea the second. The sentries work on both.
 type Sentry = ann | cy
 type Post = road | path
+type Asker = supervisor | blaster | sentry | other_supervisor | other_blaster
 
-type Action =
+type Move =
   | assign(Post, Sentry)
   | confirm(Post, Sentry)
   | confirm_late(Post, Sentry)  // It was sent before the latest reset.
   | withdraw(Post, Sentry)
   | complete(is_second: Bool)
   | set_limit(is_short: Bool)
-  | pause
+  | reset(Asker)
+  | close(Asker)
   | redo_checklist
   | all_confirm
-  | crash
 
-type Actions = List<Action> where it.size <= 12
+type Action = on_first(Move) | on_second(Move) | on_both(Move) | pause | set_clock_back | crash
 
-data ModelZone { sentry: Sentry, former: List<Sentry> = [], age: Int? = 0 }
+type Actions = List<Action> where it.size <= 16
 
+// What a zone's sentry has said since they were posted there.
+type Word = silent | clear(age: Int) | crossed_out | withdrew
+
+data ModelZone {
+  sentry: Sentry?,
+  word: Word = :silent,
+  ever_posted: List<Sentry> = [],
+  reported_at: Map<Sentry, Text> = Map(),  // as JSON
+}
+
+fn ModelZone.hold(self, limit: Int) -> Str? {
+  if @sentry is none { return "unguarded" }
+  match @word {
+    :silent => "unconfirmed"
+    :crossed_out => "reset"
+    :withdrew => "withdrawn"
+    :clear(age) if age < 0 => "future_dated"
+    :clear(age) if age > limit => "stale"
+    :clear(_) => none
+  }
+}
+
+// One blast. Its methods send a request, and check the reply against the model.
 data Model {
-  zones: List<ModelZone> = [ModelZone { sentry: :ann }, ModelZone { sentry: :cy }],
-  steps_done: Int = 2,
+  site: Site,
+  other_site: Site,
+  zones: List<ModelZone> = [ModelZone { sentry: none }, ModelZone { sentry: none }],
+  step_count: Int,
+  steps_done: Int = 0,
   limit: Int = 60,
   resets: Int = 0,
+  is_closed: Bool = false,
+  history: Text,  // as JSON, without the closing bracket
 }
 
-fn Model.holding(self) -> List<Int> {
-  [1, 2].filter(number => not (@zones[number - 1].age is some(age) and age <= @limit))
+fn Model.new(site: Site, other_site: Site, step_count: Int) -> Model {
+  history = site.history().json_at("items")
+  Model { site, other_site, step_count, history: history.trim_suffix("]") }
 }
 
-fn worker(site: Site, sentry: Sentry) -> Worker {
-  if sentry == :ann { site.ann } else { site.cy }
+fn Model.worker(self, sentry: Sentry) -> Worker {
+  if sentry == :ann { @site.ann } else { @site.cy }
 }
 
-fn Model.play(edit self, site: Site, action: Action) {
-  round = @resets + 1
-  match action {
+fn Model.asker(self, asker: Asker) -> Worker {
+  match asker {
+    :supervisor => @site.sue
+    :blaster => @site.bob
+    :sentry => @site.ann
+    :other_supervisor => @other_site.sue
+    :other_blaster => @other_site.bob
+  }
+}
+
+fn Model.add_to_history(edit self, event: Str, by: Worker) {
+  expect event.contains("\"person_id\":{by.id},")
+  @history += ",{event.trim_suffix("}")},\"person_name\":\"{by.name}\"}"
+}
+
+// Expects this status, unless the blast is closed. Returns whether the request was accepted.
+fn Model.expects(edit self, reply: Reply, by: Worker, status: Int) -> Bool {
+  expect reply.status() == if @is_closed { 409 } else { status }
+  if reply.status() == 201 { @add_to_history(reply.body, by) }
+  reply.status() == 201
+}
+
+fn Model.start_again(edit self) {
+  @resets += 1
+  @steps_done = 0
+  for edit zone in @zones {
+    if zone.word is :clear(_) { zone.word = :crossed_out }
+  }
+}
+
+fn Model.play(edit self, move: Move) {
+  (site, round) = (copy @site, @resets + 1)
+  match move {
     :assign(post, sentry) => {
-      expect site.assign(Int(post) + 1, worker(site, sentry)).status() == 201
+      if not @expects(site.assign(Int(post) + 1, @worker(sentry)), site.sue, 201) { return }
       edit zone = @zones[Int(post)]
-      zone = ModelZone { sentry, former: zone.former + [zone.sentry], age: none }
+      zone.sentry = sentry
+      zone.word = :silent
+      zone.ever_posted.push(sentry)
     }
     :confirm(post, sentry) => {
+      reply = site.confirm(Int(post) + 1, @worker(sentry), round)
       is_own = @zones[Int(post)].sentry == sentry
-      status = site.confirm(Int(post) + 1, worker(site, sentry), round).status()
-      expect status == if is_own { 201 } else { 403 }
-      if is_own { @zones[Int(post)].age = 0 }
+      if not @expects(reply, @worker(sentry), if is_own { 201 } else { 403 }) { return }
+      @zones[Int(post)].word = :clear(0)
+      @zones[Int(post)].reported_at[sentry] = reply.json_at("at")
     }
     :confirm_late(post, sentry) => {
-      status = site.confirm(Int(post) + 1, worker(site, sentry), round - 1).status()
-      expect status == if @zones[Int(post)].sentry == sentry { 409 } else { 403 }
+      reply = site.confirm(Int(post) + 1, @worker(sentry), round - 1)
+      is_own = @zones[Int(post)].sentry == sentry
+      _ = @expects(reply, @worker(sentry), if is_own { 409 } else { 403 })
     }
+    // It makes no difference whether the blast is closed.
     :withdraw(post, sentry) => {
-      may = @zones[Int(post)].sentry == sentry or @zones[Int(post)].former.has(sentry)
-      status = site.withdraw(Int(post) + 1, worker(site, sentry)).status()
-      expect status == if may { 201 } else { 403 }
+      reply = site.withdraw(Int(post) + 1, @worker(sentry))
+      may = @zones[Int(post)].ever_posted.has(sentry)
+      expect reply.status() == if may { 201 } else { 403 }
       if not may { return }
-      @resets += 1
-      @steps_done = 0
-      for edit zone in @zones { zone.age = none }
+      @add_to_history(reply.body, @worker(sentry))
+      @start_again()
+      edit zone = @zones[Int(post)]
+      zone.reported_at[sentry] = reply.json_at("at")
+      if zone.sentry == sentry { zone.word = :withdrew }
     }
     :complete(is_second) => {
       step = if is_second { 2 } else { 1 }
-      is_next = step == @steps_done + 1
-      expect site.complete(step, round).status() == if is_next { 201 } else { 409 }
-      if is_next { @steps_done = step }
+      status = if step > @step_count { 404 } else if step == @steps_done + 1 { 201 } else { 409 }
+      if @expects(site.complete(step, round), site.sue, status) { @steps_done = step }
     }
     :set_limit(is_short) => {
-      @limit = if is_short { 30 } else { 60 }
-      expect site.set_limit(@limit).status() == 201
+      limit = if is_short { 30 } else { 60 }
+      if @expects(site.set_limit(limit), site.sue, 201) { @limit = limit }
     }
-    // These never add up to near a limit, so the time that the requests take doesn't matter.
-    :pause => {
-      move_clock(35s)
-      for edit zone in @zones { zone.age = zone.age.map(age => age + 35) }
+    :reset(asker) => {
+      status = if asker is :supervisor | :blaster { 201 } else { 403 }
+      if @expects(site.reset(@asker(asker)), @asker(asker), status) { @start_again() }
     }
-    :redo_checklist => for is_second in [false, true] { @play(site, :complete(is_second)) }
-    :all_confirm => for post in Post.all { @play(site, :confirm(post, @zones[Int(post)].sentry)) }
-    :crash => {
-      kill()
-      start([])
+    :close(asker) => {
+      reply = @asker(asker).client.post("{site.path}/close", "")
+      status = if asker == :supervisor { 201 } else { 403 }
+      if @expects(reply, @asker(asker), status) { @is_closed = true }
+    }
+    :redo_checklist => for is_second in [false, true] { @play(:complete(is_second)) }
+    :all_confirm => for post in Post.all {
+      @play(:confirm(post, @zones[Int(post)].sentry else :ann))
+    }
+  }
+}
+
+fn Model.pass_time(edit self, seconds: Int) {
+  for edit zone in @zones {
+    if zone.word is :clear(age) { zone.word = :clear(age + seconds) }
+  }
+}
+
+fn Model.is_clear(self) -> Bool {
+  not @is_closed and @steps_done == @step_count and @zones.all(zone => zone.hold(@limit) is none)
+}
+
+// The whole JSON of its hold-ups.
+fn Model.holdups(self) -> Text {
+  var listed = List<Text>()
+  for at, zone in @zones {
+    hold = zone.hold(@limit) else continue
+    var sentry = "null", reported_at = "null"
+    if zone.sentry is some(posted) {
+      sentry = "\{\"id\":{@worker(posted).id},\"name\":\"{@worker(posted).name}\"}"
+      reported_at = zone.reported_at.get(posted) else "null"
+    }
+
+    name = if at == 0 { "Haul road" } else { "Footpath" }
+    listed.push(
+      "\{\"number\":{at + 1},\"name\":\"{name}\",\"sentry\":{sentry},"
+        + "\"last_reported_at\":{reported_at},\"hold\":\"{hold}\"}"
+    )
+  }
+
+  "\{\"steps_done\":{@steps_done},\"step_count\":{@step_count},\"zones\":[{listed.join(",")}]}"
+}
+
+fn Model.compare(edit self) {
+  answer = @site.ask()
+  expect answer.status() == if @is_clear() { 200 } else { 409 }
+  expect answer.json_at("granted") == "{@is_clear()}"
+  expect answer.json_at("is_closed") == "{@is_closed}"
+  expect answer.json_at("holdups") == @holdups()
+  @add_to_history(answer.json_at("event"), @site.bob)
+
+  // The history has just what it had at first, and each event that a reply has shown since.
+  expect @site.history().json_at("items") == "{@history}]"
+}
+
+// The first blast is clear to fire. The second has its only step done, and one zone guarded.
+fn begin_shift() -> List<Model> {
+  site = planned_site()
+  (sam, bea) = (hire("Sam", "supervisor"), hire("Bea", "blaster"))
+  id = sam.client.post("/blasts", plan_body(bea.id, steps: ["Siren sounded"])).int_at("id")
+  other = Site { ..copy site, path: "/blasts/{id}", sue: sam, bob: bea }
+
+  var first = Model(site, other, step_count: 2), second = Model(other, site, step_count: 1)
+  for move in [Move.assign(:road, :ann), :assign(:path, :cy), :redo_checklist, :all_confirm] {
+    first.play(move)
+  }
+
+  for move in [Move.assign(:road, :ann), :redo_checklist] { second.play(move) }
+  [first, second]
+}
+
+fn run_shift(actions: [Action]) {
+  var models = begin_shift()
+  for action in actions {
+    match action {
+      :on_first(move) => models[0].play(move)
+      :on_second(move) => models[1].play(move)
+      :on_both(move) => for edit model in models { model.play(move) }
+
+      // These never add up to near a limit, so the time that the requests take doesn't matter.
+      :pause | :set_clock_back => {
+        seconds = if action is :pause { 35 } else { -35 }
+        move_clock(Duration.from_seconds(seconds))
+        for edit model in models { model.pass_time(seconds) }
+      }
+      :crash => {
+        kill()
+        start([])
+      }
+    }
+
+    for edit model in models { model.compare() }
+
+    (listed, open) = (models[0].site.cy.client.get("/holdups"), models.filter(m => not m.is_closed))
+    expect listed.int_at("items.size") == open.size
+    for at, model in open {
+      expect "/blasts/{listed.int_at("items.{at}.id")}" == model.site.path
+      expect listed.int_at("items.{at}.round") == model.resets + 1
+      expect listed.json_at("items.{at}.is_clear") == "{model.is_clear()}"
+      expect listed.json_at("items.{at}.holdups") == model.holdups()
     }
   }
 }
 
 test "the server agrees with a plain model" (actions: Actions) {
   set_time_limit(5m)
-  with_server(() => {
-    site = guarded_site()
-    site.clear()
-    var model = Model {}, history = site.history().json_at("items")
-    for action in actions {
-      model.play(site, action)
-      holding = model.holding()
-      expect site.ask().status() == if model.steps_done == 2 and holding == [] { 200 } else { 409 }
+  with_server(() => run_shift(actions))
+}
 
-      listed = site.sue.client.get("/holdups")
-      expect listed.int_at("items.0.holdups.zones.size") == holding.size
-      for at, number in holding {
-        zone = "items.0.holdups.zones.{at}"
-        expect listed.int_at("{zone}.number") == number
-        expect listed.int_at("{zone}.sentry.id") == worker(site, model.zones[number - 1].sentry).id
-      }
-
-      // The history only grows at its end.
-      later = site.history().json_at("items")
-      expect later.starts_with(history.trim_suffix("]"))
-      history = later
-    }
-  })
+// A generated shift is seldom long enough to bring a blast back to clear, or to give every reason.
+test "the server agrees with the model through a long shift" {
+  with_server(() => run_shift([
+    :on_second(:assign(:path, :cy)),
+    :on_second(:all_confirm),
+    :on_second(:set_limit(is_short: true)),
+    :pause,
+    :on_first(:confirm(:road, :ann)),
+    :set_clock_back,
+    :pause,
+    :pause,
+    :on_both(:all_confirm),
+    :on_first(:reset(:other_blaster)),
+    :on_first(:reset(:blaster)),
+    :on_first(:confirm_late(:road, :ann)),
+    :on_first(:all_confirm),
+    :on_first(:complete(is_second: true)),
+    :on_first(:redo_checklist),
+    :on_second(:assign(:road, :cy)),
+    :on_first(:withdraw(:road, :cy)),
+    :on_second(:confirm(:road, :cy)),
+    :on_second(:withdraw(:road, :ann)),
+    :on_second(:assign(:road, :ann)),
+    :on_second(:withdraw(:path, :cy)),
+    :on_second(:reset(:supervisor)),
+    :crash,
+    :on_second(:redo_checklist),
+    :on_second(:all_confirm),
+    :on_first(:close(:blaster)),
+    :on_first(:close(:supervisor)),
+    :on_both(:reset(:blaster)),
+    :on_both(:withdraw(:road, :ann)),
+  ]))
 }

@@ -19,12 +19,16 @@ pub fn with_token(name: Str, token: Str) -> TestClient {
 
 pub fn admin() -> TestClient { with_token("admin", admin_token) }
 
-pub data Worker { id: Int, client: TestClient }
+pub data Worker { id: Int, name: Text, client: TestClient }
 
 pub fn hire(name: Str, role: Str) -> Worker {
   body = json.object().text("name", name).text("role", role).finish()
   id = admin().post("/people", body).int_at("id")
-  Worker { id, client: with_token(name, admin().post("/people/{id}/token", "").text_at("token")) }
+  Worker {
+    id,
+    name,
+    client: with_token(name, admin().post("/people/{id}/token", "").text_at("token")),
+  }
 }
 
 // A blast and its crew. Sue supervises it, Bob fires it, and Ann and Cy are sentries.
@@ -107,7 +111,7 @@ pub fn Site.is_clear(self) -> Bool { @show().json_at("is_clear") == "true" }
 
 // The same person, sending one idempotency key with every request.
 pub fn Worker.with_key(self, key: Str) -> Worker {
-  Worker { id: @id, client: @client.with_header("idempotency-key", key) }
+  Worker { id: @id, name: @name, client: @client.with_header("idempotency-key", key) }
 }
 
 pub fn Site.ask(self) -> Reply { @bob.client.post("{@path}/authority", "") }
