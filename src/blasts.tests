@@ -199,6 +199,16 @@ test "the supervisor and the blaster can reset the sequence too" {
   })
 }
 
+test "a reset runs each time, even with an idempotency key that's been used" {
+  with_server(() => {
+    site = guarded_site()
+    bob = site.bob.with_key("always the same")
+    expect site.reset(bob).int_at("round") == 2
+    site.clear(round: 2)
+    expect site.reset(bob).int_at("round") == 3 and not site.is_clear()
+  })
+}
+
 test "a closed blast is never fired, and leaves the hold-ups but not the records" {
   with_server(() => {
     (site, _) = (guarded_site(), guarded_site())

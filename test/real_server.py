@@ -1,5 +1,5 @@
 #!/usr/bin/env python3
-"""Sends a rush of requests, then the largest plans, to two built servers on one database."""
+"""Tries two built servers on one database with a rush, the largest plans and a held lock."""
 import http.client
 import json
 import os
@@ -7,6 +7,7 @@ import secrets
 import subprocess
 import time
 from concurrent.futures import ThreadPoolExecutor
+from contextlib import contextmanager
 
 ADMIN = secrets.token_hex(16)
 PORTS = [int(os.environ["PORT"]), int(os.environ["PORT"]) + 1]
@@ -51,7 +52,8 @@ class Blast:
         self.zones, self.steps = range(1, len(zones) + 1), range(1, len(steps) + 1)
         plan = dict(name=name, zones=zones, steps=steps)
         plan.update(blaster_id=blaster_id, max_age_seconds=86400)
-        self.path = f"/blasts/{must(self.supervisor, 'POST', '/blasts', plan)['id']}"
+        self.id = must(self.supervisor, "POST", "/blasts", plan)["id"]
+        self.path = f"/blasts/{self.id}"
 
     def post(self, token, path, body=None, copy=0):
         return must(token, "POST", self.path + path, body, copy=copy)
@@ -121,6 +123,64 @@ def largest_plans():
     assert must(last.blaster, "GET", f"/holdups?after={page['next']}")["items"][0]["is_clear"]
 
 
+@contextmanager
+def locked(blast):
+    """Holds the blast's lock. Gives a function that returns once a request is waiting for it."""
+    command = ["psql", "-XqAt", "-v", "ON_ERROR_STOP=1", os.environ["DATABASE_URL"]]
+    pipes = dict(stdin=subprocess.PIPE, stdout=subprocess.PIPE, text=True)
+    with subprocess.Popen(command, **pipes) as psql:
+
+        def query(sql):
+            print(sql, file=psql.stdin, flush=True)
+            return int(psql.stdout.readline())
+
+        def wait_for_request():
+            waiting = """select count(*) from pg_locks
+                where not granted and pg_backend_pid() = any(pg_blocking_pids(pid));"""
+            for _ in range(3000):
+                if query(waiting):
+                    return
+                time.sleep(0.01)
+            raise TimeoutError("no request waited for the lock")
+
+        query(f"begin; select id from blast where id = {blast.id} for update;")
+        yield wait_for_request
+
+
+def all_clear_goes_stale_in_the_queue():
+    blast = Blast("Queue", ["North"], ["Siren"])
+    blast.guard()
+    blast.post(blast.supervisor, "/limit", {"max_age_seconds": 1})
+    blast.clear(1)
+    with ThreadPoolExecutor(1) as pool, locked(blast) as wait_for_request:
+        asked = pool.submit(blast.ask)
+        wait_for_request()
+        time.sleep(1.1)
+
+    status, answer = asked.result()
+    assert status == 409 and answer["holdups"]["zones"][0]["hold"] == "stale", answer
+
+
+def withdrawal_outlasts_its_connection():
+    blast = Blast("Hang-up", ["North"], ["Siren"])
+    blast.guard()
+    blast.clear(1)
+    with locked(blast) as wait_for_request:
+        connection = http.client.HTTPConnection("127.0.0.1", PORTS[0], timeout=60)
+        headers = {"authorization": f"Bearer {blast.sentry}"}
+        connection.request("POST", blast.path + "/zones/1/withdraw", headers=headers)
+        wait_for_request()
+        connection.close()
+        time.sleep(0.3)  # So that the server notices.
+
+    for _ in range(3000):
+        if must(blast.blaster, "GET", blast.path)["round"] == 2:
+            break
+        time.sleep(0.01)
+    status, answer = blast.ask(copy=1)
+    assert status == 409 and answer["holdups"]["zones"][0]["hold"] == "withdrawn", answer
+
+
 servers = []
 try:
     for copy, port in enumerate(PORTS):
@@ -130,6 +190,8 @@ try:
         wait_until_up(copy)
     withdrawal_wins_a_rush()
     largest_plans()
+    all_clear_goes_stale_in_the_queue()
+    withdrawal_outlasts_its_connection()
 finally:
     for server in servers:
         server.terminate()
