@@ -1,5 +1,8 @@
+import codec
 import server/scenarios { anonymous }
-import ./scenes { admin, hire, with_server, with_token }
+import server/test_db
+import server/two_worlds
+import ./scenes { admin, guarded_site, hire, with_server, with_token }
 
 with scenarios
 
@@ -40,5 +43,41 @@ test "a token stops working once it's replaced or revoked" {
 
     expect admin().delete("/people/{ann.id}/token").status() == 204
     expect renewed.get("/people").status() == 401
+  })
+}
+
+test "a change to one person's token leaves the others' alone" {
+  with_server(() => {
+    (ann, bob, cy) = (hire("Ann", "sentry"), hire("Bob", "blaster"), hire("Cy", "sentry"))
+    expect admin().call(each("POST", "DELETE"), "/people/{bob.id}/token", "").status() < 300
+    expect [ann, bob, cy].map(worker => worker.client.get("/people").status()) == [200, 401, 200]
+  })
+}
+
+test "what the database holds of a token can't be used to sign in" {
+  with_server(() => {
+    token = admin().post("/people/{hire("Ann", "sentry").id}/token", "").text_at("token")
+    [[some(stored)]] = test_db.rows("select encode(token_hash, 'hex') from person") else {
+      panic("Ann has a token")
+    }
+
+    expect stored != token and stored != codec.hex(token)
+    expect with_token("thief", stored).get("/people").status() == 401
+  })
+}
+
+test "no reply to anyone else depends on a person's token" {
+  set_time_limit(5m)
+  two_worlds.run(with_server, worlds => {
+    site = guarded_site()
+    outsiders = [site.sue.client, site.bob.client, site.ann.client, anonymous()]
+    _ = worlds.secretly(
+      owner: site.cy.client,
+      outsiders: outsiders,
+      () => admin().post("/people/{site.cy.id}/token", ""),
+    )
+
+    // The search can't make up these requests by itself.
+    for outsider in outsiders { _ = outsider.post("{site.path}/authority", "") }
   })
 }
