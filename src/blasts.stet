@@ -75,10 +75,11 @@ fn plan_blast(supervisor: Supervisor, edit tx: Tx, new: NewBlast) -> Created<Pla
   Created(Planned { id: records.add_blast(edit tx, supervisor, plan) })
 }
 
-// Whether `event` was added to this blast's history, and says that this caller made this request.
+// Whether `event` alone was saved, on this blast, and says that this caller made this request.
 spec fn was_saved(event: Event, caller: Crew, id: Int, request: Request) -> Bool {
   event.person_id == caller.id
     and sequence.says(event, request)
+    and records.append.calls.size == 1
     and any records.append(_, saved_to, saved) returned _ { saved_to == id and saved == event }
 }
 
