@@ -17,14 +17,16 @@
 4. The checklist is done in order, with no step skipped.
 5. Nobody speaks for someone else. Only a zone's sentry confirms it, only the blast's supervisor
    runs it, and only its blaster gets authority.
-6. The history of who said what and when is never altered.
+6. The history of who said what and when is never altered, and nor are the people and the plans
+   that it names.
 7. The list of hold-ups shows every zone that would stop a blast, and no other.
 
 ## Other rules that a user would notice
 - An all-clear's age counts from when the server records it. One that's exactly as old as the limit
   is still fresh.
 - Ages go by the database's clock, which is trusted. If it's set back, all-clears look younger by
-  that much, and one that's dated in the future doesn't count.
+  that much, and one that's dated in the future doesn't count. If it's set back during a
+  request for authority, that may fail with 500.
 - Zones may be confirmed before, during or after the checklist.
 - Every assignment needs a new all-clear, even if it names the same sentry.
 - A sentry may withdraw from any zone that they've ever guarded on that blast, even after it's closed.

@@ -68,22 +68,45 @@ This takes a blast from its plan to a withdrawal, on an empty database:
   resets, authority and tokens ignore that header, and run each time.
 
 ## How sure it is
-**Proved,** given a blast's records as the database query returns them:
+**Proved,** given who signed in, and a blast's records and the time as the database returns them:
 - The blaster is granted authority exactly when the blast is open, its last step is done in this
   round, and it has zones, each with a fresh all-clear from its present sentry in this round. No
-  route records any other grant, and the authority route gives a 200 only for a recorded grant.
+  route records any other grant. The reply's status, its `granted` and its `event` all give the
+  decision that was recorded.
 - A blast is locked before its records are read for a decision, and the clock is read after them.
-- A withdrawal or a reset begins a new round, and the rules never refuse a withdrawal by one of the
-  zone's sentries.
-- A step is accepted only if it's the next, and an all-clear only from the zone's sentry. Each has
-  to name the current round.
-- Only the blast's supervisor assigns, sets the limit, does steps and closes it.
-- A blast's hold-ups have every zone that lacks a fresh all-clear, and no other.
+- Every event is in the caller's own name. Each route that acts on a blast records what it was sent
+  and nothing more, on the blast that it names, and replies with that event.
+- Only the blast's supervisor assigns, sets the limit, does steps and closes it. Only they or its
+  blaster reset it. Only a zone's sentry confirms it, and only they or a former one withdraw it.
+- A step is accepted only if it's the next. A step or an all-clear has to name the current round.
+- A withdrawal or a reset begins a new round.
+- A closed blast records only withdrawals and denials.
+- The rules accept every other request, if its zone or step exists. Once a zone's sentry is let in,
+  their withdrawal fails only if the records can't be locked, read or saved.
+- A blast's hold-ups, in `GET /holdups` and in the authority reply, have every zone that lacks a
+  fresh all-clear and no other, each with a true reason, its sentry and their last report.
+  `is_clear`, there and in `GET /blasts/:id`, follows the same rule as a grant.
 
-**Checked by the database on every write:** history, plans and names are never changed or deleted,
-events and rounds follow in order, and each grant has its whole checklist and all of its
-all-clears. Someone who can alter the schema could remove those checks.
+The proofs stop at SQL statements, which they can't see into, and at the HTTP library.
 
-**Only tested:** the query that gathers the records, signing in, the replies' JSON, that fair
-requests are accepted, and that the lock makes requests take turns. The tests compare the server
-with a plain model, crash it, cut off its database, and race two real copies.
+**Checked by the database on every write,** whichever program makes it:
+- No event, blast, zone, step or person is changed or deleted, apart from a person's token.
+- A blast is saved with its zones, its steps and its first event, and no zone or step is added.
+- Events and rounds follow in order. Plans, assignments, limits, steps and closings are in the
+  supervisor's name, and grants and denials in the blaster's.
+- A grant is for an open blast, isn't dated before its transaction, and follows the whole checklist
+  and a fresh all-clear from every zone's sentry.
+
+The database can't tell who really spoke, so someone who can write to it could add an event in
+another's name. Someone who can alter the schema could remove the checks.
+
+**Only tested:**
+- The SQL: that the query finds the latest records and every open blast, that a plan or an event is
+  stored as given, that the lock makes requests take turns, and that the time includes that wait.
+- Signing in, that a fair caller is let in, looking up the role of a new sentry or blaster, and that
+  nobody else's replies depend on a person's token.
+- Which path leads to which handler, reading requests, idempotency keys, the other replies' fields,
+  and the names in all of the JSON.
+
+The tests compare the server with a plain model of two blasts, crash it, cut off its database and
+write behind its back. test/real_server.py, which needs Python and `psql`, races two real copies.
