@@ -1,5 +1,6 @@
 import codec
-import server/scenarios { anonymous }
+import tasks
+import server/scenarios { anonymous, wait }
 import server/test_db
 import server/two_worlds
 import ./scenes { admin, guarded_site, hire, with_server, with_token }
@@ -43,6 +44,26 @@ test "a token stops working once it's replaced or revoked" {
 
     expect admin().delete("/people/{ann.id}/token").status() == 204
     expect renewed.get("/people").status() == 401
+  })
+}
+
+// The library signs a caller in again if their body takes over about 3 s, so this one is quicker.
+test "a stolen token can't clear a zone once it's revoked and the blast is reset" {
+  with_server(() => {
+    site = guarded_site()
+    thief = site.ann.client.with_slow_body(2s)
+    (forged, _) = tasks.all(
+      () => thief.post("{site.path}/zones/1/confirm", `{"round":2}`),
+      () => {
+        wait(1s)
+        expect admin().delete("/people/{site.ann.id}/token").status() == 204
+        expect site.reset(site.sue).int_at("round") == 2
+      },
+    )
+
+    _ = (site.complete(1, round: 2), site.complete(2, round: 2), site.confirm(2, site.cy, round: 2))
+    expect site.ask().status() == 409
+    expect forged.status() == 401
   })
 }
 

@@ -124,8 +124,8 @@ def largest_plans():
 
 
 @contextmanager
-def locked(blast):
-    """Holds the blast's lock. Gives a function that returns once a request is waiting for it."""
+def holding(lock):
+    """Holds the row that `lock` selects. Gives a function that returns once a request waits."""
     command = ["psql", "-XqAt", "-v", "ON_ERROR_STOP=1", os.environ["DATABASE_URL"]]
     pipes = dict(stdin=subprocess.PIPE, stdout=subprocess.PIPE, text=True)
     with subprocess.Popen(command, **pipes) as psql:
@@ -143,8 +143,12 @@ def locked(blast):
                 time.sleep(0.01)
             raise TimeoutError("no request waited for the lock")
 
-        query(f"begin; select id from blast where id = {blast.id} for update;")
+        query(f"begin; {lock};")
         yield wait_for_request
+
+
+def locked(blast):
+    return holding(f"select id from blast where id = {blast.id} for update")
 
 
 def all_clear_goes_stale_in_the_queue():
@@ -181,6 +185,22 @@ def withdrawal_outlasts_its_connection():
     assert status == 409 and answer["holdups"]["zones"][0]["hold"] == "withdrawn", answer
 
 
+def revocation_is_not_overtaken():
+    blast = Blast("Theft", ["North"], ["Siren"])
+    blast.guard()
+
+    # Any write in the sentry's name holds this until it's committed.
+    writing = holding(f"select id from person where id = {blast.sentry_id} for key share")
+    with ThreadPoolExecutor(2) as pool, writing as wait_for_request:
+        revoked = pool.submit(send, ADMIN, "POST", f"/people/{blast.sentry_id}/token")
+        wait_for_request()
+        path = blast.path + "/zones/1/confirm"
+        later = pool.submit(send, blast.sentry, "POST", path, {"round": 1}, copy=1)
+        time.sleep(0.5)  # So that it has time to overtake.
+
+    assert (revoked.result()[0], later.result()[0]) == (201, 401), later.result()
+
+
 servers = []
 try:
     for copy, port in enumerate(PORTS):
@@ -192,6 +212,7 @@ try:
     largest_plans()
     all_clear_goes_stale_in_the_queue()
     withdrawal_outlasts_its_connection()
+    revocation_is_not_overtaken()
 finally:
     for server in servers:
         server.terminate()
