@@ -3,7 +3,7 @@ import tasks
 import server/scenarios { anonymous, wait }
 import server/test_db
 import server/two_worlds
-import ./scenes { admin, guarded_site, hire, with_server, with_token }
+import ./scenes { Site, Worker, admin, guarded_site, hire, plan_body, with_server, with_token }
 
 with scenarios
 
@@ -47,11 +47,13 @@ test "a token stops working once it's replaced or revoked" {
   })
 }
 
-// The library signs a caller in again if their body takes over about 3 s, so this one is quicker.
+// The library signs a caller in again if their body takes over about 3 s, so this is quicker.
+const slow_body_time: Duration = 2s
+
 test "a stolen token can't clear a zone once it's revoked and the blast is reset" {
   with_server(() => {
     site = guarded_site()
-    thief = site.ann.client.with_slow_body(2s)
+    thief = site.ann.client.with_slow_body(slow_body_time)
     (forged, _) = tasks.all(
       () => thief.post("{site.path}/zones/1/confirm", `{"round":2}`),
       () => {
@@ -64,6 +66,58 @@ test "a stolen token can't clear a zone once it's revoked and the blast is reset
     _ = (site.complete(1, round: 2), site.complete(2, round: 2), site.confirm(2, site.cy, round: 2))
     expect site.ask().status() == 409
     expect forged.status() == 401
+  })
+}
+
+// A request for each route that a person's token can use, as (who, method, path, body).
+fn fair_requests(site: Site) -> List<(Worker, Text, Text, Text)> {
+  [
+    (site.sue, "POST", "/blasts", plan_body(site.bob.id)),
+    (site.sue, "POST", "{site.path}/zones/1/assign", "\{\"sentry_id\":{site.cy.id}}"),
+    (site.sue, "POST", "{site.path}/limit", `{"max_age_seconds":600}`),
+    (site.sue, "POST", "{site.path}/steps/1/complete", `{"round":1}`),
+    (site.sue, "POST", "{site.path}/close", "\{}"),
+    (site.ann, "POST", "{site.path}/zones/1/confirm", `{"round":1}`),
+    (site.ann, "POST", "{site.path}/zones/1/withdraw", "\{}"),
+    (site.bob, "POST", "{site.path}/reset", "\{}"),
+    (site.bob, "POST", "{site.path}/authority", "\{}"),
+    (site.cy, "GET", "/holdups", "\{}"),
+    (site.cy, "GET", "/people", "\{}"),
+    (site.cy, "GET", "/blasts", "\{}"),
+    (site.cy, "GET", site.path, "\{}"),
+    (site.cy, "GET", "{site.path}/history", "\{}"),
+  ]
+}
+
+test "a request that's still arriving is refused if its own token ends, and only then" {
+  set_time_limit(5m)
+  (ending, is_own) = (each("POST", "DELETE"), each(true, false))
+  with_server(() => {
+    for at in 0..fair_requests(guarded_site()).size {
+      site = guarded_site()
+      (worker, method, path, body) = fair_requests(site)[at]
+      ended = if is_own { worker.id } else { hire("Di", "sentry").id }
+      events = test_db.rows("select * from event").size
+      (reply, _) = tasks.all(
+        () => worker.client.with_slow_body(slow_body_time).call(method, path, body),
+        () => {
+          wait(slow_body_time / 2)
+          expect admin().call(ending, "/people/{ended}/token", "").status() < 300
+        },
+      )
+
+      added = test_db.rows("select * from event").size - events
+      fair_status = if method == "GET" {
+        200
+      } else if path.ends_with("authority") {
+        409
+      } else {
+        201
+      }
+
+      expect reply.status() == if is_own { 401 } else { fair_status }
+      expect added == if method == "POST" and not is_own { 1 } else { 0 }
+    }
   })
 }
 

@@ -201,6 +201,21 @@ def revocation_is_not_overtaken():
     assert (revoked.result()[0], later.result()[0]) == (201, 401), later.result()
 
 
+def nothing_is_saved_once_a_token_has_ended():
+    blast = Blast("Theft in the queue", ["North"], ["Siren"])
+    blast.guard()
+    with ThreadPoolExecutor(2) as pool, locked(blast) as wait_for_request:
+        path = blast.path + "/zones/1/confirm"
+        queued = pool.submit(send, blast.sentry, "POST", path, {"round": 1})
+        wait_for_request()
+        ended = pool.submit(send, ADMIN, "POST", f"/people/{blast.sentry_id}/token", copy=1)
+        time.sleep(0.5)  # So that it has time to be answered.
+        ended_first = ended.done()
+
+    assert ended.result()[0] == 201
+    assert queued.result()[0] == (401 if ended_first else 201), queued.result()
+
+
 servers = []
 try:
     for copy, port in enumerate(PORTS):
@@ -213,6 +228,7 @@ try:
     all_clear_goes_stale_in_the_queue()
     withdrawal_outlasts_its_connection()
     revocation_is_not_overtaken()
+    nothing_is_saved_once_a_token_has_ended()
 finally:
     for server in servers:
         server.terminate()
