@@ -16,7 +16,8 @@
 3. A sentry can always withdraw, and once that's answered nobody is told to fire on the old word.
 4. The checklist is done in order, with no step skipped.
 5. Nobody speaks for someone else. Only a zone's sentry confirms it, only the blast's supervisor
-   runs it, and only its blaster gets authority.
+   runs it, and only its blaster gets authority. Once the admin is told that a token has ended,
+   nothing more is saved with it, even by a request that had begun.
 6. The history of who said what and when is never altered, and nor are the people and the plans
    that it names.
 7. The list of hold-ups shows every zone that would stop a blast, and no other.
@@ -33,7 +34,10 @@
 - A reset keeps the assignments and the age limit.
 - A blast's zones, steps, supervisor and blaster can't be changed. Close it and plan another.
 - A person's name and role can't be changed, and nobody is deleted.
-- Revoking a token doesn't take back what was said with it. If it was stolen, reset the blast.
+- Revoking a token doesn't take back what was said with it. If it was stolen, revoke it first, and
+  then reset each blast that its owner works on.
+- Replacing or revoking a token waits for the writes that are being made with it. A request whose
+  body is still arriving is refused, even a withdrawal.
 - A request that's refused leaves nothing in the history, except for a blaster who's denied authority.
 - Names have up to 100 characters and steps up to 300. A blast has 1 to 100 zones with different
   names, 1 to 200 steps, and an age limit from a second to a day.

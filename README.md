@@ -76,6 +76,7 @@ This takes a blast from its plan to a withdrawal, on an empty database:
 - A blast is locked before its records are read for a decision, and the clock is read after them.
 - Every event is in the caller's own name. Each route that acts on a blast records what it was sent
   and nothing more, on the blast that it names, and replies with that event.
+- No event is saved unless the caller's token was locked and checked in the same transaction.
 - Only the blast's supervisor assigns, sets the limit, does steps and closes it. Only they or its
   blaster reset it. Only a zone's sentry confirms it, and only they or a former one withdraw it.
 - A step is accepted only if it's the next. A step or an all-clear has to name the current round.
@@ -105,6 +106,7 @@ another's name. Someone who can alter the schema could remove the checks.
   stored as given, that the lock makes requests take turns, and that the time includes that wait.
 - Signing in, that a fair caller is let in, looking up the role of a new sentry or blaster, and that
   nobody else's replies depend on a person's token.
+- That the check refuses a token which has ended, and that ending one waits for its lock.
 - Which path leads to which handler, reading requests, idempotency keys, the other replies' fields,
   and the names in all of the JSON.
 

@@ -9,3 +9,6 @@ limits src/main.stet
   only src/access may use server/tables
   only src/records may use src/access.blasts, src/access.zones, src/access.steps, src/access.events
   nobody may use db.unchecked
+
+  // A plain `SignedIn` doesn't check that its token is still good. The callers in src/access do.
+  nobody may use http.SignedIn.admit

@@ -4,6 +4,7 @@ import json { Json }
 import keys
 import sql { Row }
 import server/auth
+import server/db { Tx }
 import server/http { SignedIn, Staff }
 import server/tables
 import server/verbs
@@ -18,53 +19,108 @@ pub Role is Row
 // The library knows a role by its number. The admin is its "staff", and isn't one of the people.
 pub const admin_rank: Int = Role.all.size
 
+// Who signed in, and with which token.
+pub type Identity = admin | person(id: Int, token_hash: [u8; 32])
+
+fn account_of(identity: Identity) -> Text {
+  if identity is :person(id, _) { "{id}" } else { "admin" }
+}
+
 data TokenOwner is Row { id: Int, role: Role }
 
 // The admin's token is a setting. Every other is stored, as its hash.
-pub fn sign_in(request: http.SignInRequest, admin_token: keys.Key) -> auth.SignIn<Text> {
+pub fn sign_in(request: http.SignInRequest, admin_token: keys.Key) -> auth.SignIn<Identity> {
   proof = auth.verify_key("ADMIN_TOKEN", request.bearer(), admin_token) catch e {
     return auth.key_unavailable(e)
   }
 
   if proof is not none {
-    return auth.by_proof_lookup(proof, _ => :found("admin", admin_rank))
+    return auth.by_proof_lookup_with_id(proof, _ => :found(Identity.admin, admin_rank), account_of)
   }
 
-  auth.by_hash(request.bearer(), hash => {
-    owner = People.whole().find_by_token<TokenOwner>("token_hash", hash) else return :unknown
-    :found("{owner.id}", Int(owner.role))
-  })
+  auth.by_hash_with_id(request.bearer(), find_owner, account_of)
 }
 
-fn person_id(caller: SignedIn<Text>) -> Int {
-  caller.id.to_int() else panic("sign_in gives everyone but the admin their row's id")
+fn find_owner(hash: [u8; 32]) -> auth.LookupResult<Identity> {
+  owner = People.whole().find_by_token<TokenOwner>("token_hash", hash) else return :unknown
+  :found(:person(owner.id, hash), Int(owner.role))
+}
+
+// A caller signs in before their body arrives, and their token may have ended since.
+fn check_token(edit tx: Tx, id: Int, hash: [u8; 32]) {
+  holders = People.whole().any_owner_read<Colleague>("token_hash = {hash}")
+  if tx.find<Colleague>(holders, id) is none { fail error.new(401, code: "token_ended") }
+}
+
+// Checks a token, and keeps it from ending until this transaction has.
+pub fn hold_token(edit tx: Tx, id: Int, hash: [u8; 32]) {
+  claim before check_token(_, _, _) { share_token_lock(id: id) returned _ }
+  claim if succeeds { check_token(id: id, hash: hash) returned _ }
+
+  share_token_lock(edit tx, id)
+  check_token(edit tx, id, hash)
+}
+
+// Advisory locks belong to the whole database, so their name has the schema in it.
+const token_locks: Sql = "current_schema() || ' token'"
+
+fn share_token_lock(edit tx: Tx, id: Int) {
+  _ = tx.one<Int>(
+    "select 1 from pg_advisory_xact_lock_shared(hashtextextended({token_locks}, {id}))"
+  )
+}
+
+// Waits for the person's writes that have begun, and makes later ones wait for this transaction. A
+// lock on their row wouldn't do, since Postgres lets new sharers of that go ahead of a waiter.
+pub fn lock_token(edit tx: Tx, id: Int) {
+  _ = tx.one<Int>("select 1 from pg_advisory_xact_lock(hashtextextended({token_locks}, {id}))")
+}
+
+// Anyone who's signed in, on a route that only reads.
+pub check Viewer {}
+
+pub Viewer is verbs.Caller<Identity> {
+  checks = ["live token"]
+  may_write = false
+  fn admit(take by: SignedIn<Identity>, _given: (), edit tx: Tx) -> Viewer {
+    if by.id is :person(id, hash) { check_token(edit tx, id, hash) }
+    Viewer {}
+  }
 }
 
 // Anyone but the admin. What they may do to a blast depends on their part in it (sequence.stet).
 pub check Crew { pub readonly id: Int }
 
-pub Crew is verbs.Caller<Text> {
-  checks = ["crew"]
-  fn admit(take by: SignedIn<Text>, _given: (), edit _tx: verbs.NoDatabase) -> Crew {
-    claim if succeeds { by.role != admin_rank and by.id.to_int() == result.id }
+pub Crew is verbs.Caller<Identity> {
+  checks = ["crew", "live token"]
+  fn admit(take by: SignedIn<Identity>, _given: (), edit tx: Tx) -> Crew {
+    claim if succeeds { is_held(by.id, result.id) }
 
-    if by.role == admin_rank { fail error.forbidden() }
-    Crew { id: person_id(by) }
+    :person(id, hash) = by.id else fail error.forbidden()
+    hold_token(edit tx, id, hash)
+    Crew { id }
   }
 }
 
 pub check Supervisor { pub readonly id: Int }
 
-pub Supervisor is verbs.Caller<Text> {
-  checks = ["supervisor"]
-  fn admit(take by: SignedIn<Text>, _given: (), edit _tx: verbs.NoDatabase) -> Supervisor {
+pub Supervisor is verbs.Caller<Identity> {
+  checks = ["supervisor", "live token"]
+  fn admit(take by: SignedIn<Identity>, _given: (), edit tx: Tx) -> Supervisor {
     claim if succeeds {
-      by.role == Int(Role.supervisor) and by.id.to_int() == result.id
+      by.role == Int(Role.supervisor) and is_held(by.id, result.id)
     }
 
+    :person(id, hash) = by.id else fail error.forbidden()
     if by.role != Int(Role.supervisor) { fail error.forbidden() }
-    Supervisor { id: person_id(by) }
+    hold_token(edit tx, id, hash)
+    Supervisor { id }
   }
+}
+
+// Whether it's this person who signed in, and the token that they used is being held.
+spec fn is_held(identity: Identity, person_id: Int) -> Bool {
+  identity is :person(id, hash) and id == person_id and hold_token(id: id, hash: hash) returned _
 }
 
 // ## Tables
@@ -76,7 +132,7 @@ People is tables.OfMember {
   member_column = "id"
 }
 
-pub fn people_for_admin(admin: Staff<Text>) -> sql.Writable<People, sql.Everyone> {
+pub fn people_for_admin(admin: Staff<Identity>) -> sql.Writable<People, sql.Everyone> {
   People.whole().for_staff(admin)
 }
 

@@ -4,7 +4,7 @@ import json { Json }
 import server/db { Tx }
 import server/http { Created }
 import server/verbs { Verbs }
-import ./access { Crew, Supervisor }
+import ./access { Crew, Identity, Supervisor }
 import ./clearance { AgeLimit, Blast, may_fire }
 import ./events { Event }
 import ./people { Name }
@@ -12,7 +12,7 @@ import ./records { Plan }
 import ./reports { Holdups }
 import ./sequence { Refusal, Request }
 
-pub fn add_routes(edit router: http.Router<Text>) {
+pub fn add_routes(edit router: http.Router<Identity>) {
   router.with(http.Options { max_body: 1 << 20 }, group => group.change("POST /blasts", plan_blast))
   router.change("POST /blasts/:id/zones/:zone/assign", assign_sentry)
   router.change("POST /blasts/:id/limit", set_limit)

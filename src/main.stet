@@ -35,6 +35,11 @@ claim before records.append(_, _, event) inside db.change {
   }
 }
 
+// That person's token was checked in the same transaction, and can't end before it does.
+claim before records.append(_, _, event) inside db.change {
+  access.hold_token(id: event.person_id) returned _
+}
+
 // Each event after a blast's first is what the rules decided, on its records as just read.
 claim before records.append(_, id, event) inside db.change {
   if event.kind == :planned {
@@ -55,11 +60,10 @@ claim never uses Db.write except [
   records.append,
   records.add_blast,
   people.add_person,
-  people.replace_token,
-  people.revoke_token,
+  people.set_token,
 ]
 
-fn add_routes(edit router: http.Router<Text>) {
+fn add_routes(edit router: http.Router<access.Identity>) {
   people.add_routes(edit router)
   blasts.add_routes(edit router)
   reports.add_routes(edit router)

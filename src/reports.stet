@@ -1,13 +1,14 @@
 // The routes that show how blasts stand. Anyone who's signed in may read them.
 import json { Json }
 import server/db { Page, Tx }
-import server/http { SignedIn }
+import server/http
 import server/owned
 import server/verbs { Verbs }
+import ./access { Identity, Viewer }
 import ./clearance { Blast, Hold, Person, Zone, has_fresh_all_clear, is_true_of, may_fire }
 import ./records
 
-pub fn add_routes(edit router: http.Router<Text>) {
+pub fn add_routes(edit router: http.Router<Identity>) {
   router.query("GET /holdups", list_holdups)
   router.query("GET /blasts", list_blasts)
   router.query("GET /blasts/:id", show_blast)
@@ -91,7 +92,7 @@ spec fn reports_on(item: HeldBlast, blast: Blast, now: Moment) -> Bool {
     and lists_holdups(item.holdups, blast, now)
 }
 
-fn list_holdups(_: SignedIn<Text>, edit tx: Tx, paging: owned.Wanted<50>) -> Page<HeldBlast> {
+fn list_holdups(_: Viewer, edit tx: Tx, paging: owned.Wanted<50>) -> Page<HeldBlast> {
   claim before records.now(_) { records.load_open returned _ }
 
   // Every blast that was read is listed, and judged at the time that was read after it.
@@ -119,7 +120,7 @@ fn list_holdups(_: SignedIn<Text>, edit tx: Tx, paging: owned.Wanted<50>) -> Pag
   Page { items, next: page.next }
 }
 
-fn list_blasts(_: SignedIn<Text>, edit tx: Tx, paging: owned.Wanted<100>) -> Page<records.Summary> {
+fn list_blasts(_: Viewer, edit tx: Tx, paging: owned.Wanted<100>) -> Page<records.Summary> {
   records.summaries(edit tx, paging.page())
 }
 
@@ -138,7 +139,7 @@ data BlastView is Json {
   zones: List<ZoneView>,
 }
 
-fn show_blast(_: SignedIn<Text>, edit tx: Tx, id: Int) -> BlastView {
+fn show_blast(_: Viewer, edit tx: Tx, id: Int) -> BlastView {
   claim before records.now(_) { records.load returned _ }
 
   // It's judged as a request for authority would be, at the time that was read after it.
@@ -172,7 +173,7 @@ fn show_blast(_: SignedIn<Text>, edit tx: Tx, id: Int) -> BlastView {
 }
 
 fn show_history(
-  _: SignedIn<Text>,
+  _: Viewer,
   edit tx: Tx,
   id: Int,
   paging: owned.Wanted<1000>,
