@@ -70,6 +70,16 @@ test "the database refuses to add to a plan" {
   })
 }
 
+test "a temporary table doesn't unseal a plan" {
+  with_server(() => {
+    site = planned_site()
+    decoy: Sql = "create temp table event (blast_id bigint) on commit drop"
+    expect refusal([decoy, "insert into zone values (1, 3, 'Added later')"]) is not none
+    expect refusal([decoy, "insert into step values (1, 3, 'Added later')"]) is not none
+    expect site.show().int_at("zones.size") == 2 and site.show().int_at("steps.size") == 2
+  })
+}
+
 test "the database refuses a blast that isn't planned in full" {
   with_server(() => {
     _ = planned_site()
