@@ -80,6 +80,21 @@ test "a temporary table doesn't unseal a plan" {
   })
 }
 
+// Postgres looks among a session's temporary tables first, unless the search path has them last.
+// The library's functions, which begin with st_, see to that themselves.
+test "no function lets its caller choose which tables it reads" {
+  with_server(() => {
+    unpinned = test_db.rows("""
+      select proname from pg_proc
+      where pronamespace = current_schema()::regnamespace and not starts_with(proname, 'st_')
+        and not coalesce('search_path=' || current_schema() || ', pg_temp' = any(proconfig), false)
+      order by proname
+      """)
+
+    expect unpinned == []
+  })
+}
+
 test "the database refuses a blast that isn't planned in full" {
   with_server(() => {
     _ = planned_site()
