@@ -215,5 +215,17 @@ pub Migrations is db.Schema {
           select 1 from event e where e.blast_id = new.blast_id and e.number > new.number))
         """,
     ),
+    // Otherwise a writer's own temporary table could stand in for one that these read.
+    db.step(
+      "pin_search_paths",
+      """
+        do $$ begin
+          execute format(
+            'alter function refuse_addition set search_path = %I, pg_temp', current_schema());
+          execute format(
+            'alter function refuse_truncate set search_path = %I, pg_temp', current_schema());
+        end $$
+        """,
+    ).ignorable(),
   ]
 }
