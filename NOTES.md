@@ -1,10 +1,25 @@
 # Notes
 
 ## Open questions for the owner
+- **Should a withdrawal that's still waiting stop the blast?** Today it counts only once it's saved.
+  On a busy server a later request for authority can get there first. If the blast stays locked for
+  30 s, as when a copy of the server freezes, the withdrawal gets 503 and authority may still be
+  granted. The other way is to save withdrawals without the lock, in a table that each grant checks.
+- **Should ending a sentry's token end their all-clears?** Today they still count, though the sentry
+  can no longer withdraw with that token. The other way is to reset that sentry's open blasts.
+- **Should a clock that's been set back stop the blast?** Today an all-clear that was denied as ten
+  minutes old earns a grant if the clock then goes back by nine and a half. The server could deny
+  authority until a reset whenever a blast's history runs backward, which would catch some of these.
+- **Should an all-clear's age count from when it was sent?** Today it counts from when it's saved,
+  so one that waited 10 s for the lock passes a limit of 2 s. Counting from its arrival would cover
+  that wait. To cover the network too, the sentry's device would have to send a time.
+- **Should the history show when a token is issued?** Today the admin can take anyone's token and
+  speak in their name, and only the server's log shows that a token was issued.
 - **Should raising the age limit revive a confirmation that had gone stale?** Today it does, since
   the spec judges at the moment of asking. The change of limit is in the history.
 - **May one sentry guard several zones at once?** Today they may, and each zone needs its own
-  confirmation. A site where nobody can watch two zones would want that refused.
+  confirmation. A site where nobody can watch two zones would want that refused. If the zones are on
+  different blasts, a withdrawal resets only the blast that it names.
 - **Should changing a zone's sentry reset the whole sequence?** Today only that zone has to be
   confirmed again, since the spec names only withdrawals as resets.
 
@@ -40,4 +55,5 @@
   body is still arriving is refused, even a withdrawal.
 - A request that's refused leaves nothing in the history, except for a blaster who's denied authority.
 - Names have up to 100 characters and steps up to 300. A blast has 1 to 100 zones with different
-  names, 1 to 200 steps, and an age limit from a second to a day.
+  names, 1 to 200 steps, and an age limit from a second to a day. Names are compared exactly, so
+  "Gate" and "gate" are two zones.

@@ -56,16 +56,20 @@ This takes a blast from its plan to a withdrawal, on an empty database:
 | `GET /blasts/:id` | Anyone signed in | Its round, its checklist and all of its zones |
 | `GET /blasts/:id/history` | Anyone signed in | Who said what and when, oldest first |
 | `GET /blasts`, `GET /people` | Anyone signed in | Lists |
-| `GET /healthz` | Anyone | Whether the server is ready |
+| `GET /healthz` | Anyone | Whether the server is up. It doesn't ask the database |
 
 - **A grant is true of the moment in its reply, and no later.** Ask just before firing, and take
   anything but a 200 as a no.
-- Zones, steps and rounds are numbered from 1.
+- **A withdrawal counts only once it's saved.** Send it again until you get a 201. Send no body,
+  since one that's cut short or over 64 KiB stops the request.
+- Zones, steps and rounds are numbered from 1. Name only a round that you've seen begin, since the
+  server can't tell if you guessed the next one.
 - A zone's `hold` is `unguarded`, `unconfirmed`, `withdrawn`, `reset`, `stale` or `future_dated`, or
   null if it's clear.
 - A list gives `items`, and if there are more, a `next` to pass as `?after=`.
-- A write that's sent again with the same `idempotency-key` header gets its first reply. Withdrawals,
-  resets, authority and tokens ignore that header, and run each time.
+- A write that's sent again within a day, with the same `idempotency-key` header, gets its first
+  reply. After that it counts as new, even an all-clear. Withdrawals, resets, authority and tokens
+  ignore that header, and run each time.
 
 ## How sure it is
 **Proved,** given who signed in, and a blast's records and the time as the database returns them:
@@ -82,8 +86,9 @@ This takes a blast from its plan to a withdrawal, on an empty database:
 - A step is accepted only if it's the next. A step or an all-clear has to name the current round.
 - A withdrawal or a reset begins a new round.
 - A closed blast records only withdrawals and denials.
-- The rules accept every other request, if its zone or step exists. Once a zone's sentry is let in,
-  their withdrawal fails only if the records can't be locked, read or saved.
+- The rules accept every other request, if its zone or step exists. Once a zone's sentry is let in
+  and their whole request has been read, their withdrawal fails only if the records can't be locked,
+  read or saved.
 - A blast's hold-ups, in `GET /holdups` and in the authority reply, have every zone that lacks a
   fresh all-clear and no other, each with a true reason, its sentry and their last report.
   `is_clear`, there and in `GET /blasts/:id`, follows the same rule as a grant.

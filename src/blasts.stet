@@ -20,8 +20,8 @@ pub fn add_routes(edit router: http.Router<Identity>) {
   router.change("POST /blasts/:id/zones/:zone/confirm", confirm)
   router.change("POST /blasts/:id/close", close)
 
-  // These always run, even if the caller has hung up or reused an idempotency key, and they read no
-  // body that could be refused. A second reset only costs time, but a lost one could cost a life.
+  // These always run, even if the caller has hung up or reused an idempotency key, and they don't
+  // look at the body. A second reset only costs time, but a lost one could cost a life.
   router.with(http.Options { slow: :finish }, group => {
     group.change("POST /blasts/:id/zones/:zone/withdraw", withdraw, key: :ignored)
     group.change("POST /blasts/:id/reset", reset, key: :ignored)
