@@ -1,7 +1,8 @@
 // Helpers for tests that run the real server beside an empty database, on a simulated clock.
 import json
+import tasks
 import server/db { Schema }
-import server/scenarios { Reply, TestClient, as_user }
+import server/scenarios { Reply, TestClient, as_user, wait }
 import server/test_db
 import ./database
 import ./main
@@ -117,3 +118,51 @@ pub fn Worker.with_key(self, key: Str) -> Worker {
 pub fn Site.ask(self) -> Reply { @bob.client.post("{@path}/authority", "") }
 
 pub fn Site.close(self) -> Reply { @sue.client.post("{@path}/close", "") }
+
+// Another blast for the same crew, with a zone for each of these sentries and a limit of two
+// minutes. Its only step is done.
+pub fn Site.ready_blast(self, sentries: [Worker]) -> Site {
+  zones = List.filled_by(sentries.size, at => "Zone {at + 1}")
+  plan = plan_body(@bob.id, zones, ["Siren sounded"], 120)
+  site = Site { ..copy self, path: "/blasts/{@sue.client.post("/blasts", plan).int_at("id")}" }
+  for at, sentry in sentries { expect site.assign(at + 1, sentry).status() == 201 }
+  expect site.complete(1).status() == 201
+  site
+}
+
+// It only lacks an all-clear from Ann, who guards its one zone.
+pub fn ready_site() -> Site {
+  crew = planned_site()
+  expect crew.close().status() == 201
+  crew.ready_blast([crew.ann])
+}
+
+// Holds the blast from outside until `meanwhile` returns, as a frozen copy of the server would.
+pub fn Site.locked<R>(self, meanwhile: fn() -> R) -> R {
+  id = @path.trim_prefix("/blasts/").to_int() else panic("a blast's path ends with its id")
+  var database = test_db.of_scene()
+  database.idle_transaction_timeout = none
+  with db.Pool = db.new_pool(), db.Db = database {
+    db.transaction_no_retry(tx => {
+      _ = tx.one<Int>(db.unchecked("select id from blast where id = {id} for update"))
+      meanwhile()
+    })
+  }
+}
+
+// Locks the blast for `time`. Meanwhile it sends `count` requests, a second apart, and each waits.
+pub fn Site.queue(self, time: Duration, count: Int, send: concurrent fn(Int) -> Reply) -> List<Reply> {
+  tasks.all(
+    () => @locked(() => wait(time)),
+    () => tasks.map_index(count, at => {
+      wait(1s * at + 100ms)
+      send(at)
+    }),
+  ).1
+}
+
+// The kind of each event in its history.
+pub fn Site.kinds(self) -> List<Text> {
+  history = @history()
+  List.filled_by(history.int_at("items.size"), at => history.text_at("items.{at}.kind"))
+}
