@@ -15,6 +15,7 @@ type Move =
   | confirm(Post, Sentry)
   | confirm_late(Post, Sentry)  // It was sent before the latest reset.
   | withdraw(Post, Sentry)
+  | withdraw_unsaved(Post, Sentry)  // The blast stays locked until the request gives up.
   | complete(is_second: Bool)
   | set_limit(is_short: Bool)
   | reset(Asker)
@@ -32,12 +33,14 @@ type Word = silent | clear(age: Int) | crossed_out | withdrew
 data ModelZone {
   sentry: Sentry?,
   word: Word = :silent,
+  is_stopped: Bool = false,  // by a withdrawal that wasn't saved
   ever_posted: List<Sentry> = [],
   reported_at: Map<Sentry, Text> = Map(),  // as JSON
 }
 
 fn ModelZone.hold(self, limit: Int) -> Str? {
   if @sentry is none { return "unguarded" }
+  if @is_stopped { return "withdrawn" }
   match @word {
     :silent => "unconfirmed"
     :crossed_out => "reset"
@@ -96,6 +99,7 @@ fn Model.start_again(edit self) {
   @resets += 1
   @steps_done = 0
   for edit zone in @zones {
+    zone.is_stopped = false
     if zone.word is :clear(_) { zone.word = :crossed_out }
   }
 }
@@ -133,6 +137,12 @@ fn Model.play(edit self, move: Move) {
       edit zone = @zones[Int(post)]
       zone.reported_at[sentry] = reply.json_at("at")
       if zone.sentry == sentry { zone.word = :withdrew }
+    }
+    :withdraw_unsaved(post, sentry) => {
+      expect site.locked(() => site.withdraw(Int(post) + 1, @worker(sentry))).status() == 503
+      move_clock(-30s)  // That's how long it waited.
+      edit zone = @zones[Int(post)]
+      if zone.ever_posted.has(sentry) { zone.is_stopped = true }
     }
     :complete(is_second) => {
       step = if is_second { 2 } else { 1 }
@@ -284,6 +294,11 @@ test "the server agrees with the model through a long shift" {
     :crash,
     :on_second(:redo_checklist),
     :on_second(:all_confirm),
+    :on_first(:withdraw_unsaved(:road, :cy)),
+    :on_second(:withdraw_unsaved(:road, :cy)),
+    :on_second(:assign(:road, :ann)),
+    :on_both(:all_confirm),
+    :on_second(:withdraw(:path, :cy)),
     :on_first(:close(:blaster)),
     :on_first(:close(:supervisor)),
     :on_both(:reset(:blaster)),

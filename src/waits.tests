@@ -1,6 +1,7 @@
 // Requests that have to wait, because their blast is locked or the server is busy.
-import server/scenarios { kill, main_host, start }
-import ./scenes { Site, Worker, ready_site, with_server }
+import tasks
+import server/scenarios { Reply, kill, main_host, start, wait }
+import ./scenes { Site, Worker, admin, ready_site, with_server }
 
 with scenarios
 
@@ -59,4 +60,65 @@ test "a stranger's withdrawal stops nothing" {
     expect replies.map(reply => reply.status()) == [200, 403]
     expect site.ask().status() == 200
   })
+}
+
+type Queued = ask | confirm | withdraw | stranger_withdraws | relieve_ann | end_anns_token
+type Queue = List<Queued> where it.size <= 5
+
+fn send(site: Site, request: Queued) -> Reply {
+  match request {
+    :ask => site.ask()
+    :confirm => site.confirm(1, site.ann)
+    :withdraw => site.withdraw(1, site.ann)
+    :stranger_withdraws => site.withdraw(1, site.cy)
+    :relieve_ann => site.assign(1, site.cy)
+    :end_anns_token => admin().delete("/people/{site.ann.id}/token")
+  }
+}
+
+// Ann's token outlasts the lock if a request of hers is already waiting when the admin asks.
+fn ann_withdraws(queue: [Queued]) -> Bool {
+  first = queue.first_where(request => request is :confirm | :withdraw | :end_anns_token)
+  queue.has(:withdraw) and first != :end_anns_token
+}
+
+// If the lock is long, the requests give up before it's released.
+fn check_queue(queue: [Queued], is_lock_long: Bool) {
+  with_server(() => {
+    site = ready_site()
+    _ = site.confirm(1, site.ann)
+    (replies, _) = tasks.all(
+      () => site.queue(
+        if is_lock_long { 40s } else { 7s },
+        queue.size,
+        at => send(site, queue[at]),
+      ),
+      () => {
+        wait(6s)
+        expect (site.hold(1) == "withdrawn") == ann_withdraws(queue)
+      },
+    )
+
+    if ann_withdraws(queue) {
+      expect site.ask().status() == 409 and not site.kinds().has("granted")
+    } else if not queue.any(request => request is :relieve_ann | :end_anns_token) {
+      expect site.ask().status() == 200 and not site.kinds().has("denied")
+    }
+
+    saved = replies.count(reply => reply.status() == 201 and reply.text_at("kind") == "withdrew")
+    expect site.kinds().count(kind => kind == "withdrew") == saved
+  })
+}
+
+test "whatever else is waiting, a sentry's withdrawal stops the blast at once" (
+  queue: Queue,
+  is_lock_long: Bool,
+) {
+  set_time_limit(5m)
+  check_queue(queue, is_lock_long)
+}
+
+// The admin waits for Ann's all-clear, which waits for the blast.
+test "a withdrawal doesn't wait behind the ending of its token" {
+  check_queue([:ask, :confirm, :end_anns_token, :withdraw], is_lock_long: each(false, true))
 }
