@@ -1,10 +1,6 @@
 # Notes
 
 ## Open questions for the owner
-- **Should a withdrawal that's still waiting stop the blast?** Today it counts only once it's saved.
-  On a busy server a later request for authority can get there first. If the blast stays locked for
-  30 s, as when a copy of the server freezes, the withdrawal gets 503 and authority may still be
-  granted. The other way is to save withdrawals without the lock, in a table that each grant checks.
 - **Should an all-clear's age count from when it was sent?** Today it counts from when it's saved,
   so one that waited 10 s for the lock passes a limit of 2 s. Counting from its arrival would cover
   that wait. To cover the network too, the sentry's device would have to send a time.
@@ -14,7 +10,8 @@
    from its own sentry, no older than the supervisor's limit at the moment of asking.
 2. When a sentry withdraws, everything starts again. No step or all-clear from before counts ever
    again, even one that was still on its way.
-3. A sentry can always withdraw, and once that's answered nobody is told to fire on the old word.
+3. A sentry can always withdraw. Once that has reached the database, no request that's judged
+   afterwards gets authority until the whole sequence has been done again.
 4. The checklist is done in order, with no step skipped.
 5. Nobody speaks for someone else. Only a zone's sentry confirms it, only the blast's supervisor
    runs it, and only its blaster gets authority. Once the admin is told that a token has ended,
@@ -37,6 +34,9 @@
 - One sentry may guard several zones, and each needs its own all-clear. A withdrawal resets only the
   blast that it names.
 - A sentry may withdraw from any zone that they've ever guarded on that blast, even after it's closed.
+- A withdrawal that has reached the database but isn't saved makes its zone `withdrawn` until a new
+  round begins, even if the zone's sentry is changed or the token ends. It isn't in the history, and
+  doesn't change the round, the checklist or `last_reported_at`.
 - A reset keeps the assignments and the age limit.
 - A blast's zones, steps, supervisor and blaster can't be changed. Close it and plan another.
 - A person's name and role can't be changed, and nobody is deleted.

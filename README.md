@@ -60,8 +60,11 @@ This takes a blast from its plan to a withdrawal, on an empty database:
 
 - **A grant is true of the moment in its reply, and no later.** Ask just before firing, and take
   anything but a 200 as a no.
-- **A withdrawal counts only once it's saved.** Send it again until you get a 201. Send no body,
-  since one that's cut short or over 64 KiB stops the request.
+- **A withdrawal stops the blast as soon as it reaches the database,** however long the blast is
+  locked. The zone is then `withdrawn` until a saved withdrawal or a reset begins a new round.
+- **One that can't reach the database, as in an outage or a flood, can't count.** Only a 201 says
+  that it's saved and in the history, so send it again until you get one. Send no body, since one
+  that's cut short or over 64 KiB stops the request.
 - Zones, steps and rounds are numbered from 1. Name only a round that you've seen begin, since the
   server can't tell if you guessed the next one.
 - A zone's `hold` is `unguarded`, `unconfirmed`, `withdrawn`, `reset`, `stale` or `future_dated`, or
@@ -74,9 +77,11 @@ This takes a blast from its plan to a withdrawal, on an empty database:
 ## How sure it is
 **Proved,** given who signed in, and a blast's records and the time as the database returns them:
 - The blaster is granted authority exactly when the blast is open, its last step is done in this
-  round, and it has zones, each with a fresh all-clear from its present sentry in this round. No
-  route records any other grant. The reply's status, its `granted` and its `event` all give the
-  decision that was recorded.
+  round, and it has zones, each with a fresh all-clear from its present sentry in this round and no
+  withdrawal waiting. No route records any other grant. The reply's status, its `granted` and its
+  `event` all give the decision that was recorded.
+- A withdrawal sends the database its *stop*, a row that holds up the zone, before it begins the
+  transaction that waits for the blast. No other route sends one.
 - A blast is locked before its records are read for a decision, and the clock is read after them.
 - Every event is in the caller's own name. Each route that acts on a blast records what it was sent
   and nothing more, on the blast that it names, and replies with that event.
@@ -87,8 +92,8 @@ This takes a blast from its plan to a withdrawal, on an empty database:
 - A withdrawal or a reset begins a new round.
 - A closed blast records only withdrawals and denials.
 - The rules accept every other request, if its zone or step exists. Once a zone's sentry is let in
-  and their whole request has been read, their withdrawal fails only if the records can't be locked,
-  read or saved.
+  and their whole request has been read, their withdrawal fails only if their token has ended or
+  the records can't be locked, read or saved.
 - A blast's hold-ups, in `GET /holdups` and in the authority reply, have every zone that lacks a
   fresh all-clear and no other, each with a true reason, its sentry and their last report.
   `is_clear`, there and in `GET /blasts/:id`, follows the same rule as a grant.
@@ -96,7 +101,8 @@ This takes a blast from its plan to a withdrawal, on an empty database:
 The proofs stop at SQL statements, which they can't see into, and at the HTTP library.
 
 **Checked by the database on every write,** whichever program makes it:
-- No event, blast, zone, step or person is changed or deleted, apart from a person's token.
+- No event, stop, blast, zone, step or person is changed or deleted, apart from a person's token.
+- A stop is kept only if its token is live.
 - A blast is saved with its zones, its steps and its first event, and no zone or step is added.
 - Events and rounds follow in order. Plans, assignments, limits, steps and closings are in the
   supervisor's name, and grants and denials in the blaster's.
@@ -109,6 +115,7 @@ another's name. Someone who can alter the schema could remove the checks.
 **Only tested:**
 - The SQL: that the query finds the latest records and every open blast, that a plan or an event is
   stored as given, that the lock makes requests take turns, and that the time includes that wait.
+- That a stop is left only by someone who has guarded the zone, and doesn't wait for the blast.
 - Signing in, that a fair caller is let in, looking up the role of a new sentry or blaster, and that
   nobody else's replies depend on a person's token.
 - That the check refuses a token which has ended, and that ending one waits for its lock.

@@ -102,6 +102,27 @@ pub Crew is verbs.Caller<Identity> {
   }
 }
 
+// One of the crew, whose token isn't held yet. That can mean a wait for a locked blast, behind an
+// admin who's waiting to end the token. They may only leave a stop, and the database checks that.
+pub check Hurried { pub readonly id: Int, pub readonly token_hash: [u8; 32] }
+
+pub Hurried is verbs.Caller<Identity> {
+  checks = ["crew"]
+  fn admit(take by: SignedIn<Identity>, _given: (), edit _tx: verbs.NoDatabase) -> Hurried {
+    claim if succeeds { by.id == :person(result.id, result.token_hash) }
+
+    :person(id, token_hash) = by.id else fail error.forbidden()
+    Hurried { id, token_hash }
+  }
+}
+
+pub fn Hurried.as_crew(self, edit tx: Tx) -> Crew {
+  claim if succeeds { is_held(:person(@id, @token_hash), result.id) }
+
+  hold_token(edit tx, @id, @token_hash)
+  Crew { id: @id }
+}
+
 pub check Supervisor { pub readonly id: Int }
 
 pub Supervisor is verbs.Caller<Identity> {
@@ -157,3 +178,7 @@ pub fn steps() -> sql.Writable<Steps, sql.Everyone> { Steps.rows() }
 pub type Events {}
 Events is tables.Shared { name = "event" }
 pub fn events() -> sql.Writable<Events, sql.Everyone> { Events.rows() }
+
+pub type Stops {}
+Stops is tables.Shared { name = "stop" }
+pub fn stops() -> sql.Writable<Stops, sql.Everyone> { Stops.rows() }

@@ -103,13 +103,18 @@ test "when a withdrawal races with the others, nothing from before it counts aft
     })
 
     withdrawal = withdrawn.int_at("number")
-    expect asked.status() == if asked.int_at("event.number") < withdrawal { 200 } else { 409 }
+    if asked.status() == 200 {
+      expect asked.int_at("event.number") < withdrawal
+    } else {
+      expect asked.status() == 409 and asked.text_at("holdups.zones.0.hold") == "withdrawn"
+    }
+
     expect confirmed.end is :status(409) or confirmed.int_at("number") < withdrawal
     expect site.hold(2) == "reset" and site.ask().status() == 409
   })
 }
 
-test "whatever fails, a withdrawal that was answered stops the blast" {
+test "whatever fails, a withdrawal that reached the database stops the blast" {
   set_time_limit(5m)
   with_server(() => {
     site = guarded_site()
@@ -118,7 +123,9 @@ test "whatever fails, a withdrawal that was answered stops the blast" {
     withdrawn = simulate(() => site.withdraw(1, site.ann))
 
     was_saved = not test_db.rows("select 1 from event where kind = 'withdrew'").is_empty()
+    has_arrived = not test_db.rows("select 1 from stop").is_empty()
     if withdrawn.end is :status(201) { expect was_saved }
-    expect site.ask().status() == if was_saved { 409 } else { 200 }
+    if was_saved { expect has_arrived }
+    expect site.ask().status() == if has_arrived { 409 } else { 200 }
   })
 }

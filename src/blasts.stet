@@ -4,7 +4,7 @@ import json { Json }
 import server/db { Tx }
 import server/http { Created }
 import server/verbs { Verbs }
-import ./access { Crew, Identity, Supervisor }
+import ./access { Crew, Hurried, Identity, Supervisor }
 import ./clearance { AgeLimit, Blast, may_fire }
 import ./events { Event }
 import ./people { Name }
@@ -23,7 +23,7 @@ pub fn add_routes(edit router: http.Router<Identity>) {
   // These always run, even if the caller has hung up or reused an idempotency key, and they don't
   // look at the body. A second reset only costs time, but a lost one could cost a life.
   router.with(http.Options { slow: :finish }, group => {
-    group.change("POST /blasts/:id/zones/:zone/withdraw", withdraw, key: :ignored)
+    group.write("POST /blasts/:id/zones/:zone/withdraw", withdraw)
     group.change("POST /blasts/:id/reset", reset, key: :ignored)
   })
 
@@ -129,10 +129,35 @@ fn confirm(caller: Crew, edit tx: Tx, id: Int, zone: Int, seen: InRound) -> Crea
   record(edit tx, caller, id, :confirm(zone, seen.round))
 }
 
-fn withdraw(caller: Crew, edit tx: Tx, id: Int, zone: Int) -> Created<Event> {
-  claim if succeeds { was_saved(result.value, caller, id, :withdraw(zone)) }
+// The blast is stopped first, since the withdrawal has to wait its turn and may never be saved.
+fn withdraw(caller: Hurried, id: Int, zone: Int) -> Created<Event> {
+  claim before db.change(_) {
+    any records.stop(by, stopped, from) returned _ {
+      by.id == caller.id and by.token_hash == caller.token_hash and stopped == id and from == zone
+    }
+  }
+
+  claim if succeeds {
+    result.value.person_id == caller.id
+      and sequence.says(result.value, :withdraw(zone))
+      and any save_withdrawal(_, _, saved_to, _) returned saved {
+        saved_to == id and saved.value == result.value
+      }
+  }
 
   // The route has no refusal of its own.
+  claim if fails { records.stop failed _ or db.change failed _ }
+
+  // If the save then times out, the reply is still a 503, which says to send it again.
+  db.beside_the_request(() => records.stop(caller, id, zone))
+  db.change(tx => {
+    tx.record(())
+    save_withdrawal(caller.as_crew(edit tx), edit tx, id, zone)
+  })
+}
+
+fn save_withdrawal(caller: Crew, edit tx: Tx, id: Int, zone: Int) -> Created<Event> {
+  claim if succeeds { was_saved(result.value, caller, id, :withdraw(zone)) }
   claim if fails { records.act failed _ }
 
   record(edit tx, caller, id, :withdraw(zone))

@@ -18,6 +18,7 @@ pub data Zone is Json {
   assignment: Assignment?,
   last_report: Report?,      // by its present sentry
   sentries_ever: List<Int>,  // everyone who has been assigned to it
+  is_stopped: Bool,          // A withdrawal has arrived in this round, and hasn't been saved.
 }
 
 pub data StepDone is Json { number: Int, round: Int }
@@ -42,7 +43,8 @@ pub type Hold = unguarded | unconfirmed | withdrawn | reset | stale | future_dat
 pub Hold is Json
 
 pub spec fn has_fresh_all_clear(blast: Blast, zone: Zone, now: Moment) -> Bool {
-  zone.assignment is some(assignment)
+  not zone.is_stopped
+    and zone.assignment is some(assignment)
     and zone.last_report is some(report)
     and report.word == :confirmed
     and report.sentry_id == assignment.sentry.id
@@ -69,7 +71,7 @@ pub spec fn is_true_of(hold: Hold, blast: Blast, zone: Zone, now: Moment) -> Boo
       and not (zone.last_report is some(report)
         and report.sentry_id == assignment.sentry.id
         and report.event > assignment.event)
-    :withdrawn => zone.last_report is some(report) and report.word == :withdrew
+    :withdrawn => zone.is_stopped or (zone.last_report is some(report) and report.word == :withdrew)
     :reset => zone.last_report is some(report) and report.round != blast.round
     :stale => zone.last_report is some(report)
       and now.micros() - report.at.micros() > blast.max_age_seconds * 1_000_000
@@ -81,7 +83,9 @@ pub spec fn is_true_of(hold: Hold, blast: Blast, zone: Zone, now: Moment) -> Boo
 pub fn Blast.hold_on(self, zone: Zone, now: Moment) -> Hold? {
   claim (result is none) == has_fresh_all_clear(self, zone, now)
   claim if result is some(hold) { is_true_of(hold, self, zone, now) }
+  claim if zone.is_stopped { result == :withdrawn }
 
+  if zone.is_stopped { return :withdrawn }
   assignment = zone.assignment else return :unguarded
   report = zone.last_report else return :unconfirmed
   if report.sentry_id != assignment.sentry.id { return :unconfirmed }
@@ -130,5 +134,11 @@ pub proof fn silence_ends_authority(blast: Blast, now: Moment, later: Moment) {
 // One all-clear from before a reset stops the blast, whatever the time, the limit and the rest are.
 pub proof fn old_word_never_counts(blast: Blast, zone: Zone, now: Moment) {
   require blast.zones.has(zone), zone.last_report is some(report) and report.round < blast.round
+  claim not blast.is_clear(now)
+}
+
+// A withdrawal that has arrived stops the blast, whatever its sentry or anyone else has said.
+pub proof fn waiting_withdrawal_stops_it(blast: Blast, zone: Zone, now: Moment) {
+  require blast.zones.has(zone), zone.is_stopped
   claim not blast.is_clear(now)
 }

@@ -227,5 +227,43 @@ pub Migrations is db.Schema {
         end $$
         """,
     ).ignorable(),
+    // A withdrawal leaves a stop here before it waits for its blast. This has no unique key and
+    // doesn't refer to the blast's own row, since either could make it wait too.
+    db.step(
+      "create_stop",
+      """
+        create table stop (
+          blast_id bigint not null,
+          round bigint not null,
+          zone bigint not null,
+          person_id bigint not null references person,
+          token_hash bytea not null,
+          foreign key (blast_id, zone) references zone);
+        create index stop_rounds on stop (blast_id, round, zone);
+        create trigger stop_is_whole before truncate on stop execute function refuse_truncate()
+        """,
+    ),
+    db_rules.on_update("stop_is_final", "stop", "false"),
+    db_rules.on_delete("stop_is_kept", "stop", "false"),
+
+    // A stop is dropped if its token has ended, and otherwise holds that until its commit. It locks
+    // the person's row, so that it can go ahead of an admin who's still waiting.
+    db.step(
+      "check_stop_tokens",
+      """
+        create function drop_if_token_ended() returns trigger language plpgsql as '
+          begin
+            perform from person where id = new.person_id and token_hash = new.token_hash
+              for key share;
+            return case when found then new end;
+          end';
+        create trigger stop_has_a_live_token before insert on stop
+          for each row execute function drop_if_token_ended();
+        do $$ begin
+          execute format(
+            'alter function drop_if_token_ended set search_path = %I, pg_temp', current_schema());
+        end $$
+        """,
+    ),
   ]
 }

@@ -61,6 +61,17 @@ test "the database refuses to alter history" {
   })
 }
 
+test "the database refuses to lift a stop" {
+  with_server(() => {
+    site = guarded_site()
+    _ = site.locked(() => site.withdraw(1, site.ann))
+    expect is_refused("update stop set round = 0")
+    expect is_refused("delete from stop")
+    expect is_refused("truncate stop")
+    expect site.hold(1) == "withdrawn"
+  })
+}
+
 test "the database refuses to add to a plan" {
   with_server(() => {
     site = planned_site()

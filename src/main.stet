@@ -31,7 +31,8 @@ claim before records.append(_, _, event) inside db.change {
   if event.kind == :planned {
     any access.Supervisor.admit(_, _, _) returned caller { caller.id == event.person_id }
   } else {
-    any access.Crew.admit(_, _, _) returned caller { caller.id == event.person_id }
+    (any access.Crew.admit(_, _, _) returned caller { caller.id == event.person_id })
+      or any access.Hurried.as_crew(_, _) returned caller { caller.id == event.person_id }
   }
 }
 
@@ -53,12 +54,16 @@ claim before records.append(_, id, event) inside db.change {
   }
 }
 
+// Only a withdrawal stops a blast.
+claim never uses records.stop except [blasts.withdraw]
+
 // No other code writes to the database, so no route can avoid those rules.
 claim never uses records.append except [records.act, records.add_blast]
 
 claim never uses Db.write except [
   records.append,
   records.add_blast,
+  records.stop,
   people.add_person,
   people.set_token,
 ]

@@ -98,6 +98,7 @@ test "a request that's still arriving is refused if its own token ends, and only
       (worker, method, path, body) = fair_requests(site)[at]
       ended = if is_own { worker.id } else { hire("Di", "sentry").id }
       events = test_db.rows("select * from event").size
+      stops = test_db.rows("select 1 from stop").size
       (reply, _) = tasks.all(
         () => worker.client.with_slow_body(slow_body_time).call(method, path, body),
         () => {
@@ -107,6 +108,7 @@ test "a request that's still arriving is refused if its own token ends, and only
       )
 
       added = test_db.rows("select * from event").size - events
+      stopped = test_db.rows("select 1 from stop").size - stops
       fair_status = if method == "GET" {
         200
       } else if path.ends_with("authority") {
@@ -117,6 +119,7 @@ test "a request that's still arriving is refused if its own token ends, and only
 
       expect reply.status() == if is_own { 401 } else { fair_status }
       expect added == if method == "POST" and not is_own { 1 } else { 0 }
+      expect stopped == if path.ends_with("withdraw") and not is_own { 1 } else { 0 }
     }
   })
 }

@@ -5,7 +5,7 @@ import json { Json }
 import sql { Row }
 import server/db { Page, Tx }
 import server/row
-import ./access { Crew, Supervisor }
+import ./access { Crew, Hurried, Supervisor }
 import ./clearance { AgeLimit, Blast, Person, StepDone, Zone }
 import ./events { Event }
 import ./sequence { Request }
@@ -77,7 +77,10 @@ fn standing() -> sql.Rows<BlastRow> {
             order by e.number desc limit 1),
           'sentries_ever', array(
             select distinct e.sentry_id from {history} e
-            where e.blast_id = z.blast_id and e.zone = z.number and e.kind = 'assigned')
+            where e.blast_id = z.blast_id and e.zone = z.number and e.kind = 'assigned'),
+          'is_stopped', exists (
+            select 1 from {access.stops()} s
+            where s.blast_id = z.blast_id and s.round = latest.round and s.zone = z.number)
         ) order by z.number), '[]')
         from {access.zones()} z
         left join lateral (
@@ -181,7 +184,23 @@ pub fn add_blast(edit tx: Tx, supervisor: Supervisor, plan: Plan) -> Int {
   id
 }
 
-// Every change to a planned blast goes through here. Returns the event that it added, and the blast
+// Stops the blast's present round, if the caller has ever guarded this zone and the database finds
+// that their token is live. It counts at once, whoever holds the blast. It's a single statement, so
+// it can use the connections that are kept back from transactions, which may all be waiting.
+pub fn stop(caller: Hurried, id: Int, zone: Int) {
+  history = access.events()
+  _ = db.execute("""
+    insert into {access.stops()} (blast_id, zone, person_id, token_hash, round)
+    select {id}::bigint, {zone}::bigint, {caller.id}::bigint, {caller.token_hash}::bytea,
+      (select e.round from {history} e where e.blast_id = {id} order by e.number desc limit 1)
+    where exists (
+      select 1 from {history} e
+      where e.blast_id = {id} and e.zone = {zone} and e.kind = 'assigned'
+        and e.sentry_id = {caller.id})
+    """)
+}
+
+// Every event of a planned blast is added here. Returns the event that it added, and the blast
 // as it was just before.
 pub fn act(edit tx: Tx, caller: Crew, id: Int, request: Request) -> (Event, Blast) {
   // The records are read under the lock, and the clock after the records.

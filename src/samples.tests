@@ -19,6 +19,7 @@ fn clear_zone(number: Int, name: Str, sentry: Person) -> Zone {
     assignment: Assignment { sentry, event: 3 },
     last_report: all_clear(sentry),
     sentries_ever: [sentry.id],
+    is_stopped: false,
   }
 }
 

@@ -151,7 +151,12 @@ pub fn Site.locked<R>(self, meanwhile: fn() -> R) -> R {
 }
 
 // Locks the blast for `time`. Meanwhile it sends `count` requests, a second apart, and each waits.
-pub fn Site.queue(self, time: Duration, count: Int, send: concurrent fn(Int) -> Reply) -> List<Reply> {
+pub fn Site.queue(
+  self,
+  time: Duration,
+  count: Int,
+  send: concurrent fn(Int) -> Reply,
+) -> List<Reply> {
   tasks.all(
     () => @locked(() => wait(time)),
     () => tasks.map_index(count, at => {

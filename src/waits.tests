@@ -122,3 +122,13 @@ test "whatever else is waiting, a sentry's withdrawal stops the blast at once" (
 test "a withdrawal doesn't wait behind the ending of its token" {
   check_queue([:ask, :confirm, :end_anns_token, :withdraw], is_lock_long: each(false, true))
 }
+
+test "a withdrawal gets through when other requests hold every connection that may wait" {
+  with_server(() => {
+    site = ready_site()
+    _ = site.confirm(1, site.ann)
+    replies =
+      site.queue(25s, 21, at => if at < 20 { site.ask() } else { site.withdraw(1, site.ann) })
+    expect replies.map(reply => reply.status()) == List.filled(20, 409) + [201]
+  })
+}

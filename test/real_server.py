@@ -96,7 +96,10 @@ def withdrawal_wins_a_rush():
             confirms += [pool.submit(confirm, copy) for copy in range(10)]
 
         for status, answer in (ask.result() for ask in asks):
-            assert status == (200 if answer["event"]["number"] < withdrawn.result() else 409)
+            if status == 200:
+                assert answer["event"]["number"] < withdrawn.result()
+            else:
+                assert status == 409 and answer["holdups"]["zones"][0]["hold"] == "withdrawn"
         for status, event in (each.result() for each in confirms):
             assert status == 409 or (status == 201 and event["number"] < withdrawn.result())
 
