@@ -1,8 +1,9 @@
 // Helpers for tests that run the real server beside an empty database, on a simulated clock.
 import json
 import tasks
+import time
 import server/db { Schema }
-import server/scenarios { Reply, TestClient, as_user, wait }
+import server/scenarios { Reply, TestClient, as_user, checkpoint, wait }
 import server/test_db
 import ./database
 import ./main
@@ -170,4 +171,10 @@ pub fn Site.queue(
 pub fn Site.kinds(self) -> List<Text> {
   history = @history()
   List.filled_by(history.int_at("items.size"), at => history.text_at("items.{at}.kind"))
+}
+
+pub fn server_time() -> Moment { Moment.from_ms(checkpoint().at) }
+
+pub fn time_of(event: Reply) -> Moment {
+  time.parse(event.text_at("at")) else panic("an event has a time")
 }

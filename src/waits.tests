@@ -1,7 +1,7 @@
 // Requests that have to wait, because their blast is locked or the server is busy.
 import tasks
 import server/scenarios { Reply, kill, main_host, start, wait }
-import ./scenes { Site, Worker, admin, ready_site, with_server }
+import ./scenes { Site, Worker, admin, ready_site, server_time, time_of, with_server }
 
 with scenarios
 
@@ -59,6 +59,21 @@ test "a stranger's withdrawal stops nothing" {
     replies = site.queue(3s, 2, at => if at == 0 { site.ask() } else { site.withdraw(1, site.cy) })
     expect replies.map(reply => reply.status()) == [200, 403]
     expect site.ask().status() == 200
+  })
+}
+
+test "an all-clear that had to wait is as old as its wait" {
+  with_server(() => {
+    site = ready_site()
+    _ = site.set_limit(2)
+    sent = server_time()
+    confirmed = site.queue(4s, 1, _ => site.confirm(1, site.ann))[0]
+    expect confirmed.status() == 201 and sent < time_of(confirmed) < sent + 1s
+
+    denied = site.ask()
+    expect denied.status() == 409 and denied.text_at("holdups.zones.0.hold") == "stale"
+    expect denied.text_at("holdups.zones.0.last_reported_at") == confirmed.text_at("at")
+    expect site.confirm(1, site.ann).status() == 201 and site.ask().status() == 200
   })
 }
 
