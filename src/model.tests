@@ -1,6 +1,7 @@
 // Runs generated shifts on the server and on a plain model that's written from SPEC.md and NOTES.md
 // alone. The model doesn't search a history. It just crosses out whatever no longer counts.
-import server/scenarios { Reply, kill, move_clock, start }
+import tasks
+import server/scenarios { Reply, kill, move_clock, start, wait }
 import ./scenes { Site, Worker, hire, plan_body, planned_site, with_server }
 
 with scenarios
@@ -13,7 +14,8 @@ type Asker = supervisor | blaster | sentry | other_supervisor | other_blaster
 type Move =
   | assign(Post, Sentry)
   | confirm(Post, Sentry)
-  | confirm_late(Post, Sentry)  // It was sent before the latest reset.
+  | confirm_late(Post, Sentry)    // It was sent before the latest reset.
+  | confirm_slowly(Post, Sentry)  // It arrived 35 seconds ago, and has waited for the blast.
   | withdraw(Post, Sentry)
   | withdraw_unsaved(Post, Sentry)  // The blast stays locked until the request gives up.
   | complete(is_second: Bool)
@@ -95,6 +97,13 @@ fn Model.expects(edit self, reply: Reply, by: Worker, status: Int) -> Bool {
   reply.status() == 201
 }
 
+fn Model.expects_all_clear(edit self, reply: Reply, post: Post, sentry: Sentry, age: Int) {
+  is_own = @zones[Int(post)].sentry == sentry
+  if not @expects(reply, @worker(sentry), if is_own { 201 } else { 403 }) { return }
+  @zones[Int(post)].word = :clear(age)
+  @zones[Int(post)].reported_at[sentry] = reply.json_at("at")
+}
+
 fn Model.start_again(edit self) {
   @resets += 1
   @steps_done = 0
@@ -116,10 +125,19 @@ fn Model.play(edit self, move: Move) {
     }
     :confirm(post, sentry) => {
       reply = site.confirm(Int(post) + 1, @worker(sentry), round)
-      is_own = @zones[Int(post)].sentry == sentry
-      if not @expects(reply, @worker(sentry), if is_own { 201 } else { 403 }) { return }
-      @zones[Int(post)].word = :clear(0)
-      @zones[Int(post)].reported_at[sentry] = reply.json_at("at")
+      @expects_all_clear(reply, post, sentry, age: 0)
+    }
+    :confirm_slowly(post, sentry) => {
+      move_clock(-35s)
+      (replies, _) = tasks.all(
+        () => site.queue(1s, 1, _ => site.confirm(Int(post) + 1, @worker(sentry), round)),
+        () => {
+          wait(500ms)
+          move_clock(34.2s)  // With the rest of the lock, that makes just over 35.
+        },
+      )
+
+      @expects_all_clear(replies[0], post, sentry, age: 35)
     }
     :confirm_late(post, sentry) => {
       reply = site.confirm(Int(post) + 1, @worker(sentry), round - 1)
@@ -278,6 +296,7 @@ test "the server agrees with the model through a long shift" {
     :pause,
     :pause,
     :on_both(:all_confirm),
+    :on_both(:confirm_slowly(:road, :ann)),
     :on_first(:reset(:other_blaster)),
     :on_first(:reset(:blaster)),
     :on_first(:confirm_late(:road, :ann)),

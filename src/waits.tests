@@ -102,6 +102,7 @@ fn check_queue(queue: [Queued], is_lock_long: Bool) {
   with_server(() => {
     site = ready_site()
     _ = site.confirm(1, site.ann)
+    began = server_time()
     (replies, _) = tasks.all(
       () => site.queue(
         if is_lock_long { 40s } else { 7s },
@@ -120,12 +121,19 @@ fn check_queue(queue: [Queued], is_lock_long: Bool) {
       expect site.ask().status() == 200 and not site.kinds().has("denied")
     }
 
+    // An all-clear is dated in the second that it was sent, and any other event after its wait.
+    for at, reply in replies {
+      if reply.status() != 201 { continue }
+      seconds = (time_of(reply) - began).seconds()
+      expect seconds == if queue[at] == :confirm { at } else { 7 }
+    }
+
     saved = replies.count(reply => reply.status() == 201 and reply.text_at("kind") == "withdrew")
     expect site.kinds().count(kind => kind == "withdrew") == saved
   })
 }
 
-test "whatever else is waiting, a sentry's withdrawal stops the blast at once" (
+test "whatever else is waiting, a withdrawal or an all-clear counts from its arrival" (
   queue: Queue,
   is_lock_long: Bool,
 ) {
