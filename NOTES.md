@@ -1,10 +1,5 @@
 # Notes
 
-## Open questions for the owner
-- **Should an all-clear's age count from when it was sent?** Today it counts from when it's saved,
-  so one that waited 10 s for the lock passes a limit of 2 s. Counting from its arrival would cover
-  that wait. To cover the network too, the sentry's device would have to send a time.
-
 ## Rules that must always hold
 1. Nobody gets authority to fire unless the checklist is complete and every zone has an all-clear
    from its own sentry, no older than the supervisor's limit at the moment of asking.
@@ -19,11 +14,13 @@
 6. The history of who said what and when is never altered, and nor are the people and the plans
    that it names.
 7. The list of hold-ups shows every zone that would stop a blast, and no other.
-8. A raised limit never lengthens an all-clear's life, and no all-clear outlives its token.
+8. Neither a wait for the blast nor a raised limit lengthens an all-clear's life, and none outlives
+   its token.
 
 ## Other rules that a user would notice
-- An all-clear's age counts from when the server records it. One that's exactly as old as the limit
-  is still fresh.
+- An all-clear that's exactly as old as its limit is still fresh.
+- If a sentry has several all-clears for a zone, the last to be saved counts, even if it's dated
+  before another.
 - Each all-clear is held to the lowest of the limit in force when it was saved and every limit set
   since. So a lower limit applies at once, and a higher one helps only later all-clears.
 - Ages go by the database's clock, which is trusted. If it's set back, all-clears look younger by

@@ -5,7 +5,7 @@ while the checklist is complete and every zone has a fresh all-clear from its ow
 
 Each pass through the sequence is a *round*. A withdrawal begins the next, where the checklist and
 every zone start again. A step or an all-clear names the round that it's for, so one that was still
-on its way at a withdrawal is refused. NOTES.md has the rules and the open questions.
+on its way at a withdrawal is refused. NOTES.md has the rules.
 
 ## Running it
 It needs Postgres 14 or later, and makes its own tables. Several copies can share one database.
@@ -65,6 +65,10 @@ This takes a blast from its plan to a withdrawal, on an empty database:
 - **One that can't reach the database, as in an outage or a flood, can't count.** Only a 201 says
   that it's saved and in the history, so send it again until you get one. Send no body, since one
   that's cut short or over 64 KiB stops the request.
+- **An all-clear is dated when it reaches the database,** before any wait for the blast. Its age, its
+  `at` and `last_reported_at` go by that. Earlier delays aren't counted, whether on the network, in
+  a busy server's queue or in its wait for a free connection to the database.
+- The history is in the order of saving, so an all-clear's `at` may be before the last event's.
 - Zones, steps and rounds are numbered from 1. Name only a round that you've seen begin, since the
   server can't tell if you guessed the next one.
 - A zone's `hold` is `unguarded`, `unconfirmed`, `withdrawn`, `reset`, `stale` or `future_dated`, or
@@ -82,7 +86,8 @@ This takes a blast from its plan to a withdrawal, on an empty database:
   `event` all give the decision that was recorded.
 - A withdrawal sends the database its *stop*, a row that holds up the zone, before it begins the
   transaction that waits for the blast. No other route sends one.
-- A blast is locked before its records are read for a decision, and the clock is read after them.
+- A blast is locked before its records are read for a decision, and the clock is read after them. An
+  all-clear alone is dated by the start of its transaction instead.
 - Every event is in the caller's own name. Each route that acts on a blast records what it was sent
   and nothing more, on the blast that it names, and replies with that event.
 - No event is saved unless the caller's token was locked and checked in the same transaction.
@@ -114,7 +119,8 @@ another's name. Someone who can alter the schema could remove the checks.
 
 **Only tested:**
 - The SQL: that the query finds the latest records and every open blast, that a plan or an event is
-  stored as given, that the lock makes requests take turns, and that the time includes that wait.
+  stored as given, that the lock makes requests take turns, and that the clock is read as it is
+  after that wait, or for an all-clear, before it.
 - That a stop is left only by someone who has guarded the zone, and doesn't wait for the blast.
 - Signing in, that a fair caller is let in, looking up the role of a new sentry or blaster, and that
   nobody else's replies depend on a person's token.

@@ -14,6 +14,9 @@ import ./sequence { Request }
 // judge, so that a wait for those can't make an all-clear look younger than it is.
 pub fn now(edit tx: Tx) -> Moment { row.required(tx.one<Moment>("select clock_timestamp()")) }
 
+// When the request's transaction began, which was before it waited for any lock.
+fn arrival(edit tx: Tx) -> Moment { row.required(tx.one<Moment>("select now()")) }
+
 data BlastRow is Row {
   id: Int,
   name: Text,
@@ -207,11 +210,19 @@ pub fn act(edit tx: Tx, caller: Crew, id: Int, request: Request) -> (Event, Blas
   claim before load(_, loaded) { lock(id: loaded) returned _ }
   claim before now(_) { load returned _ }
 
-  // The caller is told only what was saved, and that was judged on those records at that time.
+  // The caller is told only what was saved, and that was judged on those records.
   claim if succeeds {
     (any append(_, saved_to, saved) returned _ { saved_to == id and saved == result.0 })
       and (any load(_, read_from) returned loaded { read_from == id and loaded == result.1 })
-      and (any now(_) returned moment { moment == result.0.at })
+  }
+
+  // No wait makes an all-clear younger, or lets the blaster be judged at an earlier time.
+  claim if succeeds {
+    if result.0.kind == :confirmed {
+      any arrival(_) returned moment { moment == result.0.at }
+    } else {
+      any now(_) returned moment { moment == result.0.at }
+    }
   }
 
   // It's what this caller asked for, and nothing else is saved with it.
@@ -230,12 +241,13 @@ pub fn act(edit tx: Tx, caller: Crew, id: Int, request: Request) -> (Event, Blas
   }
 
   claim if fails {
-    sequence.decide failed _ or lock failed _ or load failed _ or now failed _
+    sequence.decide failed _ or lock failed _ or load failed _ or now failed _ or arrival failed _
   }
 
   lock(edit tx, id)
   blast = load(edit tx, id)
-  event = sequence.decide(blast, caller.id, request, now(edit tx))
+  at = if request is :confirm(_, _) { arrival(edit tx) } else { now(edit tx) }
+  event = sequence.decide(blast, caller.id, request, at)
   append(edit tx, id, event)
   (event, blast)
 }
