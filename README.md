@@ -68,6 +68,8 @@ This takes a blast from its plan to a withdrawal, on an empty database:
 - **An all-clear is dated when it reaches the database,** before any wait for the blast. Its age, its
   `at` and `last_reported_at` go by that. Earlier delays aren't counted, whether on the network, in
   a busy server's queue or in its wait for a free connection to the database.
+- Raising the age limit helps only later all-clears. Lowering it applies at once, and for good to
+  those that are already saved.
 - The history is in the order of saving, so an all-clear's `at` may be before the last event's.
 - Zones, steps and rounds are numbered from 1. Name only a round that you've seen begin, since the
   server can't tell if you guessed the next one.
@@ -112,15 +114,15 @@ The proofs stop at SQL statements, which they can't see into, and at the HTTP li
 - Events and rounds follow in order. Plans, assignments, limits, steps and closings are in the
   supervisor's name, and grants and denials in the blaster's.
 - A grant is for an open blast, isn't dated before its transaction, and follows the whole checklist
-  and a fresh all-clear from every zone's sentry.
+  and a fresh all-clear from every zone's sentry, within every limit that it's held to.
 
 The database can't tell who really spoke, so someone who can write to it could add an event in
 another's name. Someone who can alter the schema could remove the checks.
 
 **Only tested:**
-- The SQL: that the query finds the latest records and every open blast, that a plan or an event is
-  stored as given, that the lock makes requests take turns, and that the clock is read as it is
-  after that wait, or for an all-clear, before it.
+- The SQL: that the query finds the latest records, each all-clear's lowest limit and every open
+  blast, that a plan or an event is stored as given, that the lock makes requests take turns, and
+  that the clock is read as it is after that wait, or for an all-clear, before it.
 - That a stop is left only by someone who has guarded the zone, and doesn't wait for the blast.
 - Signing in, that a fair caller is let in, looking up the role of a new sentry or blaster, and that
   nobody else's replies depend on a person's token.

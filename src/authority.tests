@@ -1,7 +1,7 @@
 import tasks
 import server/scenarios { kill, move_clock, set_peer, start }
 import server/test_db
-import ./scenes { Site, admin, guarded_site, hire, with_server }
+import ./scenes { Site, admin, guarded_site, hire, ready_site, server_time, time_of, with_server }
 
 with scenarios
 
@@ -47,7 +47,7 @@ test "a closed blast's answer is a no in its status, its body and its history" {
   })
 }
 
-test "freshness is judged at each asking, against the limit at that time" {
+test "freshness is judged at each asking, and a lower limit applies at once" {
   with_server(() => {
     site = guarded_site()
     site.clear()
@@ -57,9 +57,39 @@ test "freshness is judged at each asking, against the limit at that time" {
     move_clock(3s)
     expect site.ask().text_at("holdups.zones.0.name") == "Footpath"
     _ = site.set_limit(120)
-    expect site.ask().status() == 200
+    expect site.ask().int_at("holdups.zones.size") == 1
     _ = site.set_limit(2)
     expect site.ask().int_at("holdups.zones.size") == 2
+  })
+}
+
+test "a raised limit helps only later all-clears" {
+  with_server(() => {
+    site = ready_site()
+    _ = (site.set_limit(1), site.confirm(1, site.ann))
+    move_clock(2s)
+    expect site.ask().status() == 409
+    _ = site.set_limit(120)
+    denied = site.ask()
+    expect denied.status() == 409 and denied.text_at("holdups.zones.0.hold") == "stale"
+    _ = site.confirm(1, site.ann)
+    move_clock(2s)
+    expect site.ask().status() == 200
+  })
+}
+
+// A request takes a little time, so clearance.tests and database.tests try the exact moment.
+test "a limit that was lowered for a moment still binds the all-clears from before" {
+  with_server(() => {
+    site = ready_site()
+    confirmed_at = time_of(site.confirm(1, site.ann))
+    _ = (site.set_limit(5), site.set_limit(120))
+    move_clock(confirmed_at + 4.9s - server_time())
+    expect site.ask().status() == 200
+    move_clock(confirmed_at + 6s - server_time())
+    denied = site.ask()
+    expect denied.status() == 409 and denied.text_at("holdups.zones.0.hold") == "stale"
+    expect site.show().int_at("max_age_seconds") == 120
   })
 }
 

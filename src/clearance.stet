@@ -10,7 +10,15 @@ pub data Person is Json { id: Int, name: Text }
 pub data Assignment is Json { sentry: Person, event: Int }
 
 pub type Word = confirmed | withdrew
-pub data Report is Json { word: Word, sentry_id: Int, event: Int, round: Int, at: Moment }
+
+pub data Report is Json {
+  word: Word,
+  sentry_id: Int,
+  event: Int,
+  round: Int,
+  at: Moment,
+  lowest_limit: AgeLimit,  // of the one in force when it was saved, and every one set since
+}
 
 pub data Zone is Json {
   number: Int,
@@ -51,6 +59,7 @@ pub spec fn has_fresh_all_clear(blast: Blast, zone: Zone, now: Moment) -> Bool {
     and report.event > assignment.event
     and report.round == blast.round
     and 0 <= now.micros() - report.at.micros() <= blast.max_age_seconds * 1_000_000
+    and now.micros() - report.at.micros() <= report.lowest_limit * 1_000_000
 }
 
 pub spec fn may_fire(blast: Blast, now: Moment) -> Bool {
@@ -74,7 +83,8 @@ pub spec fn is_true_of(hold: Hold, blast: Blast, zone: Zone, now: Moment) -> Boo
     :withdrawn => zone.is_stopped or (zone.last_report is some(report) and report.word == :withdrew)
     :reset => zone.last_report is some(report) and report.round != blast.round
     :stale => zone.last_report is some(report)
-      and now.micros() - report.at.micros() > blast.max_age_seconds * 1_000_000
+      and now.micros() - report.at.micros()
+        > min(blast.max_age_seconds, report.lowest_limit) * 1_000_000
     :future_dated => zone.last_report is some(report) and report.at.micros() > now.micros()
   }
 }
@@ -97,7 +107,8 @@ pub fn Blast.hold_on(self, zone: Zone, now: Moment) -> Hold? {
 
   // The clock has been set back, so there's no telling how old the all-clear is.
   if report.at > now { return :future_dated }
-  if now - report.at > Duration.from_seconds(@max_age_seconds) { return :stale }
+  limit = min(@max_age_seconds, report.lowest_limit)
+  if now - report.at > Duration.from_seconds(limit) { return :stale }
   none
 }
 
@@ -129,6 +140,14 @@ pub fn Blast.is_clear(self, now: Moment) -> Bool {
 pub proof fn silence_ends_authority(blast: Blast, now: Moment, later: Moment) {
   require later.micros() - now.micros() > blast.max_age_seconds * 1_000_000
   claim not (blast.is_clear(now) and blast.is_clear(later))
+}
+
+// No limit that's set later brings back an all-clear which has outlived one of its own.
+pub proof fn raised_limit_revives_nothing(blast: Blast, zone: Zone, now: Moment, raised: AgeLimit) {
+  require blast.zones.has(zone)
+  require zone.last_report is some(report)
+    and now.micros() - report.at.micros() > report.lowest_limit * 1_000_000
+  claim not Blast { ..blast, max_age_seconds: raised }.is_clear(now)
 }
 
 // One all-clear from before a reset stops the blast, whatever the time, the limit and the rest are.

@@ -16,6 +16,12 @@ test "an all-clear is fresh up to the limit, and not a microsecond more" {
   expect hold_with(all_clear(ann), noon - 1us) == :future_dated
 }
 
+test "an all-clear is held to the lowest limit that it has known" {
+  report = Report { ..all_clear(ann), lowest_limit: 5 }
+  expect hold_with(report, noon + 5s) is none
+  expect hold_with(report, noon + 5s + 1us) == :stale
+}
+
 test "only this round's all-clear from the zone's own sentry counts" {
   expect hold_with(none) == :unconfirmed
   expect hold_with(all_clear(cy)) == :unconfirmed

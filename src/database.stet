@@ -265,5 +265,35 @@ pub Migrations is db.Schema {
         end $$
         """,
     ),
+    // An all-clear is held to the limit in force when it was saved, and to every one set since.
+    db_rules.on_insert(
+      "grant_keeps_every_limit",
+      "event",
+      """
+        new.kind <> 'granted' or not exists (
+          select 1 from zone
+          cross join lateral (
+            select e.sentry_id from event e
+            where e.blast_id = new.blast_id and e.zone = zone.number and e.kind = 'assigned'
+            order by e.number desc limit 1) post
+          cross join lateral (
+            select e.number, e.at from event e
+            where e.blast_id = new.blast_id and e.zone = zone.number
+              and e.person_id = post.sentry_id
+            order by e.number desc limit 1) said
+          cross join lateral (
+            select e.number from event e
+            where e.blast_id = new.blast_id and e.max_age_seconds is not null
+              and e.number < said.number
+            order by e.number desc limit 1) in_force
+          cross join lateral (
+            select 1 from event e
+            where e.blast_id = new.blast_id and e.max_age_seconds is not null
+              and e.number >= in_force.number
+              and e.max_age_seconds < extract(epoch from new.at - said.at)
+            limit 1) outlived
+          where zone.blast_id = new.blast_id)
+        """,
+    ),
   ]
 }

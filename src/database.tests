@@ -3,7 +3,7 @@ import sql
 import server/db
 import server/scenarios
 import server/test_db
-import ./scenes { guarded_site, planned_site, with_server }
+import ./scenes { guarded_site, planned_site, ready_site, with_server }
 
 with scenarios
 
@@ -180,6 +180,31 @@ test "the database refuses a grant that hasn't been earned" {
     expect breaks("grant_follows_every_all_clear", [forged_grant])
     _ = site.confirm(2, site.cy, round: 2)
     expect not is_refused(forged_grant)
+  })
+}
+
+test "the database holds an all-clear to the lowest limit that it has known, to the microsecond" {
+  with_server(() => {
+    site = ready_site()
+    _ = if each(true, false) {
+      (site.set_limit(5), site.confirm(1, site.ann))
+    } else {
+      (site.confirm(1, site.ann), site.set_limit(5))
+    }
+
+    _ = site.set_limit(120)
+    late: Sql = """
+      insert into event
+      select 2, 7, 1, at + interval '5.000001s', 2, 'granted' from event where kind = 'confirmed'
+      """
+
+    in_time: Sql = """
+      insert into event
+      select 2, 7, 1, at + interval '5s', 2, 'granted' from event where kind = 'confirmed'
+      """
+
+    expect breaks("grant_keeps_every_limit", [late])
+    expect not is_refused(in_time)
   })
 }
 

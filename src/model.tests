@@ -30,7 +30,7 @@ type Action = on_first(Move) | on_second(Move) | on_both(Move) | pause | set_clo
 type Actions = List<Action> where it.size <= 16
 
 // What a zone's sentry has said since they were posted there.
-type Word = silent | clear(age: Int) | crossed_out | withdrew
+type Word = silent | clear(age: Int, limit: Int) | crossed_out | withdrew
 
 data ModelZone {
   sentry: Sentry?,
@@ -40,16 +40,16 @@ data ModelZone {
   reported_at: Map<Sentry, Text> = Map(),  // as JSON
 }
 
-fn ModelZone.hold(self, limit: Int) -> Str? {
+fn ModelZone.hold(self) -> Str? {
   if @sentry is none { return "unguarded" }
   if @is_stopped { return "withdrawn" }
   match @word {
     :silent => "unconfirmed"
     :crossed_out => "reset"
     :withdrew => "withdrawn"
-    :clear(age) if age < 0 => "future_dated"
-    :clear(age) if age > limit => "stale"
-    :clear(_) => none
+    :clear(age, _) if age < 0 => "future_dated"
+    :clear(age, limit) if age > limit => "stale"
+    :clear(_, _) => none
   }
 }
 
@@ -100,7 +100,7 @@ fn Model.expects(edit self, reply: Reply, by: Worker, status: Int) -> Bool {
 fn Model.expects_all_clear(edit self, reply: Reply, post: Post, sentry: Sentry, age: Int) {
   is_own = @zones[Int(post)].sentry == sentry
   if not @expects(reply, @worker(sentry), if is_own { 201 } else { 403 }) { return }
-  @zones[Int(post)].word = :clear(age)
+  @zones[Int(post)].word = :clear(age, @limit)
   @zones[Int(post)].reported_at[sentry] = reply.json_at("at")
 }
 
@@ -109,7 +109,7 @@ fn Model.start_again(edit self) {
   @steps_done = 0
   for edit zone in @zones {
     zone.is_stopped = false
-    if zone.word is :clear(_) { zone.word = :crossed_out }
+    if zone.word is :clear(_, _) { zone.word = :crossed_out }
   }
 }
 
@@ -169,7 +169,11 @@ fn Model.play(edit self, move: Move) {
     }
     :set_limit(is_short) => {
       limit = if is_short { 30 } else { 60 }
-      if @expects(site.set_limit(limit), site.sue, 201) { @limit = limit }
+      if not @expects(site.set_limit(limit), site.sue, 201) { return }
+      @limit = limit
+      for edit zone in @zones {
+        if zone.word is :clear(age, own) { zone.word = :clear(age, min(own, limit)) }
+      }
     }
     :reset(asker) => {
       status = if asker is :supervisor | :blaster { 201 } else { 403 }
@@ -189,19 +193,19 @@ fn Model.play(edit self, move: Move) {
 
 fn Model.pass_time(edit self, seconds: Int) {
   for edit zone in @zones {
-    if zone.word is :clear(age) { zone.word = :clear(age + seconds) }
+    if zone.word is :clear(age, limit) { zone.word = :clear(age + seconds, limit) }
   }
 }
 
 fn Model.is_clear(self) -> Bool {
-  not @is_closed and @steps_done == @step_count and @zones.all(zone => zone.hold(@limit) is none)
+  not @is_closed and @steps_done == @step_count and @zones.all(zone => zone.hold() is none)
 }
 
 // The whole JSON of its hold-ups.
 fn Model.holdups(self) -> Text {
   var listed = List<Text>()
   for at, zone in @zones {
-    hold = zone.hold(@limit) else continue
+    hold = zone.hold() else continue
     var sentry = "null", reported_at = "null"
     if zone.sentry is some(posted) {
       sentry = "\{\"id\":{@worker(posted).id},\"name\":\"{@worker(posted).name}\"}"
@@ -292,6 +296,9 @@ test "the server agrees with the model through a long shift" {
     :on_second(:set_limit(is_short: true)),
     :pause,
     :on_first(:confirm(:road, :ann)),
+    :on_second(:set_limit(is_short: false)),
+    :on_second(:confirm_slowly(:path, :cy)),
+    :on_second(:set_limit(is_short: true)),
     :set_clock_back,
     :pause,
     :pause,

@@ -74,7 +74,14 @@ fn standing() -> sql.Rows<BlastRow> {
           'last_report', (
             select json_build_object(
               'word', e.kind, 'sentry_id', e.person_id, 'event', e.number, 'round', e.round,
-              'at', e.at)
+              'at', e.at,
+              'lowest_limit', (
+                select min(since.max_age_seconds) from {history} since
+                where since.blast_id = e.blast_id and since.max_age_seconds is not null
+                  and since.number >= (
+                    select max(prior.number) from {history} prior
+                    where prior.blast_id = e.blast_id and prior.max_age_seconds is not null
+                      and prior.number < e.number)))
             from {history} e
             where e.blast_id = z.blast_id and e.zone = z.number and e.person_id = assigned.sentry_id
             order by e.number desc limit 1),
