@@ -70,6 +70,7 @@ This takes a blast from its plan to a withdrawal, on an empty database:
   a busy server's queue or in its wait for a free connection to the database.
 - Raising the age limit helps only later all-clears. Lowering it applies at once, and for good to
   those that are already saved.
+- Revoking or replacing a sentry's token ends every all-clear that was given with it.
 - The history is in the order of saving, so an all-clear's `at` may be before the last event's.
 - Zones, steps and rounds are numbered from 1. Name only a round that you've seen begin, since the
   server can't tell if you guessed the next one.
@@ -86,6 +87,8 @@ This takes a blast from its plan to a withdrawal, on an empty database:
   round, and it has zones, each with a fresh all-clear from its present sentry in this round and no
   withdrawal waiting. No route records any other grant. The reply's status, its `granted` and its
   `event` all give the decision that was recorded.
+- An all-clear is fresh only if its token is live, and it's within both the blast's limit and the
+  lowest that it has known.
 - A withdrawal sends the database its *stop*, a row that holds up the zone, before it begins the
   transaction that waits for the blast. No other route sends one.
 - A blast is locked before its records are read for a decision, and the clock is read after them. An
@@ -125,8 +128,9 @@ another's name. Someone who can alter the schema could remove the checks.
   that the clock is read as it is after that wait, or for an all-clear, before it.
 - That a stop is left only by someone who has guarded the zone, and doesn't wait for the blast.
 - Signing in, that a fair caller is let in, looking up the role of a new sentry or blaster, and that
-  nobody else's replies depend on a person's token.
-- That the check refuses a token which has ended, and that ending one waits for its lock.
+  nobody else's replies depend on a person's token, unless they've given an all-clear with it.
+- That the check refuses a token which has ended, that ending one waits for its lock, and that
+  the database knows which token each all-clear was given with.
 - Which path leads to which handler, reading requests, idempotency keys, the other replies' fields,
   and the names in all of the JSON.
 

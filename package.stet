@@ -8,7 +8,7 @@ limits src/main.stet
   // One file says which rows a statement can reach. Plain SQL can reach any.
   only src/access may use server/tables
   only src/records may use src/access.blasts, src/access.zones, src/access.steps, src/access.events
-  only src/records may use src/access.stops
+  only src/records may use src/access.stops, src/access.token_counts
   nobody may use db.unchecked
 
   // A plain `SignedIn` doesn't check that its token is still good. The callers in src/access do.

@@ -162,6 +162,11 @@ pub data Colleague is Json, Row { id: Int, name: Text, role: Role }
 // Everyone's name and role, without their token's hash.
 pub fn colleagues() -> sql.Rows<Colleague> { People.whole().any_owner_read<Colleague>("true") }
 
+pub data TokenCount is Row { id: Int, tokens_ended: Int }
+
+// How many of each person's tokens have ended. An event has the count from when it was saved.
+pub fn token_counts() -> sql.Rows<TokenCount> { People.whole().any_owner_read<TokenCount>("true") }
+
 // The whole quarry shares the records of its blasts, and only records.stet may ask for these.
 pub type Blasts {}
 Blasts is tables.Shared { name = "blast" }

@@ -18,6 +18,7 @@ pub data Report is Json {
   round: Int,
   at: Moment,
   lowest_limit: AgeLimit,  // of the one in force when it was saved, and every one set since
+  is_token_live: Bool,     // The token that it was given with hasn't been revoked or replaced.
 }
 
 pub data Zone is Json {
@@ -57,6 +58,7 @@ pub spec fn has_fresh_all_clear(blast: Blast, zone: Zone, now: Moment) -> Bool {
     and report.word == :confirmed
     and report.sentry_id == assignment.sentry.id
     and report.event > assignment.event
+    and report.is_token_live
     and report.round == blast.round
     and 0 <= now.micros() - report.at.micros() <= blast.max_age_seconds * 1_000_000
     and now.micros() - report.at.micros() <= report.lowest_limit * 1_000_000
@@ -79,7 +81,8 @@ pub spec fn is_true_of(hold: Hold, blast: Blast, zone: Zone, now: Moment) -> Boo
     :unconfirmed => zone.assignment is some(assignment)
       and not (zone.last_report is some(report)
         and report.sentry_id == assignment.sentry.id
-        and report.event > assignment.event)
+        and report.event > assignment.event
+        and (report.is_token_live or report.word == :withdrew))
     :withdrawn => zone.is_stopped or (zone.last_report is some(report) and report.word == :withdrew)
     :reset => zone.last_report is some(report) and report.round != blast.round
     :stale => zone.last_report is some(report)
@@ -103,6 +106,7 @@ pub fn Blast.hold_on(self, zone: Zone, now: Moment) -> Hold? {
   // A sentry who's been relieved and then put back has to look again.
   if report.event <= assignment.event { return :unconfirmed }
   if report.word == :withdrew { return :withdrawn }
+  if not report.is_token_live { return :unconfirmed }
   if report.round != @round { return :reset }
 
   // The clock has been set back, so there's no telling how old the all-clear is.
@@ -148,6 +152,12 @@ pub proof fn raised_limit_revives_nothing(blast: Blast, zone: Zone, now: Moment,
   require zone.last_report is some(report)
     and now.micros() - report.at.micros() > report.lowest_limit * 1_000_000
   claim not Blast { ..blast, max_age_seconds: raised }.is_clear(now)
+}
+
+// A stolen token's word ends with it, however fresh that is.
+pub proof fn no_word_outlives_its_token(blast: Blast, zone: Zone, now: Moment) {
+  require blast.zones.has(zone), zone.last_report is some(report) and not report.is_token_live
+  claim not blast.is_clear(now)
 }
 
 // One all-clear from before a reset stops the blast, whatever the time, the limit and the rest are.

@@ -26,6 +26,7 @@ test "only this round's all-clear from the zone's own sentry counts" {
   expect hold_with(none) == :unconfirmed
   expect hold_with(all_clear(cy)) == :unconfirmed
   expect hold_with(Report { ..all_clear(ann), event: 2 }) == :unconfirmed
+  expect hold_with(Report { ..all_clear(ann), is_token_live: false }) == :unconfirmed
   expect hold_with(Report { ..all_clear(ann), round: 1 }) == :reset
   expect hold_with(Report { ..all_clear(ann), word: :withdrew }) == :withdrawn
 }

@@ -295,5 +295,41 @@ pub Migrations is db.Schema {
           where zone.blast_id = new.blast_id)
         """,
     ),
+    // An event's token is live while its count is still its person's. The database keeps both, so
+    // that they're right whichever build or program writes. Older rows all start from 0.
+    db.step(
+      "count_ended_tokens",
+      """
+        alter table person add column tokens_ended bigint not null default 0;
+        create function count_ended_token() returns trigger language plpgsql as '
+          begin
+            new.tokens_ended := old.tokens_ended + (
+              old.token_hash is not null and old.token_hash is distinct from new.token_hash)::int;
+            return new;
+          end';
+        create trigger ended_tokens_are_counted before update on person
+          for each row execute function count_ended_token();
+        do $$ begin
+          execute format(
+            'alter function count_ended_token set search_path = %I, pg_temp', current_schema());
+        end $$
+        """,
+    ),
+    db.step(
+      "note_each_events_token",
+      """
+        alter table event add column tokens_ended bigint not null default 0;
+        create function note_token() returns trigger language plpgsql as '
+          begin
+            new.tokens_ended := (select tokens_ended from person where id = new.person_id);
+            return new;
+          end';
+        create trigger event_has_its_token before insert on event
+          for each row execute function note_token();
+        do $$ begin
+          execute format('alter function note_token set search_path = %I, pg_temp', current_schema());
+        end $$
+        """,
+    ),
   ]
 }

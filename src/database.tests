@@ -3,7 +3,9 @@ import sql
 import server/db
 import server/scenarios
 import server/test_db
-import ./scenes { guarded_site, planned_site, ready_site, with_server }
+import ./scenes {
+  admin, guarded_site, planned_site, ready_site, with_new_token, with_old_rows, with_server,
+}
 
 with scenarios
 
@@ -261,5 +263,41 @@ test "the database refuses the supervisor's part in anyone else's name" {
     ]
 
     for statement in by_bob { expect breaks("event_is_in_the_right_name", [statement]) }
+  })
+}
+
+test "an all-clear from before tokens were counted lasts until its sentry's token next ends" {
+  old_rows: Sql = """
+    do $$ begin
+      insert into person (name, role, token_hash)
+        values ('Sue', 'supervisor', null), ('Bob', 'blaster', null), ('Ann', 'sentry', 'a hash');
+      insert into blast (name, supervisor_id, blaster_id) values ('Bench 4', 1, 2);
+      insert into zone values (1, 1, 'Haul road');
+      insert into step values (1, 1, 'Siren sounded');
+      insert into event values
+        (1, 1, 1, now(), 1, 'planned', 86400, null, null, null),
+        (1, 2, 1, now(), 1, 'assigned', null, 1, 3, null),
+        (1, 3, 1, now(), 1, 'step_done', null, null, null, 1),
+        (1, 4, 1, now(), 3, 'confirmed', null, 1, null, null);
+    end $$
+    """
+
+  with_old_rows(29, [old_rows], () => {
+    bob = with_new_token(2, "Bob").client
+    expect bob.post("/blasts/1/authority", "").status() == 200
+    expect admin().call(each("POST", "DELETE"), "/people/3/token", "").status() < 300
+    expect bob.post("/blasts/1/authority", "").text_at("holdups.zones.0.hold") == "unconfirmed"
+  })
+}
+
+test "putting a token back doesn't bring back its all-clears" {
+  with_server(() => {
+    site = guarded_site()
+    site.clear()
+    expect not is_refused("update person set token_hash = token_hash || 'x'::bytea")
+    expect not is_refused(
+      "update person set token_hash = substr(token_hash, 1, 32), tokens_ended = 0"
+    )
+    expect site.hold(1) == "unconfirmed"
   })
 }

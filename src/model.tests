@@ -2,7 +2,7 @@
 // alone. The model doesn't search a history. It just crosses out whatever no longer counts.
 import tasks
 import server/scenarios { Reply, kill, move_clock, start, wait }
-import ./scenes { Site, Worker, hire, plan_body, planned_site, with_server }
+import ./scenes { Site, Worker, admin, hire, plan_body, planned_site, with_new_token, with_server }
 
 with scenarios
 
@@ -25,7 +25,14 @@ type Move =
   | redo_checklist
   | all_confirm
 
-type Action = on_first(Move) | on_second(Move) | on_both(Move) | pause | set_clock_back | crash
+type Action =
+  | on_first(Move)
+  | on_second(Move)
+  | on_both(Move)
+  | pause
+  | set_clock_back
+  | crash
+  | new_token(Sentry, is_revoked_first: Bool)
 
 type Actions = List<Action> where it.size <= 16
 
@@ -197,6 +204,13 @@ fn Model.pass_time(edit self, seconds: Int) {
   }
 }
 
+fn Model.change_token(edit self, sentry: Sentry, renewed: Worker) {
+  if sentry == :ann { @site.ann = renewed } else { @site.cy = renewed }
+  for edit zone in @zones {
+    if zone.sentry == sentry and zone.word != :withdrew { zone.word = :silent }
+  }
+}
+
 fn Model.is_clear(self) -> Bool {
   not @is_closed and @steps_done == @step_count and @zones.all(zone => zone.hold() is none)
 }
@@ -264,6 +278,12 @@ fn run_shift(actions: [Action]) {
         move_clock(Duration.from_seconds(seconds))
         for edit model in models { model.pass_time(seconds) }
       }
+      :new_token(sentry, is_revoked_first) => {
+        worker = copy models[0].worker(sentry)
+        if is_revoked_first { _ = admin().delete("/people/{worker.id}/token") }
+        renewed = with_new_token(worker.id, worker.name)
+        for edit model in models { model.change_token(sentry, renewed) }
+      }
       :crash => {
         kill()
         start([])
@@ -320,11 +340,15 @@ test "the server agrees with the model through a long shift" {
     :crash,
     :on_second(:redo_checklist),
     :on_second(:all_confirm),
+    :new_token(:cy, is_revoked_first: true),
+    :on_both(:all_confirm),
     :on_first(:withdraw_unsaved(:road, :cy)),
     :on_second(:withdraw_unsaved(:road, :cy)),
     :on_second(:assign(:road, :ann)),
     :on_both(:all_confirm),
     :on_second(:withdraw(:path, :cy)),
+    :new_token(:cy, is_revoked_first: false),
+    :new_token(:ann, is_revoked_first: false),
     :on_first(:close(:blaster)),
     :on_first(:close(:supervisor)),
     :on_both(:reset(:blaster)),

@@ -3,7 +3,10 @@ import tasks
 import server/scenarios { anonymous, wait }
 import server/test_db
 import server/two_worlds
-import ./scenes { Site, Worker, admin, guarded_site, hire, plan_body, with_server, with_token }
+import ./scenes {
+  Site, Worker, admin, guarded_site, hire, plan_body, planned_site, with_new_token, with_server,
+  with_token,
+}
 
 with scenarios
 
@@ -44,6 +47,49 @@ test "a token stops working once it's replaced or revoked" {
 
     expect admin().delete("/people/{ann.id}/token").status() == 204
     expect renewed.get("/people").status() == 401
+  })
+}
+
+// Bob is denied because of Ann's zone alone, and the rest of the sequence stands.
+fn expect_only_ann_unconfirmed(site: Site) {
+  denied = site.ask()
+  expect denied.status() == 409 and denied.int_at("holdups.zones.size") == 1
+  expect denied.text_at("holdups.zones.0.sentry.name") == "Ann"
+  expect denied.text_at("holdups.zones.0.hold") == "unconfirmed"
+  expect denied.int_at("event.round") == 1 and denied.int_at("holdups.steps_done") == 1
+}
+
+test "ending a sentry's token ends their all-clears on every blast, and nothing else" {
+  is_revoked_first = each(true, false)
+  with_server(() => {
+    crew = planned_site()
+    (first, second) = (crew.ready_blast([crew.ann, crew.cy]), crew.ready_blast([crew.ann]))
+    reported_at = first.confirm(1, crew.ann).text_at("at")
+    _ = (first.confirm(2, crew.cy), second.confirm(1, crew.ann))
+    expect first.is_clear() and second.is_clear()
+
+    if is_revoked_first {
+      history = first.history().body
+      expect admin().delete("/people/{crew.ann.id}/token").status() == 204
+      expect first.history().body == history
+      for site in [first, second] { expect_only_ann_unconfirmed(site) }
+    }
+
+    ann = with_new_token(crew.ann.id, "Ann")
+    for site in [first, second] { expect_only_ann_unconfirmed(site) }
+    expect first.show().text_at("zones.0.last_reported_at") == reported_at
+
+    expect first.confirm(1, ann).status() == 201 and first.ask().status() == 200
+    expect_only_ann_unconfirmed(second)
+  })
+}
+
+test "ending the supervisor's or the blaster's token takes nothing back" {
+  with_server(() => {
+    site = guarded_site()
+    site.clear()
+    expect admin().delete("/people/{site.sue.id}/token").status() == 204
+    expect Site { ..copy site, bob: with_new_token(site.bob.id, "Bob") }.ask().status() == 200
   })
 }
 
@@ -144,7 +190,7 @@ test "what the database holds of a token can't be used to sign in" {
   })
 }
 
-test "no reply to anyone else depends on a person's token" {
+test "no reply to anyone else depends on the token of a person who has given no all-clear" {
   set_time_limit(5m)
   two_worlds.run(with_server, worlds => {
     site = guarded_site()

@@ -75,6 +75,8 @@ fn standing() -> sql.Rows<BlastRow> {
             select json_build_object(
               'word', e.kind, 'sentry_id', e.person_id, 'event', e.number, 'round', e.round,
               'at', e.at,
+              'is_token_live', e.tokens_ended = (
+                select p.tokens_ended from {access.token_counts()} p where p.id = e.person_id),
               'lowest_limit', (
                 select min(since.max_age_seconds) from {history} since
                 where since.blast_id = e.blast_id and since.max_age_seconds is not null

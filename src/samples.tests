@@ -9,7 +9,15 @@ pub const ann: Person = Person { id: 3, name: "Ann" }
 pub const cy: Person = Person { id: 4, name: "Cy" }
 
 pub fn all_clear(sentry: Person) -> Report {
-  Report { word: :confirmed, sentry_id: sentry.id, event: 10, round: 2, at: noon, lowest_limit: 60 }
+  Report {
+    word: :confirmed,
+    sentry_id: sentry.id,
+    event: 10,
+    round: 2,
+    at: noon,
+    lowest_limit: 60,
+    is_token_live: true,
+  }
 }
 
 fn clear_zone(number: Int, name: Str, sentry: Person) -> Zone {

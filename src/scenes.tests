@@ -1,5 +1,6 @@
 // Helpers for tests that run the real server beside an empty database, on a simulated clock.
 import json
+import sql
 import tasks
 import time
 import server/db { Schema }
@@ -15,6 +16,12 @@ pub fn with_server(scene: fn()) {
   test_db.run(main.main, database.Migrations.steps, settings: settings, scene)
 }
 
+// The server starts on rows that were saved when there were only this many migrations.
+pub fn with_old_rows(migrations: Size, inserts: [Sql], scene: fn()) {
+  (settings, steps) = (["ADMIN_TOKEN={admin_token}"], database.Migrations.steps[..migrations])
+  test_db.run(main.main, steps, settings: settings, inserts: inserts, scene)
+}
+
 pub fn with_token(name: Str, token: Str) -> TestClient {
   as_user(name).with_header("authorization", "Bearer {token}")
 }
@@ -25,7 +32,10 @@ pub data Worker { id: Int, name: Text, client: TestClient }
 
 pub fn hire(name: Str, role: Str) -> Worker {
   body = json.object().text("name", name).text("role", role).finish()
-  id = admin().post("/people", body).int_at("id")
+  with_new_token(admin().post("/people", body).int_at("id"), name)
+}
+
+pub fn with_new_token(id: Int, name: Str) -> Worker {
   Worker {
     id,
     name,

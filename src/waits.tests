@@ -121,6 +121,9 @@ fn check_queue(queue: [Queued], is_lock_long: Bool) {
       expect site.ask().status() == 200 and not site.kinds().has("denied")
     }
 
+    // Even an all-clear that was waiting when the admin asked ends with its token.
+    if replies.any(reply => reply.status() == 204) { expect site.hold(1) != "clear" }
+
     // An all-clear is dated in the second that it was sent, and any other event after its wait.
     for at, reply in replies {
       if reply.status() != 201 { continue }
