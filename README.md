@@ -118,6 +118,8 @@ The proofs stop at SQL statements, which they can't see into, and at the HTTP li
   supervisor's name, and grants and denials in the blaster's.
 - A grant is for an open blast, isn't dated before its transaction, and follows the whole checklist
   and a fresh all-clear from every zone's sentry, within every limit that it's held to.
+- At a grant's commit, its round has no stop, and none of its all-clears' tokens has ended. If one
+  came after the server's decision, the server judges the request again.
 
 The database can't tell who really spoke, so someone who can write to it could add an event in
 another's name. Someone who can alter the schema could remove the checks.

@@ -1,7 +1,11 @@
+import sql
 import tasks
-import server/scenarios { kill, move_clock, set_peer, start }
+import server/db
+import server/scenarios { kill, move_clock, set_peer, start, wait }
 import server/test_db
-import ./scenes { Site, admin, guarded_site, hire, ready_site, server_time, time_of, with_server }
+import ./scenes {
+  Site, admin, guarded_site, hire, holding, ready_site, server_time, time_of, with_server,
+}
 
 with scenarios
 
@@ -141,6 +145,32 @@ test "when a withdrawal races with the others, nothing from before it counts aft
 
     expect confirmed.end is :status(409) or confirmed.int_at("number") < withdrawal
     expect site.hold(2) == "reset" and site.ask().status() == 409
+  })
+}
+
+// Holding Bob's row stalls his grant after it's been decided, as a pause in his server would.
+test "a grant that's overtaken on its way to the database is judged again" {
+  is_withdrawal = each(true, false)
+  with_server(() => {
+    site = ready_site()
+    _ = site.confirm(1, site.ann)
+    bobs_row =
+      db.unchecked<sql.Statement<Int>>("select id from person where name = 'Bob' for update")
+    (_, asked, _) = tasks.all(
+      () => holding(bobs_row, () => wait(2s)),
+      () => {
+        wait(500ms)
+        site.ask()
+      },
+      () => {
+        wait(1s)
+        if is_withdrawal { site.withdraw(1, site.ann) } else { admin().delete("/people/3/token") }
+      },
+    )
+
+    hold = if is_withdrawal { "withdrawn" } else { "unconfirmed" }
+    expect asked.status() == 409 and asked.text_at("holdups.zones.0.hold") == hold
+    expect site.kinds().has("denied") and not site.kinds().has("granted")
   })
 }
 

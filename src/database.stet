@@ -331,5 +331,39 @@ pub Migrations is db.Schema {
         end $$
         """,
     ),
+    // Neither a stop nor the end of a token waits for the blast, so one can land between a grant's
+    // decision and its commit. That's reported as a conflict, and so the request is judged again.
+    db.step(
+      "rejudge_overtaken_grants",
+      """
+        create function refuse_overtaken_grant() returns trigger language plpgsql as '
+          begin
+            if exists (select 1 from stop where blast_id = new.blast_id and round = new.round)
+              or exists (
+                select 1 from zone
+                cross join lateral (
+                  select e.sentry_id from event e
+                  where e.blast_id = new.blast_id and e.zone = zone.number and e.kind = ''assigned''
+                  order by e.number desc limit 1) post
+                cross join lateral (
+                  select e.tokens_ended from event e
+                  where e.blast_id = new.blast_id and e.zone = zone.number
+                    and e.person_id = post.sentry_id
+                  order by e.number desc limit 1) said
+                join person on person.id = post.sentry_id
+                where zone.blast_id = new.blast_id and said.tokens_ended <> person.tokens_ended)
+            then raise serialization_failure using message = ''an all-clear no longer stands'';
+            end if;
+            return null;
+          end';
+        create constraint trigger grant_is_not_overtaken after insert on event
+          deferrable initially deferred for each row when (new.kind = 'granted')
+          execute function refuse_overtaken_grant();
+        do $$ begin
+          execute format(
+            'alter function refuse_overtaken_grant set search_path = %I, pg_temp', current_schema());
+        end $$
+        """,
+    ),
   ]
 }

@@ -149,13 +149,17 @@ pub fn ready_site() -> Site {
 }
 
 // Holds the blast from outside until `meanwhile` returns, as a frozen copy of the server would.
-pub fn Site.locked<R>(self, meanwhile: fn() -> R) -> R {
+pub fn Site.locked<R: Owned>(self, meanwhile: fn() -> R) -> R {
   id = @path.trim_prefix("/blasts/").to_int() else panic("a blast's path ends with its id")
+  holding(db.unchecked("select id from blast where id = {id} for update"), meanwhile)
+}
+
+pub fn holding<R>(lock: sql.Statement<Int>, meanwhile: fn() -> R) -> R {
   var database = test_db.of_scene()
   database.idle_transaction_timeout = none
   with db.Pool = db.new_pool(), db.Db = database {
     db.transaction_no_retry(tx => {
-      _ = tx.one<Int>(db.unchecked("select id from blast where id = {id} for update"))
+      _ = tx.one<Int>(lock)
       meanwhile()
     })
   }
