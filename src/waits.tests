@@ -1,6 +1,7 @@
 // Requests that have to wait, because their blast is locked or the server is busy.
 import tasks
-import server/scenarios { Reply, kill, main_host, start, wait }
+import server/scenarios { Reply, becomes_true, kill, main_host, start, wait }
+import server/test_db
 import ./scenes { Site, Worker, admin, ready_site, server_time, time_of, with_server }
 
 with scenarios
@@ -156,5 +157,34 @@ test "a withdrawal gets through when other requests hold every connection that m
     replies =
       site.queue(25s, 21, at => if at < 20 { site.ask() } else { site.withdraw(1, site.ann) })
     expect replies.map(reply => reply.status()) == List.filled(20, 409) + [201]
+  })
+}
+
+// More than the server will run at once, so that whatever comes next has to queue.
+const backlog = 700
+
+test "a withdrawal is saved even if the server is busy and its sender has hung up" {
+  set_time_limit(5m)
+  with_server(() => {
+    site = ready_site()
+    other = site.ready_blast([site.cy])
+    _ = site.confirm(1, site.ann)
+    _ = tasks.all(
+      () => other.locked(() => wait(3s)),
+      () => {
+        wait(100ms)
+        tasks.map_index(backlog, _ => other.withdraw(1, site.ann))
+      },
+      () => {
+        wait(1s)
+        hasty = Worker { ..copy site.ann, client: site.ann.client.with_timeout(500ms) }
+        expect site.withdraw(1, hasty).end is :gave_up
+        wait(1s)
+        expect test_db.rows("select 1 from stop").is_empty()  // The server hasn't started on it.
+      },
+    )
+
+    expect becomes_true(10s, () => site.kinds().has("withdrew"))
+    expect site.show().int_at("round") == 2 and site.ask().status() == 409
   })
 }
