@@ -93,6 +93,7 @@ This takes a blast from its plan to a withdrawal, on an empty database:
   transaction that waits for the blast. No other route sends one.
 - A blast is locked before its records are read for a decision, and the clock is read after them. An
   all-clear alone is dated by the start of its transaction instead.
+- The database is never opened as serializable, which would hide what was saved during that wait.
 - Every event is in the caller's own name. Each route that acts on a blast records what it was sent
   and nothing more, on the blast that it names, and replies with that event.
 - No event is saved unless the caller's token was locked and checked in the same transaction.
@@ -137,4 +138,5 @@ another's name. Someone who can alter the schema could remove the checks.
   and the names in all of the JSON.
 
 The tests compare the server with a plain model of two blasts, crash it, cut off its database and
-write behind its back. test/real_server.py, which needs Python and `psql`, races two real copies.
+write behind its back. They also queue requests behind a locked blast, and hang up on a busy server.
+test/real_server.py, which needs Python and `psql`, races two real copies.

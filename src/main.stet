@@ -54,6 +54,10 @@ claim before records.append(_, id, event) inside db.change {
   }
 }
 
+// A request that waited is judged on the records as they stand after the wait. A serializable one
+// would see them as they were when it began.
+claim never uses db.all_serializable
+
 // Only a withdrawal stops a blast.
 claim never uses records.stop except [blasts.withdraw]
 

@@ -53,6 +53,17 @@ test "a withdrawal on another copy stops a request for authority that was alread
   })
 }
 
+// No request of Ann's follows Bob's, so there's no conflict that would have his run again.
+test "a request that waited is judged on the records as they stand after the wait" {
+  with_server(() => {
+    site = ready_site()
+    _ = site.confirm(1, site.ann)
+    replies = site.queue(3s, 2, at => send(site, if at == 0 { :ask } else { :end_anns_token }))
+    expect replies.map(reply => reply.status()) == [409, 204]
+    expect replies[0].text_at("holdups.zones.0.hold") == "unconfirmed"
+  })
+}
+
 test "a stranger's withdrawal stops nothing" {
   with_server(() => {
     site = ready_site()

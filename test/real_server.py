@@ -39,6 +39,14 @@ def wait_until_up(copy):
     raise TimeoutError("the server didn't start")
 
 
+def wait_until(holds):
+    for _ in range(3000):
+        if holds():
+            return
+        time.sleep(0.01)
+    raise TimeoutError("it never happened")
+
+
 def hire(name, role):
     person = must(ADMIN, "POST", "/people", {"name": name, "role": role})["id"]
     return person, must(ADMIN, "POST", f"/people/{person}/token")["token"]
@@ -140,11 +148,7 @@ def holding(lock):
         def wait_for_request():
             waiting = """select count(*) from pg_locks
                 where not granted and pg_backend_pid() = any(pg_blocking_pids(pid));"""
-            for _ in range(3000):
-                if query(waiting):
-                    return
-                time.sleep(0.01)
-            raise TimeoutError("no request waited for the lock")
+            wait_until(lambda: query(waiting))
 
         query(f"begin; {lock};")
         yield wait_for_request
@@ -168,6 +172,38 @@ def all_clear_goes_stale_in_the_queue():
     assert status == 409 and answer["holdups"]["zones"][0]["hold"] == "stale", answer
 
 
+def all_clear_ages_in_the_queue():
+    blast = Blast("Slow word", ["North"], ["Siren"])
+    blast.guard()
+    blast.post(blast.supervisor, "/limit", {"max_age_seconds": 1})
+    blast.clear(1)
+    with ThreadPoolExecutor(1) as pool, locked(blast) as wait_for_request:
+        confirmed = pool.submit(blast.post, blast.sentry, "/zones/1/confirm", {"round": 1})
+        wait_for_request()
+        time.sleep(1.1)
+
+    at = confirmed.result()["at"]
+    status, answer = blast.ask(copy=1)
+    assert status == 409, answer
+    zone = answer["holdups"]["zones"][0]
+    assert (zone["hold"], zone["last_reported_at"]) == ("stale", at), answer
+
+
+def withdrawal_overtakes_a_waiting_request():
+    blast = Blast("Overtaking", ["North"], ["Siren"])
+    blast.guard()
+    blast.clear(1)
+    with ThreadPoolExecutor(2) as pool, locked(blast) as wait_for_request:
+        asked = pool.submit(blast.ask)
+        wait_for_request()
+        withdrawn = pool.submit(blast.post, blast.sentry, "/zones/1/withdraw", copy=1)
+        wait_until(lambda: must(blast.blaster, "GET", blast.path)["zones"][0]["hold"] == "withdrawn")
+
+    assert (asked.result()[0], withdrawn.result()["round"]) == (409, 2)
+    history = must(blast.blaster, "GET", blast.path + "/history")["items"]
+    assert [event["kind"] for event in history[-3:]] == ["confirmed", "denied", "withdrew"]
+
+
 def withdrawal_outlasts_its_connection():
     blast = Blast("Hang-up", ["North"], ["Siren"])
     blast.guard()
@@ -180,10 +216,7 @@ def withdrawal_outlasts_its_connection():
         connection.close()
         time.sleep(0.3)  # So that the server notices.
 
-    for _ in range(3000):
-        if must(blast.blaster, "GET", blast.path)["round"] == 2:
-            break
-        time.sleep(0.01)
+    wait_until(lambda: must(blast.blaster, "GET", blast.path)["round"] == 2)
     status, answer = blast.ask(copy=1)
     assert status == 409 and answer["holdups"]["zones"][0]["hold"] == "withdrawn", answer
 
@@ -229,6 +262,8 @@ try:
     withdrawal_wins_a_rush()
     largest_plans()
     all_clear_goes_stale_in_the_queue()
+    all_clear_ages_in_the_queue()
+    withdrawal_overtakes_a_waiting_request()
     withdrawal_outlasts_its_connection()
     revocation_is_not_overtaken()
     nothing_is_saved_once_a_token_has_ended()
