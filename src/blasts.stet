@@ -145,13 +145,21 @@ fn withdraw(caller: Hurried, id: Int, zone: Int) -> Created<Event> {
       }
   }
 
+  claim db.change.calls.size <= 1
+  claim never uses records.act except [save_withdrawal]
+
   // The route has no refusal of its own.
   claim if fails { records.stop failed _ or db.change failed _ }
 
   // If the save then times out, the reply is still a 503, which says to send it again.
   db.beside_the_request(() => records.stop(caller, id, zone))
   db.change(tx => {
-    tx.record(())
+    claim save_withdrawal.calls.size <= 1
+    claim if fails {
+      Hurried.as_crew failed _ or save_withdrawal failed _ or Tx.record failed _
+    }
+
+    tx.record(())  // The library wants a note of each change, and this program keeps none.
     save_withdrawal(caller.as_crew(edit tx), edit tx, id, zone)
   })
 }
