@@ -39,7 +39,8 @@
 - A person's name and role can't be changed, and nobody is deleted.
 - Revoking or replacing a sentry's token ends every all-clear given with it, on every blast, by the
   time that the admin is answered. Each of those zones is `unconfirmed` until it's confirmed again,
-  even if it's also stale or from an earlier round. Nothing else about the blast changes.
+  even if it's also stale or from an earlier round, unless it's `withdrawn`. Nothing else about the
+  blast changes.
 - An all-clear from before tokens were tracked counts until its sentry's token next ends. Issuing a
   token to someone who has none ends nothing.
 - Ending a supervisor's or a blaster's token takes nothing back. If it was stolen, revoke it first,

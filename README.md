@@ -65,13 +65,14 @@ This takes a blast from its plan to a withdrawal, on an empty database:
 - **One that can't reach the database, as in an outage or a flood, can't count.** Only a 201 says
   that it's saved and in the history, so send it again until you get one. Send no body, since one
   that's cut short or over 64 KiB stops the request.
-- **An all-clear is dated when it reaches the database,** before any wait for the blast. Its age, its
-  `at` and `last_reported_at` go by that. Earlier delays aren't counted, whether on the network, in
-  a busy server's queue or in its wait for a free connection to the database.
+- **An all-clear is dated when it reaches the database,** before any wait for the blast. Its age,
+  its `at` and `last_reported_at` go by that. Earlier delays aren't counted, whether on the network,
+  in a busy server's queue or in its wait for a free connection to the database.
 - Raising the age limit helps only later all-clears. Lowering it applies at once, and for good to
   those that are already saved.
 - Revoking or replacing a sentry's token ends every all-clear that was given with it.
-- The history is in the order of saving, so an all-clear's `at` may be before the last event's.
+- The history is in the order of saving, so an all-clear's `at` may be before that of the event
+  ahead of it.
 - Zones, steps and rounds are numbered from 1. Name only a round that you've seen begin, since the
   server can't tell if you guessed the next one.
 - A zone's `hold` is `unguarded`, `unconfirmed`, `withdrawn`, `reset`, `stale` or `future_dated`, or
@@ -88,14 +89,14 @@ This takes a blast from its plan to a withdrawal, on an empty database:
   withdrawal waiting. No route records any other grant. The reply's status, its `granted` and its
   `event` all give the decision that was recorded.
 - An all-clear is fresh only if its token is live, and it's within both the blast's limit and the
-  lowest that it has known.
+  lowest that it has known. Finding out those two facts is only tested.
 - A withdrawal sends the database its *stop*, a row that holds up the zone, before it begins the
   transaction that waits for the blast. No other route sends one.
 - A blast is locked before its records are read for a decision, and the clock is read after them. An
   all-clear alone is dated by the start of its transaction instead.
-- The database is never opened as serializable, which would hide what was saved during that wait.
-- Every event is in the caller's own name. Each route that acts on a blast records what it was sent
-  and nothing more, on the blast that it names, and replies with that event.
+- The database is never opened as serializable, which would hide what was saved during a wait.
+- Every event is in the caller's own name. Each route that acts on a blast adds one event, which
+  says what it was sent and nothing more, to the blast that it names, and replies with that event.
 - No event is saved unless the caller's token was locked and checked in the same transaction.
 - Only the blast's supervisor assigns, sets the limit, does steps and closes it. Only they or its
   blaster reset it. Only a zone's sentry confirms it, and only they or a former one withdraw it.
