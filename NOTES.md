@@ -1,5 +1,13 @@
 # Notes
 
+## Open questions
+- If the clock is set back, a later misfire's `at` plus its wait can be before the `wait_until` that
+  already stands. The later of the two is kept, since nothing may shorten a wait. So a shot or a
+  misfire that's recorded while the clock is far ahead holds its blast until that date. Should there
+  be a way out?
+- Does a withdrawal void an inspection before it's saved? Here it does, as soon as it reaches the
+  database, just as it stops authority.
+
 ## Rules that must always hold
 1. Nobody gets authority to fire unless the checklist is complete and every zone has an all-clear
    from its own sentry, no older than the supervisor's limit at the moment of asking.
@@ -16,6 +24,12 @@
 7. The list of hold-ups shows every zone that would stop a blast, and no other.
 8. Neither a wait for the blast nor a raised limit lengthens an all-clear's life, and none outlives
    its token.
+9. Sentries are never released until the full wait after the latest shot or misfire is over and the
+   blaster has then inspected. Nothing shortens a wait.
+10. A blast is never released or closed while a grant is unanswered, nor closed after a shot or a
+    misfire without a later release.
+11. After a shot, nobody gets authority again unless a misfire is reported, its wait is over, and
+    the whole sequence has been done since.
 
 ## Other rules that a user would notice
 - An all-clear that's exactly as old as its limit is still fresh.
@@ -35,7 +49,18 @@
   round begins, even if the zone's sentry is changed or the token ends. It isn't in the history, and
   doesn't change the round, the checklist or `last_reported_at`.
 - A reset keeps the assignments and the age limit.
-- A blast's zones, steps, supervisor and blaster can't be changed. Close it and plan another.
+- A blast's zones, steps, waits, supervisor and blaster can't be changed. Close it and plan another.
+- A shot, a misfire or a `not-fired` is accepted even if the grant's all-clears no longer stand.
+  Each answers every grant before it, and begins a new round as a reset does.
+- Each misfire starts its wait again, even after the release or a `not-fired`.
+- A wait is over at exactly `wait_until`. The sequence may be done again during it.
+- An inspection counts only in its own round, so a withdrawal or a reset voids it. Neither changes
+  the phase or `wait_until`, and neither takes back a release.
+- While a withdrawal that has reached the database isn't saved, no inspection in that round counts.
+  Nor does one count while the clock is set back to before `wait_until`. A release then gets
+  `not_inspected`.
+- A blast from before there were phases has the default waits. It's `authorised` if it ever had a
+  grant, even if it's closed, and otherwise `preparing`.
 - A person's name and role can't be changed, and nobody is deleted.
 - Revoking or replacing a sentry's token ends every all-clear given with it, on every blast, by the
   time that the admin is answered. Each of those zones is `unconfirmed` until it's confirmed again,
