@@ -43,7 +43,7 @@ This takes a blast from its plan to a withdrawal, on an empty database:
 |-|-|-|
 | `POST /people` | The admin | `name`, and a `role` of `supervisor`, `sentry` or `blaster` |
 | `POST /people/:id/token` | The admin | Gives a new token, and ends the last. `DELETE` only ends it |
-| `POST /blasts` | A supervisor | `name`, `blaster_id`, `max_age_seconds`, `zones`, `steps` |
+| `POST /blasts` | A supervisor | `name`, `blaster_id`, `max_age_seconds`, `zones`, `steps`, and optionally the two waits |
 | `POST /blasts/:id/zones/:zone/assign` | Its supervisor | `sentry_id` |
 | `POST /blasts/:id/limit` | Its supervisor | `max_age_seconds` |
 | `POST /blasts/:id/steps/:step/complete` | Its supervisor | `round` |
@@ -68,6 +68,8 @@ This takes a blast from its plan to a withdrawal, on an empty database:
 - **An all-clear is dated when it reaches the database,** before any wait for the blast. Its age,
   its `at` and `last_reported_at` go by that. Earlier delays aren't counted, whether on the network,
   in a busy server's queue or in its wait for a free connection to the database.
+- A plan's `wait_seconds` (300 by default) follows a shot, and its `misfire_wait_seconds` (1800) a
+  misfire. Each is 1 to 86400, and the second is at least the first.
 - Raising the age limit helps only later all-clears. Lowering it applies at once, and for good to
   those that are already saved.
 - Revoking or replacing a sentry's token ends every all-clear that was given with it.

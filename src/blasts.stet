@@ -7,6 +7,7 @@ import server/verbs { Verbs }
 import ./access { Crew, Hurried, Identity, Supervisor }
 import ./clearance { AgeLimit, Blast, may_fire }
 import ./events { Event }
+import ./firing { Wait }
 import ./people { Name }
 import ./records { Plan }
 import ./reports { Holdups }
@@ -43,9 +44,11 @@ data NewBlast is Json {
   name: Name,
   blaster_id: Int,
   max_age_seconds: AgeLimit,
+  wait_seconds: Wait = 300,
+  misfire_wait_seconds: Wait = 1800,
   zones: ZoneNames,
   steps: Checklist,
-}
+} where misfire_wait_seconds >= wait_seconds, "misfire_wait_seconds must be at least wait_seconds"
 
 data Planned is Json { id: Int }
 
@@ -55,6 +58,9 @@ fn plan_blast(supervisor: Supervisor, edit tx: Tx, new: NewBlast) -> Created<Pla
       and plan.name == new.name
       and plan.blaster_id == new.blaster_id
       and plan.max_age_seconds == new.max_age_seconds
+      and plan.wait_seconds == new.wait_seconds
+      and plan.misfire_wait_seconds == new.misfire_wait_seconds
+      and plan.wait_seconds <= plan.misfire_wait_seconds
       and plan.zones == new.zones
       and plan.steps == new.steps
       and people.has_role(id: new.blaster_id, role: :blaster) returned true
@@ -68,6 +74,8 @@ fn plan_blast(supervisor: Supervisor, edit tx: Tx, new: NewBlast) -> Created<Pla
     name: new.name,
     blaster_id: new.blaster_id,
     max_age_seconds: new.max_age_seconds,
+    wait_seconds: new.wait_seconds,
+    misfire_wait_seconds: new.misfire_wait_seconds,
     zones: new.zones.map(name => name),
     steps: new.steps.map(title => title),
   }

@@ -45,6 +45,40 @@ test "a plan needs a blaster, distinct zones, steps and a limit in range" {
   })
 }
 
+test "a plan has two waits, and a misfire's is never the shorter" {
+  with_server(() => {
+    site = planned_site()
+    expect site.show().int_at("wait_seconds") == 300
+    expect site.show().int_at("misfire_wait_seconds") == 1800
+
+    good_waits = [
+      (`"wait_seconds":86400,"misfire_wait_seconds":86400`, 86_400, 86_400),
+      (`"wait_seconds":1,"misfire_wait_seconds":1`, 1, 1),
+      (`"wait_seconds":1800`, 1800, 1800),
+      (`"misfire_wait_seconds":301`, 300, 301),
+    ]
+
+    for (waits, after_shot, after_misfire) in good_waits {
+      id = site.sue.client.post("/blasts", plan_body(site.bob.id, waits: waits)).int_at("id")
+      shown = site.bob.client.get("/blasts/{id}")
+      expect shown.int_at("wait_seconds") == after_shot
+      expect shown.int_at("misfire_wait_seconds") == after_misfire
+    }
+
+    bad_waits = [
+      `"wait_seconds":0`,
+      `"misfire_wait_seconds":86401`,
+      `"wait_seconds":10,"misfire_wait_seconds":9`,
+      `"wait_seconds":1801`,
+      `"misfire_wait_seconds":299`,
+    ]
+
+    for waits in bad_waits {
+      expect site.sue.client.post("/blasts", plan_body(site.bob.id, waits: waits)).status() == 400
+    }
+  })
+}
+
 test "a blast is shown as of the moment of asking" {
   with_server(() => {
     site = planned_site()

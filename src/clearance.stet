@@ -3,6 +3,7 @@
 // Whatever is said about a blast is an event, and its events are numbered from 1. Each belongs to a
 // round, which is one pass through the whole sequence. A reset begins the next round.
 import json { Json }
+import ./firing { Firing }
 
 pub type AgeLimit = Int where 1 <= it <= 86_400  // in seconds
 
@@ -45,6 +46,7 @@ pub data Blast {
   step_count: Int,
   last_step: StepDone?,
   zones: List<Zone>,
+  firing: Firing,
 }
 
 // Why a zone is holding up its blast.

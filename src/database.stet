@@ -365,5 +365,15 @@ pub Migrations is db.Schema {
         end $$
         """,
     ),
+    db.step(
+      "add_waits",
+      """
+        alter table blast
+          add column wait_seconds bigint not null default 300,
+          add column misfire_wait_seconds bigint not null default 1800,
+          add check (
+            1 <= wait_seconds and misfire_wait_seconds between wait_seconds and 86400)
+        """,
+    ),
   ]
 }

@@ -4,7 +4,7 @@ import server/access_test { Customer }
 import server/request_search
 import server/scenarios
 import server/test_db
-import ./scenes { admin, guarded_site, hire, with_server }
+import ./scenes { admin, guarded_site, hire, plan_body, with_server }
 
 with scenarios
 
@@ -14,6 +14,8 @@ fn set_up_crew(name: Str) -> Customer {
   _ = (site.set_limit(90), site.withdraw(1, site.ann), site.reset(site.bob))
   site.clear(round: 3)
   _ = (site.ask(), guarded_site())
+  waits = `"wait_seconds":2,"misfire_wait_seconds":5`
+  _ = site.sue.client.post("/blasts", plan_body(site.bob.id, waits: waits))
   for list in ["/people", "/blasts", "/holdups", "{site.path}/history"] {
     _ = site.sue.client.get("{list}?after={site.sue.client.get("{list}?limit=1").text_at("next")}")
   }

@@ -8,6 +8,7 @@ import server/row
 import ./access { Crew, Hurried, Supervisor }
 import ./clearance { AgeLimit, Blast, Person, StepDone, Zone }
 import ./events { Event }
+import ./firing { Firing, Wait }
 import ./sequence { Request }
 
 // Every copy of the server goes by the database's clock. Read it after the records that it's to
@@ -31,6 +32,7 @@ data BlastRow is Row {
   step_count: Int,
   last_step: json.AsText<StepDone>?,
   zones: json.AsText<List<Zone>>,
+  firing: Firing,
 }
 
 fn BlastRow.to_blast(self) -> Blast {
@@ -46,6 +48,7 @@ fn BlastRow.to_blast(self) -> Blast {
     step_count: @step_count,
     last_step: @last_step?.value,
     zones: @zones.value,
+    firing: @firing,
   }
 }
 
@@ -55,6 +58,7 @@ fn standing() -> sql.Rows<BlastRow> {
   (people, history) = (access.colleagues(), access.events())
   """
     select b.id, b.name, b.supervisor_id, b.blaster_id, latest.round, latest.number as last_event,
+      b.wait_seconds, b.misfire_wait_seconds,
       (select p.name from {people} p where p.id = b.supervisor_id) as supervisor_name,
       (select p.name from {people} p where p.id = b.blaster_id) as blaster_name,
       (select e.max_age_seconds from {history} e
@@ -149,6 +153,8 @@ pub data Plan {
   name: Text,
   blaster_id: Int,
   max_age_seconds: AgeLimit,
+  wait_seconds: Wait,
+  misfire_wait_seconds: Wait,
   zones: List<Text>,
   steps: List<Text>,
 }
@@ -168,8 +174,11 @@ pub fn add_blast(edit tx: Tx, supervisor: Supervisor, plan: Plan) -> Int {
   }
 
   id = row.required(tx.execute_one<Int>("""
-    insert into {access.blasts()} (name, supervisor_id, blaster_id)
-    values ({plan.name}, {supervisor.id}, {plan.blaster_id}) returning id
+    insert into {access.blasts()}
+      (name, supervisor_id, blaster_id, wait_seconds, misfire_wait_seconds)
+    values ({plan.name}, {supervisor.id}, {plan.blaster_id}, {plan.wait_seconds},
+      {plan.misfire_wait_seconds})
+    returning id
     """))
 
   tx.execute("""

@@ -130,6 +130,8 @@ data BlastView is Json {
   supervisor: Person,
   blaster: Person,
   max_age_seconds: Int,
+  wait_seconds: Int,
+  misfire_wait_seconds: Int,
   is_closed: Bool,
   round: Int,
   as_of: Moment,
@@ -162,6 +164,8 @@ fn show_blast(_: Viewer, edit tx: Tx, id: Int) -> BlastView {
     supervisor: blast.supervisor,
     blaster: blast.blaster,
     max_age_seconds: blast.max_age_seconds,
+    wait_seconds: blast.firing.wait_seconds,
+    misfire_wait_seconds: blast.firing.misfire_wait_seconds,
     is_closed: blast.is_closed,
     round: blast.round,
     as_of: now,

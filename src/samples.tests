@@ -1,5 +1,6 @@
 // A blast for the tests of the rules. It's clear to fire at `noon`, in its second round.
 import ./clearance { Assignment, Blast, Person, Report, StepDone, Zone }
+import ./firing { Firing }
 
 pub const noon: Moment = Moment.from_seconds(1_800_014_400)
 
@@ -44,5 +45,6 @@ pub fn clear_blast() -> Blast {
     step_count: 2,
     last_step: StepDone { number: 2, round: 2 },
     zones: [clear_zone(1, "Haul road", ann), clear_zone(2, "Footpath", cy)],
+    firing: Firing { wait_seconds: 2, misfire_wait_seconds: 5 },
   }
 }

@@ -51,14 +51,17 @@ pub fn plan_body(
   zones: List<Text> = ["Haul road", "Footpath"],
   steps: List<Text> = ["Holes stemmed", "Siren sounded"],
   max_age_seconds: Int = 60,
+  waits: Str = "",  // as JSON's members
 ) -> Text {
-  json.object()
+  body = json.object()
     .put("name", "Bench 4")
     .put("blaster_id", blaster_id)
     .put("max_age_seconds", max_age_seconds)
     .put("zones", zones)
     .put("steps", steps)
     .finish()
+
+  if waits.is_empty() { body } else { "{body.trim_suffix("}")},{waits}}" }
 }
 
 // It has two zones, two steps and a limit of a minute, and nobody is assigned yet.
