@@ -51,7 +51,9 @@ This takes a blast from its plan to a withdrawal, on an empty database:
 | `POST /blasts/:id/zones/:zone/withdraw` | The zone's sentry, or a former one | Resets the sequence |
 | `POST /blasts/:id/reset` | Its supervisor or blaster | Resets the sequence |
 | `POST /blasts/:id/authority` | Its blaster | 200 if granted, or 409 with the hold-ups |
-| `POST /blasts/:id/close` | Its supervisor | Ends a blast that's been fired or called off |
+| `POST /blasts/:id/fired` | Its blaster | Reports the shot, and starts the wait |
+| `POST /blasts/:id/not-fired` | Its blaster | `grant`, the event number of the latest one |
+| `POST /blasts/:id/close` | Its supervisor | Ends a blast that's `preparing` or `released` |
 | `GET /holdups` | Anyone signed in | For each open blast, the zones that hold it up, their sentries and when they last reported |
 | `GET /blasts/:id` | Anyone signed in | Its round, its checklist and all of its zones |
 | `GET /blasts/:id/history` | Anyone signed in | Who said what and when, oldest first |

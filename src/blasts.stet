@@ -7,7 +7,7 @@ import server/verbs { Verbs }
 import ./access { Crew, Hurried, Identity, Supervisor }
 import ./clearance { AgeLimit, Blast, may_fire }
 import ./events { Event }
-import ./firing { Wait }
+import ./firing { Phase, Wait }
 import ./people { Name }
 import ./records { Plan }
 import ./reports { Holdups }
@@ -19,6 +19,8 @@ pub fn add_routes(edit router: http.Router<Identity>) {
   router.change("POST /blasts/:id/limit", set_limit)
   router.change("POST /blasts/:id/steps/:step/complete", complete_step)
   router.change("POST /blasts/:id/zones/:zone/confirm", confirm)
+  router.change("POST /blasts/:id/fired", report_shot)
+  router.change("POST /blasts/:id/not-fired", report_not_fired)
   router.change("POST /blasts/:id/close", close)
 
   // These always run, even if the caller has hung up or reused an idempotency key, and they don't
@@ -185,13 +187,38 @@ fn reset(caller: Crew, edit tx: Tx, id: Int) -> Created<Event> {
   record(edit tx, caller, id, :reset)
 }
 
+fn report_shot(caller: Crew, edit tx: Tx, id: Int) -> Created<Event> {
+  claim if succeeds { was_saved(result.value, caller, id, :report_shot) }
+
+  record(edit tx, caller, id, :report_shot)
+}
+
+data Unused is Json { grant: Int }
+
+fn report_not_fired(caller: Crew, edit tx: Tx, id: Int, unused: Unused) -> Created<Event> {
+  claim if succeeds {
+    was_saved(result.value, caller, id, :report_not_fired(unused.grant))
+  }
+
+  record(edit tx, caller, id, :report_not_fired(unused.grant))
+}
+
 fn close(caller: Crew, edit tx: Tx, id: Int) -> Created<Event> {
   claim if succeeds { was_saved(result.value, caller, id, :close) }
 
   record(edit tx, caller, id, :close)
 }
 
-data Answer is Json { granted: Bool, is_closed: Bool, event: Event, holdups: Holdups }
+data Answer {
+  granted: Bool,
+  is_closed: Bool,
+  phase: Phase,
+  wait_until: Moment?,
+  event: Event,
+  holdups: Holdups,
+}
+
+Answer is Json { writes_null = true }
 
 // A "no" is a 409, so a client that only looks at the status can't take it for a "yes".
 fn ask_authority(caller: Crew, edit tx: Tx, id: Int) -> http.Response {
@@ -210,6 +237,8 @@ fn ask_authority(caller: Crew, edit tx: Tx, id: Int) -> http.Response {
           read_from == id
             and answer.granted == may_fire(blast, answer.event.at)
             and answer.is_closed == blast.is_closed
+            and answer.phase == (if answer.granted { :authorised } else { blast.firing.phase() })
+            and answer.wait_until == blast.firing.wait_until()
             and reports.lists_holdups(answer.holdups, blast, answer.event.at)
         }
     }
@@ -220,8 +249,15 @@ fn ask_authority(caller: Crew, edit tx: Tx, id: Int) -> http.Response {
 
   (event, blast) = act(edit tx, caller, id, :ask_authority)
   granted = event.kind == :granted
-  holdups = reports.holdups(blast, event.at)
-  body = json.encode(Answer { granted, is_closed: blast.is_closed, event, holdups })
+  body = json.encode(Answer {
+    granted,
+    is_closed: blast.is_closed,
+    phase: if granted { :authorised } else { blast.firing.phase() },
+    wait_until: blast.firing.wait_until(),
+    event,
+    holdups: reports.holdups(blast, event.at),
+  })
+
   if granted { http.json(200, body) } else { http.json(409, body).as_saved_refusal() }
 }
 
@@ -241,9 +277,11 @@ fn explain(refusal: Refusal) -> error.Error {
     :not_sentry => error.new(403, "Only the zone's sentry may.", code: "not_sentry")
     :not_blaster => error.new(403, "Only the blast's blaster may.", code: "not_blaster")
     :not_in_charge => error.new(403, "Only its supervisor or blaster may.", code: "not_in_charge")
+    :wrong_phase => error.conflict("The blast's phase doesn't allow that.", code: "wrong_phase")
     :wrong_round =>
       error.conflict("That isn't the current round. Check again.", code: "wrong_round")
     :out_of_order => error.conflict("That isn't the next step.", code: "out_of_order")
+    :wrong_grant => error.conflict("That isn't the latest grant.", code: "wrong_grant")
     :closed => error.conflict("The blast is closed.", code: "closed")
   }
 }

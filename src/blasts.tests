@@ -258,6 +258,7 @@ test "a closed blast is never fired, and leaves the hold-ups but not the records
     held = site.sue.client.get("/holdups")
     expect held.int_at("items.size") == 1 and held.int_at("items.0.id") == 2
     expect site.sue.client.get("/blasts").json_at("items")
-      == `[{"id":2,"name":"Bench 4","is_closed":false},{"id":1,"name":"Bench 4","is_closed":true}]`
+      == `[{"id":2,"name":"Bench 4","is_closed":false,"phase":"preparing","wait_until":null},`
+        + `{"id":1,"name":"Bench 4","is_closed":true,"phase":"preparing","wait_until":null}]`
   })
 }

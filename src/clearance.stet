@@ -1,7 +1,8 @@
 // Whether a blast is clear to fire, judged from its records and the time.
 //
 // Whatever is said about a blast is an event, and its events are numbered from 1. Each belongs to a
-// round, which is one pass through the whole sequence. A reset begins the next round.
+// round, which is one pass through the whole sequence. A reset begins the next round, and so does
+// the blaster's word on what came of a grant.
 import json { Json }
 import ./firing { Firing }
 
@@ -40,7 +41,7 @@ pub data Blast {
   supervisor: Person,
   blaster: Person,
   max_age_seconds: AgeLimit,
-  is_closed: Bool,  // It has been fired or called off.
+  is_closed: Bool,  // It has been released or called off.
   round: Int,
   last_event: Int,
   step_count: Int,
@@ -68,6 +69,7 @@ pub spec fn has_fresh_all_clear(blast: Blast, zone: Zone, now: Moment) -> Bool {
 
 pub spec fn may_fire(blast: Blast, now: Moment) -> Bool {
   not blast.is_closed
+    and blast.firing.phase() is :preparing | :authorised | :misfired
     and blast.last_step is some(step)
     and step.round == blast.round
     and step.number == blast.step_count
@@ -137,6 +139,7 @@ pub fn Blast.is_clear(self, now: Moment) -> Bool {
   claim if @zones.is_empty() { not result }
 
   not @is_closed
+    and @firing.allows_a_shot()
     and @is_checklist_complete()
     and not @zones.is_empty()
     and @zones.all(zone => @hold_on(zone, now) is none)

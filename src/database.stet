@@ -375,5 +375,31 @@ pub Migrations is db.Schema {
             1 <= wait_seconds and misfire_wait_seconds between wait_seconds and 86400)
         """,
     ),
+    db.step(
+      "add_firing",
+      """
+        alter table event
+          add column grant_number bigint,
+          add check ((kind = 'not_fired') = (grant_number is not null));
+        create index event_firing on event (blast_id, kind, number)
+          where kind in ('granted', 'not_fired', 'fired', 'misfired', 'inspected', 'released');
+        create index event_waits on event (blast_id, kind, at) where kind in ('fired', 'misfired')
+        """,
+    ),
+    // The blaster's word on a grant begins a round too. The old rule goes only once this is in
+    // force.
+    db_rules.on_insert(
+      "event_follows_in_its_round",
+      "event",
+      """
+        (new.number = 1 and new.round = 1 and new.kind = 'planned') or exists (
+          select 1 from event prior
+          where prior.blast_id = new.blast_id and prior.number = new.number - 1
+            and new.round = prior.round + case
+              when new.kind in ('withdrew', 'reset', 'fired', 'misfired', 'not_fired') then 1
+              else 0 end)
+        """,
+    ),
+    db_rules.drop("event_follows_the_last"),
   ]
 }

@@ -221,7 +221,9 @@ test "the database refuses a grant in anyone's name but the blaster's, or on a c
     site.clear()
     expect breaks("event_is_in_the_right_name", [grant_by_sentry])
     expect not is_refused(forged_grant)
-    _ = site.close()
+    _ = site.not_fired(grant: 8)
+    site.clear(round: 2)
+    expect site.close().status() == 201
     expect breaks("grant_is_for_an_open_blast", [forged_grant])
   })
 }

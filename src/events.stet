@@ -14,11 +14,13 @@ pub type Kind =
   | granted
   | denied
   | closed
+  | fired
+  | not_fired
 
 pub Kind is Json
 pub Kind is Row
 
-pub data Event is Json, Row {
+pub data Event is Json {
   number: Int,
   round: Int,
   at: Moment,
@@ -28,4 +30,7 @@ pub data Event is Json, Row {
   sentry_id: Int? = none,  // who was assigned
   step: Int? = none,
   max_age_seconds: AgeLimit? = none,
+  grant: Int? = none,  // the number of the one that wasn't used
 }
+
+pub Event is Row { grant as "grant_number" }  // SQL reserves the word.

@@ -13,7 +13,9 @@ fn set_up_crew(name: Str) -> Customer {
   (site, outsider) = (guarded_site(), hire(name, "sentry"))
   _ = (site.set_limit(90), site.withdraw(1, site.ann), site.reset(site.bob))
   site.clear(round: 3)
-  _ = (site.ask(), guarded_site())
+  _ = site.not_fired(site.ask().int_at("event.number"))
+  site.clear(round: 4)
+  _ = (site.ask(), site.fired(), guarded_site())
   waits = `"wait_seconds":2,"misfire_wait_seconds":5`
   _ = site.sue.client.post("/blasts", plan_body(site.bob.id, waits: waits))
   for list in ["/people", "/blasts", "/holdups", "{site.path}/history"] {

@@ -1,8 +1,11 @@
 // Runs generated shifts on the server and on a plain model that's written from SPEC.md and NOTES.md
 // alone. The model doesn't search a history. It just crosses out whatever no longer counts.
+import json
 import tasks
 import server/scenarios { Reply, kill, move_clock, start, wait }
-import ./scenes { Site, Worker, admin, hire, plan_body, planned_site, with_new_token, with_server }
+import ./scenes {
+  Site, Worker, admin, hire, plan_body, planned_site, time_of, with_new_token, with_server,
+}
 
 with scenarios
 
@@ -21,6 +24,8 @@ type Move =
   | complete(is_second: Bool)
   | set_limit(is_short: Bool)
   | reset(Asker)
+  | fired(Asker)
+  | not_fired(Asker, is_latest: Bool)
   | close(Asker)
   | redo_checklist
   | all_confirm
@@ -60,6 +65,11 @@ fn ModelZone.hold(self) -> Str? {
   }
 }
 
+type Phase = preparing | authorised | fired | misfired | released
+
+// These never come near a sum of pauses.
+const waits: Str = `"wait_seconds":20,"misfire_wait_seconds":50`
+
 // One blast. Its methods send a request, and check the reply against the model.
 data Model {
   site: Site,
@@ -70,6 +80,10 @@ data Model {
   limit: Int = 60,
   resets: Int = 0,
   is_closed: Bool = false,
+  phase: Phase = :preparing,
+  phase_before_grant: Phase = :preparing,
+  grant: Int? = none,
+  wait_until: Moment? = none,
   history: Text,  // as JSON, without the closing bracket
 }
 
@@ -102,6 +116,37 @@ fn Model.expects(edit self, reply: Reply, by: Worker, status: Int) -> Bool {
   expect reply.status() == if @is_closed { 409 } else { status }
   if reply.status() == 201 { @add_to_history(reply.body, by) }
   reply.status() == 201
+}
+
+// Expects the first refusal whose condition holds, and otherwise an event of this kind.
+fn Model.expects_first(
+  edit self,
+  reply: Reply,
+  by: Worker,
+  kind: Str,
+  refusals: [(Bool, Str)],
+) -> Bool {
+  code = if @is_closed { "closed" } else { refusals.first_where(refusal => refusal.0)?.1 else "" }
+  if not code.is_empty() {
+    expect reply.text_at("code") == code
+    expect reply.status() == if code is "not_blaster" | "not_supervisor" { 403 } else { 409 }
+    return false
+  }
+
+  expect reply.status() == 201 and reply.text_at("kind") == kind
+  @add_to_history(reply.body, by)
+  true
+}
+
+// Nothing shortens a wait.
+fn Model.begin_wait(edit self, event: Reply, wait: Duration) {
+  end = time_of(event) + wait
+  @wait_until = max(end, @wait_until else end)
+}
+
+fn Model.expects_phase(self, reply: Reply, item: Str = "") {
+  expect reply.text_at("{item}phase") == @phase.name
+  expect reply.json_at("{item}wait_until") == json.encode(@wait_until)
 }
 
 fn Model.expects_all_clear(edit self, reply: Reply, post: Post, sentry: Sentry, age: Int) {
@@ -186,10 +231,35 @@ fn Model.play(edit self, move: Move) {
       status = if asker is :supervisor | :blaster { 201 } else { 403 }
       if @expects(site.reset(@asker(asker)), @asker(asker), status) { @start_again() }
     }
+    :fired(asker) => {
+      reply = Site { ..copy site, bob: @asker(asker) }.fired()
+      refusals = [(asker != :blaster, "not_blaster"), (@phase != :authorised, "wrong_phase")]
+      if not @expects_first(reply, @asker(asker), "fired", refusals) { return }
+      @phase = :fired
+      @begin_wait(reply, 20s)
+      @start_again()
+    }
+    :not_fired(asker, is_latest) => {
+      grant = (@grant else 0) - if is_latest { 0 } else { 1 }
+      reply = Site { ..copy site, bob: @asker(asker) }.not_fired(grant)
+      refusals = [
+        (asker != :blaster, "not_blaster"),
+        (@phase != :authorised, "wrong_phase"),
+        (not is_latest, "wrong_grant"),
+      ]
+
+      if not @expects_first(reply, @asker(asker), "not_fired", refusals) { return }
+      @phase = @phase_before_grant
+      @start_again()
+    }
     :close(asker) => {
       reply = @asker(asker).client.post("{site.path}/close", "")
-      status = if asker == :supervisor { 201 } else { 403 }
-      if @expects(reply, @asker(asker), status) { @is_closed = true }
+      refusals = [
+        (asker != :supervisor, "not_supervisor"),
+        (@phase is not :preparing | :released, "wrong_phase"),
+      ]
+
+      if @expects_first(reply, @asker(asker), "closed", refusals) { @is_closed = true }
     }
     :redo_checklist => for is_second in [false, true] { @play(:complete(is_second)) }
     :all_confirm => for post in Post.all {
@@ -212,7 +282,10 @@ fn Model.change_token(edit self, sentry: Sentry, renewed: Worker) {
 }
 
 fn Model.is_clear(self) -> Bool {
-  not @is_closed and @steps_done == @step_count and @zones.all(zone => zone.hold() is none)
+  not @is_closed
+    and @phase is not :fired | :released
+    and @steps_done == @step_count
+    and @zones.all(zone => zone.hold() is none)
 }
 
 // The whole JSON of its hold-ups.
@@ -243,6 +316,13 @@ fn Model.compare(edit self) {
   expect answer.json_at("is_closed") == "{@is_closed}"
   expect answer.json_at("holdups") == @holdups()
   @add_to_history(answer.json_at("event"), @site.bob)
+  if @is_clear() {
+    if @phase != :authorised { @phase_before_grant = @phase }
+    @phase = :authorised
+    @grant = answer.int_at("event.number")
+  }
+
+  @expects_phase(answer)
 
   // The history has just what it had at first, and each event that a reply has shown since.
   expect @site.history().json_at("items") == "{@history}]"
@@ -250,9 +330,13 @@ fn Model.compare(edit self) {
 
 // The first blast is clear to fire. The second has its only step done, and one zone guarded.
 fn begin_shift() -> List<Model> {
-  site = planned_site()
+  crew = planned_site()
+  expect crew.close().status() == 201
+  first_id = crew.sue.client.post("/blasts", plan_body(crew.bob.id, waits: waits)).int_at("id")
+  site = Site { ..copy crew, path: "/blasts/{first_id}" }
   (sam, bea) = (hire("Sam", "supervisor"), hire("Bea", "blaster"))
-  id = sam.client.post("/blasts", plan_body(bea.id, steps: ["Siren sounded"])).int_at("id")
+  plan = plan_body(bea.id, steps: ["Siren sounded"], waits: waits)
+  id = sam.client.post("/blasts", plan).int_at("id")
   other = Site { ..copy site, path: "/blasts/{id}", sue: sam, bob: bea }
 
   var first = Model(site, other, step_count: 2), second = Model(other, site, step_count: 1)
@@ -299,6 +383,7 @@ fn run_shift(actions: [Action]) {
       expect listed.int_at("items.{at}.round") == model.resets + 1
       expect listed.json_at("items.{at}.is_clear") == "{model.is_clear()}"
       expect listed.json_at("items.{at}.holdups") == model.holdups()
+      model.expects_phase(listed, "items.{at}.")
     }
   }
 }
@@ -351,6 +436,10 @@ test "the server agrees with the model through a long shift" {
     :new_token(:ann, is_revoked_first: false),
     :on_first(:close(:blaster)),
     :on_first(:close(:supervisor)),
+    :on_first(:not_fired(:blaster, is_latest: false)),
+    :on_first(:not_fired(:blaster, is_latest: true)),
+    :on_first(:close(:supervisor)),
+    :on_both(:fired(:blaster)),
     :on_both(:reset(:blaster)),
     :on_both(:withdraw(:road, :ann)),
   ]))

@@ -59,6 +59,13 @@ fn standing() -> sql.Rows<BlastRow> {
   """
     select b.id, b.name, b.supervisor_id, b.blaster_id, latest.round, latest.number as last_event,
       b.wait_seconds, b.misfire_wait_seconds,
+      (select coalesce(max(e.number), 0) from {history} e
+        where e.blast_id = b.id and e.kind = 'granted') as last_grant,
+      (select coalesce(max(e.number), 0) from {history} e
+        where e.blast_id = b.id and e.kind = 'not_fired') as last_not_fired,
+      (select coalesce(max(e.number), 0) from {history} e
+        where e.blast_id = b.id and e.kind = 'fired') as last_shot,
+      (select max(e.at) from {history} e where e.blast_id = b.id and e.kind = 'fired') as shot_at,
       (select p.name from {people} p where p.id = b.supervisor_id) as supervisor_name,
       (select p.name from {people} p where p.id = b.blaster_id) as blaster_name,
       (select e.max_age_seconds from {history} e
@@ -124,7 +131,7 @@ pub fn load_open(edit tx: Tx, wanted: db.PageRequest) -> Page<Blast> {
   Page { items: page.items.map(found => found.to_blast()), next: page.next }
 }
 
-pub data Summary is Json, Row { id: Int, name: Text, is_closed: Bool }
+pub data Summary is Row { id: Int, name: Text, is_closed: Bool, firing: Firing }
 
 // Every blast, newest first.
 pub fn summaries(edit tx: Tx, wanted: db.PageRequest) -> Page<Summary> {

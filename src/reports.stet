@@ -6,6 +6,7 @@ import server/owned
 import server/verbs { Verbs }
 import ./access { Identity, Viewer }
 import ./clearance { Blast, Hold, Person, Zone, has_fresh_all_clear, is_true_of, may_fire }
+import ./firing { Phase }
 import ./records
 
 pub fn add_routes(edit router: http.Router<Identity>) {
@@ -75,17 +76,23 @@ pub fn holdups(blast: Blast, now: Moment) -> Holdups {
   }
 }
 
-data HeldBlast is Json {
+data HeldBlast {
   id: Int,
   name: Text,
+  phase: Phase,
+  wait_until: Moment?,
   round: Int,
   as_of: Moment,
   is_clear: Bool,
   holdups: Holdups,
 }
 
+HeldBlast is Json { writes_null = true }
+
 spec fn reports_on(item: HeldBlast, blast: Blast, now: Moment) -> Bool {
   item.id == blast.id
+    and item.phase == blast.firing.phase()
+    and item.wait_until == blast.firing.wait_until()
     and item.round == blast.round
     and item.as_of == now
     and item.is_clear == may_fire(blast, now)
@@ -111,6 +118,8 @@ fn list_holdups(_: Viewer, edit tx: Tx, paging: owned.Wanted<50>) -> Page<HeldBl
   items = page.items.map(blast => HeldBlast {
     id: blast.id,
     name: blast.name,
+    phase: blast.firing.phase(),
+    wait_until: blast.firing.wait_until(),
     round: blast.round,
     as_of: now,
     is_clear: blast.is_clear(now),
@@ -120,11 +129,23 @@ fn list_holdups(_: Viewer, edit tx: Tx, paging: owned.Wanted<50>) -> Page<HeldBl
   Page { items, next: page.next }
 }
 
-fn list_blasts(_: Viewer, edit tx: Tx, paging: owned.Wanted<100>) -> Page<records.Summary> {
-  records.summaries(edit tx, paging.page())
+data ListedBlast { id: Int, name: Text, is_closed: Bool, phase: Phase, wait_until: Moment? }
+ListedBlast is Json { writes_null = true }
+
+fn list_blasts(_: Viewer, edit tx: Tx, paging: owned.Wanted<100>) -> Page<ListedBlast> {
+  page = records.summaries(edit tx, paging.page())
+  items = page.items.map(blast => ListedBlast {
+    id: blast.id,
+    name: blast.name,
+    is_closed: blast.is_closed,
+    phase: blast.firing.phase(),
+    wait_until: blast.firing.wait_until(),
+  })
+
+  Page { items, next: page.next }
 }
 
-data BlastView is Json {
+data BlastView {
   id: Int,
   name: Text,
   supervisor: Person,
@@ -133,6 +154,8 @@ data BlastView is Json {
   wait_seconds: Int,
   misfire_wait_seconds: Int,
   is_closed: Bool,
+  phase: Phase,
+  wait_until: Moment?,
   round: Int,
   as_of: Moment,
   is_clear: Bool,
@@ -141,6 +164,8 @@ data BlastView is Json {
   zones: List<ZoneView>,
 }
 
+BlastView is Json { writes_null = true }
+
 fn show_blast(_: Viewer, edit tx: Tx, id: Int) -> BlastView {
   claim before records.now(_) { records.load returned _ }
 
@@ -148,6 +173,8 @@ fn show_blast(_: Viewer, edit tx: Tx, id: Int) -> BlastView {
   claim if succeeds {
     records.now returned result.as_of and any records.load(_, read_from) returned blast {
       read_from == id
+        and result.phase == blast.firing.phase()
+        and result.wait_until == blast.firing.wait_until()
         and result.round == blast.round
         and result.is_clear == may_fire(blast, result.as_of)
         and result.zones.size == blast.zones.size
@@ -167,6 +194,8 @@ fn show_blast(_: Viewer, edit tx: Tx, id: Int) -> BlastView {
     wait_seconds: blast.firing.wait_seconds,
     misfire_wait_seconds: blast.firing.misfire_wait_seconds,
     is_closed: blast.is_closed,
+    phase: blast.firing.phase(),
+    wait_until: blast.firing.wait_until(),
     round: blast.round,
     as_of: now,
     is_clear: blast.is_clear(now),

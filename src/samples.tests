@@ -32,6 +32,15 @@ fn clear_zone(number: Int, name: Str, sentry: Person) -> Zone {
   }
 }
 
+pub const never_granted: Firing = Firing {
+  wait_seconds: 2,
+  misfire_wait_seconds: 5,
+  last_grant: 0,
+  last_not_fired: 0,
+  last_shot: 0,
+  shot_at: none,
+}
+
 pub fn clear_blast() -> Blast {
   Blast {
     id: 1,
@@ -45,6 +54,6 @@ pub fn clear_blast() -> Blast {
     step_count: 2,
     last_step: StepDone { number: 2, round: 2 },
     zones: [clear_zone(1, "Haul road", ann), clear_zone(2, "Footpath", cy)],
-    firing: Firing { wait_seconds: 2, misfire_wait_seconds: 5 },
+    firing: never_granted,
   }
 }

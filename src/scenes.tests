@@ -131,6 +131,12 @@ pub fn Worker.with_key(self, key: Str) -> Worker {
 
 pub fn Site.ask(self) -> Reply { @bob.client.post("{@path}/authority", "") }
 
+pub fn Site.fired(self) -> Reply { @bob.client.post("{@path}/fired", "") }
+
+pub fn Site.not_fired(self, grant: Int) -> Reply {
+  @bob.client.post("{@path}/not-fired", json.object().put("grant", grant).finish())
+}
+
 pub fn Site.close(self) -> Reply { @sue.client.post("{@path}/close", "") }
 
 // Another blast for the same crew, with a zone for each of these sentries and a limit of two
@@ -149,6 +155,30 @@ pub fn ready_site() -> Site {
   crew = planned_site()
   expect crew.close().status() == 201
   crew.ready_blast([crew.ann])
+}
+
+// A new blast of one step and one zone, which Ann guards. Its waits are 2 and 5 seconds.
+pub fn short_wait_site() -> Site {
+  crew = planned_site()
+  expect crew.close().status() == 201
+  waits = `"wait_seconds":2,"misfire_wait_seconds":5`
+  plan = plan_body(crew.bob.id, ["Haul road"], ["Siren sounded"], 120, waits)
+  site = Site { ..copy crew, path: "/blasts/{crew.sue.client.post("/blasts", plan).int_at("id")}" }
+  expect site.assign(1, site.ann).status() == 201
+  site
+}
+
+// Does the whole sequence on such a blast.
+pub fn Site.prepare(self, round: Int = 1) {
+  expect @complete(1, round).status() == 201 and @confirm(1, @ann, round).status() == 201
+}
+
+// Such a blast, with a grant as event 5.
+pub fn granted_site() -> Site {
+  site = short_wait_site()
+  site.prepare()
+  expect site.ask().status() == 200
+  site
 }
 
 // Holds the blast from outside until `meanwhile` returns, as a frozen copy of the server would.

@@ -1,6 +1,7 @@
 // Who may say what about a blast, and when. Each request becomes one event, or is refused.
 import ./clearance { AgeLimit, Blast, Zone, may_fire }
 import ./events { Event, Kind }
+import ./firing { Phase }
 
 // A step or an all-clear names the round that its sender saw, so that one which is delayed or sent
 // again can't count after a reset.
@@ -12,6 +13,8 @@ pub type Request =
   | withdraw(zone: Int)
   | reset
   | ask_authority
+  | report_shot
+  | report_not_fired(grant: Int)
   | close
 
 pub type Refusal =
@@ -21,8 +24,10 @@ pub type Refusal =
   | not_sentry
   | not_blaster
   | not_in_charge
+  | wrong_phase
   | wrong_round
   | out_of_order
+  | wrong_grant
   | closed
 
 spec fn has_guarded(blast: Blast, number: Int, person_id: Int) -> Bool {
@@ -44,28 +49,34 @@ pub spec fn may_ask(blast: Blast, person_id: Int, request: Request) -> Bool {
     :confirm(zone, _) => guards_now(blast, zone, person_id)
     :withdraw(zone) => has_guarded(blast, zone, person_id)
     :reset => person_id == blast.supervisor.id or person_id == blast.blaster.id
-    :ask_authority => person_id == blast.blaster.id
+    :ask_authority | :report_shot | :report_not_fired(_) => person_id == blast.blaster.id
   }
 }
 
 // Whether the blast can take the request as it stands, whoever makes it.
 pub spec fn is_in_turn(blast: Blast, request: Request) -> Bool {
+  phase = blast.firing.phase()
   match request {
     :withdraw(_) | :ask_authority => true
-    :set_limit(_) | :reset | :close => not blast.is_closed
+    :set_limit(_) | :reset => not blast.is_closed
     :assign(number, _) => not blast.is_closed and blast.zones.any(zone => zone.number == number)
     :confirm(_, round) => not blast.is_closed and round == blast.round
     :complete_step(step, round) => not blast.is_closed
       and round == blast.round
       and step == blast.steps_done() + 1
       and 1 <= step <= blast.step_count
+    :report_shot => not blast.is_closed and phase == :authorised
+    :report_not_fired(grant) =>
+      not blast.is_closed and phase == :authorised and grant == blast.firing.last_grant
+    :close => not blast.is_closed and phase is :preparing | :released
   }
 }
 
 // Whether the event says what was asked for, and nothing more.
 pub spec fn says(event: Event, request: Request) -> Bool {
   said = (event.kind, event.zone, event.sentry_id, event.step, event.max_age_seconds)
-  match request {
+  unused_grant: Int? = if request is :report_not_fired(grant) { grant } else { none }
+  event.grant == unused_grant and match request {
     :assign(zone, sentry_id) => said == (:assigned, zone, sentry_id, none, none)
     :set_limit(seconds) => said == (:limit_set, none, none, none, seconds)
     :complete_step(step, round) =>
@@ -74,6 +85,8 @@ pub spec fn says(event: Event, request: Request) -> Bool {
     :withdraw(zone) => said == (:withdrew, zone, none, none, none)
     :reset => said == (:reset, none, none, none, none)
     :ask_authority => said is (:granted | :denied, none, none, none, none)
+    :report_shot => said == (:fired, none, none, none, none)
+    :report_not_fired(_) => said == (:not_fired, none, none, none, none)
     :close => said == (:closed, none, none, none, none)
   }
 }
@@ -127,9 +140,14 @@ pub fn decide(blast: Blast, person_id: Int, request: Request, now: Moment) -> Ev
     }
   }
 
-  // Each withdrawal or reset begins a new round, and nothing goes back to an old one.
+  // Each of these begins a new round, and nothing goes back to an old one.
   claim if succeeds {
-    result.round == if request is :withdraw(_) | :reset { blast.round + 1 } else { blast.round }
+    result.round
+      == if request is :withdraw(_) | :reset | :report_shot | :report_not_fired(_) {
+        blast.round + 1
+      } else {
+        blast.round
+      }
   }
 
   // Nothing about the state of the blast can refuse a sentry's withdrawal.
@@ -180,11 +198,24 @@ pub fn decide(blast: Blast, person_id: Int, request: Request, now: Moment) -> Ev
     }
     // A "no" is an event too, so that the history has every time that the blaster asked.
     :ask_authority => {
-      if person_id != blast.blaster.id { fail Refusal.not_blaster }
+      check_blaster(blast, person_id)
       next_event(blast, person_id, if blast.is_clear(now) { :granted } else { :denied }, now)
+    }
+    // What happened has to be recorded, so these don't ask whether the all-clears still stand.
+    :report_shot => {
+      check_blaster(blast, person_id)
+      check_phase(blast, [:authorised])
+      Event { ..next_event(blast, person_id, :fired, now), round: blast.round + 1 }
+    }
+    :report_not_fired(grant) => {
+      check_blaster(blast, person_id)
+      check_phase(blast, [:authorised])
+      if grant != blast.firing.last_grant { fail Refusal.wrong_grant }
+      Event { ..next_event(blast, person_id, :not_fired, now), round: blast.round + 1, grant }
     }
     :close => {
       check_supervisor(blast, person_id)
+      check_phase(blast, [:preparing, :released])
       next_event(blast, person_id, :closed, now)
     }
   }
@@ -196,6 +227,14 @@ fn next_event(blast: Blast, person_id: Int, kind: Kind, now: Moment) -> Event {
 
 fn check_supervisor(blast: Blast, person_id: Int) {
   if person_id != blast.supervisor.id { fail Refusal.not_supervisor }
+}
+
+fn check_blaster(blast: Blast, person_id: Int) {
+  if person_id != blast.blaster.id { fail Refusal.not_blaster }
+}
+
+fn check_phase(blast: Blast, allowed: [Phase]) {
+  if not allowed.has(blast.firing.phase()) { fail Refusal.wrong_phase }
 }
 
 fn check_round(blast: Blast, round: Int) {
