@@ -52,6 +52,7 @@ This takes a blast from its plan to a withdrawal, on an empty database:
 | `POST /blasts/:id/reset` | Its supervisor or blaster | Resets the sequence |
 | `POST /blasts/:id/authority` | Its blaster | 200 if granted, or 409 with the hold-ups |
 | `POST /blasts/:id/fired` | Its blaster | Reports the shot, and starts the wait |
+| `POST /blasts/:id/misfired` | Its blaster | Reports a misfire, and starts the longer wait |
 | `POST /blasts/:id/not-fired` | Its blaster | `grant`, the event number of the latest one |
 | `POST /blasts/:id/close` | Its supervisor | Ends a blast that's `preparing` or `released` |
 | `GET /holdups` | Anyone signed in | For each open blast, the zones that hold it up, their sentries and when they last reported |
@@ -83,8 +84,8 @@ This takes a blast from its plan to a withdrawal, on an empty database:
   null if it's clear.
 - A list gives `items`, and if there are more, a `next` to pass as `?after=`.
 - A write that's sent again within a day, with the same `idempotency-key` header, gets its first
-  reply. After that it counts as new, even an all-clear. Withdrawals, resets, authority and tokens
-  ignore that header, and run each time.
+  reply. After that it counts as new, even an all-clear. Withdrawals, resets, misfires, authority
+  and tokens ignore that header, and run each time.
 
 ## How sure it is
 **Proved,** given who signed in, and a blast's records and the time as the database returns them:

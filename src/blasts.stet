@@ -28,6 +28,7 @@ pub fn add_routes(edit router: http.Router<Identity>) {
   router.with(http.Options { slow: :finish }, group => {
     group.write("POST /blasts/:id/zones/:zone/withdraw", withdraw)
     group.change("POST /blasts/:id/reset", reset, key: :ignored)
+    group.change("POST /blasts/:id/misfired", report_misfire, key: :ignored)
   })
 
   // Each request is judged afresh, since a stored "yes" could be replayed after a withdrawal.
@@ -191,6 +192,12 @@ fn report_shot(caller: Crew, edit tx: Tx, id: Int) -> Created<Event> {
   claim if succeeds { was_saved(result.value, caller, id, :report_shot) }
 
   record(edit tx, caller, id, :report_shot)
+}
+
+fn report_misfire(caller: Crew, edit tx: Tx, id: Int) -> Created<Event> {
+  claim if succeeds { was_saved(result.value, caller, id, :report_misfire) }
+
+  record(edit tx, caller, id, :report_misfire)
 }
 
 data Unused is Json { grant: Int }

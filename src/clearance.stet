@@ -4,7 +4,7 @@
 // round, which is one pass through the whole sequence. A reset begins the next round, and so does
 // the blaster's word on what came of a grant.
 import json { Json }
-import ./firing { Firing }
+import ./firing { Firing, has_waited }
 
 pub type AgeLimit = Int where 1 <= it <= 86_400  // in seconds
 
@@ -70,6 +70,7 @@ pub spec fn has_fresh_all_clear(blast: Blast, zone: Zone, now: Moment) -> Bool {
 pub spec fn may_fire(blast: Blast, now: Moment) -> Bool {
   not blast.is_closed
     and blast.firing.phase() is :preparing | :authorised | :misfired
+    and has_waited(blast.firing, now)
     and blast.last_step is some(step)
     and step.round == blast.round
     and step.number == blast.step_count
@@ -139,7 +140,7 @@ pub fn Blast.is_clear(self, now: Moment) -> Bool {
   claim if @zones.is_empty() { not result }
 
   not @is_closed
-    and @firing.allows_a_shot()
+    and @firing.allows_a_shot(now)
     and @is_checklist_complete()
     and not @zones.is_empty()
     and @zones.all(zone => @hold_on(zone, now) is none)

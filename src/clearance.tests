@@ -1,4 +1,4 @@
-import ./samples { all_clear, ann, clear_blast, cy, noon }
+import ./samples { all_clear, ann, clear_blast, cy, never_granted, noon }
 
 // Judges Ann's zone, and checks that the whole blast follows it.
 fn hold_with(last_report: Report?, now: Moment = noon) -> Hold? {
@@ -47,4 +47,11 @@ test "the checklist has to be finished in this round" {
 test "a blast with no zones or no steps is never clear" {
   expect not Blast { ..clear_blast(), zones: [] }.is_clear(noon)
   expect not Blast { ..clear_blast(), step_count: 0, last_step: none }.is_clear(noon)
+}
+
+test "a misfire's wait is over at exactly its end" {
+  firing = Firing { ..never_granted, last_grant: 5, last_misfire: 6, misfired_at: noon }
+  blast = Blast { ..clear_blast(), firing }
+  expect firing.wait_until() == noon + 5s
+  expect not blast.is_clear(noon + 5s - 1us) and blast.is_clear(noon + 5s)
 }

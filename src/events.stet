@@ -15,6 +15,7 @@ pub type Kind =
   | denied
   | closed
   | fired
+  | misfired
   | not_fired
 
 pub Kind is Json

@@ -15,19 +15,43 @@ pub data Firing is Row {
   last_grant: Int,
   last_not_fired: Int,
   last_shot: Int,
+  last_misfire: Int,
 
   // The greatest `at` of each kind, so that setting the clock back can't shorten a wait.
   shot_at: Moment?,
+  misfired_at: Moment?,
 }
 
 pub fn Firing.phase(self) -> Phase {
-  if @last_grant > max(@last_not_fired, @last_shot) { return :authorised }
-  if @last_shot > 0 { :fired } else { :preparing }
+  if @last_grant > max(@last_not_fired, max(@last_shot, @last_misfire)) { return :authorised }
+
+  // A grant that wasn't used leaves the blast as it was.
+  if @last_shot > @last_misfire { return :fired }
+  if @last_misfire > 0 { :misfired } else { :preparing }
+}
+
+// Whether the full wait has passed since every shot and every misfire.
+pub spec fn has_waited(firing: Firing, now: Moment) -> Bool {
+  (if firing.shot_at is some(at) { now >= at + Duration.from_seconds(firing.wait_seconds) })
+    and if firing.misfired_at is some(at) {
+      now >= at + Duration.from_seconds(firing.misfire_wait_seconds)
+    }
 }
 
 pub fn Firing.wait_until(self) -> Moment? {
-  @shot_at.map(at => at + Duration.from_seconds(@wait_seconds))
+  after_shot = @shot_at.map(at => at + Duration.from_seconds(@wait_seconds))
+  misfired_at = @misfired_at else return after_shot
+  after_misfire = misfired_at + Duration.from_seconds(@misfire_wait_seconds)
+  max(after_misfire, after_shot else after_misfire)
+}
+
+pub fn Firing.is_waiting(self, now: Moment) -> Bool {
+  claim result == not has_waited(self, now)
+
+  @wait_until() is some(end) and now < end
 }
 
 // Whether the charge may still be set off, once the whole sequence has been done.
-pub fn Firing.allows_a_shot(self) -> Bool { @phase() is not :fired | :released }
+pub fn Firing.allows_a_shot(self, now: Moment) -> Bool {
+  @phase() is not :fired | :released and not @is_waiting(now)
+}

@@ -1,7 +1,7 @@
 // From the grant to the sentries' release, through the whole server.
 import json
 import server/scenarios { Reply, move_clock }
-import ./scenes { Site, granted_site, short_wait_site, time_of, with_server }
+import ./scenes { Site, granted_site, server_time, short_wait_site, time_of, with_server }
 
 with scenarios
 
@@ -36,7 +36,7 @@ fn expect_denied(site: Site, phase: Phase, wait_until: Moment) {
 test "a shot is recorded even after a withdrawal, and ends authority" {
   with_server(() => {
     site = short_wait_site()
-    expect_conflict(site.fired(), "wrong_phase")
+    for early in [site.fired(), site.misfired()] { expect_conflict(early, "wrong_phase") }
     site.prepare()
     expect site.ask().status() == 200
     expect Site { ..copy site, bob: site.sue }.fired().status() == 403
@@ -68,6 +68,54 @@ test "a blast isn't closed until the blaster has answered his latest grant" {
     expect site.show().int_at("round") == 2 and site.show().int_at("steps_done") == 0
 
     expect site.close().status() == 201
-    expect_conflict(site.fired(), "closed")
+    expect_conflict(site.misfired(), "closed")
+  })
+}
+
+fn move_clock_to(moment: Moment) { move_clock(moment - server_time()) }
+
+test "firing again after a misfire takes the wait and the whole sequence" {
+  with_server(() => {
+    site = granted_site()
+    at = time_of(site.misfired())
+    expect_phase(site, :misfired, at + 5s)
+    expect site.reset(site.sue).int_at("round") == 3
+    expect_phase(site, :misfired, at + 5s)
+
+    site.prepare(round: 3)
+    move_clock_to(at + 4s)
+    expect_denied(site, :misfired, at + 5s)
+    move_clock_to(at + 6s)
+    granted = site.ask()
+    expect granted.status() == 200 and granted.text_at("phase") == "authorised"
+    expect granted.json_at("wait_until") == json.encode(at + 5s)
+
+    expect site.not_fired(granted.int_at("event.number")).int_at("round") == 4
+    expect_phase(site, :misfired, at + 5s)
+    expect_conflict(site.close(), "wrong_phase")
+  })
+}
+
+test "a misfire runs each time that it's sent, and starts its wait again" {
+  with_server(() => {
+    granted = granted_site()
+    site = Site { ..copy granted, bob: granted.bob.with_key("always the same") }
+    expect granted.not_fired(grant: 5).status() == 201
+    expect site.misfired().int_at("round") == 3
+    move_clock(1m)
+    again = site.misfired()
+    expect again.int_at("round") == 4
+    expect_phase(site, :misfired, time_of(again) + 5s)
+  })
+}
+
+test "a misfire doesn't shorten a wait, even if the clock has been set back" {
+  is_shot = each(true, false)
+  with_server(() => {
+    site = granted_site()
+    end = if is_shot { time_of(site.fired()) + 2s } else { time_of(site.misfired()) + 5s }
+    move_clock(-1m)
+    expect site.misfired().status() == 201
+    expect_phase(site, :misfired, end)
   })
 }

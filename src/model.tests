@@ -4,7 +4,8 @@ import json
 import tasks
 import server/scenarios { Reply, kill, move_clock, start, wait }
 import ./scenes {
-  Site, Worker, admin, hire, plan_body, planned_site, time_of, with_new_token, with_server,
+  Site, Worker, admin, hire, plan_body, planned_site, server_time, time_of, with_new_token,
+  with_server,
 }
 
 with scenarios
@@ -25,6 +26,7 @@ type Move =
   | set_limit(is_short: Bool)
   | reset(Asker)
   | fired(Asker)
+  | misfired(Asker)
   | not_fired(Asker, is_latest: Bool)
   | close(Asker)
   | redo_checklist
@@ -144,6 +146,8 @@ fn Model.begin_wait(edit self, event: Reply, wait: Duration) {
   @wait_until = max(end, @wait_until else end)
 }
 
+fn Model.is_waiting(self) -> Bool { @wait_until is some(end) and server_time() < end }
+
 fn Model.expects_phase(self, reply: Reply, item: Str = "") {
   expect reply.text_at("{item}phase") == @phase.name
   expect reply.json_at("{item}wait_until") == json.encode(@wait_until)
@@ -239,6 +243,14 @@ fn Model.play(edit self, move: Move) {
       @begin_wait(reply, 20s)
       @start_again()
     }
+    :misfired(asker) => {
+      reply = Site { ..copy site, bob: @asker(asker) }.misfired()
+      refusals = [(asker != :blaster, "not_blaster"), (@grant is none, "wrong_phase")]
+      if not @expects_first(reply, @asker(asker), "misfired", refusals) { return }
+      @phase = :misfired
+      @begin_wait(reply, 50s)
+      @start_again()
+    }
     :not_fired(asker, is_latest) => {
       grant = (@grant else 0) - if is_latest { 0 } else { 1 }
       reply = Site { ..copy site, bob: @asker(asker) }.not_fired(grant)
@@ -284,6 +296,7 @@ fn Model.change_token(edit self, sentry: Sentry, renewed: Worker) {
 fn Model.is_clear(self) -> Bool {
   not @is_closed
     and @phase is not :fired | :released
+    and not @is_waiting()
     and @steps_done == @step_count
     and @zones.all(zone => zone.hold() is none)
 }

@@ -65,7 +65,11 @@ fn standing() -> sql.Rows<BlastRow> {
         where e.blast_id = b.id and e.kind = 'not_fired') as last_not_fired,
       (select coalesce(max(e.number), 0) from {history} e
         where e.blast_id = b.id and e.kind = 'fired') as last_shot,
+      (select coalesce(max(e.number), 0) from {history} e
+        where e.blast_id = b.id and e.kind = 'misfired') as last_misfire,
       (select max(e.at) from {history} e where e.blast_id = b.id and e.kind = 'fired') as shot_at,
+      (select max(e.at) from {history} e
+        where e.blast_id = b.id and e.kind = 'misfired') as misfired_at,
       (select p.name from {people} p where p.id = b.supervisor_id) as supervisor_name,
       (select p.name from {people} p where p.id = b.blaster_id) as blaster_name,
       (select e.max_age_seconds from {history} e

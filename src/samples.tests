@@ -38,7 +38,9 @@ pub const never_granted: Firing = Firing {
   last_grant: 0,
   last_not_fired: 0,
   last_shot: 0,
+  last_misfire: 0,
   shot_at: none,
+  misfired_at: none,
 }
 
 pub fn clear_blast() -> Blast {

@@ -133,6 +133,8 @@ pub fn Site.ask(self) -> Reply { @bob.client.post("{@path}/authority", "") }
 
 pub fn Site.fired(self) -> Reply { @bob.client.post("{@path}/fired", "") }
 
+pub fn Site.misfired(self) -> Reply { @bob.client.post("{@path}/misfired", "") }
+
 pub fn Site.not_fired(self, grant: Int) -> Reply {
   @bob.client.post("{@path}/not-fired", json.object().put("grant", grant).finish())
 }

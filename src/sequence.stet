@@ -14,6 +14,7 @@ pub type Request =
   | reset
   | ask_authority
   | report_shot
+  | report_misfire
   | report_not_fired(grant: Int)
   | close
 
@@ -49,7 +50,8 @@ pub spec fn may_ask(blast: Blast, person_id: Int, request: Request) -> Bool {
     :confirm(zone, _) => guards_now(blast, zone, person_id)
     :withdraw(zone) => has_guarded(blast, zone, person_id)
     :reset => person_id == blast.supervisor.id or person_id == blast.blaster.id
-    :ask_authority | :report_shot | :report_not_fired(_) => person_id == blast.blaster.id
+    :ask_authority | :report_shot | :report_misfire | :report_not_fired(_) =>
+      person_id == blast.blaster.id
   }
 }
 
@@ -66,6 +68,7 @@ pub spec fn is_in_turn(blast: Blast, request: Request) -> Bool {
       and step == blast.steps_done() + 1
       and 1 <= step <= blast.step_count
     :report_shot => not blast.is_closed and phase == :authorised
+    :report_misfire => not blast.is_closed and blast.firing.last_grant > 0
     :report_not_fired(grant) =>
       not blast.is_closed and phase == :authorised and grant == blast.firing.last_grant
     :close => not blast.is_closed and phase is :preparing | :released
@@ -86,6 +89,7 @@ pub spec fn says(event: Event, request: Request) -> Bool {
     :reset => said == (:reset, none, none, none, none)
     :ask_authority => said is (:granted | :denied, none, none, none, none)
     :report_shot => said == (:fired, none, none, none, none)
+    :report_misfire => said == (:misfired, none, none, none, none)
     :report_not_fired(_) => said == (:not_fired, none, none, none, none)
     :close => said == (:closed, none, none, none, none)
   }
@@ -142,12 +146,11 @@ pub fn decide(blast: Blast, person_id: Int, request: Request, now: Moment) -> Ev
 
   // Each of these begins a new round, and nothing goes back to an old one.
   claim if succeeds {
-    result.round
-      == if request is :withdraw(_) | :reset | :report_shot | :report_not_fired(_) {
-        blast.round + 1
-      } else {
-        blast.round
-      }
+    if request is :withdraw(_) | :reset | :report_shot | :report_misfire | :report_not_fired(_) {
+      result.round == blast.round + 1
+    } else {
+      result.round == blast.round
+    }
   }
 
   // Nothing about the state of the blast can refuse a sentry's withdrawal.
@@ -206,6 +209,12 @@ pub fn decide(blast: Blast, person_id: Int, request: Request, now: Moment) -> Ev
       check_blaster(blast, person_id)
       check_phase(blast, [:authorised])
       Event { ..next_event(blast, person_id, :fired, now), round: blast.round + 1 }
+    }
+    // A misfire may be found late, even after the release.
+    :report_misfire => {
+      check_blaster(blast, person_id)
+      if blast.firing.last_grant <= 0 { fail Refusal.wrong_phase }
+      Event { ..next_event(blast, person_id, :misfired, now), round: blast.round + 1 }
     }
     :report_not_fired(grant) => {
       check_blaster(blast, person_id)

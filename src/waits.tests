@@ -2,7 +2,7 @@
 import tasks
 import server/scenarios { Reply, becomes_true, kill, main_host, start, wait }
 import server/test_db
-import ./scenes { Site, Worker, admin, ready_site, server_time, time_of, with_server }
+import ./scenes { Site, Worker, admin, granted_site, ready_site, server_time, time_of, with_server }
 
 with scenarios
 
@@ -174,28 +174,52 @@ test "a withdrawal gets through when other requests hold every connection that m
 // More than the server will run at once, so that whatever comes next has to queue.
 const backlog = 700
 
+// Runs `meanwhile` while the server is busy with requests for another blast.
+fn during_backlog(site: Site, meanwhile: concurrent fn()) {
+  other = site.ready_blast([site.cy])
+  _ = tasks.all(
+    () => other.locked(() => wait(3s)),
+    () => {
+      wait(100ms)
+      tasks.map_index(backlog, _ => other.withdraw(1, site.ann))
+    },
+    () => {
+      wait(1s)
+      meanwhile()
+    },
+  )
+}
+
+fn hasty(worker: Worker) -> Worker {
+  Worker { ..copy worker, client: worker.client.with_timeout(500ms) }
+}
+
 test "a withdrawal is saved even if the server is busy and its sender has hung up" {
   set_time_limit(5m)
   with_server(() => {
     site = ready_site()
-    other = site.ready_blast([site.cy])
     _ = site.confirm(1, site.ann)
-    _ = tasks.all(
-      () => other.locked(() => wait(3s)),
-      () => {
-        wait(100ms)
-        tasks.map_index(backlog, _ => other.withdraw(1, site.ann))
-      },
-      () => {
-        wait(1s)
-        hasty = Worker { ..copy site.ann, client: site.ann.client.with_timeout(500ms) }
-        expect site.withdraw(1, hasty).end is :gave_up
-        wait(1s)
-        expect test_db.rows("select 1 from stop").is_empty()  // The server hasn't started on it.
-      },
-    )
+    during_backlog(site, () => {
+      expect site.withdraw(1, hasty(site.ann)).end is :gave_up
+      wait(1s)
+      expect test_db.rows("select 1 from stop").is_empty()  // The server hasn't started on it.
+    })
 
     expect becomes_true(10s, () => site.kinds().has("withdrew"))
     expect site.show().int_at("round") == 2 and site.ask().status() == 409
+  })
+}
+
+test "a misfire is saved even if the server is busy and its sender has hung up" {
+  set_time_limit(5m)
+  with_server(() => {
+    site = granted_site()
+    during_backlog(site, () => {
+      expect Site { ..copy site, bob: hasty(site.bob) }.misfired().end is :gave_up
+      wait(1s)
+      expect test_db.rows("select 1 from event where kind = 'misfired'").is_empty()
+    })
+
+    expect becomes_true(10s, () => site.kinds().has("misfired"))
   })
 }
