@@ -54,6 +54,8 @@ This takes a blast from its plan to a withdrawal, on an empty database:
 | `POST /blasts/:id/fired` | Its blaster | Reports the shot, and starts the wait |
 | `POST /blasts/:id/misfired` | Its blaster | Reports a misfire, and starts the longer wait |
 | `POST /blasts/:id/not-fired` | Its blaster | `grant`, the event number of the latest one |
+| `POST /blasts/:id/inspect` | Its blaster | `round`. Says that the ground is safe |
+| `POST /blasts/:id/release` | Its supervisor | `round`. Lets the sentries leave |
 | `POST /blasts/:id/close` | Its supervisor | Ends a blast that's `preparing` or `released` |
 | `GET /holdups` | Anyone signed in | For each open blast, the zones that hold it up, their sentries and when they last reported |
 | `GET /blasts/:id` | Anyone signed in | Its round, its checklist and all of its zones |

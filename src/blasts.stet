@@ -21,6 +21,8 @@ pub fn add_routes(edit router: http.Router<Identity>) {
   router.change("POST /blasts/:id/zones/:zone/confirm", confirm)
   router.change("POST /blasts/:id/fired", report_shot)
   router.change("POST /blasts/:id/not-fired", report_not_fired)
+  router.change("POST /blasts/:id/inspect", inspect)
+  router.change("POST /blasts/:id/release", release)
   router.change("POST /blasts/:id/close", close)
 
   // These always run, even if the caller has hung up or reused an idempotency key, and they don't
@@ -210,6 +212,18 @@ fn report_not_fired(caller: Crew, edit tx: Tx, id: Int, unused: Unused) -> Creat
   record(edit tx, caller, id, :report_not_fired(unused.grant))
 }
 
+fn inspect(caller: Crew, edit tx: Tx, id: Int, seen: InRound) -> Created<Event> {
+  claim if succeeds { was_saved(result.value, caller, id, :inspect(seen.round)) }
+
+  record(edit tx, caller, id, :inspect(seen.round))
+}
+
+fn release(caller: Crew, edit tx: Tx, id: Int, seen: InRound) -> Created<Event> {
+  claim if succeeds { was_saved(result.value, caller, id, :release(seen.round)) }
+
+  record(edit tx, caller, id, :release(seen.round))
+}
+
 fn close(caller: Crew, edit tx: Tx, id: Int) -> Created<Event> {
   claim if succeeds { was_saved(result.value, caller, id, :close) }
 
@@ -289,6 +303,8 @@ fn explain(refusal: Refusal) -> error.Error {
       error.conflict("That isn't the current round. Check again.", code: "wrong_round")
     :out_of_order => error.conflict("That isn't the next step.", code: "out_of_order")
     :wrong_grant => error.conflict("That isn't the latest grant.", code: "wrong_grant")
+    :too_early => error.conflict("The wait wasn't over. Inspect after it.", code: "too_early")
+    :not_inspected => error.conflict("No inspection stands in this round.", code: "not_inspected")
     :closed => error.conflict("The blast is closed.", code: "closed")
   }
 }

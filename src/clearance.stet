@@ -146,6 +146,12 @@ pub fn Blast.is_clear(self, now: Moment) -> Bool {
     and @zones.all(zone => @hold_on(zone, now) is none)
 }
 
+// Whether the blaster's word that the ground is safe still stands.
+pub fn Blast.is_inspected(self, now: Moment) -> Bool {
+  // It was given after the wait, but the clock may have been set back since.
+  @firing.inspected_round == @round and not @firing.is_waiting(now)
+}
+
 // If the sentries fall silent, authority ends by itself and no wait brings it back.
 pub proof fn silence_ends_authority(blast: Blast, now: Moment, later: Moment) {
   require later.micros() - now.micros() > blast.max_age_seconds * 1_000_000

@@ -17,6 +17,8 @@ pub type Kind =
   | fired
   | misfired
   | not_fired
+  | inspected
+  | released
 
 pub Kind is Json
 pub Kind is Row

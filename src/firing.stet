@@ -16,16 +16,20 @@ pub data Firing is Row {
   last_not_fired: Int,
   last_shot: Int,
   last_misfire: Int,
+  last_release: Int,
 
   // The greatest `at` of each kind, so that setting the clock back can't shorten a wait.
   shot_at: Moment?,
   misfired_at: Moment?,
+  inspected_round: Int?,  // of the latest inspection
 }
 
 pub fn Firing.phase(self) -> Phase {
-  if @last_grant > max(@last_not_fired, max(@last_shot, @last_misfire)) { return :authorised }
+  last_danger = max(@last_shot, @last_misfire)
+  if @last_grant > max(@last_not_fired, last_danger) { return :authorised }
 
   // A grant that wasn't used leaves the blast as it was.
+  if @last_release > last_danger { return :released }
   if @last_shot > @last_misfire { return :fired }
   if @last_misfire > 0 { :misfired } else { :preparing }
 }

@@ -1,14 +1,17 @@
 // From the grant to the sentries' release, through the whole server.
 import json
 import server/scenarios { Reply, move_clock }
-import ./scenes { Site, granted_site, server_time, short_wait_site, time_of, with_server }
+import ./scenes {
+  Site, Worker, granted_site, hire, inspected_site, server_time, short_wait_site, time_of,
+  with_server,
+}
 
 with scenarios
 
 // Every report gives this phase and this end of the wait.
 fn expect_phase(site: Site, phase: Phase, wait_until: Moment?) {
   shown = site.show()
-  var places = [(shown, ""), (site.cy.client.get("/blasts"), "items.0.")].map(place => place)
+  var places: List<(Reply, Text)> = [(shown, ""), (site.cy.client.get("/blasts"), "items.0.")]
   if shown.json_at("is_closed") == "false" {
     places.push((site.cy.client.get("/holdups"), "items.0."))
   }
@@ -33,10 +36,37 @@ fn expect_denied(site: Site, phase: Phase, wait_until: Moment) {
   expect site.cy.client.get("/holdups").json_at("items.0.is_clear") == "false"
 }
 
+test "a blast is fired, inspected after its wait, released and closed" {
+  with_server(() => {
+    site = short_wait_site()
+    expect_phase(site, :preparing, none)
+    site.prepare()
+    granted = site.ask()
+    expect granted.status() == 200 and granted.int_at("event.number") == 5
+    expect granted.text_at("phase") == "authorised" and granted.json_at("wait_until") == "null"
+
+    shot = site.fired()
+    expect shot.status() == 201 and shot.int_at("number") == 6 and shot.int_at("round") == 2
+    expect_phase(site, :fired, time_of(shot) + 2s)
+    expect_conflict(site.inspect(2), "too_early")
+    expect_conflict(site.release(2), "not_inspected")
+    expect_conflict(site.close(), "wrong_phase")
+
+    move_clock(3s)
+    for reply in [site.inspect(2), site.release(2), site.close()] { expect reply.status() == 201 }
+    expect site.kinds().last_items(5) == ["granted", "fired", "inspected", "released", "closed"]
+    expect site.cy.client.get("/blasts").json_at("items.0.is_closed") == "true"
+    expect_phase(site, :released, time_of(shot) + 2s)
+  })
+}
+
 test "a shot is recorded even after a withdrawal, and ends authority" {
   with_server(() => {
     site = short_wait_site()
-    for early in [site.fired(), site.misfired()] { expect_conflict(early, "wrong_phase") }
+    for early in [site.fired(), site.misfired(), site.inspect(1)] {
+      expect_conflict(early, "wrong_phase")
+    }
+
     site.prepare()
     expect site.ask().status() == 200
     expect Site { ..copy site, bob: site.sue }.fired().status() == 403
@@ -117,5 +147,75 @@ test "a misfire doesn't shorten a wait, even if the clock has been set back" {
     move_clock(-1m)
     expect site.misfired().status() == 201
     expect_phase(site, :misfired, end)
+  })
+}
+
+test "a withdrawal voids an inspection, and a late misfire takes back the release" {
+  with_server(() => {
+    site = inspected_site()
+    expect site.withdraw(1, site.ann).status() == 201
+    expect_conflict(site.release(2), "wrong_round")
+    expect_conflict(site.release(3), "not_inspected")
+    expect site.inspect(3).status() == 201 and site.release(3).status() == 201
+
+    misfire = site.misfired()
+    expect misfire.int_at("round") == 4
+    expect_phase(site, :misfired, time_of(misfire) + 5s)
+    expect_conflict(site.close(), "wrong_phase")
+    move_clock(3s)
+    expect_conflict(site.inspect(4), "too_early")
+    move_clock(3s)
+    expect site.inspect(4).status() == 201
+  })
+}
+
+test "a released blast takes the old requests, but is never fired" {
+  with_server(() => {
+    site = inspected_site()
+    expect site.release(2).status() == 201
+    wait_until = json.decode<Moment>(site.show().json_at("wait_until"))
+    for again in [site.release(2), site.inspect(2)] { expect_conflict(again, "wrong_phase") }
+
+    expect site.withdraw(1, site.ann).status() == 201 and site.reset(site.bob).status() == 201
+    expect site.assign(1, site.ann).status() == 201 and site.set_limit(60).status() == 201
+    site.prepare(round: 4)
+    expect_denied(site, :released, wait_until)
+    expect site.close().status() == 201
+  })
+}
+
+test "there's no release while the clock is set back into the wait" {
+  with_server(() => {
+    site = inspected_site()
+    move_clock(-2s)
+    expect_conflict(site.release(2), "not_inspected")
+    move_clock(2s)
+    expect site.release(2).status() == 201
+  })
+}
+
+// Each of these also has the wrong round or grant.
+fn reports_by(site: Site, as_blaster: Worker, as_supervisor: Worker) -> List<Reply> {
+  usurped = Site { ..copy site, bob: as_blaster, sue: as_supervisor }
+  [
+    usurped.fired(),
+    usurped.misfired(),
+    usurped.not_fired(9),
+    usurped.inspect(9),
+    usurped.release(9),
+  ]
+}
+
+test "a closed blast is refused first, then the wrong person, and then the wrong phase" {
+  with_server(() => {
+    site = short_wait_site()
+    for reply in reports_by(site, site.bob, site.sue) { expect_conflict(reply, "wrong_phase") }
+    for reply in reports_by(site, site.sue, site.bob) { expect reply.status() == 403 }
+    for reply in reports_by(site, hire("Bea", "blaster"), hire("Sam", "supervisor")) {
+      expect reply.status() == 403
+    }
+
+    expect site.close().status() == 201
+    for reply in reports_by(site, site.ann, site.ann) { expect_conflict(reply, "closed") }
   })
 }

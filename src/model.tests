@@ -28,6 +28,8 @@ type Move =
   | fired(Asker)
   | misfired(Asker)
   | not_fired(Asker, is_latest: Bool)
+  | inspect(Asker, is_late: Bool)
+  | release(Asker, is_late: Bool)
   | close(Asker)
   | redo_checklist
   | all_confirm
@@ -86,6 +88,7 @@ data Model {
   phase_before_grant: Phase = :preparing,
   grant: Int? = none,
   wait_until: Moment? = none,
+  is_inspected: Bool = false,
   history: Text,  // as JSON, without the closing bracket
 }
 
@@ -163,6 +166,7 @@ fn Model.expects_all_clear(edit self, reply: Reply, post: Post, sentry: Sentry, 
 fn Model.start_again(edit self) {
   @resets += 1
   @steps_done = 0
+  @is_inspected = false
   for edit zone in @zones {
     zone.is_stopped = false
     if zone.word is :clear(_, _) { zone.word = :crossed_out }
@@ -263,6 +267,30 @@ fn Model.play(edit self, move: Move) {
       if not @expects_first(reply, @asker(asker), "not_fired", refusals) { return }
       @phase = @phase_before_grant
       @start_again()
+    }
+    :inspect(asker, is_late) => {
+      reply =
+        Site { ..copy site, bob: @asker(asker) }.inspect(if is_late { round - 1 } else { round })
+      refusals = [
+        (asker != :blaster, "not_blaster"),
+        (@phase is not :fired | :misfired, "wrong_phase"),
+        (is_late, "wrong_round"),
+        (@is_waiting(), "too_early"),
+      ]
+
+      if @expects_first(reply, @asker(asker), "inspected", refusals) { @is_inspected = true }
+    }
+    :release(asker, is_late) => {
+      reply =
+        Site { ..copy site, sue: @asker(asker) }.release(if is_late { round - 1 } else { round })
+      refusals = [
+        (asker != :supervisor, "not_supervisor"),
+        (@phase is not :fired | :misfired, "wrong_phase"),
+        (is_late, "wrong_round"),
+        (not @is_inspected or @is_waiting(), "not_inspected"),
+      ]
+
+      if @expects_first(reply, @asker(asker), "released", refusals) { @phase = :released }
     }
     :close(asker) => {
       reply = @asker(asker).client.post("{site.path}/close", "")

@@ -67,9 +67,13 @@ fn standing() -> sql.Rows<BlastRow> {
         where e.blast_id = b.id and e.kind = 'fired') as last_shot,
       (select coalesce(max(e.number), 0) from {history} e
         where e.blast_id = b.id and e.kind = 'misfired') as last_misfire,
+      (select coalesce(max(e.number), 0) from {history} e
+        where e.blast_id = b.id and e.kind = 'released') as last_release,
       (select max(e.at) from {history} e where e.blast_id = b.id and e.kind = 'fired') as shot_at,
       (select max(e.at) from {history} e
         where e.blast_id = b.id and e.kind = 'misfired') as misfired_at,
+      (select e.round from {history} e where e.blast_id = b.id and e.kind = 'inspected'
+        order by e.number desc limit 1) as inspected_round,
       (select p.name from {people} p where p.id = b.supervisor_id) as supervisor_name,
       (select p.name from {people} p where p.id = b.blaster_id) as blaster_name,
       (select e.max_age_seconds from {history} e
@@ -245,9 +249,9 @@ pub fn act(edit tx: Tx, caller: Crew, id: Int, request: Request) -> (Event, Blas
       and (any load(_, read_from) returned loaded { read_from == id and loaded == result.1 })
   }
 
-  // No wait makes an all-clear younger, or lets the blaster be judged at an earlier time.
+  // No wait for the blast makes an all-clear or an inspection later, or anything else earlier.
   claim if succeeds {
-    if result.0.kind == :confirmed {
+    if result.0.kind is :confirmed | :inspected {
       any arrival(_) returned moment { moment == result.0.at }
     } else {
       any now(_) returned moment { moment == result.0.at }
@@ -275,7 +279,7 @@ pub fn act(edit tx: Tx, caller: Crew, id: Int, request: Request) -> (Event, Blas
 
   lock(edit tx, id)
   blast = load(edit tx, id)
-  at = if request is :confirm(_, _) { arrival(edit tx) } else { now(edit tx) }
+  at = if request is :confirm(_, _) | :inspect(_) { arrival(edit tx) } else { now(edit tx) }
   event = sequence.decide(blast, caller.id, request, at)
   append(edit tx, id, event)
   (event, blast)

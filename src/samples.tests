@@ -39,8 +39,10 @@ pub const never_granted: Firing = Firing {
   last_not_fired: 0,
   last_shot: 0,
   last_misfire: 0,
+  last_release: 0,
   shot_at: none,
   misfired_at: none,
+  inspected_round: none,
 }
 
 pub fn clear_blast() -> Blast {

@@ -4,7 +4,7 @@ import sql
 import tasks
 import time
 import server/db { Schema }
-import server/scenarios { Reply, TestClient, as_user, checkpoint, wait }
+import server/scenarios { Reply, TestClient, as_user, checkpoint, move_clock, wait }
 import server/test_db
 import ./database
 import ./main
@@ -139,6 +139,14 @@ pub fn Site.not_fired(self, grant: Int) -> Reply {
   @bob.client.post("{@path}/not-fired", json.object().put("grant", grant).finish())
 }
 
+pub fn Site.inspect(self, round: Int) -> Reply {
+  @bob.client.post("{@path}/inspect", in_round(round))
+}
+
+pub fn Site.release(self, round: Int) -> Reply {
+  @sue.client.post("{@path}/release", in_round(round))
+}
+
 pub fn Site.close(self) -> Reply { @sue.client.post("{@path}/close", "") }
 
 // Another blast for the same crew, with a zone for each of these sentries and a limit of two
@@ -180,6 +188,15 @@ pub fn granted_site() -> Site {
   site = short_wait_site()
   site.prepare()
   expect site.ask().status() == 200
+  site
+}
+
+// Such a blast, which has been fired and then inspected in round 2.
+pub fn inspected_site() -> Site {
+  site = granted_site()
+  expect site.fired().status() == 201
+  move_clock(3s)
+  expect site.inspect(2).status() == 201
   site
 }
 

@@ -1,10 +1,10 @@
 // Who may say what about a blast, and when. Each request becomes one event, or is refused.
 import ./clearance { AgeLimit, Blast, Zone, may_fire }
 import ./events { Event, Kind }
-import ./firing { Phase }
+import ./firing { Phase, has_waited }
 
-// A step or an all-clear names the round that its sender saw, so that one which is delayed or sent
-// again can't count after a reset.
+// A step, an all-clear, an inspection or a release names the round that its sender saw, so that one
+// which is delayed or sent again can't count after a reset.
 pub type Request =
   | assign(zone: Int, sentry_id: Int)
   | set_limit(AgeLimit)
@@ -16,6 +16,8 @@ pub type Request =
   | report_shot
   | report_misfire
   | report_not_fired(grant: Int)
+  | inspect(round: Int)
+  | release(round: Int)
   | close
 
 pub type Refusal =
@@ -29,6 +31,8 @@ pub type Refusal =
   | wrong_round
   | out_of_order
   | wrong_grant
+  | too_early
+  | not_inspected
   | closed
 
 spec fn has_guarded(blast: Blast, number: Int, person_id: Int) -> Bool {
@@ -45,18 +49,18 @@ spec fn guards_now(blast: Blast, number: Int, person_id: Int) -> Bool {
 // Whether the request is this person's to make.
 pub spec fn may_ask(blast: Blast, person_id: Int, request: Request) -> Bool {
   match request {
-    :assign(_, _) | :set_limit(_) | :complete_step(_, _) | :close =>
+    :assign(_, _) | :set_limit(_) | :complete_step(_, _) | :release(_) | :close =>
       person_id == blast.supervisor.id
     :confirm(zone, _) => guards_now(blast, zone, person_id)
     :withdraw(zone) => has_guarded(blast, zone, person_id)
     :reset => person_id == blast.supervisor.id or person_id == blast.blaster.id
-    :ask_authority | :report_shot | :report_misfire | :report_not_fired(_) =>
+    :ask_authority | :report_shot | :report_misfire | :report_not_fired(_) | :inspect(_) =>
       person_id == blast.blaster.id
   }
 }
 
 // Whether the blast can take the request as it stands, whoever makes it.
-pub spec fn is_in_turn(blast: Blast, request: Request) -> Bool {
+pub spec fn is_in_turn(blast: Blast, request: Request, now: Moment) -> Bool {
   phase = blast.firing.phase()
   match request {
     :withdraw(_) | :ask_authority => true
@@ -71,6 +75,15 @@ pub spec fn is_in_turn(blast: Blast, request: Request) -> Bool {
     :report_misfire => not blast.is_closed and blast.firing.last_grant > 0
     :report_not_fired(grant) =>
       not blast.is_closed and phase == :authorised and grant == blast.firing.last_grant
+    :inspect(round) => not blast.is_closed
+      and phase is :fired | :misfired
+      and round == blast.round
+      and has_waited(blast.firing, now)
+    :release(round) => not blast.is_closed
+      and phase is :fired | :misfired
+      and round == blast.round
+      and blast.firing.inspected_round == round
+      and has_waited(blast.firing, now)
     :close => not blast.is_closed and phase is :preparing | :released
   }
 }
@@ -91,6 +104,8 @@ pub spec fn says(event: Event, request: Request) -> Bool {
     :report_shot => said == (:fired, none, none, none, none)
     :report_misfire => said == (:misfired, none, none, none, none)
     :report_not_fired(_) => said == (:not_fired, none, none, none, none)
+    :inspect(round) => said == (:inspected, none, none, none, none) and event.round == round
+    :release(round) => said == (:released, none, none, none, none) and event.round == round
     :close => said == (:closed, none, none, none, none)
   }
 }
@@ -102,7 +117,7 @@ pub fn decide(blast: Blast, person_id: Int, request: Request, now: Moment) -> Ev
   }
 
   // Every fair request is accepted, and no other, and it's recorded as it was made.
-  claim succeeds == (may_ask(blast, person_id, request) and is_in_turn(blast, request))
+  claim succeeds == (may_ask(blast, person_id, request) and is_in_turn(blast, request, now))
   claim if succeeds { says(result, request) }
 
   // A stranger to the blast leaves no mark on it.
@@ -116,7 +131,7 @@ pub fn decide(blast: Blast, person_id: Int, request: Request, now: Moment) -> Ev
   // Once a blast is closed, nothing is recorded that could bring it nearer to firing.
   claim if succeeds and blast.is_closed { result.kind is :withdrew | :denied }
 
-  claim if succeeds and result.kind is :assigned | :limit_set | :step_done | :closed {
+  claim if succeeds and result.kind is :assigned | :limit_set | :step_done | :released | :closed {
     person_id == blast.supervisor.id
   }
 
@@ -221,6 +236,20 @@ pub fn decide(blast: Blast, person_id: Int, request: Request, now: Moment) -> Ev
       check_phase(blast, [:authorised])
       if grant != blast.firing.last_grant { fail Refusal.wrong_grant }
       Event { ..next_event(blast, person_id, :not_fired, now), round: blast.round + 1, grant }
+    }
+    :inspect(round) => {
+      check_blaster(blast, person_id)
+      check_phase(blast, [:fired, :misfired])
+      check_round(blast, round)
+      if blast.firing.is_waiting(now) { fail Refusal.too_early }
+      next_event(blast, person_id, :inspected, now)
+    }
+    :release(round) => {
+      check_supervisor(blast, person_id)
+      check_phase(blast, [:fired, :misfired])
+      check_round(blast, round)
+      if not blast.is_inspected(now) { fail Refusal.not_inspected }
+      next_event(blast, person_id, :released, now)
     }
     :close => {
       check_supervisor(blast, person_id)

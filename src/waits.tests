@@ -89,6 +89,28 @@ test "an all-clear that had to wait is as old as its wait" {
   })
 }
 
+test "an inspection that arrives during the wait is too early, however long it queues" {
+  with_server(() => {
+    site = granted_site()
+    expect site.misfired().status() == 201
+    expect site.queue(6s, 1, _ => site.inspect(2))[0].text_at("code") == "too_early"
+    expect site.inspect(2).status() == 201
+
+    site.prepare(round: 2)
+    expect site.ask().status() == 200
+    expect site.release(2).text_at("code") == "wrong_phase"
+  })
+}
+
+test "a shot or a misfire that had to queue gets its full wait from when it's saved" {
+  is_shot = each(true, false)
+  with_server(() => {
+    site = granted_site()
+    _ = site.queue(6s, 1, _ => if is_shot { site.fired() } else { site.misfired() })
+    expect site.inspect(2).text_at("code") == "too_early"
+  })
+}
+
 type Queued = ask | confirm | withdraw | stranger_withdraws | relieve_ann | end_anns_token
 type Queue = List<Queued> where it.size <= 5
 

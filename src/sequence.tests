@@ -1,0 +1,14 @@
+import ./firing { Firing }
+import ./samples { bob, clear_blast, never_granted, noon }
+
+test "an inspection is accepted from exactly the end of the wait" {
+  granted = Firing { ..never_granted, last_grant: 5 }
+  (after, wait) = each(
+    (Firing { ..granted, last_shot: 6, shot_at: noon }, 2s),
+    (Firing { ..granted, last_misfire: 6, misfired_at: noon }, 5s),
+  )
+
+  blast = Blast { ..clear_blast(), firing: after }
+  expect decide(blast, bob.id, :inspect(2), noon + wait - 1us) fails :too_early
+  expect decide(blast, bob.id, :inspect(2), noon + wait).kind == :inspected
+}
