@@ -148,8 +148,9 @@ pub fn Blast.is_clear(self, now: Moment) -> Bool {
 
 // Whether the blaster's word that the ground is safe still stands.
 pub fn Blast.is_inspected(self, now: Moment) -> Bool {
-  // It was given after the wait, but the clock may have been set back since.
-  @firing.inspected_round == @round and not @firing.is_waiting(now)
+  @firing.inspected_round == @round
+    and not @zones.any(zone => zone.is_stopped)
+    and not @firing.is_waiting(now)  // The clock may have been set back since.
 }
 
 // If the sentries fall silent, authority ends by itself and no wait brings it back.

@@ -401,5 +401,26 @@ pub Migrations is db.Schema {
         """,
     ),
     db_rules.drop("event_follows_the_last"),
+    // A stop can overtake a release in the same way.
+    db.step(
+      "rejudge_overtaken_releases",
+      """
+        create function refuse_overtaken_release() returns trigger language plpgsql as '
+          begin
+            if exists (select 1 from stop where blast_id = new.blast_id and round = new.round)
+            then raise serialization_failure using message = ''the inspection no longer stands'';
+            end if;
+            return null;
+          end';
+        create constraint trigger release_is_not_overtaken after insert on event
+          deferrable initially deferred for each row when (new.kind = 'released')
+          execute function refuse_overtaken_release();
+        do $$ begin
+          execute format(
+            'alter function refuse_overtaken_release set search_path = %I, pg_temp',
+            current_schema());
+        end $$
+        """,
+    ),
   ]
 }

@@ -4,20 +4,30 @@ import server/access_test { Customer }
 import server/request_search
 import server/scenarios
 import server/test_db
-import ./scenes { admin, guarded_site, hire, plan_body, with_server }
+import ./scenes { Site, admin, guarded_site, hire, with_server }
 
 with scenarios
+
+// Leaves one blast closed after a grant that wasn't used, and one released after a misfire.
+fn see_through(crew: Site) {
+  called_off = crew.short_wait_blast()
+  called_off.prepare()
+  _ = (called_off.ask(), called_off.not_fired(grant: 5), called_off.close())
+
+  site = crew.short_wait_blast()
+  site.prepare()
+  _ = (site.ask(), site.fired(), site.misfired())
+  scenarios.move_clock(6s)
+  _ = (site.inspect(3), site.release(3))
+}
 
 // Passes through every kind of request, so that the searches have one of each to start from.
 fn set_up_crew(name: Str) -> Customer {
   (site, outsider) = (guarded_site(), hire(name, "sentry"))
   _ = (site.set_limit(90), site.withdraw(1, site.ann), site.reset(site.bob))
   site.clear(round: 3)
-  _ = site.not_fired(site.ask().int_at("event.number"))
-  site.clear(round: 4)
-  _ = (site.ask(), site.fired(), guarded_site())
-  waits = `"wait_seconds":2,"misfire_wait_seconds":5`
-  _ = site.sue.client.post("/blasts", plan_body(site.bob.id, waits: waits))
+  _ = (site.ask(), guarded_site())
+  see_through(site)
   for list in ["/people", "/blasts", "/holdups", "{site.path}/history"] {
     _ = site.sue.client.get("{list}?after={site.sue.client.get("{list}?limit=1").text_at("next")}")
   }
@@ -37,5 +47,8 @@ test "no route lets in a stranger, or lets a sentry with no zone add to a histor
 
 test "no run of requests gets a 500" (seed: sim.Seed) {
   set_time_limit(5m)
-  request_search.run(with_server, seed, set_up_crew)
+
+  // These take a wait, so chance seldom gets one saved. model.tests generates runs of them.
+  hard_to_save = ["POST /blasts/:id/inspect", "POST /blasts/:id/release"]
+  request_search.run(with_server, seed, set_up_crew, except: hard_to_save)
 }

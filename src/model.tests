@@ -288,6 +288,7 @@ fn Model.play(edit self, move: Move) {
         (@phase is not :fired | :misfired, "wrong_phase"),
         (is_late, "wrong_round"),
         (not @is_inspected or @is_waiting(), "not_inspected"),
+        (@zones.any(zone => zone.is_stopped), "not_inspected"),
       ]
 
       if @expects_first(reply, @asker(asker), "released", refusals) { @phase = :released }

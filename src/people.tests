@@ -202,6 +202,15 @@ test "no reply to anyone else depends on the token of a person who has given no 
     )
 
     // The search can't make up these requests by itself.
-    for outsider in outsiders { _ = outsider.post("{site.path}/authority", "") }
+    for outsider in outsiders {
+      for route in ["authority", "fired", "misfired"] {
+        _ = outsider.post("{site.path}/{route}", "")
+      }
+
+      _ = outsider.post("{site.path}/not-fired", `{"grant":1}`)
+      for route in ["inspect", "release"] {
+        _ = outsider.post("{site.path}/{route}", `{"round":1}`)
+      }
+    }
   })
 }

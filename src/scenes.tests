@@ -167,15 +167,21 @@ pub fn ready_site() -> Site {
   crew.ready_blast([crew.ann])
 }
 
-// A new blast of one step and one zone, which Ann guards. Its waits are 2 and 5 seconds.
+// Another blast for the same crew, of one step and one zone, which Ann guards. Its waits are 2 and
+// 5 seconds.
+pub fn Site.short_wait_blast(self) -> Site {
+  waits = `"wait_seconds":2,"misfire_wait_seconds":5`
+  plan = plan_body(@bob.id, ["Haul road"], ["Siren sounded"], 120, waits)
+  site = Site { ..copy self, path: "/blasts/{@sue.client.post("/blasts", plan).int_at("id")}" }
+  expect site.assign(1, @ann).status() == 201
+  site
+}
+
+// Such a blast, and no other that's open.
 pub fn short_wait_site() -> Site {
   crew = planned_site()
   expect crew.close().status() == 201
-  waits = `"wait_seconds":2,"misfire_wait_seconds":5`
-  plan = plan_body(crew.bob.id, ["Haul road"], ["Siren sounded"], 120, waits)
-  site = Site { ..copy crew, path: "/blasts/{crew.sue.client.post("/blasts", plan).int_at("id")}" }
-  expect site.assign(1, site.ann).status() == 201
-  site
+  crew.short_wait_blast()
 }
 
 // Does the whole sequence on such a blast.

@@ -83,6 +83,7 @@ pub spec fn is_in_turn(blast: Blast, request: Request, now: Moment) -> Bool {
       and phase is :fired | :misfired
       and round == blast.round
       and blast.firing.inspected_round == round
+      and (every zone in blast.zones { not zone.is_stopped })
       and has_waited(blast.firing, now)
     :close => not blast.is_closed and phase is :preparing | :released
   }

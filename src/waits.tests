@@ -1,8 +1,13 @@
 // Requests that have to wait, because their blast is locked or the server is busy.
+import sql
 import tasks
+import server/db
 import server/scenarios { Reply, becomes_true, kill, main_host, start, wait }
 import server/test_db
-import ./scenes { Site, Worker, admin, granted_site, ready_site, server_time, time_of, with_server }
+import ./scenes {
+  Site, Worker, admin, granted_site, holding, inspected_site, ready_site, server_time, time_of,
+  with_server,
+}
 
 with scenarios
 
@@ -108,6 +113,47 @@ test "a shot or a misfire that had to queue gets its full wait from when it's sa
     site = granted_site()
     _ = site.queue(6s, 1, _ => if is_shot { site.fired() } else { site.misfired() })
     expect site.inspect(2).text_at("code") == "too_early"
+  })
+}
+
+test "a withdrawal that's never saved holds the sentries until a new round is inspected" {
+  with_server(() => {
+    site = inspected_site()
+    expect site.locked(() => site.withdraw(1, site.ann)).status() == 503
+    expect site.release(2).text_at("code") == "not_inspected"
+    expect site.inspect(2).status() == 201 and site.release(2).text_at("code") == "not_inspected"
+
+    expect site.reset(site.sue).int_at("round") == 3
+    expect site.inspect(3).status() == 201 and site.release(3).status() == 201
+  })
+}
+
+// Holding Sue's row stalls her release after it's been decided, as a pause in her server would.
+test "a withdrawal stops a release that's waiting for the blast, or on its way to be saved" {
+  is_decided = each(false, true)
+  lock: sql.Statement<Int> = if is_decided {
+    db.unchecked("select id from person where name = 'Sue' for update")
+  } else {
+    db.unchecked("select id from blast where id = 2 for update")
+  }
+
+  with_server(() => {
+    site = inspected_site()
+    (_, released, withdrawn) = tasks.all(
+      () => holding(lock, () => wait(2s)),
+      () => {
+        wait(500ms)
+        site.release(2)
+      },
+      () => {
+        wait(1s)
+        site.withdraw(1, site.ann)
+      },
+    )
+
+    // If it's judged again, it goes behind the withdrawal, which begins a new round.
+    expect released.text_at("code") == if is_decided { "wrong_round" } else { "not_inspected" }
+    expect withdrawn.status() == 201 and not site.kinds().has("released")
   })
 }
 
