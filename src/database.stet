@@ -422,5 +422,61 @@ pub Migrations is db.Schema {
         end $$
         """,
     ),
+    // A second opinion on what follows a grant. These also bind a copy that's on an older build.
+    db_rules.on_insert(
+      "firing_is_in_the_right_name",
+      "event",
+      """
+        new.kind not in ('fired', 'misfired', 'not_fired', 'inspected', 'released') or exists (
+          select 1 from blast where blast.id = new.blast_id and new.person_id =
+            case when new.kind = 'released' then blast.supervisor_id else blast.blaster_id end)
+        """,
+    ),
+    db_rules.on_insert(
+      "every_grant_is_answered",
+      "event",
+      """
+        new.kind not in ('released', 'closed') or coalesce((
+          select e.kind from event e
+          where e.blast_id = new.blast_id and e.number < new.number
+            and e.kind in ('granted', 'fired', 'misfired', 'not_fired')
+          order by e.number desc limit 1), '') <> 'granted'
+        """,
+    ),
+    // After a shot it takes a misfire to fire again, and after either it takes a release to close.
+    db_rules.on_insert(
+      "every_shot_is_seen_through",
+      "event",
+      """
+        new.kind not in ('granted', 'closed') or coalesce((
+          select e.kind = case when new.kind = 'granted' then 'misfired' else 'released' end
+          from event e
+          where e.blast_id = new.blast_id and e.number < new.number
+            and e.kind in ('fired', 'misfired', 'released')
+          order by e.number desc limit 1), true)
+        """,
+    ),
+    db_rules.on_insert(
+      "every_wait_is_kept",
+      "event",
+      """
+        new.kind not in ('granted', 'inspected', 'released') or not exists (
+          select 1 from blast join event e on e.blast_id = blast.id
+          where blast.id = new.blast_id and e.kind in ('fired', 'misfired')
+            and e.number < new.number
+            and extract(epoch from new.at - e.at) < case
+              when e.kind = 'fired' then blast.wait_seconds else blast.misfire_wait_seconds end)
+        """,
+    ),
+    db_rules.on_insert(
+      "release_follows_an_inspection",
+      "event",
+      """
+        new.kind <> 'released' or exists (
+          select 1 from event e
+          where e.blast_id = new.blast_id and e.kind = 'inspected' and e.round = new.round
+            and e.number < new.number)
+        """,
+    ),
   ]
 }

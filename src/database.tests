@@ -4,7 +4,8 @@ import server/db
 import server/scenarios
 import server/test_db
 import ./scenes {
-  admin, guarded_site, planned_site, ready_site, with_new_token, with_old_rows, with_server,
+  admin, granted_site, guarded_site, planned_site, ready_site, with_new_token, with_old_rows,
+  with_server,
 }
 
 with scenarios
@@ -301,5 +302,57 @@ test "putting a token back doesn't bring back its all-clears" {
       "update person set token_hash = substr(token_hash, 1, 32), tokens_ended = 0"
     )
     expect site.hold(1) == "unconfirmed"
+  })
+}
+
+// Adds an event to the second blast, dated `delay` after its last. Sue is person 1, and Bob 2.
+fn refusal_of_next(kind: Str, person_id: Int, delay: Duration = 1m) -> Text? {
+  new_rounds = if kind is "fired" | "misfired" { 1 } else { 0 }
+  insert: Sql = """
+    insert into event (blast_id, number, round, at, person_id, kind)
+    select 2, number + 1, round + {new_rounds}, at + {delay}, {person_id}, {kind}
+    from event where blast_id = 2 order by number desc limit 1
+    """
+
+  refusal([insert])
+}
+
+fn next_breaks(rule: Str, kind: Str, person_id: Int, delay: Duration = 1m) -> Bool {
+  refusal_of_next(kind, person_id, delay) == "it broke the rule {rule}"
+}
+
+test "the database refuses to cut short what follows a grant" {
+  (kind, wait) = each(("fired", 2s), ("misfired", 5s))
+  with_server(() => {
+    _ = granted_site()
+    expect next_breaks("every_grant_is_answered", "closed", 1)
+    expect next_breaks("firing_is_in_the_right_name", kind, 1)
+    expect refusal_of_next(kind, 2) is none
+
+    expect next_breaks("every_shot_is_seen_through", "closed", 1)
+    expect next_breaks("release_follows_an_inspection", "released", 1)
+    expect next_breaks("every_wait_is_kept", "inspected", 2, wait - 1us)
+    expect refusal_of_next("inspected", 2, wait) is none
+
+    expect next_breaks("firing_is_in_the_right_name", "released", 2)
+    expect refusal_of_next("released", 1) is none
+    expect refusal_of_next("closed", 1) is none
+  })
+}
+
+test "the database refuses another grant after a shot, until a misfire's wait is over" {
+  with_server(() => {
+    site = granted_site()
+    _ = site.fired()
+    site.prepare(round: 2)
+    expect next_breaks("every_shot_is_seen_through", "granted", 2)
+
+    _ = site.misfired()
+    site.prepare(round: 3)
+    expect next_breaks("every_wait_is_kept", "granted", 2, 4s)
+    scenarios.move_clock(6s)
+    expect site.inspect(3).status() == 201
+    expect refusal_of_next("granted", 2) is none
+    expect next_breaks("every_grant_is_answered", "released", 1)
   })
 }
