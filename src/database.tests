@@ -293,6 +293,49 @@ test "an all-clear from before tokens were counted lasts until its sentry's toke
   })
 }
 
+test "a blast from before there were phases is authorised if it had a grant" {
+  three_clear_blasts: Sql = """
+    do $$ begin
+      insert into person (name, role)
+        values ('Sue', 'supervisor'), ('Bob', 'blaster'), ('Ann', 'sentry');
+      for n in 1..3 loop
+        insert into blast (name, supervisor_id, blaster_id) values ('Bench 4', 1, 2);
+        insert into zone values (n, 1, 'Haul road');
+        insert into step values (n, 1, 'Siren sounded');
+        insert into event values
+          (n, 1, 1, now(), 1, 'planned', 86400, null, null, null),
+          (n, 2, 1, now(), 1, 'assigned', null, 1, 3, null),
+          (n, 3, 1, now(), 1, 'step_done', null, null, null, 1),
+          (n, 4, 1, now(), 3, 'confirmed', null, 1, null, null);
+      end loop;
+    end $$
+    """
+
+  old_rows: List<Sql> = [
+    three_clear_blasts,
+    "insert into event values (2, 5, 1, now(), 2, 'granted'), (3, 5, 1, now(), 2, 'granted')",
+    "insert into event values (3, 6, 1, now(), 1, 'closed')",
+  ]
+
+  with_old_rows(37, old_rows, () => {
+    bob = with_new_token(2, "Bob").client
+    for at, phase in ["preparing", "authorised", "authorised"] {
+      shown = bob.get("/blasts/{at + 1}")
+      expect shown.text_at("phase") == phase and shown.json_at("wait_until") == "null"
+      expect shown.int_at("wait_seconds") == 300 and shown.int_at("misfire_wait_seconds") == 1800
+      expect shown.json_at("is_closed") == "{at == 2}"
+
+      history = bob.get("/blasts/{at + 1}/history")
+      expect history.int_at("items.size") == at + 4
+      expect history.text_at("items.{at + 3}.kind") == ["confirmed", "granted", "closed"][at]
+    }
+
+    expect bob.post("/blasts/1/fired", "").text_at("code") == "wrong_phase"
+    expect bob.post("/blasts/2/fired", "").status() == 201
+    expect bob.post("/blasts/3/fired", "").text_at("code") == "closed"
+  })
+}
+
 test "putting a token back doesn't bring back its all-clears" {
   with_server(() => {
     site = guarded_site()

@@ -486,3 +486,80 @@ test "the server agrees with the model through a long shift" {
     :on_both(:withdraw(:road, :ann)),
   ]))
 }
+
+// What a crew does from a grant on. Shifts of these alone get further than those of every move.
+type Turn =
+  | prepare
+  | fire
+  | misfire
+  | stand_down
+  | wait_and_inspect
+  | inspect
+  | release
+  | close
+  | pause
+  | set_clock_back
+  | withdraw(is_saved: Bool)
+
+type Turns = List<Turn> where it.size <= 12
+
+fn actions_of(turn: Turn) -> List<Action> {
+  inspect = Action.on_first(:inspect(:blaster, is_late: false))
+  match turn {
+    :prepare => [:on_first(:redo_checklist), :on_first(:all_confirm)]
+    :fire => [:on_first(:fired(:blaster))]
+    :misfire => [:on_first(:misfired(:blaster))]
+    :stand_down => [:on_first(:not_fired(:blaster, is_latest: true))]
+    :wait_and_inspect => [:pause, :pause, inspect]
+    :inspect => [inspect]
+    :release => [:on_first(:release(:supervisor, is_late: false))]
+    :close => [:on_first(:close(:supervisor))]
+    :pause => [:pause]
+    :set_clock_back => [:set_clock_back]
+    :withdraw(true) => [:on_first(:withdraw(:road, :ann))]
+    :withdraw(false) => [:on_first(:withdraw_unsaved(:road, :ann))]
+  }
+}
+
+// The first pause gets the blaster his grant, since he asks after every action.
+fn run_turns(turns: [Turn]) {
+  with_server(() => run_shift(([Turn.pause] + turns).flat_map(actions_of)))
+}
+
+test "the server agrees with the model from the grant on" (turns: Turns) {
+  set_time_limit(5m)
+  run_turns(turns)
+}
+
+test "the server agrees with the model through every phase" {
+  run_turns([
+    :stand_down,
+    :prepare,
+    :misfire,
+    :pause,
+    :prepare,
+    :inspect,
+    :wait_and_inspect,
+    :prepare,
+    :release,
+    :stand_down,
+    :close,
+    :prepare,
+    :fire,
+    :wait_and_inspect,
+    :withdraw(is_saved: false),
+    :release,
+    :withdraw(is_saved: true),
+    :inspect,
+    :release,
+    :prepare,
+    :misfire,
+    :set_clock_back,
+    :misfire,
+    :wait_and_inspect,
+    :wait_and_inspect,
+    :release,
+    :close,
+    :misfire,
+  ])
+}
