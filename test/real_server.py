@@ -53,13 +53,13 @@ def hire(name, role):
 
 
 class Blast:
-    def __init__(self, name, zones, steps):
+    def __init__(self, name, zones, steps, **waits):
         _, self.supervisor = hire(name, "supervisor")
         blaster_id, self.blaster = hire(name, "blaster")
         self.sentry_id, self.sentry = hire(name, "sentry")
         self.zones, self.steps = range(1, len(zones) + 1), range(1, len(steps) + 1)
         plan = dict(name=name, zones=zones, steps=steps)
-        plan.update(blaster_id=blaster_id, max_age_seconds=86400)
+        plan.update(blaster_id=blaster_id, max_age_seconds=86400, **waits)
         self.id = must(self.supervisor, "POST", "/blasts", plan)["id"]
         self.path = f"/blasts/{self.id}"
 
@@ -78,6 +78,10 @@ class Blast:
 
     def ask(self, copy=0):
         return send(self.blaster, "POST", self.path + "/authority", copy=copy)
+
+    def kinds(self):
+        history = must(self.blaster, "GET", self.path + "/history")["items"]
+        return [event["kind"] for event in history]
 
 
 def withdrawal_wins_a_rush():
@@ -118,7 +122,7 @@ def largest_plans():
         return chr(0x1F600 + which) * size
 
     zones, steps = [wide(100, zone) for zone in range(100)], [wide(300)] * 200
-    blasts = [Blast(wide(100), zones, steps) for _ in range(50)]
+    blasts = [Blast(wide(100), zones, steps, wait_seconds=1) for _ in range(50)]
     last = blasts[-1]
     last.guard()
     assert len(last.ask()[1]["holdups"]["zones"]) == 100
@@ -132,6 +136,13 @@ def largest_plans():
     page = must(last.blaster, "GET", "/holdups")
     assert sum(len(blast["holdups"]["zones"]) for blast in page["items"][1:]) == 4900
     assert must(last.blaster, "GET", f"/holdups?after={page['next']}")["items"][0]["is_clear"]
+
+    last.post(last.blaster, "/fired")
+    time.sleep(1.1)
+    last.post(last.blaster, "/inspect", {"round": 2})
+    last.post(last.supervisor, "/release", {"round": 2})
+    last.post(last.supervisor, "/close")
+    assert must(last.blaster, "GET", "/blasts")["items"][0]["phase"] == "released"
 
 
 @contextmanager
@@ -252,6 +263,49 @@ def nothing_is_saved_once_a_token_has_ended():
     assert queued.result()[0] == (401 if ended_first else 201), queued.result()
 
 
+def inspection_stays_early_in_the_queue():
+    blast = Blast("Early", ["North"], ["Siren"], wait_seconds=1, misfire_wait_seconds=3)
+    blast.guard()
+    blast.clear(1)
+    assert blast.ask()[0] == 200
+    path = blast.path + "/inspect"
+    blast.post(blast.blaster, "/misfired", copy=1)
+    with ThreadPoolExecutor(1) as pool, locked(blast) as wait_for_request:
+        inspected = pool.submit(send, blast.blaster, "POST", path, {"round": 2})
+        wait_for_request()
+        time.sleep(3.1)
+
+    assert inspected.result()[1]["code"] == "too_early", inspected.result()
+    blast.post(blast.blaster, "/inspect", {"round": 2})
+
+
+def grant_and_release_never_both_win():
+    blasts = [
+        Blast("Race", ["North"], ["Siren"], wait_seconds=1, misfire_wait_seconds=1)
+        for _ in range(10)
+    ]
+    for blast in blasts:
+        blast.guard()
+        blast.clear(1)
+        assert blast.ask()[0] == 200
+        blast.post(blast.blaster, "/misfired")
+        blast.clear(2)
+
+    time.sleep(1.1)
+    for blast in blasts:
+        blast.post(blast.blaster, "/inspect", {"round": 2})
+        with ThreadPoolExecutor(2) as pool:
+            path = blast.path + "/release"
+            released = pool.submit(send, blast.supervisor, "POST", path, {"round": 2}, copy=1)
+            asked = pool.submit(blast.ask)
+
+        outcome = (asked.result()[0], released.result()[0], blast.kinds()[-2:])
+        assert outcome in [
+            (200, 409, ["inspected", "granted"]),
+            (409, 201, ["released", "denied"]),
+        ], outcome
+
+
 servers = []
 try:
     for copy, port in enumerate(PORTS):
@@ -267,6 +321,8 @@ try:
     withdrawal_outlasts_its_connection()
     revocation_is_not_overtaken()
     nothing_is_saved_once_a_token_has_ended()
+    inspection_stays_early_in_the_queue()
+    grant_and_release_never_both_win()
 finally:
     for server in servers:
         server.terminate()
