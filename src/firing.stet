@@ -1,6 +1,7 @@
 // How far a blast has got, from its first grant to the sentries' release.
 import json { Json }
 import sql { Row }
+import ./events { Event }
 
 pub type Wait = Int where 1 <= it <= 86_400  // in seconds
 
@@ -43,6 +44,11 @@ pub spec fn has_waited(firing: Firing, now: Moment) -> Bool {
 }
 
 pub fn Firing.wait_until(self) -> Moment? {
+  claim (result is none) == (@shot_at is none and @misfired_at is none)
+  claim if result is some(end) {
+    every now: Moment { has_waited(self, now) == (now >= end) }
+  }
+
   after_shot = @shot_at.map(at => at + Duration.from_seconds(@wait_seconds))
   misfired_at = @misfired_at else return after_shot
   after_misfire = misfired_at + Duration.from_seconds(@misfire_wait_seconds)
@@ -58,4 +64,71 @@ pub fn Firing.is_waiting(self, now: Moment) -> Bool {
 // Whether the charge may still be set off, once the whole sequence has been done.
 pub fn Firing.allows_a_shot(self, now: Moment) -> Bool {
   @phase() is not :fired | :released and not @is_waiting(now)
+}
+
+// ## For the claims on a whole history
+
+// What the query gives once the event has been saved. That it does is only tested.
+pub spec fn after(firing: Firing, event: Event) -> Firing {
+  match event.kind {
+    :granted => Firing { ..firing, last_grant: event.number }
+    :not_fired => Firing { ..firing, last_not_fired: event.number }
+    :fired => Firing {
+      ..firing,
+      last_shot: event.number,
+      shot_at: max(event.at, firing.shot_at else event.at),
+    }
+    :misfired => Firing {
+      ..firing,
+      last_misfire: event.number,
+      misfired_at: max(event.at, firing.misfired_at else event.at),
+    }
+    :inspected => Firing { ..firing, inspected_round: event.round }
+    :released => Firing { ..firing, last_release: event.number }
+    else => firing
+  }
+}
+
+// This holds of a new blast and of one from before there were phases, and every event keeps it.
+pub spec fn is_possible(firing: Firing, last_event: Int) -> Bool {
+  last_danger = max(firing.last_shot, firing.last_misfire)
+  0 <= firing.last_grant <= last_event
+    and 0 <= firing.last_not_fired <= last_event
+    and 0 <= firing.last_shot <= last_event
+    and 0 <= firing.last_misfire <= last_event
+    and 0 <= firing.last_release <= last_event
+    and if firing.last_shot > firing.last_misfire or firing.last_release > last_danger {
+      firing.last_grant <= max(firing.last_not_fired, last_danger)
+    }
+}
+
+pub proof fn first_phase(firing: Firing, last_event: Int) {
+  require 0 <= firing.last_grant <= last_event, firing.last_not_fired == 0
+  require firing.last_shot == 0, firing.last_misfire == 0, firing.last_release == 0
+  claim is_possible(firing, last_event)
+  claim firing.phase() == if firing.last_grant > 0 { :authorised } else { :preparing }
+}
+
+// Whether the event leads to the phase that it should.
+pub spec fn follows(firing: Firing, event: Event) -> Bool {
+  phase = after(firing, event).phase()
+  before_grant: Phase = if firing.last_misfire > 0 { :misfired } else { :preparing }
+  match event.kind {
+    :granted => phase == :authorised and [:authorised, before_grant].has(firing.phase())
+    :not_fired => phase == before_grant
+    :fired => phase == :fired
+    :misfired => phase == :misfired
+    :released => phase == :released
+    else => phase == firing.phase()
+  }
+}
+
+// No event shortens a wait, and a shot or a misfire gets the whole of its own.
+pub proof fn nothing_shortens_a_wait(firing: Firing, event: Event, now: Moment) {
+  require not after(firing, event).is_waiting(now)
+  claim not firing.is_waiting(now)
+  claim if event.kind == :fired { now >= event.at + Duration.from_seconds(firing.wait_seconds) }
+  claim if event.kind == :misfired {
+    now >= event.at + Duration.from_seconds(firing.misfire_wait_seconds)
+  }
 }

@@ -133,6 +133,16 @@ data ListedBlast { id: Int, name: Text, is_closed: Bool, phase: Phase, wait_unti
 ListedBlast is Json { writes_null = true }
 
 fn list_blasts(_: Viewer, edit tx: Tx, paging: owned.Wanted<100>) -> Page<ListedBlast> {
+  claim if succeeds {
+    any records.summaries(_, _) returned page {
+      result.items.size == page.items.size and every at, item in result.items {
+        item.id == page.items[at].id
+          and item.phase == page.items[at].firing.phase()
+          and item.wait_until == page.items[at].firing.wait_until()
+      }
+    }
+  }
+
   page = records.summaries(edit tx, paging.page())
   items = page.items.map(blast => ListedBlast {
     id: blast.id,

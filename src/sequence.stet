@@ -1,7 +1,7 @@
 // Who may say what about a blast, and when. Each request becomes one event, or is refused.
 import ./clearance { AgeLimit, Blast, Zone, may_fire }
 import ./events { Event, Kind }
-import ./firing { Phase, has_waited }
+import ./firing { Phase, after, follows, has_waited, is_possible }
 
 // A step, an all-clear, an inspection or a release names the round that its sender saw, so that one
 // which is delayed or sent again can't count after a reset.
@@ -177,6 +177,37 @@ pub fn decide(blast: Blast, person_id: Int, request: Request, now: Moment) -> Ev
   // The blaster gets authority exactly when the blast may be fired, and nobody else ever does.
   claim (succeeds and result.kind == :granted)
     == (request is :ask_authority and person_id == blast.blaster.id and may_fire(blast, now))
+
+  // Each event leads to its phase.
+  claim if succeeds and is_possible(blast.firing, blast.last_event) {
+    follows(blast.firing, result) and is_possible(after(blast.firing, result), result.number)
+  }
+
+  // The harms that follow a grant, without trusting `phase`. An inspection waits for every shot and
+  // misfire, and a release needs one from this round, which began with the last of those or later.
+  claim if succeeds and result.kind is :inspected | :released { has_waited(blast.firing, now) }
+
+  claim if succeeds and result.kind == :inspected { person_id == blast.blaster.id }
+  claim if succeeds and result.kind == :released { blast.firing.inspected_round == blast.round }
+
+  // Nobody leaves while the blaster may still fire, or before the ground is safe.
+  claim if succeeds and result.kind is :released | :closed {
+    blast.firing.last_grant <= blast.firing.last_not_fired
+      or blast.firing.last_grant <= blast.firing.last_shot
+      or blast.firing.last_grant <= blast.firing.last_misfire
+  }
+
+  claim if succeeds and result.kind == :closed {
+    latest = max(blast.firing.last_shot, blast.firing.last_misfire)
+    latest <= 0 or blast.firing.last_release > latest
+  }
+
+  // Only a misfire brings authority back after a shot, and only until the sentries are released.
+  claim if succeeds and result.kind == :granted and is_possible(blast.firing, blast.last_event) {
+    blast.firing.last_release <= blast.firing.last_misfire
+      and blast.firing.last_shot <= blast.firing.last_misfire
+      and has_waited(blast.firing, now)
+  }
 
   if blast.is_closed and request is not :withdraw(_) | :ask_authority { fail Refusal.closed }
 
