@@ -1,7 +1,8 @@
 # Blast Clearance Controller
 
 An HTTP service on Postgres that runs quarry blast checklists. It grants authority to fire only
-while the checklist is complete and every zone has a fresh all-clear from its own sentry.
+while the checklist is complete and every zone has a fresh all-clear from its own sentry. It then
+follows the shot, the wait and the inspection, until the sentries are released.
 
 Each pass through the sequence is a *round*. A withdrawal begins the next, where the checklist and
 every zone start again. A step or an all-clear names the round that it's for, so one that was still
@@ -16,6 +17,9 @@ It needs Postgres 14 or later, and makes its own tables. Several copies can shar
 
 It listens on 127.0.0.1:8080, unless `HOST` and `PORT` say otherwise. If it's called by a name, put
 that in `HOSTS`. The admin can issue anyone's token, so guard `ADMIN_TOKEN` well.
+
+Upgrade every copy together. A build from before there were phases may show a fired blast as clear,
+though the database refuses its grant, and it can't read that blast's history.
 
 This takes a blast from its plan to a withdrawal, on an empty database:
 
@@ -63,23 +67,44 @@ This takes a blast from its plan to a withdrawal, on an empty database:
 | `GET /blasts`, `GET /people` | Anyone signed in | Lists |
 | `GET /healthz` | Anyone | Whether the server is up. It doesn't ask the database |
 
+A blast's `phase` starts as `preparing`. The reports and the authority reply give it, and
+`wait_until`.
+
+| Request | Phase needed | Phase after |
+|-|-|-|
+| `authority`, if it's granted | Not `fired` or `released`, and no wait running | `authorised` |
+| `fired` | `authorised` | `fired` |
+| `misfired` | Any, once the blast has had a grant | `misfired` |
+| `not-fired` | `authorised` | What it was before `authorised` |
+| `inspect` | `fired` or `misfired`, with the wait over | Unchanged |
+| `release` | `fired` or `misfired`, with an inspection in this round | `released` |
+| `close` | `preparing` or `released` | Unchanged |
+
+`fired`, `misfired` and `not-fired` each begin a new round. A shot or a misfire sets `wait_until` to
+its `at` plus its own wait. Refusals come in this order: `closed`, 403 for the wrong person,
+`wrong_phase`, `wrong_round`, and then `wrong_grant`, `too_early` or `not_inspected`.
+
 - **A grant is true of the moment in its reply, and no later.** Ask just before firing, and take
   anything but a 200 as a no.
 - **A withdrawal stops the blast as soon as it reaches the database,** however long the blast is
-  locked. The zone is then `withdrawn` until a saved withdrawal or a reset begins a new round.
+  locked. The zone is then `withdrawn` until a new round begins, and until then the sentries can't
+  be released.
 - **One that can't reach the database, as in an outage or a flood, can't count.** Only a 201 says
   that it's saved and in the history, so send it again until you get one. Send no body, since one
   that's cut short or over 64 KiB stops the request.
 - **An all-clear is dated when it reaches the database,** before any wait for the blast. Its age,
   its `at` and `last_reported_at` go by that. Earlier delays aren't counted, whether on the network,
   in a busy server's queue or in its wait for a free connection to the database.
+- **An inspection is dated in the same way,** so one that arrives during the wait is `too_early`
+  however long it then waits for the blast. One that's held up before it gets a connection counts
+  from when it gets one. Send it only once you've inspected, after `wait_until`.
 - A plan's `wait_seconds` (300 by default) follows a shot, and its `misfire_wait_seconds` (1800) a
   misfire. Each is 1 to 86400, and the second is at least the first.
 - Raising the age limit helps only later all-clears. Lowering it applies at once, and for good to
   those that are already saved.
 - Revoking or replacing a sentry's token ends every all-clear that was given with it.
-- The history is in the order of saving, so an all-clear's `at` may be before that of the event
-  ahead of it.
+- The history is in the order of saving, so the `at` of an all-clear or an inspection may be before
+  that of the event ahead of it.
 - Zones, steps and rounds are numbered from 1. Name only a round that you've seen begin, since the
   server can't tell if you guessed the next one.
 - A zone's `hold` is `unguarded`, `unconfirmed`, `withdrawn`, `reset`, `stale` or `future_dated`, or
@@ -91,24 +116,33 @@ This takes a blast from its plan to a withdrawal, on an empty database:
 
 ## How sure it is
 **Proved,** given who signed in, and a blast's records and the time as the database returns them:
-- The blaster is granted authority exactly when the blast is open, its last step is done in this
-  round, and it has zones, each with a fresh all-clear from its present sentry in this round and no
-  withdrawal waiting. No route records any other grant. The reply's status, its `granted` and its
-  `event` all give the decision that was recorded.
+- The blaster is granted authority exactly when the blast is open, isn't `fired` or `released`, has
+  no wait running, has its last step done in this round, and has zones, each with a fresh all-clear
+  from its present sentry in this round and no withdrawal waiting. No route records any other grant.
+  The reply's status, its `granted` and its `event` all give the decision that was recorded.
 - An all-clear is fresh only if its token is live, and it's within both the blast's limit and the
   lowest that it has known. Finding out those two facts is only tested.
 - A withdrawal sends the database its *stop*, a row that holds up the zone, before it begins the
   transaction that waits for the blast. No other route sends one.
-- A blast is locked before its records are read for a decision, and the clock is read after them. An
-  all-clear alone is dated by the start of its transaction instead.
+- A blast is locked before its records are read for a decision, and the clock is read after them.
+  Only an all-clear or an inspection is dated by the start of its transaction instead.
 - The database is never opened as serializable, which would hide what was saved during a wait.
 - Every event is in the caller's own name. Each route that acts on a blast adds one event, which
   says what it was sent and nothing more, to the blast that it names, and replies with that event.
 - No event is saved unless the caller's token was locked and checked in the same transaction.
-- Only the blast's supervisor assigns, sets the limit, does steps and closes it. Only they or its
-  blaster reset it. Only a zone's sentry confirms it, and only they or a former one withdraw it.
-- A step is accepted only if it's the next. A step or an all-clear has to name the current round.
-- A withdrawal or a reset begins a new round.
+- Only the blast's supervisor assigns, sets the limit, does steps, releases and closes it. Only its
+  blaster answers a grant, reports a misfire or inspects, and only those two reset it. Only a zone's
+  sentry confirms it, and only they or a former one withdraw it.
+- A step is accepted only if it's the next. A step, an all-clear, an inspection or a release has to
+  name the current round, and a `not-fired` the latest grant.
+- A withdrawal, a reset, a shot, a misfire or a `not-fired` begins a new round.
+- Each request needs the phase in the table above, and leads to the one that it gives. No other
+  changes the phase.
+- An inspection or a release is accepted only once the full wait after every shot and misfire is
+  over. A release also needs an inspection in this round, and no withdrawal waiting. No event
+  shortens a wait.
+- No blast is released or closed while a grant is unanswered, nor closed after a shot or a misfire
+  without a later release. After a shot, there's no grant until a misfire has been reported.
 - A closed blast records only withdrawals and denials.
 - The rules accept every other request, if its zone or step exists. Once a zone's sentry is let in
   and their whole request has been read, their withdrawal fails only if their token has ended or
@@ -117,18 +151,24 @@ This takes a blast from its plan to a withdrawal, on an empty database:
   fresh all-clear and no other, each with a true reason, its sentry and their last report.
   `is_clear`, there and in `GET /blasts/:id`, follows the same rule as a grant.
 
-The proofs stop at SQL statements, which they can't see into, and at the HTTP library.
+The proofs stop at SQL statements, which they can't see into, and at the HTTP library. So those on
+phases and waits take it that the query gives the latest event of each kind, which is only tested.
 
 **Checked by the database on every write,** whichever program makes it:
 - No event, stop, blast, zone, step or person is changed or deleted, apart from a person's token.
 - A stop is kept only if its token is live.
 - A blast is saved with its zones, its steps and its first event, and no zone or step is added.
-- Events and rounds follow in order. Plans, assignments, limits, steps and closings are in the
-  supervisor's name, and grants and denials in the blaster's.
+- Events and rounds follow in order. Plans, assignments, limits, steps, releases and closings are in
+  the supervisor's name. Grants, denials, shots, misfires, `not-fired` and inspections are in the
+  blaster's.
 - A grant is for an open blast, isn't dated before its transaction, and follows the whole checklist
   and a fresh all-clear from every zone's sentry, within every limit that it's held to.
 - At a grant's commit, its round has no stop, and none of its all-clears' tokens has ended. If one
   came after the server's decision, the server judges the request again.
+- No grant, inspection or release is dated within the wait after an earlier shot or misfire. No
+  grant follows a shot or a release without a misfire in between.
+- No release or closing follows an unanswered grant, and no closing follows a shot or a misfire
+  without a release. A release follows an inspection in its round, which has no stop at the commit.
 
 The database can't tell who really spoke, so someone who can write to it could add an event in
 another's name. Someone who can alter the schema could remove the checks.
@@ -136,7 +176,8 @@ another's name. Someone who can alter the schema could remove the checks.
 **Only tested:**
 - The SQL: that the query finds the latest records, each all-clear's lowest limit and every open
   blast, that a plan or an event is stored as given, that the lock makes requests take turns, and
-  that the clock is read as it is after that wait, or for an all-clear, before it.
+  that the clock is read as it is after that wait, or for an all-clear or an inspection, before it.
+- That a misfire is saved each time that it's sent, even if its sender hangs up.
 - That a stop is left only by someone who has guarded the zone, and doesn't wait for the blast.
 - Signing in, that a fair caller is let in, looking up the role of a new sentry or blaster, and that
   nobody else's replies depend on a person's token, unless they've given an all-clear with it.
