@@ -1,12 +1,10 @@
 # Notes
 
 ## Open questions
-- If the clock is set back, a later misfire's `at` plus its wait can be before the `wait_until` that
-  already stands. The later of the two is kept, since nothing may shorten a wait. So a shot or a
-  misfire that's recorded while the clock is far ahead holds its blast until that date. Should there
-  be a way out?
-- Does a withdrawal void an inspection before it's saved? Here it does, as soon as it reaches the
-  database, just as it stops authority.
+- Should lowering the waits after a shot or a misfire end its wait sooner? A wait may go down at any
+  time, but rule 9 says that nothing shortens one. Here the rule wins: the change is saved and
+  shown, and helps only later shots and misfires. So a good wind after the shot opens no road early,
+  and a wait that's raised by mistake holds the crew for up to a day.
 
 ## Rules that must always hold
 1. Nobody gets authority to fire unless the checklist is complete and every zone has an all-clear
@@ -30,6 +28,7 @@
     misfire without a later release.
 11. After a shot, nobody gets authority again unless a misfire is reported, its wait is over, and
     the whole sequence has been done since.
+12. Only the blast's own supervisor changes its waits, and the history shows each change.
 
 ## Other rules that a user would notice
 - An all-clear that's exactly as old as its limit is still fresh.
@@ -49,13 +48,23 @@
   round begins, even if the zone's sentry is changed or the token ends. It isn't in the history, and
   doesn't change the round, the checklist or `last_reported_at`.
 - A reset keeps the assignments and the age limit.
-- A blast's zones, steps, waits, supervisor and blaster can't be changed. Close it and plan another.
+- A blast's zones, steps, supervisor and blaster can't be changed. Close it and plan another.
 - A shot, a misfire or a `not-fired` is accepted even if the grant's all-clears no longer stand.
   Each answers every grant before it, and begins a new round as a reset does.
 - Each misfire starts its wait again, even after the release or a `not-fired`.
+- A shot or a misfire is held to the longest of its wait when it was saved and every one set since,
+  counted from its `at`. So a higher wait applies at once, and a lower one helps only later ones.
+- A raise can bring back a wait that was over, even a misfire's that a grant or a shot has followed.
+  Authority is then denied, though a grant that was already given can still be answered.
+- A change of the waits while the blast is `released` doesn't move `wait_until`, since nobody is held.
+  It applies if a misfire is then reported.
+- `wait_until` is the latest end of any of the blast's waits, even if the clock has been set back. So
+  a shot or a misfire that's recorded while the clock is far ahead holds its blast until that date.
 - A wait is over at exactly `wait_until`. The sequence may be done again during it.
 - An inspection counts only in its own round, so a withdrawal or a reset voids it. Neither changes
   the phase or `wait_until`, and neither takes back a release.
+- If a raise moves `wait_until` past the `at` of the last inspection to be saved, a release gets
+  `not_inspected` until the blaster has inspected again.
 - While a withdrawal that has reached the database isn't saved, no inspection in that round counts.
   Nor does one count while the clock is set back to before `wait_until`. A release then gets
   `not_inspected`.
