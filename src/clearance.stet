@@ -149,6 +149,8 @@ pub fn Blast.is_clear(self, now: Moment) -> Bool {
 // Whether the blaster's word that the ground is safe still stands.
 pub fn Blast.is_inspected(self, now: Moment) -> Bool {
   @firing.inspected_round == @round
+    and @firing.inspected_at is some(at)
+    and not @firing.is_waiting(at)  // The wait may have been raised since.
     and not @zones.any(zone => zone.is_stopped)
     and not @firing.is_waiting(now)  // The clock may have been set back since.
 }

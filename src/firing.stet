@@ -22,7 +22,10 @@ pub data Firing is Row {
   // The greatest `at` of each kind, so that setting the clock back can't shorten a wait.
   shot_at: Moment?,
   misfired_at: Moment?,
-  inspected_round: Int?,  // of the latest inspection
+
+  // Of the latest inspection.
+  inspected_round: Int?,
+  inspected_at: Moment?,
 }
 
 pub fn Firing.phase(self) -> Phase {
@@ -83,7 +86,7 @@ pub spec fn after(firing: Firing, event: Event) -> Firing {
       last_misfire: event.number,
       misfired_at: max(event.at, firing.misfired_at else event.at),
     }
-    :inspected => Firing { ..firing, inspected_round: event.round }
+    :inspected => Firing { ..firing, inspected_round: event.round, inspected_at: event.at }
     :released => Firing { ..firing, last_release: event.number }
     else => firing
   }

@@ -72,8 +72,7 @@ fn standing() -> sql.Rows<BlastRow> {
       (select max(e.at) from {history} e where e.blast_id = b.id and e.kind = 'fired') as shot_at,
       (select max(e.at) from {history} e
         where e.blast_id = b.id and e.kind = 'misfired') as misfired_at,
-      (select e.round from {history} e where e.blast_id = b.id and e.kind = 'inspected'
-        order by e.number desc limit 1) as inspected_round,
+      inspection.round as inspected_round, inspection.at as inspected_at,
       (select p.name from {people} p where p.id = b.supervisor_id) as supervisor_name,
       (select p.name from {people} p where p.id = b.blaster_id) as blaster_name,
       (select e.max_age_seconds from {history} e
@@ -125,6 +124,9 @@ fn standing() -> sql.Rows<BlastRow> {
     cross join lateral (
       select e.number, e.round from {history} e where e.blast_id = b.id
       order by e.number desc limit 1) latest
+    left join lateral (
+      select e.round, e.at from {history} e where e.blast_id = b.id and e.kind = 'inspected'
+      order by e.number desc limit 1) inspection on true
     """
 }
 

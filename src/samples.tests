@@ -43,6 +43,7 @@ pub const never_granted: Firing = Firing {
   shot_at: none,
   misfired_at: none,
   inspected_round: none,
+  inspected_at: none,
 }
 
 pub fn clear_blast() -> Blast {

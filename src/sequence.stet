@@ -83,6 +83,7 @@ pub spec fn is_in_turn(blast: Blast, request: Request, now: Moment) -> Bool {
       and phase is :fired | :misfired
       and round == blast.round
       and blast.firing.inspected_round == round
+      and (blast.firing.inspected_at is some(at) and has_waited(blast.firing, at))
       and (every zone in blast.zones { not zone.is_stopped })
       and has_waited(blast.firing, now)
     :close => not blast.is_closed and phase is :preparing | :released
@@ -189,6 +190,11 @@ pub fn decide(blast: Blast, person_id: Int, request: Request, now: Moment) -> Ev
 
   claim if succeeds and result.kind == :inspected { person_id == blast.blaster.id }
   claim if succeeds and result.kind == :released { blast.firing.inspected_round == blast.round }
+
+  // The ground was inspected after the wait as it now stands, and not just as it stood then.
+  claim if succeeds and result.kind == :released {
+    blast.firing.inspected_at is some(at) and has_waited(blast.firing, at)
+  }
 
   // Nobody leaves while the blaster may still fire, or before the ground is safe.
   claim if succeeds and result.kind is :released | :closed {
