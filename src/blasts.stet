@@ -17,6 +17,7 @@ pub fn add_routes(edit router: http.Router<Identity>) {
   router.with(http.Options { max_body: 1 << 20 }, group => group.change("POST /blasts", plan_blast))
   router.change("POST /blasts/:id/zones/:zone/assign", assign_sentry)
   router.change("POST /blasts/:id/limit", set_limit)
+  router.change("POST /blasts/:id/waits", set_waits)
   router.change("POST /blasts/:id/steps/:step/complete", complete_step)
   router.change("POST /blasts/:id/zones/:zone/confirm", confirm)
   router.change("POST /blasts/:id/fired", report_shot)
@@ -122,6 +123,17 @@ fn set_limit(caller: Crew, edit tx: Tx, id: Int, new: NewLimit) -> Created<Event
   }
 
   record(edit tx, caller, id, :set_limit(new.max_age_seconds))
+}
+
+data NewWaits is Json { wait_seconds: Wait, misfire_wait_seconds: Wait }
+  where misfire_wait_seconds >= wait_seconds, "misfire_wait_seconds must be at least wait_seconds"
+
+fn set_waits(caller: Crew, edit tx: Tx, id: Int, new: NewWaits) -> Created<Event> {
+  claim if succeeds {
+    was_saved(result.value, caller, id, :set_waits(new.wait_seconds, new.misfire_wait_seconds))
+  }
+
+  record(edit tx, caller, id, :set_waits(new.wait_seconds, new.misfire_wait_seconds))
 }
 
 data InRound is Json { round: Int }

@@ -478,5 +478,39 @@ pub Migrations is db.Schema {
             and e.number < new.number)
         """,
     ),
+    // A blast's own row keeps the waits that were planned.
+    db.step(
+      "add_wait_changes",
+      """
+        alter table event
+          add column wait_seconds bigint,
+          add column misfire_wait_seconds bigint,
+          add column prior_wait_until timestamptz,
+          add check ((kind = 'waits_set') = (wait_seconds is not null)),
+          add check ((kind = 'waits_set') = (misfire_wait_seconds is not null)),
+          add check (1 <= wait_seconds and misfire_wait_seconds between wait_seconds and 86400);
+        create index event_wait_changes on event (blast_id, number) where kind = 'waits_set'
+        """,
+    ),
+    // This goes by the waits that were last set. The old rule goes only once it's in force.
+    db_rules.on_insert(
+      "every_wait_is_kept_as_set",
+      "event",
+      """
+        new.kind not in ('granted', 'inspected', 'released') or not exists (
+          select 1 from blast
+          left join (
+            select e.wait_seconds, e.misfire_wait_seconds, e.prior_wait_until from event e
+            where e.blast_id = new.blast_id and e.kind = 'waits_set' and e.number < new.number
+            order by e.number desc limit 1) waits on true
+          join event e on e.blast_id = blast.id
+          where blast.id = new.blast_id and e.kind in ('fired', 'misfired')
+            and e.number < new.number
+            and (new.at < waits.prior_wait_until or extract(epoch from new.at - e.at) < case
+              when e.kind = 'fired' then coalesce(waits.wait_seconds, blast.wait_seconds)
+              else coalesce(waits.misfire_wait_seconds, blast.misfire_wait_seconds) end))
+        """,
+    ),
+    db_rules.drop("every_wait_is_kept"),
   ]
 }

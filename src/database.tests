@@ -374,7 +374,7 @@ test "the database refuses to cut short what follows a grant" {
 
     expect next_breaks("every_shot_is_seen_through", "closed", 1)
     expect next_breaks("release_follows_an_inspection", "released", 1)
-    expect next_breaks("every_wait_is_kept", "inspected", 2, wait - 1us)
+    expect next_breaks("every_wait_is_kept_as_set", "inspected", 2, wait - 1us)
     expect refusal_of_next("inspected", 2, wait) is none
 
     expect next_breaks("firing_is_in_the_right_name", "released", 2)
@@ -392,7 +392,7 @@ test "the database refuses another grant after a shot, until a misfire's wait is
 
     _ = site.misfired()
     site.prepare(round: 3)
-    expect next_breaks("every_wait_is_kept", "granted", 2, 4s)
+    expect next_breaks("every_wait_is_kept_as_set", "granted", 2, 4s)
     scenarios.move_clock(6s)
     expect site.inspect(3).status() == 201
     expect refusal_of_next("granted", 2) is none

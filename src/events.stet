@@ -2,6 +2,7 @@
 import json { Json }
 import sql { Row }
 import ./clearance { AgeLimit }
+import ./firing { Wait }
 
 pub type Kind =
   | planned
@@ -19,11 +20,12 @@ pub type Kind =
   | not_fired
   | inspected
   | released
+  | waits_set
 
 pub Kind is Json
 pub Kind is Row
 
-pub data Event is Json {
+pub data Event {
   number: Int,
   round: Int,
   at: Moment,
@@ -34,6 +36,10 @@ pub data Event is Json {
   step: Int? = none,
   max_age_seconds: AgeLimit? = none,
   grant: Int? = none,  // the number of the one that wasn't used
+  wait_seconds: Wait? = none,
+  misfire_wait_seconds: Wait? = none,
+  prior_wait_until: Moment? = none,  // as it stood just before the waits were set
 }
 
+pub Event is Json { skip prior_wait_until }
 pub Event is Row { grant as "grant_number" }  // SQL reserves the word.

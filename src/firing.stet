@@ -9,8 +9,10 @@ pub type Phase = preparing | authorised | fired | misfired | released
 pub Phase is Json
 
 pub data Firing is Row {
+  // As they were last set, and what `wait_until` was just before that.
   wait_seconds: Wait,
   misfire_wait_seconds: Wait,
+  prior_wait_until: Moment?,
 
   // The number of the latest event of each kind, or 0 if there's none.
   last_grant: Int,
@@ -40,22 +42,28 @@ pub fn Firing.phase(self) -> Phase {
 
 // Whether the full wait has passed since every shot and every misfire.
 pub spec fn has_waited(firing: Firing, now: Moment) -> Bool {
-  (if firing.shot_at is some(at) { now >= at + Duration.from_seconds(firing.wait_seconds) })
+  (if firing.prior_wait_until is some(end) { now >= end })
+    and (if firing.shot_at is some(at) { now >= at + Duration.from_seconds(firing.wait_seconds) })
     and if firing.misfired_at is some(at) {
       now >= at + Duration.from_seconds(firing.misfire_wait_seconds)
     }
 }
 
 pub fn Firing.wait_until(self) -> Moment? {
-  claim (result is none) == (@shot_at is none and @misfired_at is none)
+  claim (result is none)
+    == (@shot_at is none and @misfired_at is none and @prior_wait_until is none)
   claim if result is some(end) {
     every now: Moment { has_waited(self, now) == (now >= end) }
   }
 
   after_shot = @shot_at.map(at => at + Duration.from_seconds(@wait_seconds))
-  misfired_at = @misfired_at else return after_shot
-  after_misfire = misfired_at + Duration.from_seconds(@misfire_wait_seconds)
-  max(after_misfire, after_shot else after_misfire)
+  after_misfire = @misfired_at.map(at => at + Duration.from_seconds(@misfire_wait_seconds))
+  later(@prior_wait_until, later(after_shot, after_misfire))
+}
+
+fn later(first: Moment?, second: Moment?) -> Moment? {
+  moment = first else return second
+  max(moment, second else moment)
 }
 
 pub fn Firing.is_waiting(self, now: Moment) -> Bool {
@@ -88,6 +96,12 @@ pub spec fn after(firing: Firing, event: Event) -> Firing {
     }
     :inspected => Firing { ..firing, inspected_round: event.round, inspected_at: event.at }
     :released => Firing { ..firing, last_release: event.number }
+    :waits_set => Firing {
+      ..firing,
+      wait_seconds: event.wait_seconds else firing.wait_seconds,
+      misfire_wait_seconds: event.misfire_wait_seconds else firing.misfire_wait_seconds,
+      prior_wait_until: event.prior_wait_until,
+    }
     else => firing
   }
 }
@@ -128,6 +142,7 @@ pub spec fn follows(firing: Firing, event: Event) -> Bool {
 
 // No event shortens a wait, and a shot or a misfire gets the whole of its own.
 pub proof fn nothing_shortens_a_wait(firing: Firing, event: Event, now: Moment) {
+  require if event.kind == :waits_set { event.prior_wait_until == firing.wait_until() }
   require not after(firing, event).is_waiting(now)
   claim not firing.is_waiting(now)
   claim if event.kind == :fired { now >= event.at + Duration.from_seconds(firing.wait_seconds) }

@@ -24,7 +24,7 @@ fn see_through(crew: Site) {
 // Passes through every kind of request, so that the searches have one of each to start from.
 fn set_up_crew(name: Str) -> Customer {
   (site, outsider) = (guarded_site(), hire(name, "sentry"))
-  _ = (site.set_limit(90), site.withdraw(1, site.ann), site.reset(site.bob))
+  _ = (site.set_limit(90), site.set_waits(4, 8), site.withdraw(1, site.ann), site.reset(site.bob))
   site.clear(round: 3)
   _ = (site.ask(), guarded_site())
   see_through(site)

@@ -58,7 +58,9 @@ fn standing() -> sql.Rows<BlastRow> {
   (people, history) = (access.colleagues(), access.events())
   """
     select b.id, b.name, b.supervisor_id, b.blaster_id, latest.round, latest.number as last_event,
-      b.wait_seconds, b.misfire_wait_seconds,
+      coalesce(waits.wait_seconds, b.wait_seconds) as wait_seconds,
+      coalesce(waits.misfire_wait_seconds, b.misfire_wait_seconds) as misfire_wait_seconds,
+      waits.prior_wait_until,
       (select coalesce(max(e.number), 0) from {history} e
         where e.blast_id = b.id and e.kind = 'granted') as last_grant,
       (select coalesce(max(e.number), 0) from {history} e
@@ -127,6 +129,10 @@ fn standing() -> sql.Rows<BlastRow> {
     left join lateral (
       select e.round, e.at from {history} e where e.blast_id = b.id and e.kind = 'inspected'
       order by e.number desc limit 1) inspection on true
+    left join lateral (
+      select e.wait_seconds, e.misfire_wait_seconds, e.prior_wait_until from {history} e
+      where e.blast_id = b.id and e.kind = 'waits_set'
+      order by e.number desc limit 1) waits on true
     """
 }
 

@@ -183,6 +183,8 @@ fn show_blast(_: Viewer, edit tx: Tx, id: Int) -> BlastView {
   claim if succeeds {
     records.now returned result.as_of and any records.load(_, read_from) returned blast {
       read_from == id
+        and result.wait_seconds == blast.firing.wait_seconds
+        and result.misfire_wait_seconds == blast.firing.misfire_wait_seconds
         and result.phase == blast.firing.phase()
         and result.wait_until == blast.firing.wait_until()
         and result.round == blast.round

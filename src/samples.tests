@@ -35,6 +35,7 @@ fn clear_zone(number: Int, name: Str, sentry: Person) -> Zone {
 pub const never_granted: Firing = Firing {
   wait_seconds: 2,
   misfire_wait_seconds: 5,
+  prior_wait_until: none,
   last_grant: 0,
   last_not_fired: 0,
   last_shot: 0,

@@ -87,6 +87,11 @@ pub fn Site.set_limit(self, seconds: Int) -> Reply {
   @sue.client.post("{@path}/limit", json.object().put("max_age_seconds", seconds).finish())
 }
 
+pub fn Site.set_waits(self, after_shot: Int, after_misfire: Int) -> Reply {
+  body = json.object().put("wait_seconds", after_shot).put("misfire_wait_seconds", after_misfire)
+  @sue.client.post("{@path}/waits", body.finish())
+}
+
 fn in_round(round: Int) -> Text { json.object().put("round", round).finish() }
 
 pub fn Site.complete(self, step: Int, round: Int = 1) -> Reply {

@@ -1,13 +1,14 @@
 // Who may say what about a blast, and when. Each request becomes one event, or is refused.
 import ./clearance { AgeLimit, Blast, Zone, may_fire }
 import ./events { Event, Kind }
-import ./firing { Phase, after, follows, has_waited, is_possible }
+import ./firing { Phase, Wait, after, follows, has_waited, is_possible }
 
 // A step, an all-clear, an inspection or a release names the round that its sender saw, so that one
 // which is delayed or sent again can't count after a reset.
 pub type Request =
   | assign(zone: Int, sentry_id: Int)
   | set_limit(AgeLimit)
+  | set_waits(after_shot: Wait, after_misfire: Wait)
   | complete_step(step: Int, round: Int)
   | confirm(zone: Int, round: Int)
   | withdraw(zone: Int)
@@ -49,8 +50,12 @@ spec fn guards_now(blast: Blast, number: Int, person_id: Int) -> Bool {
 // Whether the request is this person's to make.
 pub spec fn may_ask(blast: Blast, person_id: Int, request: Request) -> Bool {
   match request {
-    :assign(_, _) | :set_limit(_) | :complete_step(_, _) | :release(_) | :close =>
-      person_id == blast.supervisor.id
+    :assign(_, _)
+      | :set_limit(_)
+      | :set_waits(_, _)
+      | :complete_step(_, _)
+      | :release(_)
+      | :close => person_id == blast.supervisor.id
     :confirm(zone, _) => guards_now(blast, zone, person_id)
     :withdraw(zone) => has_guarded(blast, zone, person_id)
     :reset => person_id == blast.supervisor.id or person_id == blast.blaster.id
@@ -64,7 +69,7 @@ pub spec fn is_in_turn(blast: Blast, request: Request, now: Moment) -> Bool {
   phase = blast.firing.phase()
   match request {
     :withdraw(_) | :ask_authority => true
-    :set_limit(_) | :reset => not blast.is_closed
+    :set_limit(_) | :set_waits(_, _) | :reset => not blast.is_closed
     :assign(number, _) => not blast.is_closed and blast.zones.any(zone => zone.number == number)
     :confirm(_, round) => not blast.is_closed and round == blast.round
     :complete_step(step, round) => not blast.is_closed
@@ -94,9 +99,16 @@ pub spec fn is_in_turn(blast: Blast, request: Request, now: Moment) -> Bool {
 pub spec fn says(event: Event, request: Request) -> Bool {
   said = (event.kind, event.zone, event.sentry_id, event.step, event.max_age_seconds)
   unused_grant: Int? = if request is :report_not_fired(grant) { grant } else { none }
-  event.grant == unused_grant and match request {
+  waits = (event.wait_seconds, event.misfire_wait_seconds)
+  has_its_waits = match request {
+    :set_waits(after_shot, after_misfire) => waits == (after_shot, after_misfire)
+    else => waits is (none, none) and event.prior_wait_until is none
+  }
+
+  event.grant == unused_grant and has_its_waits and match request {
     :assign(zone, sentry_id) => said == (:assigned, zone, sentry_id, none, none)
     :set_limit(seconds) => said == (:limit_set, none, none, none, seconds)
+    :set_waits(_, _) => said == (:waits_set, none, none, none, none)
     :complete_step(step, round) =>
       said == (:step_done, none, none, step, none) and event.round == round
     :confirm(zone, round) => said == (:confirmed, zone, none, none, none) and event.round == round
@@ -138,6 +150,17 @@ pub fn decide(blast: Blast, person_id: Int, request: Request, now: Moment) -> Ev
   }
 
   claim if succeeds and result.max_age_seconds is not none { person_id == blast.supervisor.id }
+
+  // Nobody else changes the waits, by any request.
+  claim if succeeds and person_id != blast.supervisor.id {
+    after(blast.firing, result).wait_seconds == blast.firing.wait_seconds
+      and after(blast.firing, result).misfire_wait_seconds == blast.firing.misfire_wait_seconds
+  }
+
+  // Once the crew has been held to a time, no request lets them go sooner.
+  claim if succeeds and blast.firing.wait_until() is some(end) {
+    after(blast.firing, result).wait_until() is some(new_end) and new_end >= end
+  }
 
   // No step is skipped, repeated or carried over from another round.
   claim if succeeds and result.kind == :step_done {
@@ -226,6 +249,16 @@ pub fn decide(blast: Blast, person_id: Int, request: Request, now: Moment) -> Ev
     :set_limit(max_age_seconds) => {
       check_supervisor(blast, person_id)
       Event { ..next_event(blast, person_id, :limit_set, now), max_age_seconds }
+    }
+    // The event keeps the end that already stands, so that a lower wait can't bring it forward.
+    :set_waits(wait_seconds, misfire_wait_seconds) => {
+      check_supervisor(blast, person_id)
+      Event {
+        ..next_event(blast, person_id, :waits_set, now),
+        wait_seconds,
+        misfire_wait_seconds,
+        prior_wait_until: blast.firing.wait_until(),
+      }
     }
     :complete_step(step, round) => {
       check_supervisor(blast, person_id)
