@@ -20,6 +20,7 @@ pub data Firing is Row {
   last_shot: Int,
   last_misfire: Int,
   last_release: Int,
+  last_waits_set: Int,
 
   // The greatest `at` of each kind, so that setting the clock back can't shorten a wait.
   shot_at: Moment?,
@@ -40,21 +41,36 @@ pub fn Firing.phase(self) -> Phase {
   if @last_misfire > 0 { :misfired } else { :preparing }
 }
 
-// Whether the full wait has passed since every shot and every misfire.
-pub spec fn has_waited(firing: Firing, now: Moment) -> Bool {
-  (if firing.prior_wait_until is some(end) { now >= end })
-    and (if firing.shot_at is some(at) { now >= at + Duration.from_seconds(firing.wait_seconds) })
+// Whether the waits that were last set have passed since every shot and every misfire.
+pub spec fn has_waited_as_set(firing: Firing, now: Moment) -> Bool {
+  (if firing.shot_at is some(at) { now >= at + Duration.from_seconds(firing.wait_seconds) })
     and if firing.misfired_at is some(at) {
       now >= at + Duration.from_seconds(firing.misfire_wait_seconds)
     }
 }
 
+spec fn was_set_after_release(firing: Firing) -> Bool {
+  firing.last_waits_set > firing.last_release
+    and firing.last_release > firing.last_shot
+    and firing.last_release > firing.last_misfire
+}
+
+// Whether every wait that the crew has been held to is over.
+pub spec fn has_waited(firing: Firing, now: Moment) -> Bool {
+  (if firing.prior_wait_until is some(end) { now >= end })
+    and (was_set_after_release(firing) or has_waited_as_set(firing, now))
+}
+
 pub fn Firing.wait_until(self) -> Moment? {
   claim (result is none)
-    == (@shot_at is none and @misfired_at is none and @prior_wait_until is none)
+    == (@prior_wait_until is none
+      and (was_set_after_release(self) or (@shot_at is none and @misfired_at is none)))
   claim if result is some(end) {
     every now: Moment { has_waited(self, now) == (now >= end) }
   }
+
+  // Once the sentries have left, new waits hold nobody unless a misfire is found.
+  if @last_waits_set > @last_release > max(@last_shot, @last_misfire) { return @prior_wait_until }
 
   after_shot = @shot_at.map(at => at + Duration.from_seconds(@wait_seconds))
   after_misfire = @misfired_at.map(at => at + Duration.from_seconds(@misfire_wait_seconds))
@@ -101,6 +117,7 @@ pub spec fn after(firing: Firing, event: Event) -> Firing {
       wait_seconds: event.wait_seconds else firing.wait_seconds,
       misfire_wait_seconds: event.misfire_wait_seconds else firing.misfire_wait_seconds,
       prior_wait_until: event.prior_wait_until,
+      last_waits_set: event.number,
     }
     else => firing
   }
@@ -114,6 +131,7 @@ pub spec fn is_possible(firing: Firing, last_event: Int) -> Bool {
     and 0 <= firing.last_shot <= last_event
     and 0 <= firing.last_misfire <= last_event
     and 0 <= firing.last_release <= last_event
+    and 0 <= firing.last_waits_set <= last_event
     and if firing.last_shot > firing.last_misfire or firing.last_release > last_danger {
       firing.last_grant <= max(firing.last_not_fired, last_danger)
     }
@@ -122,6 +140,7 @@ pub spec fn is_possible(firing: Firing, last_event: Int) -> Bool {
 pub proof fn first_phase(firing: Firing, last_event: Int) {
   require 0 <= firing.last_grant <= last_event, firing.last_not_fired == 0
   require firing.last_shot == 0, firing.last_misfire == 0, firing.last_release == 0
+  require firing.last_waits_set == 0
   claim is_possible(firing, last_event)
   claim firing.phase() == if firing.last_grant > 0 { :authorised } else { :preparing }
 }
@@ -142,6 +161,7 @@ pub spec fn follows(firing: Firing, event: Event) -> Bool {
 
 // No event shortens a wait, and a shot or a misfire gets the whole of its own.
 pub proof fn nothing_shortens_a_wait(firing: Firing, event: Event, now: Moment) {
+  require event.number > firing.last_release, event.number > firing.last_waits_set
   require if event.kind == :waits_set { event.prior_wait_until == firing.wait_until() }
   require not after(firing, event).is_waiting(now)
   claim not firing.is_waiting(now)

@@ -368,3 +368,24 @@ test "a raise voids an inspection only if that's now within the wait" {
     expect early.inspect(2).status() == 201 and early.release(2).status() == 201
   })
 }
+
+test "waits that are set after the release hold nobody until a misfire is found" {
+  with_server(() => {
+    site = inspected_site()
+    expect site.release(2).status() == 201
+    end = json.decode<Moment>(site.show().json_at("wait_until"))
+    for seconds in [600, 10] {
+      expect site.set_waits(seconds, seconds).status() == 201
+      expect_phase(site, :released, end)
+    }
+
+    at = time_of(site.misfired())
+    expect_phase(site, :misfired, at + 10s)
+    move_clock(10s)
+    for reply in [site.inspect(3), site.release(3), site.set_waits(600, 600), site.close()] {
+      expect reply.status() == 201
+    }
+
+    expect_phase(site, :released, at + 10s)
+  })
+}

@@ -60,7 +60,7 @@ fn standing() -> sql.Rows<BlastRow> {
     select b.id, b.name, b.supervisor_id, b.blaster_id, latest.round, latest.number as last_event,
       coalesce(waits.wait_seconds, b.wait_seconds) as wait_seconds,
       coalesce(waits.misfire_wait_seconds, b.misfire_wait_seconds) as misfire_wait_seconds,
-      waits.prior_wait_until,
+      waits.prior_wait_until, coalesce(waits.number, 0) as last_waits_set,
       (select coalesce(max(e.number), 0) from {history} e
         where e.blast_id = b.id and e.kind = 'granted') as last_grant,
       (select coalesce(max(e.number), 0) from {history} e
@@ -130,7 +130,7 @@ fn standing() -> sql.Rows<BlastRow> {
       select e.round, e.at from {history} e where e.blast_id = b.id and e.kind = 'inspected'
       order by e.number desc limit 1) inspection on true
     left join lateral (
-      select e.wait_seconds, e.misfire_wait_seconds, e.prior_wait_until from {history} e
+      select e.number, e.wait_seconds, e.misfire_wait_seconds, e.prior_wait_until from {history} e
       where e.blast_id = b.id and e.kind = 'waits_set'
       order by e.number desc limit 1) waits on true
     """

@@ -41,6 +41,7 @@ pub const never_granted: Firing = Firing {
   last_shot: 0,
   last_misfire: 0,
   last_release: 0,
+  last_waits_set: 0,
   shot_at: none,
   misfired_at: none,
   inspected_round: none,

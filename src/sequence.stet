@@ -1,7 +1,7 @@
 // Who may say what about a blast, and when. Each request becomes one event, or is refused.
 import ./clearance { AgeLimit, Blast, Zone, may_fire }
 import ./events { Event, Kind }
-import ./firing { Phase, Wait, after, follows, has_waited, is_possible }
+import ./firing { Phase, Wait, after, follows, has_waited, has_waited_as_set, is_possible }
 
 // A step, an all-clear, an inspection or a release names the round that its sender saw, so that one
 // which is delayed or sent again can't count after a reset.
@@ -158,8 +158,10 @@ pub fn decide(blast: Blast, person_id: Int, request: Request, now: Moment) -> Ev
   }
 
   // Once the crew has been held to a time, no request lets them go sooner.
-  claim if succeeds and blast.firing.wait_until() is some(end) {
-    after(blast.firing, result).wait_until() is some(new_end) and new_end >= end
+  claim if succeeds and is_possible(blast.firing, blast.last_event) {
+    if blast.firing.wait_until() is some(end) {
+      after(blast.firing, result).wait_until() is some(new_end) and new_end >= end
+    }
   }
 
   // No step is skipped, repeated or carried over from another round.
@@ -216,7 +218,14 @@ pub fn decide(blast: Blast, person_id: Int, request: Request, now: Moment) -> Ev
 
   // The ground was inspected after the wait as it now stands, and not just as it stood then.
   claim if succeeds and result.kind == :released {
-    blast.firing.inspected_at is some(at) and has_waited(blast.firing, at)
+    blast.firing.inspected_at is some(at)
+      and has_waited(blast.firing, at)
+      and has_waited_as_set(blast.firing, at)
+  }
+
+  // Waits that are set after a release hold nobody, but that lets nobody fire, inspect or leave.
+  claim if succeeds and is_possible(blast.firing, blast.last_event) {
+    if result.kind is :granted | :inspected | :released { has_waited_as_set(blast.firing, now) }
   }
 
   // Nobody leaves while the blaster may still fire, or before the ground is safe.
