@@ -512,5 +512,62 @@ pub Migrations is db.Schema {
         """,
     ),
     db_rules.drop("every_wait_is_kept"),
+    db_rules.on_insert(
+      "waits_are_set_in_the_right_name",
+      "event",
+      """
+        new.kind <> 'waits_set' or exists (
+          select 1 from blast where blast.id = new.blast_id and new.person_id = blast.supervisor_id)
+        """,
+    ),
+    // A change keeps the end that stood. Waits that were set after a release added nothing to that.
+    db_rules.on_insert(
+      "no_change_shortens_a_wait",
+      "event",
+      """
+        new.kind <> 'waits_set' or not exists (
+          select 1 from blast
+          left join (
+            select e.wait_seconds, e.misfire_wait_seconds, e.prior_wait_until,
+              (select max(r.number) from event r
+                where r.blast_id = e.blast_id and r.kind = 'released' and r.number < e.number
+              ) as last_release
+            from event e
+            where e.blast_id = new.blast_id and e.kind = 'waits_set' and e.number < new.number
+            order by e.number desc limit 1) waits on true
+          join event e on e.blast_id = blast.id
+          where blast.id = new.blast_id and e.kind in ('fired', 'misfired')
+            and e.number < new.number
+            and (new.prior_wait_until is null
+              or new.prior_wait_until < waits.prior_wait_until
+              or (e.number > coalesce(waits.last_release, 0)
+                and extract(epoch from new.prior_wait_until - e.at) < case
+                  when e.kind = 'fired' then coalesce(waits.wait_seconds, blast.wait_seconds)
+                  else coalesce(waits.misfire_wait_seconds, blast.misfire_wait_seconds) end)))
+        """,
+    ),
+    // An inspection was checked against the waits of its time. These may have been raised since.
+    db_rules.on_insert(
+      "inspection_outlasts_every_raise",
+      "event",
+      """
+        new.kind <> 'released' or not exists (
+          select 1
+          from (
+            select e.at from event e
+            where e.blast_id = new.blast_id and e.kind = 'inspected' and e.number < new.number
+            order by e.number desc limit 1) inspection
+          cross join (
+            select e.wait_seconds, e.misfire_wait_seconds, e.prior_wait_until from event e
+            where e.blast_id = new.blast_id and e.kind = 'waits_set' and e.number < new.number
+            order by e.number desc limit 1) waits
+          cross join event e
+          where e.blast_id = new.blast_id and e.kind in ('fired', 'misfired')
+            and e.number < new.number
+            and (inspection.at < waits.prior_wait_until
+              or extract(epoch from inspection.at - e.at) < case
+                when e.kind = 'fired' then waits.wait_seconds else waits.misfire_wait_seconds end))
+        """,
+    ),
   ]
 }

@@ -1,11 +1,12 @@
 // These write to the database behind the server's back, as a bug or another program might.
+import json
 import sql
 import server/db
 import server/scenarios
 import server/test_db
 import ./scenes {
-  admin, granted_site, guarded_site, planned_site, ready_site, with_new_token, with_old_rows,
-  with_server,
+  admin, granted_site, guarded_site, inspected_site, planned_site, ready_site, with_new_token,
+  with_old_rows, with_server,
 }
 
 with scenarios
@@ -397,5 +398,84 @@ test "the database refuses another grant after a shot, until a misfire's wait is
     expect site.inspect(3).status() == 201
     expect refusal_of_next("granted", 2) is none
     expect next_breaks("every_grant_is_answered", "released", 1)
+  })
+}
+
+// Sets the second blast's waits to a second each, and says that it was held for `kept` till then.
+fn forged_waits(person_id: Int, kept: Duration?) -> Sql {
+  """
+    insert into event (blast_id, number, round, at, person_id, kind,
+      wait_seconds, misfire_wait_seconds, prior_wait_until)
+    select 2, max(number) + 1, max(round), now(), {person_id}, 'waits_set',
+      1, 1, max(at) filter (where kind in ('fired', 'misfired')) + {kept}::interval
+    from event where blast_id = 2
+    """
+}
+
+test "the database refuses a change that shortens a wait, or isn't the supervisor's" {
+  (kind, wait) = each(("fired", 2s), ("misfired", 5s))
+  with_server(() => {
+    _ = granted_site()
+    expect refusal_of_next(kind, 2, delay: 0s) is none
+    expect breaks("waits_are_set_in_the_right_name", [forged_waits(2, wait)])
+    for _ in 0..2 {
+      expect breaks("no_change_shortens_a_wait", [forged_waits(1, none)])
+      expect breaks("no_change_shortens_a_wait", [forged_waits(1, wait - 1us)])
+      expect not is_refused(forged_waits(1, wait))
+    }
+
+    expect next_breaks("every_wait_is_kept_as_set", "inspected", 2, 1s)
+    expect refusal_of_next("inspected", 2, wait) is none
+  })
+}
+
+test "the database keeps a raised wait, and wants an inspection after it" {
+  with_server(() => {
+    site = inspected_site()
+    expect site.set_waits(30, 30).status() == 201
+    expect breaks("no_change_shortens_a_wait", [forged_waits(1, 29s)])
+    if each(false, true) { expect site.set_waits(1, 1).status() == 201 }
+
+    expect next_breaks("every_wait_is_kept_as_set", "inspected", 2, 20s)
+    expect next_breaks("inspection_outlasts_every_raise", "released", 1)
+    expect refusal_of_next("inspected", 2) is none and refusal_of_next("released", 1) is none
+  })
+}
+
+test "a blast that was fired before waits could change keeps its own until they do" {
+  clear_blast: Sql = """
+    do $$ begin
+      insert into person (name, role)
+        values ('Sue', 'supervisor'), ('Bob', 'blaster'), ('Ann', 'sentry');
+      insert into blast values (1, 'Bench 4', 1, 2, 600, 900);
+      insert into zone values (1, 1, 'Haul road');
+      insert into step values (1, 1, 'Siren sounded');
+      insert into event values
+        (1, 1, 1, now(), 1, 'planned', 120, null, null, null),
+        (1, 2, 1, now(), 1, 'assigned', null, 1, 3, null),
+        (1, 3, 1, now(), 1, 'step_done', null, null, null, 1),
+        (1, 4, 1, now(), 3, 'confirmed', null, 1, null, null);
+    end $$
+    """
+
+  old_rows: List<Sql> = [
+    clear_blast,
+    "insert into event values (1, 5, 1, now(), 2, 'granted')",
+    "insert into event values (1, 6, 2, '2027-03-01T09:00:00Z', 2, 'fired')",
+  ]
+
+  with_old_rows(47, old_rows, () => {
+    sue = with_new_token(1, "Sue").client
+    (shown, history) = (sue.get("/blasts/1"), sue.get("/blasts/1/history"))
+    shot_at = json.decode<Moment>(`"2027-03-01T09:00:00Z"`)
+    expect history.int_at("items.size") == 6 and not history.contains("wait")
+    expect history.json_at("items.5.at") == json.encode(shot_at)
+    expect shown.text_at("phase") == "fired"
+    expect shown.int_at("wait_seconds") == 600 and shown.int_at("misfire_wait_seconds") == 900
+    expect shown.json_at("wait_until") == json.encode(shot_at + 600s)
+
+    raised = sue.post("/blasts/1/waits", `{"wait_seconds":700,"misfire_wait_seconds":900}`)
+    expect raised.status() == 201
+    expect sue.get("/blasts/1").json_at("wait_until") == json.encode(shot_at + 700s)
   })
 }
