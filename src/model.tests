@@ -15,6 +15,13 @@ type Sentry = ann | cy
 type Post = road | path
 type Asker = supervisor | blaster | sentry | other_supervisor | other_blaster
 
+// The waits that suit the day, in seconds. These never come near a sum of pauses.
+table Air | after_shot: Int | after_misfire: Int {
+  windy   | 15              | 15
+  usual   | 20              | 50
+  still   | 55              | 90
+}
+
 type Move =
   | assign(Post, Sentry)
   | confirm(Post, Sentry)
@@ -24,6 +31,7 @@ type Move =
   | withdraw_unsaved(Post, Sentry)  // The blast stays locked until the request gives up.
   | complete(is_second: Bool)
   | set_limit(is_short: Bool)
+  | set_waits(Asker, Air)
   | reset(Asker)
   | fired(Asker)
   | misfired(Asker)
@@ -71,7 +79,7 @@ fn ModelZone.hold(self) -> Str? {
 
 type Phase = preparing | authorised | fired | misfired | released
 
-// These never come near a sum of pauses.
+// Each blast is planned for the usual air.
 const waits: Str = `"wait_seconds":20,"misfire_wait_seconds":50`
 
 // One blast. Its methods send a request, and check the reply against the model.
@@ -87,8 +95,11 @@ data Model {
   phase: Phase = :preparing,
   phase_before_grant: Phase = :preparing,
   grant: Int? = none,
+  air: Air = :usual,
+  shots: List<Moment> = [],
+  misfires: List<Moment> = [],
   wait_until: Moment? = none,
-  is_inspected: Bool = false,
+  inspected_at: Moment? = none,
   history: Text,  // as JSON, without the closing bracket
 }
 
@@ -143,10 +154,14 @@ fn Model.expects_first(
   true
 }
 
-// Nothing shortens a wait.
-fn Model.begin_wait(edit self, event: Reply, wait: Duration) {
-  end = time_of(event) + wait
-  @wait_until = max(end, @wait_until else end)
+// Holds the crew to today's waits. Nothing shortens a wait, and no inspection within one counts.
+fn Model.apply_waits(edit self) {
+  ends =
+    @shots.map(at => at + 1s * @air.after_shot) + @misfires.map(at => at + 1s * @air.after_misfire)
+  for end in ends {
+    @wait_until = max(end, @wait_until else end)
+    if @inspected_at is some(at) and at < end { @inspected_at = none }
+  }
 }
 
 fn Model.is_waiting(self) -> Bool { @wait_until is some(end) and server_time() < end }
@@ -166,7 +181,7 @@ fn Model.expects_all_clear(edit self, reply: Reply, post: Post, sentry: Sentry, 
 fn Model.start_again(edit self) {
   @resets += 1
   @steps_done = 0
-  @is_inspected = false
+  @inspected_at = none
   for edit zone in @zones {
     zone.is_stopped = false
     if zone.word is :clear(_, _) { zone.word = :crossed_out }
@@ -235,6 +250,13 @@ fn Model.play(edit self, move: Move) {
         if zone.word is :clear(age, own) { zone.word = :clear(age, min(own, limit)) }
       }
     }
+    :set_waits(asker, air) => {
+      reply = Site { ..copy site, sue: @asker(asker) }.set_waits(air.after_shot, air.after_misfire)
+      refusals = [(asker != :supervisor, "not_supervisor")]
+      if not @expects_first(reply, @asker(asker), "waits_set", refusals) { return }
+      @air = air
+      if @phase != :released { @apply_waits() }
+    }
     :reset(asker) => {
       status = if asker is :supervisor | :blaster { 201 } else { 403 }
       if @expects(site.reset(@asker(asker)), @asker(asker), status) { @start_again() }
@@ -244,7 +266,8 @@ fn Model.play(edit self, move: Move) {
       refusals = [(asker != :blaster, "not_blaster"), (@phase != :authorised, "wrong_phase")]
       if not @expects_first(reply, @asker(asker), "fired", refusals) { return }
       @phase = :fired
-      @begin_wait(reply, 20s)
+      @shots.push(time_of(reply))
+      @apply_waits()
       @start_again()
     }
     :misfired(asker) => {
@@ -252,7 +275,8 @@ fn Model.play(edit self, move: Move) {
       refusals = [(asker != :blaster, "not_blaster"), (@grant is none, "wrong_phase")]
       if not @expects_first(reply, @asker(asker), "misfired", refusals) { return }
       @phase = :misfired
-      @begin_wait(reply, 50s)
+      @misfires.push(time_of(reply))
+      @apply_waits()
       @start_again()
     }
     :not_fired(asker, is_latest) => {
@@ -278,7 +302,9 @@ fn Model.play(edit self, move: Move) {
         (@is_waiting(), "too_early"),
       ]
 
-      if @expects_first(reply, @asker(asker), "inspected", refusals) { @is_inspected = true }
+      if @expects_first(reply, @asker(asker), "inspected", refusals) {
+        @inspected_at = time_of(reply)
+      }
     }
     :release(asker, is_late) => {
       reply =
@@ -287,7 +313,7 @@ fn Model.play(edit self, move: Move) {
         (asker != :supervisor, "not_supervisor"),
         (@phase is not :fired | :misfired, "wrong_phase"),
         (is_late, "wrong_round"),
-        (not @is_inspected or @is_waiting(), "not_inspected"),
+        (@inspected_at is none or @is_waiting(), "not_inspected"),
         (@zones.any(zone => zone.is_stopped), "not_inspected"),
       ]
 
@@ -493,6 +519,7 @@ type Turn =
   | fire
   | misfire
   | stand_down
+  | set_waits(Air)
   | wait_and_inspect
   | inspect
   | release
@@ -510,6 +537,7 @@ fn actions_of(turn: Turn) -> List<Action> {
     :fire => [:on_first(:fired(:blaster))]
     :misfire => [:on_first(:misfired(:blaster))]
     :stand_down => [:on_first(:not_fired(:blaster, is_latest: true))]
+    :set_waits(air) => [:on_first(:set_waits(:supervisor, air))]
     :wait_and_inspect => [:pause, :pause, inspect]
     :inspect => [inspect]
     :release => [:on_first(:release(:supervisor, is_late: false))]
@@ -561,5 +589,42 @@ test "the server agrees with the model through every phase" {
     :release,
     :close,
     :misfire,
+  ])
+}
+
+test "the server agrees with the model as the waits change in every phase" {
+  run_turns([
+    :set_waits(:still),
+    :stand_down,
+    :set_waits(:windy),
+    :prepare,
+    :misfire,
+    :pause,
+    :inspect,
+    :set_waits(:usual),
+    :set_waits(:windy),
+    :prepare,
+    :pause,
+    :fire,
+    :pause,
+    :inspect,
+    :set_waits(:still),
+    :pause,
+    :release,
+    :set_waits(:windy),
+    :inspect,
+    :release,
+    :set_waits(:still),
+    :set_waits(:usual),
+    :set_clock_back,
+    :set_clock_back,
+    :set_clock_back,
+    :misfire,
+    :set_waits(:windy),
+    :wait_and_inspect,
+    :wait_and_inspect,
+    :release,
+    :close,
+    :set_waits(:still),
   ])
 }

@@ -116,6 +116,22 @@ test "a shot or a misfire that had to queue gets its full wait from when it's sa
   })
 }
 
+test "an inspection or a release that's queued behind a raise is held to it" {
+  is_release = each(false, true)
+  with_server(() => {
+    site = inspected_site()
+    elsewhere = Site { ..copy site, sue: on_another_copy(site.sue) }
+    replies = site.queue(9s, 2, at => {
+      if at == 0 { return elsewhere.set_waits(8, 8) }
+      if is_release { site.release(2) } else { site.inspect(2) }
+    })
+
+    expect replies[0].status() == 201
+    expect replies[1].text_at("code") == if is_release { "not_inspected" } else { "too_early" }
+    expect site.inspect(2).status() == 201 and site.release(2).status() == 201
+  })
+}
+
 test "a withdrawal that's never saved holds the sentries until a new round is inspected" {
   with_server(() => {
     site = inspected_site()

@@ -138,6 +138,7 @@ def largest_plans():
     assert must(last.blaster, "GET", f"/holdups?after={page['next']}")["items"][0]["is_clear"]
 
     last.post(last.blaster, "/fired")
+    last.post(last.supervisor, "/waits", {"wait_seconds": 1, "misfire_wait_seconds": 86400})
     time.sleep(1.1)
     last.post(last.blaster, "/inspect", {"round": 2})
     last.post(last.supervisor, "/release", {"round": 2})
@@ -306,6 +307,32 @@ def grant_and_release_never_both_win():
         ], outcome
 
 
+def raise_races_a_release():
+    blasts = [Blast("Still air", ["North"], ["Siren"], wait_seconds=1) for _ in range(10)]
+    for blast in blasts:
+        blast.guard()
+        blast.clear(1)
+        assert blast.ask()[0] == 200
+        blast.post(blast.blaster, "/fired")
+
+    time.sleep(1.1)
+    waits = {"wait_seconds": 86400, "misfire_wait_seconds": 86400}
+    for blast in blasts:
+        blast.post(blast.blaster, "/inspect", {"round": 2})
+        before = must(blast.blaster, "GET", blast.path)["wait_until"]
+        with ThreadPoolExecutor(2) as pool:
+            path = blast.path + "/release"
+            released = pool.submit(send, blast.supervisor, "POST", path, {"round": 2}, copy=1)
+            pool.submit(blast.post, blast.supervisor, "/waits", waits).result()
+
+        has_moved = must(blast.blaster, "GET", blast.path)["wait_until"] != before
+        outcome = (released.result()[0], has_moved, blast.kinds()[-2:])
+        assert outcome in [
+            (201, False, ["released", "waits_set"]),
+            (409, True, ["inspected", "waits_set"]),
+        ], outcome
+
+
 servers = []
 try:
     for copy, port in enumerate(PORTS):
@@ -323,6 +350,7 @@ try:
     nothing_is_saved_once_a_token_has_ended()
     inspection_stays_early_in_the_queue()
     grant_and_release_never_both_win()
+    raise_races_a_release()
 finally:
     for server in servers:
         server.terminate()
