@@ -94,7 +94,7 @@ spec fn was_saved(event: Event, caller: Crew, id: Int, request: Request) -> Bool
   event.person_id == caller.id
     and sequence.says(event, request)
     and records.append.calls.size == 1
-    and any records.append(_, saved_to, saved) returned _ { saved_to == id and saved == event }
+    and any records.append(_, saved_to, saved, _) returned _ { saved_to == id and saved == event }
 }
 
 data NewSentry is Json { sentry_id: Int }

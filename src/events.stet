@@ -25,7 +25,7 @@ pub type Kind =
 pub Kind is Json
 pub Kind is Row
 
-pub data Event {
+pub data Event is Json {
   number: Int,
   round: Int,
   at: Moment,
@@ -38,8 +38,6 @@ pub data Event {
   grant: Int? = none,  // the number of the one that wasn't used
   wait_seconds: Wait? = none,
   misfire_wait_seconds: Wait? = none,
-  prior_wait_until: Moment? = none,  // as it stood just before the waits were set
 }
 
-pub Event is Json { skip prior_wait_until }
 pub Event is Row { grant as "grant_number" }  // SQL reserves the word.

@@ -116,7 +116,7 @@ pub spec fn after(firing: Firing, event: Event) -> Firing {
       ..firing,
       wait_seconds: event.wait_seconds else firing.wait_seconds,
       misfire_wait_seconds: event.misfire_wait_seconds else firing.misfire_wait_seconds,
-      prior_wait_until: event.prior_wait_until,
+      prior_wait_until: firing.wait_until(),
       last_waits_set: event.number,
     }
     else => firing
@@ -162,11 +162,19 @@ pub spec fn follows(firing: Firing, event: Event) -> Bool {
 // No event shortens a wait, and a shot or a misfire gets the whole of its own.
 pub proof fn nothing_shortens_a_wait(firing: Firing, event: Event, now: Moment) {
   require event.number > firing.last_release, event.number > firing.last_waits_set
-  require if event.kind == :waits_set { event.prior_wait_until == firing.wait_until() }
   require not after(firing, event).is_waiting(now)
   claim not firing.is_waiting(now)
   claim if event.kind == :fired { now >= event.at + Duration.from_seconds(firing.wait_seconds) }
   claim if event.kind == :misfired {
     now >= event.at + Duration.from_seconds(firing.misfire_wait_seconds)
   }
+}
+
+// A change leaves the crew held to the old end, and to the new waits from each shot and misfire,
+// and no longer. After the release it holds them to nothing more.
+pub proof fn new_waits_count_from_the_shot(firing: Firing, event: Event, now: Moment) {
+  require event.kind == :waits_set, is_possible(firing, event.number - 1)
+  claim has_waited(after(firing, event), now)
+    == (has_waited(firing, now)
+      and (firing.phase() == :released or has_waited_as_set(after(firing, event), now)))
 }

@@ -188,7 +188,7 @@ pub fn add_blast(edit tx: Tx, supervisor: Supervisor, plan: Plan) -> Int {
   claim never uses access.events except [append]
   claim append.calls.size <= 1
   claim if succeeds {
-    any append(_, id, event) returned _ {
+    any append(_, id, event, _) returned _ {
       id == result
         and event.kind == :planned
         and event.person_id == supervisor.id
@@ -224,7 +224,7 @@ pub fn add_blast(edit tx: Tx, supervisor: Supervisor, plan: Plan) -> Int {
     max_age_seconds: plan.max_age_seconds,
   }
 
-  append(edit tx, id, planned)
+  append(edit tx, id, planned, prior_wait_until: none)
   id
 }
 
@@ -253,7 +253,7 @@ pub fn act(edit tx: Tx, caller: Crew, id: Int, request: Request) -> (Event, Blas
 
   // The caller is told only what was saved, and that was judged on those records.
   claim if succeeds {
-    (any append(_, saved_to, saved) returned _ { saved_to == id and saved == result.0 })
+    (any append(_, saved_to, saved, _) returned _ { saved_to == id and saved == result.0 })
       and (any load(_, read_from) returned loaded { read_from == id and loaded == result.1 })
   }
 
@@ -289,7 +289,12 @@ pub fn act(edit tx: Tx, caller: Crew, id: Int, request: Request) -> (Event, Blas
   blast = load(edit tx, id)
   at = if request is :confirm(_, _) | :inspect(_) { arrival(edit tx) } else { now(edit tx) }
   event = sequence.decide(blast, caller.id, request, at)
-  append(edit tx, id, event)
+  append(
+    edit tx,
+    id,
+    event,
+    if event.kind == :waits_set { blast.firing.wait_until() } else { none },
+  )
   (event, blast)
 }
 
@@ -299,8 +304,9 @@ fn lock(edit tx: Tx, id: Int) {
   _ = error.found(tx.one<Int>("select id from {access.blasts()} where id = {id} for no key update"))
 }
 
-data EventRow is Row { blast_id: Int, event: Event }
+// A change of the waits is saved with the end that stood, so that it can't bring that forward.
+data EventRow is Row { blast_id: Int, event: Event, prior_wait_until: Moment? }
 
-fn append(edit tx: Tx, blast_id: Int, event: Event) {
-  tx.insert(access.events(), EventRow { blast_id, event })
+fn append(edit tx: Tx, blast_id: Int, event: Event, prior_wait_until: Moment?) {
+  tx.insert(access.events(), EventRow { blast_id, event, prior_wait_until })
 }

@@ -102,7 +102,7 @@ pub spec fn says(event: Event, request: Request) -> Bool {
   waits = (event.wait_seconds, event.misfire_wait_seconds)
   has_its_waits = match request {
     :set_waits(after_shot, after_misfire) => waits == (after_shot, after_misfire)
-    else => waits is (none, none) and event.prior_wait_until is none
+    else => waits is (none, none)
   }
 
   event.grant == unused_grant and has_its_waits and match request {
@@ -259,15 +259,9 @@ pub fn decide(blast: Blast, person_id: Int, request: Request, now: Moment) -> Ev
       check_supervisor(blast, person_id)
       Event { ..next_event(blast, person_id, :limit_set, now), max_age_seconds }
     }
-    // The event keeps the end that already stands, so that a lower wait can't bring it forward.
     :set_waits(wait_seconds, misfire_wait_seconds) => {
       check_supervisor(blast, person_id)
-      Event {
-        ..next_event(blast, person_id, :waits_set, now),
-        wait_seconds,
-        misfire_wait_seconds,
-        prior_wait_until: blast.firing.wait_until(),
-      }
+      Event { ..next_event(blast, person_id, :waits_set, now), wait_seconds, misfire_wait_seconds }
     }
     :complete_step(step, round) => {
       check_supervisor(blast, person_id)
