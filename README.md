@@ -19,7 +19,8 @@ It listens on 127.0.0.1:8080, unless `HOST` and `PORT` say otherwise. If it's ca
 that in `HOSTS`. The admin can issue anyone's token, so guard `ADMIN_TOKEN` well.
 
 Upgrade every copy together. A build from before there were phases may show a fired blast as clear,
-though the database refuses its grant, and it can't read that blast's history.
+though the database refuses its grant, and it can't read that blast's history. One from before the
+waits could change goes by the planned ones, and can't read a history that has a change.
 
 This takes a blast from its plan to a withdrawal, on an empty database:
 
@@ -50,6 +51,7 @@ This takes a blast from its plan to a withdrawal, on an empty database:
 | `POST /blasts` | A supervisor | `name`, `blaster_id`, `max_age_seconds`, `zones`, `steps`, and optionally the two waits |
 | `POST /blasts/:id/zones/:zone/assign` | Its supervisor | `sentry_id` |
 | `POST /blasts/:id/limit` | Its supervisor | `max_age_seconds` |
+| `POST /blasts/:id/waits` | Its supervisor | `wait_seconds` and `misfire_wait_seconds` |
 | `POST /blasts/:id/steps/:step/complete` | Its supervisor | `round` |
 | `POST /blasts/:id/zones/:zone/confirm` | The zone's sentry | `round` |
 | `POST /blasts/:id/zones/:zone/withdraw` | The zone's sentry, or a former one | Resets the sequence |
@@ -81,8 +83,9 @@ A blast's `phase` starts as `preparing`. The reports and the authority reply giv
 | `close` | `preparing` or `released` | Unchanged |
 
 `fired`, `misfired` and `not-fired` each begin a new round. A shot or a misfire sets `wait_until` to
-its `at` plus its own wait. Refusals come in this order: `closed`, 403 for the wrong person,
-`wrong_phase`, `wrong_round`, and then `wrong_grant`, `too_early` or `not_inspected`.
+its `at` plus its own wait, unless it's already later. Refusals come in this order: `closed`, 403
+for the wrong person, `wrong_phase`, `wrong_round`, and then `wrong_grant`, `too_early` or
+`not_inspected`.
 
 - **A grant is true of the moment in its reply, and no later.** Ask just before firing, and take
   anything but a 200 as a no.
@@ -100,6 +103,11 @@ its `at` plus its own wait. Refusals come in this order: `closed`, 403 for the w
   from when it gets one. Send it only once you've inspected, after `wait_until`.
 - A plan's `wait_seconds` (300 by default) follows a shot, and its `misfire_wait_seconds` (1800) a
   misfire. Each is 1 to 86400, and the second is at least the first.
+- **The waits can be changed in any phase, but one that has begun is never shortened.** A raise
+  applies once it's saved, counted from the shot or the misfire, and can't be taken back. If the
+  inspection is then within the wait, it has to be done again. A lower wait helps only later shots
+  and misfires, so go by `wait_until`, and not by the waits that are shown. A change after the
+  release doesn't move it.
 - Raising the age limit helps only later all-clears. Lowering it applies at once, and for good to
   those that are already saved.
 - Revoking or replacing a sentry's token ends every all-clear that was given with it.
@@ -130,17 +138,19 @@ its `at` plus its own wait. Refusals come in this order: `closed`, 403 for the w
 - Every event is in the caller's own name. Each route that acts on a blast adds one event, which
   says what it was sent and nothing more, to the blast that it names, and replies with that event.
 - No event is saved unless the caller's token was locked and checked in the same transaction.
-- Only the blast's supervisor assigns, sets the limit, does steps, releases and closes it. Only its
-  blaster answers a grant, reports a misfire or inspects, and only those two reset it. Only a zone's
-  sentry confirms it, and only they or a former one withdraw it.
+- Only the blast's supervisor assigns, sets the limit or the waits, does steps, releases and closes
+  it. Only its blaster answers a grant, reports a misfire or inspects, and only those two reset it.
+  Only a zone's sentry confirms it, and only they or a former one withdraw it.
 - A step is accepted only if it's the next. A step, an all-clear, an inspection or a release has to
   name the current round, and a `not-fired` the latest grant.
 - A withdrawal, a reset, a shot, a misfire or a `not-fired` begins a new round.
 - Each request needs the phase in the table above, and leads to the one that it gives. No other
   changes the phase.
 - An inspection or a release is accepted only once the full wait after every shot and misfire is
-  over. A release also needs an inspection in this round, and no withdrawal waiting. No event
-  shortens a wait.
+  over. A release also needs no withdrawal waiting, and an inspection in this round that isn't dated
+  within the wait as it now stands. No event shortens a wait.
+- After a change of the waits, the crew is held to the end that stood and to the new waits from each
+  shot and misfire, and no longer. If the blast is `released`, the change adds nothing.
 - No blast is released or closed while a grant is unanswered, nor closed after a shot or a misfire
   without a later release. After a shot, there's no grant until a misfire has been reported.
 - A closed blast records only withdrawals and denials.
@@ -158,15 +168,17 @@ phases and waits take it that the query gives the latest event of each kind, whi
 - No event, stop, blast, zone, step or person is changed or deleted, apart from a person's token.
 - A stop is kept only if its token is live.
 - A blast is saved with its zones, its steps and its first event, and no zone or step is added.
-- Events and rounds follow in order. Plans, assignments, limits, steps, releases and closings are in
-  the supervisor's name. Grants, denials, shots, misfires, `not-fired` and inspections are in the
-  blaster's.
+- Events and rounds follow in order. Plans, assignments, limits, waits, steps, releases and closings
+  are in the supervisor's name. Grants, denials, shots, misfires, `not-fired` and inspections are in
+  the blaster's.
 - A grant is for an open blast, isn't dated before its transaction, and follows the whole checklist
   and a fresh all-clear from every zone's sentry, within every limit that it's held to.
 - At a grant's commit, its round has no stop, and none of its all-clears' tokens has ended. If one
   came after the server's decision, the server judges the request again.
 - No grant, inspection or release is dated within the wait after an earlier shot or misfire. No
   grant follows a shot or a release without a misfire in between.
+- No change of the waits shortens one that has begun, and no release rests on an inspection that a
+  raise has put within the wait.
 - No release or closing follows an unanswered grant, and no closing follows a shot or a misfire
   without a release. A release follows an inspection in its round, which has no stop at the commit.
 
