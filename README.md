@@ -128,13 +128,14 @@ for the wrong person, `wrong_phase`, `wrong_round`, and then `wrong_grant`, `too
   no wait running, has its last step done in this round, and has zones, each with a fresh all-clear
   from its present sentry in this round and no withdrawal waiting. No route records any other grant.
   The reply's status, its `granted` and its `event` all give the decision that was recorded.
-- An all-clear is fresh only if its token is live, and it's within both the blast's limit and the
-  lowest that it has known. Finding out those two facts is only tested.
+- An all-clear is fresh only if its token is live, and it's no older than the lowest limit that has
+  applied since it was saved. Finding out whether the token is live, and that limit, is only tested.
 - A withdrawal sends the database its *stop*, a row that holds up the zone, before it begins the
   transaction that waits for the blast. No other route sends one.
 - A blast is locked before its records are read for a decision, and the clock is read after them.
   Only an all-clear or an inspection is dated by the start of its transaction instead.
-- The database is never opened as serializable, which would hide what was saved during a wait.
+- The database is never opened as serializable, which would hide what was saved while a request
+  queued for its blast.
 - Every event is in the caller's own name. Each route that acts on a blast adds one event, which
   says what it was sent and nothing more, to the blast that it names, and replies with that event.
 - No event is saved unless the caller's token was locked and checked in the same transaction.
@@ -144,25 +145,32 @@ for the wrong person, `wrong_phase`, `wrong_round`, and then `wrong_grant`, `too
 - A step is accepted only if it's the next. A step, an all-clear, an inspection or a release has to
   name the current round, and a `not-fired` the latest grant.
 - A withdrawal, a reset, a shot, a misfire or a `not-fired` begins a new round.
-- Each request needs the phase in the table above, and leads to the one that it gives. No other
-  changes the phase.
+- Each request in the table of phases needs the phase that's listed, and leads to the one that's
+  listed. No other request changes the phase.
 - An inspection or a release is accepted only once the full wait after every shot and misfire is
-  over. A release also needs no withdrawal waiting, and an inspection in this round that isn't dated
-  within the wait as it now stands. No event shortens a wait.
-- After a change of the waits, the crew is held to the end that stood and to the new waits from each
-  shot and misfire, and no longer. If the blast is `released`, the change adds nothing.
+  over. A release also needs no withdrawal waiting, and an inspection in this round that's dated no
+  earlier than the present `wait_until`.
+- No request makes `wait_until` earlier, and every reply that has it gives the time that the rules
+  go by.
+- A change of the waits counts the new ones from every shot and misfire so far. If one of those ends
+  after `wait_until`, that moves to the latest such end. If none does, or the blast is `released`, it
+  stays as it was.
 - No blast is released or closed while a grant is unanswered, nor closed after a shot or a misfire
   without a later release. After a shot, there's no grant until a misfire has been reported.
 - A closed blast records only withdrawals and denials.
-- The rules accept every other request, if its zone or step exists. Once a zone's sentry is let in
-  and their whole request has been read, their withdrawal fails only if their token has ended or
-  the records can't be locked, read or saved.
+- The rules accept any request that breaks none of the above, if its zone or step exists.
+- Once a zone's sentry is let in and their whole request has been read, their withdrawal fails only
+  if their token has ended or the records can't be locked, read or saved.
 - A blast's hold-ups, in `GET /holdups` and in the authority reply, have every zone that lacks a
   fresh all-clear and no other, each with a true reason, its sentry and their last report.
   `is_clear`, there and in `GET /blasts/:id`, follows the same rule as a grant.
 
-The proofs stop at SQL statements, which they can't see into, and at the HTTP library. So those on
-phases and waits take it that the query gives the latest event of each kind, which is only tested.
+The proofs don't cover the SQL, the copying of records to and from its rows, or the HTTP library. So
+it's only tested that a saved event is read back rightly. That includes the waits that were last
+set, the times of the shots and misfires, and the `wait_until` that a change has to keep.
+
+A misfire or a change of the waits counts only once it's saved, as a 201 shows. Unlike a withdrawal,
+one that's still queued for the blast, or that timed out there with 503, stops no grant or release.
 
 **Checked by the database on every write,** whichever program makes it:
 - No event, stop, blast, zone, step or person is changed or deleted, apart from a person's token.
@@ -189,14 +197,14 @@ another's name. Someone who can alter the schema could remove the checks.
 - The SQL: that the query finds the latest records, each all-clear's lowest limit and every open
   blast, that a plan or an event is stored as given, that the lock makes requests take turns, and
   that the clock is read as it is after that wait, or for an all-clear or an inspection, before it.
-- That a misfire is saved each time that it's sent, even if its sender hangs up.
+- That a misfire is still saved if its sender hangs up, or reuses an idempotency key.
 - That a stop is left only by someone who has guarded the zone, and doesn't wait for the blast.
 - Signing in, that a fair caller is let in, looking up the role of a new sentry or blaster, and that
   nobody else's replies depend on a person's token, unless they've given an all-clear with it.
 - That the check refuses a token which has ended, that ending one waits for its lock, and that
   the database knows which token each all-clear was given with.
-- Which path leads to which handler, reading requests, idempotency keys, the other replies' fields,
-  and the names in all of the JSON.
+- Which path leads to which handler, reading requests, idempotency keys, which code a refusal gets,
+  the other replies' fields, and the names in all of the JSON.
 
 The tests compare the server with a plain model of two blasts, crash it, cut off its database and
 write behind its back. They also queue requests behind a locked blast, and hang up on a busy server.
