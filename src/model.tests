@@ -122,6 +122,10 @@ fn Model.asker(self, asker: Asker) -> Worker {
   }
 }
 
+// What stops a blast, or tells the crew to fire or to leave, is judged each time that it's sent. So
+// the crew sends all of those with one key, and the model takes no notice of it.
+fn reusing_key(worker: Worker) -> Worker { worker.with_key("always the same") }
+
 fn Model.add_to_history(edit self, event: Str, by: Worker) {
   expect event.contains("\"person_id\":{by.id},")
   @history += ",{event.trim_suffix("}")},\"person_name\":\"{by.name}\"}"
@@ -221,7 +225,7 @@ fn Model.play(edit self, move: Move) {
     }
     // It makes no difference whether the blast is closed.
     :withdraw(post, sentry) => {
-      reply = site.withdraw(Int(post) + 1, @worker(sentry))
+      reply = site.withdraw(Int(post) + 1, reusing_key(@worker(sentry)))
       may = @zones[Int(post)].ever_posted.has(sentry)
       expect reply.status() == if may { 201 } else { 403 }
       if not may { return }
@@ -258,11 +262,12 @@ fn Model.play(edit self, move: Move) {
       if @phase != :released { @apply_waits() }
     }
     :reset(asker) => {
+      reply = site.reset(reusing_key(@asker(asker)))
       status = if asker is :supervisor | :blaster { 201 } else { 403 }
-      if @expects(site.reset(@asker(asker)), @asker(asker), status) { @start_again() }
+      if @expects(reply, @asker(asker), status) { @start_again() }
     }
     :fired(asker) => {
-      reply = Site { ..copy site, bob: @asker(asker) }.fired()
+      reply = Site { ..copy site, bob: reusing_key(@asker(asker)) }.fired()
       refusals = [(asker != :blaster, "not_blaster"), (@phase != :authorised, "wrong_phase")]
       if not @expects_first(reply, @asker(asker), "fired", refusals) { return }
       @phase = :fired
@@ -271,7 +276,7 @@ fn Model.play(edit self, move: Move) {
       @start_again()
     }
     :misfired(asker) => {
-      reply = Site { ..copy site, bob: @asker(asker) }.misfired()
+      reply = Site { ..copy site, bob: reusing_key(@asker(asker)) }.misfired()
       refusals = [(asker != :blaster, "not_blaster"), (@grant is none, "wrong_phase")]
       if not @expects_first(reply, @asker(asker), "misfired", refusals) { return }
       @phase = :misfired
@@ -307,8 +312,8 @@ fn Model.play(edit self, move: Move) {
       }
     }
     :release(asker, is_late) => {
-      reply =
-        Site { ..copy site, sue: @asker(asker) }.release(if is_late { round - 1 } else { round })
+      usurped = Site { ..copy site, sue: reusing_key(@asker(asker)) }
+      reply = usurped.release(if is_late { round - 1 } else { round })
       refusals = [
         (asker != :supervisor, "not_supervisor"),
         (@phase is not :fired | :misfired, "wrong_phase"),
@@ -378,7 +383,7 @@ fn Model.holdups(self) -> Text {
 }
 
 fn Model.compare(edit self) {
-  answer = @site.ask()
+  answer = Site { ..copy @site, bob: reusing_key(@site.bob) }.ask()
   expect answer.status() == if @is_clear() { 200 } else { 409 }
   expect answer.json_at("granted") == "{@is_clear()}"
   expect answer.json_at("is_closed") == "{@is_closed}"
