@@ -119,8 +119,9 @@ for the wrong person, `wrong_phase`, `wrong_round`, and then `wrong_grant`, `too
   null if it's clear.
 - A list gives `items`, and if there are more, a `next` to pass as `?after=`.
 - A write that's sent again within a day, with the same `idempotency-key` header, gets its first
-  reply. After that it counts as new, even an all-clear. Withdrawals, resets, misfires, authority
-  and tokens ignore that header, and run each time.
+  reply. After that it counts as new, even an all-clear.
+- Withdrawals, resets, shots, misfires, releases, authority and tokens ignore that header, and are
+  judged each time. So a plain repeat of a `fired` or a `release` that was saved gets `wrong_phase`.
 
 ## How sure it is
 **Proved,** given who signed in, and a blast's records and the time as the database returns them:

@@ -20,10 +20,8 @@ pub fn add_routes(edit router: http.Router<Identity>) {
   router.change("POST /blasts/:id/waits", set_waits)
   router.change("POST /blasts/:id/steps/:step/complete", complete_step)
   router.change("POST /blasts/:id/zones/:zone/confirm", confirm)
-  router.change("POST /blasts/:id/fired", report_shot)
   router.change("POST /blasts/:id/not-fired", report_not_fired)
   router.change("POST /blasts/:id/inspect", inspect)
-  router.change("POST /blasts/:id/release", release)
   router.change("POST /blasts/:id/close", close)
 
   // These always run, even if the caller has hung up or reused an idempotency key, and they don't
@@ -34,8 +32,10 @@ pub fn add_routes(edit router: http.Router<Identity>) {
     group.change("POST /blasts/:id/misfired", report_misfire, key: :ignored)
   })
 
-  // Each request is judged afresh, since a stored "yes" could be replayed after a withdrawal.
+  // These are judged afresh, since a stored "yes" would hide whatever has happened since.
   router.change("POST /blasts/:id/authority", ask_authority, key: :ignored)
+  router.change("POST /blasts/:id/fired", report_shot, key: :ignored)
+  router.change("POST /blasts/:id/release", release, key: :ignored)
 }
 
 type Title = Text
