@@ -1,0 +1,82 @@
+// A misfire, a shot or a reset stops its blast from when it arrives, even if it's never saved.
+import server/scenarios { kill, start }
+import ./scenes { Site, granted_site, inspected_site, short_wait_site, with_server }
+
+with scenarios
+
+// Every report says whether the blast is stopped, and gives this phase and round.
+fn expect_shown(site: Site, phase: Str, round: Int, is_stopped: Bool) {
+  for (reply, item) in [(site.show(), ""), (site.cy.client.get("/holdups"), "items.0.")] {
+    expect reply.text_at("{item}phase") == phase and reply.int_at("{item}round") == round
+    expect reply.json_at("{item}is_stopped") == "{is_stopped}"
+    if is_stopped { expect reply.json_at("{item}is_clear") == "false" }
+  }
+}
+
+test "a misfire that's never saved holds the sentries" {
+  with_server(() => {
+    site = inspected_site()
+    expect site.locked(() => site.misfired()).status() == 503
+    kill()
+    start([])
+    expect site.release(2).text_at("code") == "not_inspected"
+    expect site.release(1).text_at("code") == "wrong_round"
+    expect_shown(site, "fired", round: 2, is_stopped: true)
+    expect not site.kinds().has("misfired")
+
+    expect site.misfired().status() == 201
+    expect_shown(site, "misfired", round: 3, is_stopped: false)
+  })
+}
+
+test "a misfire that's never saved keeps a released blast open" {
+  with_server(() => {
+    site = inspected_site()
+    expect site.release(2).status() == 201
+    expect site.locked(() => site.misfired()).status() == 503
+    expect site.close().text_at("code") == "wrong_phase"
+    expect Site { ..copy site, sue: site.bob }.close().text_at("code") == "not_supervisor"
+    expect_shown(site, "released", round: 2, is_stopped: true)
+  })
+}
+
+test "a reset stops a request for authority that was already waiting" {
+  with_server(() => {
+    site = short_wait_site()
+    site.prepare()
+    replies = site.queue(3s, 2, at => if at == 0 { site.ask() } else { site.reset(site.sue) })
+    expect replies.map(reply => reply.status()) == [409, 201]
+    expect replies[0].json_at("is_stopped") == "true"
+      and replies[0].json_at("holdups.zones") == "[]"
+
+    site.prepare(round: 2)
+    granted = site.ask()
+    expect granted.status() == 200 and granted.json_at("is_stopped") == "false"
+  })
+}
+
+test "a shot that's never saved ends authority" {
+  with_server(() => {
+    site = granted_site()
+    expect site.locked(() => site.fired()).status() == 503
+    expect site.ask().status() == 409
+    expect_shown(site, "authorised", round: 1, is_stopped: true)
+
+    expect site.fired().status() == 201 and site.fired().text_at("code") == "wrong_phase"
+    expect_shown(site, "fired", round: 2, is_stopped: false)
+  })
+}
+
+test "a misfire, a shot or a reset that's refused stops nothing" {
+  with_server(() => {
+    site = short_wait_site()
+    site.prepare()
+    expect site.reset(site.ann).status() == 403
+    expect Site { ..copy site, bob: site.sue }.misfired().status() == 403
+    for early in [site.fired(), site.misfired()] { expect early.text_at("code") == "wrong_phase" }
+    expect_shown(site, "preparing", round: 1, is_stopped: false)
+
+    granted = site.ask()
+    expect granted.status() == 200 and granted.int_at("event.round") == 1
+  })
+}
