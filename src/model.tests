@@ -15,6 +15,8 @@ type Sentry = ann | cy
 type Post = road | path
 type Asker = supervisor | blaster | sentry | other_supervisor | other_blaster
 
+type Alarm = reset | shot | misfire
+
 // The waits that suit the day, in seconds. These never come near a sum of pauses.
 table Air | after_shot: Int | after_misfire: Int {
   windy   | 15              | 15
@@ -29,6 +31,7 @@ type Move =
   | confirm_slowly(Post, Sentry)  // It arrived 35 seconds ago, and has waited for the blast.
   | withdraw(Post, Sentry)
   | withdraw_unsaved(Post, Sentry)  // The blast stays locked until the request gives up.
+  | unsaved(Alarm, Asker)
   | complete(is_second: Bool)
   | set_limit(is_short: Bool)
   | set_waits(Asker, Air)
@@ -92,6 +95,7 @@ data Model {
   limit: Int = 60,
   resets: Int = 0,
   is_closed: Bool = false,
+  is_stopped: Bool = false,  // by an alarm that wasn't saved
   phase: Phase = :preparing,
   phase_before_grant: Phase = :preparing,
   grant: Int? = none,
@@ -186,6 +190,7 @@ fn Model.start_again(edit self) {
   @resets += 1
   @steps_done = 0
   @inspected_at = none
+  @is_stopped = false
   for edit zone in @zones {
     zone.is_stopped = false
     if zone.word is :clear(_, _) { zone.word = :crossed_out }
@@ -240,6 +245,24 @@ fn Model.play(edit self, move: Move) {
       move_clock(-30s)  // That's how long it waited.
       edit zone = @zones[Int(post)]
       if zone.ever_posted.has(sentry) { zone.is_stopped = true }
+    }
+    :unsaved(alarm, asker) => {
+      usurped = Site { ..copy site, bob: reusing_key(@asker(asker)) }
+      reply = site.locked(() => match alarm {
+        :reset => usurped.reset(usurped.bob)
+        :shot => usurped.fired()
+        :misfire => usurped.misfired()
+      })
+
+      expect reply.status() == 503
+      move_clock(-30s)
+      is_allowed = match alarm {
+        :reset => asker is :supervisor | :blaster
+        :shot => asker == :blaster and @phase == :authorised
+        :misfire => asker == :blaster and @grant is not none
+      }
+
+      if is_allowed and not @is_closed { @is_stopped = true }
     }
     :complete(is_second) => {
       step = if is_second { 2 } else { 1 }
@@ -319,7 +342,7 @@ fn Model.play(edit self, move: Move) {
         (@phase is not :fired | :misfired, "wrong_phase"),
         (is_late, "wrong_round"),
         (@inspected_at is none or @is_waiting(), "not_inspected"),
-        (@zones.any(zone => zone.is_stopped), "not_inspected"),
+        (@is_stopped or @zones.any(zone => zone.is_stopped), "not_inspected"),
       ]
 
       if @expects_first(reply, @asker(asker), "released", refusals) { @phase = :released }
@@ -328,7 +351,7 @@ fn Model.play(edit self, move: Move) {
       reply = @asker(asker).client.post("{site.path}/close", "")
       refusals = [
         (asker != :supervisor, "not_supervisor"),
-        (@phase is not :preparing | :released, "wrong_phase"),
+        (@phase is not :preparing | :released or @is_stopped, "wrong_phase"),
       ]
 
       if @expects_first(reply, @asker(asker), "closed", refusals) { @is_closed = true }
@@ -355,6 +378,7 @@ fn Model.change_token(edit self, sentry: Sentry, renewed: Worker) {
 
 fn Model.is_clear(self) -> Bool {
   not @is_closed
+    and not @is_stopped
     and @phase is not :fired | :released
     and not @is_waiting()
     and @steps_done == @step_count
@@ -532,6 +556,7 @@ type Turn =
   | pause
   | set_clock_back
   | withdraw(is_saved: Bool)
+  | unsaved(Alarm)
 
 type Turns = List<Turn> where it.size <= 12
 
@@ -551,6 +576,10 @@ fn actions_of(turn: Turn) -> List<Action> {
     :set_clock_back => [:set_clock_back]
     :withdraw(true) => [:on_first(:withdraw(:road, :ann))]
     :withdraw(false) => [:on_first(:withdraw_unsaved(:road, :ann))]
+    // Everyone raises it, and the blaster is last.
+    :unsaved(alarm) => [Asker.sentry, :other_supervisor, :other_blaster, :supervisor, :blaster].map(
+      asker => Action.on_first(:unsaved(alarm, asker))
+    )
   }
 }
 
@@ -595,6 +624,21 @@ test "the server agrees with the model through every phase" {
     :close,
     :misfire,
   ])
+}
+
+test "the server agrees with the model when an alarm isn't saved, in every phase" {
+  set_time_limit(5m)
+  before: List<Turn> = each(
+    [],
+    [:stand_down],
+    [:stand_down, :close],
+    [:misfire, :wait_and_inspect],
+    [:fire, :wait_and_inspect],
+    [:fire, :wait_and_inspect, :release],
+  )
+
+  after: List<Turn> = [:release, :close, :prepare, :withdraw(is_saved: true), :prepare]
+  run_turns(before + [Turn.unsaved(each(Alarm.all))] + after)
 }
 
 test "the server agrees with the model as the waits change in every phase" {
