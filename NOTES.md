@@ -29,6 +29,8 @@
 11. After a shot, nobody gets authority again unless a misfire is reported, its wait is over, and
     the whole sequence has been done since.
 12. Only the blast's own supervisor changes its waits, and the history shows each change.
+13. Once an allowed misfire, shot or reset has reached the database, nobody is granted or released
+    in that round, and the blast isn't closed in it.
 
 ## Other rules that a user would notice
 - An all-clear that's exactly as old as its limit is still fresh.
@@ -47,6 +49,10 @@
 - A withdrawal that has reached the database but isn't saved makes its zone `withdrawn` until a new
   round begins, even if the zone's sentry is changed or the token ends. It isn't in the history, and
   doesn't change the round, the checklist or `last_reported_at`.
+- Whether a misfire, a shot or a reset stops its blast goes by the records when it arrives. One
+  that's refused on those may still be accepted when its turn comes, and then counts once it's saved.
+- A stop outlasts its sender's token. An inspection, a step or an all-clear is still accepted while
+  the blast is stopped, and ends with the round.
 - A reset keeps the assignments and the age limit.
 - A blast's zones, steps, supervisor and blaster can't be changed. Close it and plan another.
 - A shot, a misfire or a `not-fired` is accepted even if the grant's all-clears no longer stand.

@@ -20,7 +20,8 @@ that in `HOSTS`. The admin can issue anyone's token, so guard `ADMIN_TOKEN` well
 
 Upgrade every copy together. A build from before there were phases may show a fired blast as clear,
 though the database refuses its grant, and it can't read that blast's history. One from before the
-waits could change goes by the planned ones, and can't read a history that has a change.
+waits could change goes by the planned ones, and can't read a history that has a change. One from
+before `is_stopped` may show a stopped blast as clear, and only its withdrawals stop one on arrival.
 
 This takes a blast from its plan to a withdrawal, on an empty database:
 
@@ -92,9 +93,14 @@ for the wrong person, `wrong_phase`, `wrong_round`, and then `wrong_grant`, `too
 - **A withdrawal stops the blast as soon as it reaches the database,** however long the blast is
   locked. The zone is then `withdrawn` until a new round begins, and until then the sentries can't
   be released.
-- **One that can't reach the database, as in an outage or a flood, can't count.** Only a 201 says
-  that it's saved and in the history, so send it again until you get one. Send no body, since one
-  that's cut short or over 64 KiB stops the request.
+- **So does a misfire, a shot or a reset,** unless the rules would refuse it then. Until a new round
+  begins, authority is denied, `is_clear` is false, a release gets `not_inspected` and a closing
+  `wrong_phase`, if nothing else refuses them. `is_stopped` is true just then, in `GET /blasts/:id`,
+  `GET /holdups` and the authority reply. No zone is held up, and the history, the round and the
+  phase change only once it's saved.
+- **None of those four can count if it can't reach the database,** as in an outage or a flood. Only a
+  201 says that it's saved and in the history, and no wait begins before that, so send it again after
+  a 503 or no reply. Send no body, since one that's cut short or over 64 KiB stops the request.
 - **An all-clear is dated when it reaches the database,** before any wait for the blast. Its age,
   its `at` and `last_reported_at` go by that. Earlier delays aren't counted, whether on the network,
   in a busy server's queue or in its wait for a free connection to the database.
@@ -125,14 +131,16 @@ for the wrong person, `wrong_phase`, `wrong_round`, and then `wrong_grant`, `too
 
 ## How sure it is
 **Proved,** given who signed in, and a blast's records and the time as the database returns them:
-- The blaster is granted authority exactly when the blast is open, isn't `fired` or `released`, has
-  no wait running, has its last step done in this round, and has zones, each with a fresh all-clear
-  from its present sentry in this round and no withdrawal waiting. No route records any other grant.
-  The reply's status, its `granted` and its `event` all give the decision that was recorded.
+- The blaster is granted authority exactly when the blast is open, isn't stopped, `fired` or
+  `released`, has no wait running, has its last step done in this round, and has zones, each with a
+  fresh all-clear from its present sentry in this round and no withdrawal waiting. No route records
+  any other grant. The reply's status, its `granted` and its `event` all give the decision that was
+  recorded.
 - An all-clear is fresh only if its token is live, and it's no older than the lowest limit that has
   applied since it was saved. Finding out whether the token is live, and that limit, is only tested.
-- A withdrawal sends the database its *stop*, a row that holds up the zone, before it begins the
-  transaction that waits for the blast. No other route sends one.
+- A withdrawal, a misfire, a shot or a reset sends the database its *stop*, a row that holds up the
+  zone or the blast, before it begins the transaction that waits for the blast. No other route sends
+  one. A stopped blast is never released or closed. Which stops are kept is only tested.
 - A blast is locked before its records are read for a decision, and the clock is read after them.
   Only an all-clear or an inspection is dated by the start of its transaction instead.
 - The database is never opened as serializable, which would hide what was saved while a request
@@ -164,14 +172,15 @@ for the wrong person, `wrong_phase`, `wrong_round`, and then `wrong_grant`, `too
   if their token has ended or the records can't be locked, read or saved.
 - A blast's hold-ups, in `GET /holdups` and in the authority reply, have every zone that lacks a
   fresh all-clear and no other, each with a true reason, its sentry and their last report.
-  `is_clear`, there and in `GET /blasts/:id`, follows the same rule as a grant.
+  `is_clear`, there and in `GET /blasts/:id`, follows the same rule as a grant, and `is_stopped` is
+  the one that the rules go by.
 
 The proofs don't cover the SQL, the copying of records to and from its rows, or the HTTP library. So
 it's only tested that a saved event is read back rightly. That includes the waits that were last
 set, the times of the shots and misfires, and the `wait_until` that a change has to keep.
 
-A misfire or a change of the waits counts only once it's saved, as a 201 shows. Unlike a withdrawal,
-one that's still queued for the blast, or that timed out there with 503, stops no grant or release.
+A change of the waits counts only once it's saved, as a 201 shows. One that's still queued for the
+blast, or that timed out there with 503, stops no grant or release.
 
 **Checked by the database on every write,** whichever program makes it:
 - No event, stop, blast, zone, step or person is changed or deleted, apart from a person's token.
@@ -190,6 +199,7 @@ one that's still queued for the blast, or that timed out there with 503, stops n
   raise has put within the wait.
 - No release or closing follows an unanswered grant, and no closing follows a shot or a misfire
   without a release. A release follows an inspection in its round, which has no stop at the commit.
+- At a closing's commit, its round has no stop from a misfire, a shot or a reset.
 
 The database can't tell who really spoke, so someone who can write to it could add an event in
 another's name. Someone who can alter the schema could remove the checks.
@@ -198,8 +208,8 @@ another's name. Someone who can alter the schema could remove the checks.
 - The SQL: that the query finds the latest records, each all-clear's lowest limit and every open
   blast, that a plan or an event is stored as given, that the lock makes requests take turns, and
   that the clock is read as it is after that wait, or for an all-clear or an inspection, before it.
-- That a misfire is still saved if its sender hangs up, or reuses an idempotency key.
-- That a stop is left only by someone who has guarded the zone, and doesn't wait for the blast.
+- That a shot or a misfire is still saved if its sender hangs up.
+- That a stop is left exactly when the rules would accept its request, and doesn't wait for the blast.
 - Signing in, that a fair caller is let in, looking up the role of a new sentry or blaster, and that
   nobody else's replies depend on a person's token, unless they've given an all-clear with it.
 - That the check refuses a token which has ended, that ending one waits for its lock, and that

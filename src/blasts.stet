@@ -11,7 +11,7 @@ import ./firing { Phase, Wait }
 import ./people { Name }
 import ./records { Plan }
 import ./reports { Holdups }
-import ./sequence { Refusal, Request }
+import ./sequence { Alarm, Refusal, Request }
 
 pub fn add_routes(edit router: http.Router<Identity>) {
   router.with(http.Options { max_body: 1 << 20 }, group => group.change("POST /blasts", plan_blast))
@@ -28,13 +28,13 @@ pub fn add_routes(edit router: http.Router<Identity>) {
   // look at the body. A second reset only costs time, but a lost one could cost a life.
   router.with(http.Options { slow: :finish }, group => {
     group.write("POST /blasts/:id/zones/:zone/withdraw", withdraw)
-    group.change("POST /blasts/:id/reset", reset, key: :ignored)
-    group.change("POST /blasts/:id/misfired", report_misfire, key: :ignored)
+    group.write("POST /blasts/:id/reset", reset)
+    group.write("POST /blasts/:id/fired", report_shot)
+    group.write("POST /blasts/:id/misfired", report_misfire)
   })
 
   // These are judged afresh, since a stored "yes" would hide whatever has happened since.
   router.change("POST /blasts/:id/authority", ask_authority, key: :ignored)
-  router.change("POST /blasts/:id/fired", report_shot, key: :ignored)
   router.change("POST /blasts/:id/release", release, key: :ignored)
 }
 
@@ -154,64 +154,76 @@ fn confirm(caller: Crew, edit tx: Tx, id: Int, zone: Int, seen: InRound) -> Crea
   record(edit tx, caller, id, :confirm(zone, seen.round))
 }
 
-// The blast is stopped first, since the withdrawal has to wait its turn and may never be saved.
+// Whether the caller's stop has been sent to this blast.
+spec fn was_stopped(caller: Hurried, id: Int, alarm: Alarm) -> Bool {
+  any records.stop(by, stopped, raised) returned _ {
+    by.id == caller.id and by.token_hash == caller.token_hash and stopped == id and raised == alarm
+  }
+}
+
+// Whether `event` was saved on this blast, and says that this caller made this request.
+spec fn was_raised(event: Event, caller: Hurried, id: Int, request: Request) -> Bool {
+  event.person_id == caller.id
+    and sequence.says(event, request)
+    and db.change.calls.size <= 1
+    and any save_alarm(_, _, saved_to, _) returned saved { saved_to == id and saved.value == event }
+}
+
 fn withdraw(caller: Hurried, id: Int, zone: Int) -> Created<Event> {
-  claim before db.change(_) {
-    any records.stop(by, stopped, from) returned _ {
-      by.id == caller.id and by.token_hash == caller.token_hash and stopped == id and from == zone
-    }
-  }
-
-  claim if succeeds {
-    result.value.person_id == caller.id
-      and sequence.says(result.value, :withdraw(zone))
-      and any save_withdrawal(_, _, saved_to, _) returned saved {
-        saved_to == id and saved.value == result.value
-      }
-  }
-
-  claim db.change.calls.size <= 1
-  claim never uses records.act except [save_withdrawal]
+  claim before db.change(_) { was_stopped(caller, id, :withdraw(zone)) }
+  claim if succeeds { was_raised(result.value, caller, id, :withdraw(zone)) }
+  claim never uses records.act except [save_alarm]
 
   // The route has no refusal of its own.
   claim if fails { records.stop failed _ or db.change failed _ }
 
+  raise_alarm(caller, id, :withdraw(zone))
+}
+
+fn reset(caller: Hurried, id: Int) -> Created<Event> {
+  claim before db.change(_) { was_stopped(caller, id, :reset) }
+  claim if succeeds { was_raised(result.value, caller, id, :reset) }
+  claim never uses records.act except [save_alarm]
+
+  raise_alarm(caller, id, :reset)
+}
+
+fn report_shot(caller: Hurried, id: Int) -> Created<Event> {
+  claim before db.change(_) { was_stopped(caller, id, :shot) }
+  claim if succeeds { was_raised(result.value, caller, id, :report_shot) }
+  claim never uses records.act except [save_alarm]
+
+  raise_alarm(caller, id, :shot)
+}
+
+fn report_misfire(caller: Hurried, id: Int) -> Created<Event> {
+  claim before db.change(_) { was_stopped(caller, id, :misfire) }
+  claim if succeeds { was_raised(result.value, caller, id, :report_misfire) }
+  claim never uses records.act except [save_alarm]
+
+  raise_alarm(caller, id, :misfire)
+}
+
+// The blast is stopped first, since the event has to wait its turn and may never be saved.
+fn raise_alarm(caller: Hurried, id: Int, alarm: Alarm) -> Created<Event> {
   // If the save then times out, the reply is still a 503, which says to send it again.
-  db.beside_the_request(() => records.stop(caller, id, zone))
+  db.beside_the_request(() => records.stop(caller, id, alarm))
   db.change(tx => {
-    claim save_withdrawal.calls.size <= 1
+    claim save_alarm.calls.size <= 1
     claim if fails {
-      Hurried.as_crew failed _ or save_withdrawal failed _ or Tx.record failed _
+      Hurried.as_crew failed _ or save_alarm failed _ or Tx.record failed _
     }
 
     tx.record(())  // The library wants a note of each change, and this program keeps none.
-    save_withdrawal(caller.as_crew(edit tx), edit tx, id, zone)
+    save_alarm(caller.as_crew(edit tx), edit tx, id, alarm)
   })
 }
 
-fn save_withdrawal(caller: Crew, edit tx: Tx, id: Int, zone: Int) -> Created<Event> {
-  claim if succeeds { was_saved(result.value, caller, id, :withdraw(zone)) }
+fn save_alarm(caller: Crew, edit tx: Tx, id: Int, alarm: Alarm) -> Created<Event> {
+  claim if succeeds { was_saved(result.value, caller, id, alarm.request()) }
   claim if fails { records.act failed _ }
 
-  record(edit tx, caller, id, :withdraw(zone))
-}
-
-fn reset(caller: Crew, edit tx: Tx, id: Int) -> Created<Event> {
-  claim if succeeds { was_saved(result.value, caller, id, :reset) }
-
-  record(edit tx, caller, id, :reset)
-}
-
-fn report_shot(caller: Crew, edit tx: Tx, id: Int) -> Created<Event> {
-  claim if succeeds { was_saved(result.value, caller, id, :report_shot) }
-
-  record(edit tx, caller, id, :report_shot)
-}
-
-fn report_misfire(caller: Crew, edit tx: Tx, id: Int) -> Created<Event> {
-  claim if succeeds { was_saved(result.value, caller, id, :report_misfire) }
-
-  record(edit tx, caller, id, :report_misfire)
+  record(edit tx, caller, id, alarm.request())
 }
 
 data Unused is Json { grant: Int }
@@ -245,6 +257,7 @@ fn close(caller: Crew, edit tx: Tx, id: Int) -> Created<Event> {
 data Answer {
   granted: Bool,
   is_closed: Bool,
+  is_stopped: Bool,
   phase: Phase,
   wait_until: Moment?,
   event: Event,
@@ -270,6 +283,7 @@ fn ask_authority(caller: Crew, edit tx: Tx, id: Int) -> http.Response {
           read_from == id
             and answer.granted == may_fire(blast, answer.event.at)
             and answer.is_closed == blast.is_closed
+            and answer.is_stopped == blast.is_stopped
             and answer.phase == (if answer.granted { :authorised } else { blast.firing.phase() })
             and answer.wait_until == blast.firing.wait_until()
             and reports.lists_holdups(answer.holdups, blast, answer.event.at)
@@ -285,6 +299,7 @@ fn ask_authority(caller: Crew, edit tx: Tx, id: Int) -> http.Response {
   body = json.encode(Answer {
     granted,
     is_closed: blast.is_closed,
+    is_stopped: blast.is_stopped,
     phase: if granted { :authorised } else { blast.firing.phase() },
     wait_until: blast.firing.wait_until(),
     event,

@@ -42,6 +42,8 @@ pub data Blast {
   blaster: Person,
   max_age_seconds: AgeLimit,
   is_closed: Bool,  // It has been released or called off.
+  // A misfire, a shot or a reset has arrived in this round, and hasn't been saved.
+  is_stopped: Bool,
   round: Int,
   last_event: Int,
   step_count: Int,
@@ -69,6 +71,7 @@ pub spec fn has_fresh_all_clear(blast: Blast, zone: Zone, now: Moment) -> Bool {
 
 pub spec fn may_fire(blast: Blast, now: Moment) -> Bool {
   not blast.is_closed
+    and not blast.is_stopped
     and blast.firing.phase() is :preparing | :authorised | :misfired
     and has_waited(blast.firing, now)
     and blast.last_step is some(step)
@@ -140,6 +143,7 @@ pub fn Blast.is_clear(self, now: Moment) -> Bool {
   claim if @zones.is_empty() { not result }
 
   not @is_closed
+    and not @is_stopped
     and @firing.allows_a_shot(now)
     and @is_checklist_complete()
     and not @zones.is_empty()
@@ -151,6 +155,7 @@ pub fn Blast.is_inspected(self, now: Moment) -> Bool {
   @firing.inspected_round == @round
     and @firing.inspected_at is some(at)
     and not @firing.is_waiting(at)  // The wait may have been raised since.
+    and not @is_stopped
     and not @zones.any(zone => zone.is_stopped)
     and not @firing.is_waiting(now)  // The clock may have been set back since.
 }

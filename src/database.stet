@@ -569,5 +569,31 @@ pub Migrations is db.Schema {
                 when e.kind = 'fired' then waits.wait_seconds else waits.misfire_wait_seconds end))
         """,
     ),
+    // A misfire, a shot or a reset leaves a stop too, which has no zone. The checks on a grant and
+    // a release already count it.
+    db.step("stop_whole_blasts", "alter table stop alter column zone drop not null"),
+
+    // Such a stop can also overtake a closing.
+    db.step(
+      "rejudge_overtaken_closings",
+      """
+        create function refuse_overtaken_closing() returns trigger language plpgsql as '
+          begin
+            if exists (
+              select 1 from stop where blast_id = new.blast_id and round = new.round and zone is null)
+            then raise serialization_failure using message = ''the blast has been stopped'';
+            end if;
+            return null;
+          end';
+        create constraint trigger closing_is_not_overtaken after insert on event
+          deferrable initially deferred for each row when (new.kind = 'closed')
+          execute function refuse_overtaken_closing();
+        do $$ begin
+          execute format(
+            'alter function refuse_overtaken_closing set search_path = %I, pg_temp',
+            current_schema());
+        end $$
+        """,
+    ),
   ]
 }

@@ -65,8 +65,13 @@ claim before records.append(_, id, event, prior_wait_until) inside db.change {
 // would see them as they were when it began.
 claim never uses db.all_serializable
 
-// Only a withdrawal stops a blast.
-claim never uses records.stop except [blasts.withdraw]
+// Only an alarm stops a blast.
+claim never uses records.stop except [
+  blasts.withdraw,
+  blasts.reset,
+  blasts.report_shot,
+  blasts.report_misfire,
+]
 
 // No other code writes to the database, so no route can avoid those rules.
 claim never uses records.append except [records.act, records.add_blast]

@@ -411,6 +411,7 @@ fn Model.compare(edit self) {
   expect answer.status() == if @is_clear() { 200 } else { 409 }
   expect answer.json_at("granted") == "{@is_clear()}"
   expect answer.json_at("is_closed") == "{@is_closed}"
+  expect answer.json_at("is_stopped") == "{@is_stopped}"
   expect answer.json_at("holdups") == @holdups()
   @add_to_history(answer.json_at("event"), @site.bob)
   if @is_clear() {
@@ -479,6 +480,7 @@ fn run_shift(actions: [Action]) {
       expect "/blasts/{listed.int_at("items.{at}.id")}" == model.site.path
       expect listed.int_at("items.{at}.round") == model.resets + 1
       expect listed.json_at("items.{at}.is_clear") == "{model.is_clear()}"
+      expect listed.json_at("items.{at}.is_stopped") == "{model.is_stopped}"
       expect listed.json_at("items.{at}.holdups") == model.holdups()
       model.expects_phase(listed, "items.{at}.")
     }

@@ -9,7 +9,7 @@ import ./access { Crew, Hurried, Supervisor }
 import ./clearance { AgeLimit, Blast, Person, StepDone, Zone }
 import ./events { Event }
 import ./firing { Firing, Wait }
-import ./sequence { Request }
+import ./sequence { Alarm, Request }
 
 // Every copy of the server goes by the database's clock. Read it after the records that it's to
 // judge, so that a wait for those can't make an all-clear look younger than it is.
@@ -27,6 +27,7 @@ data BlastRow is Row {
   blaster_name: Text,
   max_age_seconds: AgeLimit,
   is_closed: Bool,
+  is_stopped: Bool,
   round: Int,
   last_event: Int,
   step_count: Int,
@@ -43,6 +44,7 @@ fn BlastRow.to_blast(self) -> Blast {
     blaster: Person { id: @blaster_id, name: @blaster_name },
     max_age_seconds: @max_age_seconds,
     is_closed: @is_closed,
+    is_stopped: @is_stopped,
     round: @round,
     last_event: @last_event,
     step_count: @step_count,
@@ -81,6 +83,8 @@ fn standing() -> sql.Rows<BlastRow> {
         where e.blast_id = b.id and e.max_age_seconds is not null
         order by e.number desc limit 1) as max_age_seconds,
       exists (select 1 from {history} e where e.blast_id = b.id and e.kind = 'closed') as is_closed,
+      exists (select 1 from {access.stops()} s
+        where s.blast_id = b.id and s.round = latest.round and s.zone is null) as is_stopped,
       (select count(*) from {access.steps()} s where s.blast_id = b.id) as step_count,
       (select json_build_object('number', e.step, 'round', e.round) from {history} e
         where e.blast_id = b.id and e.kind = 'step_done'
@@ -228,20 +232,47 @@ pub fn add_blast(edit tx: Tx, supervisor: Supervisor, plan: Plan) -> Int {
   id
 }
 
-// Stops the blast's present round, if the caller has ever guarded this zone and the database finds
-// that their token is live. It counts at once, whoever holds the blast. It's a single statement, so
-// it can use the connections that are kept back from transactions, which may all be waiting.
-pub fn stop(caller: Hurried, id: Int, zone: Int) {
+// Stops the blast's present round, if the rules would accept the alarm now and the database finds
+// that the caller's token is live. It counts at once, whoever holds the blast. It's a single
+// statement, so it can use the connections that are kept back from transactions, which may all be
+// waiting.
+pub fn stop(caller: Hurried, id: Int, alarm: Alarm) {
   history = access.events()
+  zone: Int? = if alarm is :withdraw(number) { number } else { none }
   _ = db.execute("""
     insert into {access.stops()} (blast_id, zone, person_id, token_hash, round)
-    select {id}::bigint, {zone}::bigint, {caller.id}::bigint, {caller.token_hash}::bytea,
-      (select e.round from {history} e where e.blast_id = {id} order by e.number desc limit 1)
-    where exists (
-      select 1 from {history} e
-      where e.blast_id = {id} and e.zone = {zone} and e.kind = 'assigned'
-        and e.sentry_id = {caller.id})
+    select b.id, {zone}::bigint, {caller.id}::bigint, {caller.token_hash}::bytea,
+      (select e.round from {history} e where e.blast_id = b.id order by e.number desc limit 1)
+    from {blasts_accepting(caller.id, alarm)} b where b.id = {id}
     """)
+}
+
+// The blasts on which `sequence.decide` would accept this alarm from this person.
+fn blasts_accepting(person_id: Int, alarm: Alarm) -> sql.Rows<access.Blasts> {
+  (blasts, history) = (access.blasts().read_only(), access.events())
+  open = blasts.where(
+    "not exists (select 1 from {history} e where e.blast_id = blast.id and e.kind = 'closed')"
+  )
+
+  match alarm {
+    :withdraw(zone) => blasts.where("""
+      exists (
+        select 1 from {history} e
+        where e.blast_id = blast.id and e.zone = {zone} and e.kind = 'assigned'
+          and e.sentry_id = {person_id})
+      """)
+    :reset => open.where("{person_id} in (supervisor_id, blaster_id)")
+    :shot => open.where("""
+      blaster_id = {person_id} and 'granted' = (
+        select e.kind from {history} e
+        where e.blast_id = blast.id and e.kind in ('granted', 'fired', 'misfired', 'not_fired')
+        order by e.number desc limit 1)
+      """)
+    :misfire => open.where("""
+      blaster_id = {person_id}
+        and exists (select 1 from {history} e where e.blast_id = blast.id and e.kind = 'granted')
+      """)
+  }
 }
 
 // Every event of a planned blast is added here. Returns the event that it added, and the blast

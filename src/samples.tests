@@ -56,6 +56,7 @@ pub fn clear_blast() -> Blast {
     blaster: bob,
     max_age_seconds: 60,
     is_closed: false,
+    is_stopped: false,
     round: 2,
     last_event: 12,
     step_count: 2,

@@ -21,6 +21,18 @@ pub type Request =
   | release(round: Int)
   | close
 
+// A request that stops its blast from when it arrives, even if it's never saved.
+pub type Alarm = withdraw(zone: Int) | reset | shot | misfire
+
+pub fn Alarm.request(self) -> Request {
+  match self {
+    :withdraw(zone) => :withdraw(zone)
+    :reset => :reset
+    :shot => :report_shot
+    :misfire => :report_misfire
+  }
+}
+
 pub type Refusal =
   | no_such_zone
   | no_such_step
@@ -89,9 +101,10 @@ pub spec fn is_in_turn(blast: Blast, request: Request, now: Moment) -> Bool {
       and round == blast.round
       and blast.firing.inspected_round == round
       and (blast.firing.inspected_at is some(at) and has_waited(blast.firing, at))
+      and not blast.is_stopped
       and (every zone in blast.zones { not zone.is_stopped })
       and has_waited(blast.firing, now)
-    :close => not blast.is_closed and phase is :preparing | :released
+    :close => not blast.is_closed and not blast.is_stopped and phase is :preparing | :released
   }
 }
 
@@ -228,6 +241,9 @@ pub fn decide(blast: Blast, person_id: Int, request: Request, now: Moment) -> Ev
     if result.kind is :granted | :inspected | :released { has_waited_as_set(blast.firing, now) }
   }
 
+  // Once a misfire, a shot or a reset has arrived, nobody fires or leaves in that round.
+  claim if succeeds and blast.is_stopped { result.kind is not :granted | :released | :closed }
+
   // Nobody leaves while the blaster may still fire, or before the ground is safe.
   claim if succeeds and result.kind is :released | :closed {
     blast.firing.last_grant <= blast.firing.last_not_fired
@@ -328,6 +344,7 @@ pub fn decide(blast: Blast, person_id: Int, request: Request, now: Moment) -> Ev
     :close => {
       check_supervisor(blast, person_id)
       check_phase(blast, [:preparing, :released])
+      if blast.is_stopped { fail Refusal.wrong_phase }
       next_event(blast, person_id, :closed, now)
     }
   }

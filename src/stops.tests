@@ -1,6 +1,8 @@
 // A misfire, a shot or a reset stops its blast from when it arrives, even if it's never saved.
-import server/scenarios { kill, start }
-import ./scenes { Site, granted_site, inspected_site, short_wait_site, with_server }
+import tasks
+import server/db
+import server/scenarios { kill, start, wait }
+import ./scenes { Site, granted_site, holding, inspected_site, short_wait_site, with_server }
 
 with scenarios
 
@@ -78,5 +80,45 @@ test "a misfire, a shot or a reset that's refused stops nothing" {
 
     granted = site.ask()
     expect granted.status() == 200 and granted.int_at("event.round") == 1
+  })
+}
+
+// Holding its sender's row stalls a request after it's been decided, as a pause in a server would.
+test "a grant, a release or a closing that's overtaken by an alarm is judged again" {
+  kind = each("granted", "released", "closed")
+  with_server(() => {
+    site = if kind == "granted" { granted_site() } else { inspected_site() }
+    if kind == "closed" { expect site.release(2).status() == 201 }
+    (sender, before) =
+      (if kind == "granted" { site.bob.id } else { site.sue.id }, site.kinds().size)
+    (_, overtaken, alarm) = tasks.all(
+      () => holding(
+        db.unchecked("select id from person where id = {sender} for update"),
+        () => wait(2s),
+      ),
+      () => {
+        wait(500ms)
+        match kind {
+          "granted" => site.ask()
+          "released" => site.release(2)
+          else => site.close()
+        }
+      },
+      () => {
+        wait(1s)
+        if kind == "granted" { site.reset(site.sue) } else { site.misfired() }
+      },
+    )
+
+    expect overtaken.status() == 409 and alarm.status() == 201
+    expect not site.kinds()[before..].has(kind)
+  })
+}
+
+test "a misfire gets through when other requests hold every connection that may wait" {
+  with_server(() => {
+    site = inspected_site()
+    replies = site.queue(25s, 21, at => if at < 20 { site.release(2) } else { site.misfired() })
+    expect replies.map(reply => reply.status()) == List.filled(20, 409) + [201]
   })
 }

@@ -294,16 +294,17 @@ test "a withdrawal is saved even if the server is busy and its sender has hung u
   })
 }
 
-test "a misfire is saved even if the server is busy and its sender has hung up" {
+test "a shot or a misfire is saved even if the server is busy and its sender has hung up" {
   set_time_limit(5m)
+  kind = each("fired", "misfired")
   with_server(() => {
     site = granted_site()
     during_backlog(site, () => {
-      expect Site { ..copy site, bob: hasty(site.bob) }.misfired().end is :gave_up
+      expect hasty(site.bob).client.post("{site.path}/{kind}", "").end is :gave_up
       wait(1s)
-      expect test_db.rows("select 1 from event where kind = 'misfired'").is_empty()
+      expect test_db.rows("select 1 from event where kind in ('fired', 'misfired')").is_empty()
     })
 
-    expect becomes_true(10s, () => site.kinds().has("misfired"))
+    expect becomes_true(10s, () => site.kinds().has(kind))
   })
 }
