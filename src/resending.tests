@@ -1,7 +1,9 @@
 // Requests that are sent again with their idempotency key.
 import json
-import server/scenarios { kill, move_clock, start }
-import ./scenes { Site, granted_site, inspected_site, short_wait_site, time_of, with_server }
+import server/scenarios { Reply, kill, move_clock, start }
+import ./scenes {
+  Site, Worker, granted_site, inspected_site, short_wait_site, time_of, with_server,
+}
 
 with scenarios
 
@@ -71,4 +73,87 @@ test "an all-clear that was refused is refused when it's sent again" {
     expect site.hold(1) == "unconfirmed"
     expect site.confirm(1, site.cy.with_key("d")).status() == 201
   })
+}
+
+// ## Any write that honours a key
+
+type Write = assign | set_limit | set_waits | complete | confirm | not_fired | inspect | close
+type Sender = sue | bob | ann | cy
+type Key = red | green
+data Sending { write: Write, sender: Sender, is_round_two: Bool, key: Key }
+
+fn send(site: Site, sending: Sending) -> Reply {
+  crew = [site.sue, site.bob, site.ann, site.cy]
+  worker = crew[Int(sending.sender)].with_key(sending.key.name)
+  usurped = Site { ..copy site, sue: worker, bob: worker }
+  round = if sending.is_round_two { 2 } else { 1 }
+  match sending.write {
+    :assign => usurped.assign(1, site.ann)
+    :set_limit => usurped.set_limit(100)
+    :set_waits => usurped.set_waits(1, 4)
+    :complete => usurped.complete(1, round)
+    :confirm => usurped.confirm(1, worker, round)
+    :not_fired => usurped.not_fired(grant: 5)
+    :inspect => usurped.inspect(round)
+    :close => usurped.close()
+  }
+}
+
+// A blast's whole life. Each stage changes what the rules would say to some write.
+type Stage = grant | shot | wait | new_sentry | release | closing
+
+fn reach(site: Site, stage: Stage) {
+  match stage {
+    :grant => _ = (site.complete(1), site.confirm(1, site.ann), site.ask())
+    :shot => _ = site.fired()
+    :wait => move_clock(3s)
+    :new_sentry => _ = site.assign(1, site.cy)
+    :release => _ = (site.inspect(2), site.release(2))
+    :closing => _ = site.close()
+  }
+}
+
+// Each write is first sent just before its stage, and then again after that and every later one.
+fn check_repeats(writes: [(Stage, Sending)]) {
+  with_server(() => {
+    site = short_wait_site()
+    var sent = List<(Sending, Reply)>()
+    for stage in Stage.all {
+      for (before, sending) in writes {
+        if before == stage { sent.push((sending, send(site, sending))) }
+      }
+
+      reach(site, stage)
+      history = site.history().body
+      for (sending, first) in sent {
+        again = send(site, sending)
+        expect again.status() == first.status() and again.body == first.body
+      }
+
+      expect site.history().body == history
+    }
+  })
+}
+
+type Writes = List<(Stage, Sending)> where it.size <= 10
+
+test "whatever happens in between, a repeat gets its first reply and saves nothing" (
+  writes: Writes,
+) {
+  set_time_limit(5m)
+  check_repeats(writes)
+}
+
+test "a repeat gets its first reply on every route, from anyone and at every stage" {
+  set_time_limit(5m)
+  (write, stage) = (each(Write.all), each(Stage.all))
+  check_repeats(Sender.all.flat_map(sender => [
+    (stage, Sending { write, sender, is_round_two: false, key: :red }),
+    (stage, Sending { write, sender, is_round_two: true, key: :green }),
+  ]))
+}
+
+test "another request under a refused one's key doesn't free the key" {
+  inspection = Sending { write: :inspect, sender: :bob, is_round_two: true, key: :red }
+  check_repeats([(:wait, inspection), (:wait, Sending { ..inspection, is_round_two: false })])
 }
