@@ -31,6 +31,7 @@
 12. Only the blast's own supervisor changes its waits, and the history shows each change.
 13. Once an allowed misfire, shot or reset has reached the database, nobody is granted or released
     in that round, and the blast isn't closed in it.
+14. Resending a refused word with its key never makes it count.
 
 ## Other rules that a user would notice
 - An all-clear that's exactly as old as its limit is still fresh.
@@ -89,6 +90,9 @@
   token was issued.
 - Replacing or revoking a token waits for the writes that are being made with it. A request whose
   body is still arriving is refused, even a withdrawal.
+- A key belongs to a person, whichever token they use. A repeat that comes while the first is still
+  running waits for it, for up to ten seconds. If the first then fails, as with 503, the repeat
+  counts as new, and is dated after that wait.
 - A request that's refused leaves nothing in the history, except for a blaster who's denied authority.
 - Names have up to 100 characters and steps up to 300. A blast has 1 to 100 zones with different
   names, 1 to 200 steps, and an age limit from a second to a day. Names are compared exactly, so

@@ -125,7 +125,11 @@ for the wrong person, `wrong_phase`, `wrong_round`, and then `wrong_grant`, `too
   null if it's clear.
 - A list gives `items`, and if there are more, a `next` to pass as `?after=`.
 - A write that's sent again within a day, with the same `idempotency-key` header, gets its first
-  reply. After that it counts as new, even an all-clear.
+  reply, on any copy, and saves nothing. On a blast's routes that includes a 403 or a 409 from its
+  rules, so use a new key for each new try. A different request under a used key gets `key_reused`.
+- **After any other failure, such as a 503, a repeat counts as new,** as it does after a day. An
+  all-clear or an inspection is then dated by the repeat. So a sentry or a blaster has to look again
+  before resending one, and no client should do it for them.
 - Withdrawals, resets, shots, misfires, releases, authority and tokens ignore that header, and are
   judged each time. So a plain repeat of a `fired` or a `release` that was saved gets `wrong_phase`.
 

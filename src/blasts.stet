@@ -8,6 +8,7 @@ import ./access { Crew, Hurried, Identity, Supervisor }
 import ./clearance { AgeLimit, Blast, may_fire }
 import ./events { Event }
 import ./firing { Phase, Wait }
+import ./keyed
 import ./people { Name }
 import ./records { Plan }
 import ./reports { Holdups }
@@ -15,14 +16,14 @@ import ./sequence { Alarm, Refusal, Request }
 
 pub fn add_routes(edit router: http.Router<Identity>) {
   router.with(http.Options { max_body: 1 << 20 }, group => group.change("POST /blasts", plan_blast))
-  router.change("POST /blasts/:id/zones/:zone/assign", assign_sentry)
-  router.change("POST /blasts/:id/limit", set_limit)
-  router.change("POST /blasts/:id/waits", set_waits)
-  router.change("POST /blasts/:id/steps/:step/complete", complete_step)
-  router.change("POST /blasts/:id/zones/:zone/confirm", confirm)
-  router.change("POST /blasts/:id/not-fired", report_not_fired)
-  router.change("POST /blasts/:id/inspect", inspect)
-  router.change("POST /blasts/:id/close", close)
+  keyed.change(edit router, "POST /blasts/:id/zones/:zone/assign", assign_sentry)
+  keyed.change(edit router, "POST /blasts/:id/limit", set_limit)
+  keyed.change(edit router, "POST /blasts/:id/waits", set_waits)
+  keyed.change(edit router, "POST /blasts/:id/steps/:step/complete", complete_step)
+  keyed.change(edit router, "POST /blasts/:id/zones/:zone/confirm", confirm)
+  keyed.change(edit router, "POST /blasts/:id/not-fired", report_not_fired)
+  keyed.change(edit router, "POST /blasts/:id/inspect", inspect)
+  keyed.change(edit router, "POST /blasts/:id/close", close)
 
   // These always run, even if the caller has hung up or reused an idempotency key, and they don't
   // look at the body. A second reset only costs time, but a lost one could cost a life.

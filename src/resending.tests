@@ -1,8 +1,12 @@
 // Requests that are sent again with their idempotency key.
 import json
+import sql
+import server/db
 import server/scenarios { Reply, kill, move_clock, start }
+import server/test_db
 import ./scenes {
-  Site, Worker, granted_site, inspected_site, short_wait_site, time_of, with_server,
+  Site, Worker, granted_site, guarded_site, inspected_site, on_another_copy, short_wait_site,
+  time_of, with_new_token, with_server,
 }
 
 with scenarios
@@ -72,6 +76,66 @@ test "an all-clear that was refused is refused when it's sent again" {
     expect again.status() == 403 and again.text_at("code") == "not_sentry"
     expect site.hold(1) == "unconfirmed"
     expect site.confirm(1, site.cy.with_key("d")).status() == 201
+  })
+}
+
+test "a refusal is kept for a day, on every copy, and outlasts its sender's token" {
+  with_server(() => {
+    site = granted_site()
+    expect site.fired().status() == 201
+    expect keyed(site, "i").inspect(2).text_at("code") == "too_early"
+
+    move_clock(23h)
+    renewed = Site { ..copy site, bob: on_another_copy(with_new_token(site.bob.id, "Bob")) }
+    expect keyed(renewed, "i").inspect(2).text_at("code") == "too_early"
+    expect keyed(renewed, "i").inspect(3).text_at("code") == "key_reused"
+    move_clock(2h)
+    expect keyed(renewed, "i").inspect(2).status() == 201
+  })
+}
+
+test "a repeat that comes while the first is still queued gets its refusal" {
+  with_server(() => {
+    site = granted_site()
+    expect site.fired().status() == 201
+    replies = site.queue(6s, 5, _ => keyed(site, "i").inspect(2))
+    expect replies.all(reply => reply.text_at("code") == "too_early")
+  })
+}
+
+test "a repeat counts as new after any other failure" {
+  with_server(() => {
+    site = short_wait_site()
+    ann = site.ann.with_key("k")
+    expect site.confirm(2, ann).status() == 404
+    expect ann.client.post("{site.path}/zones/1/confirm", "\{}").status() == 400
+    expect site.locked(() => site.confirm(1, ann)).status() == 503
+    expect site.confirm(1, ann).status() == 201
+  })
+}
+
+// An earlier build saved this for Ann's all-clear, whose key was "k".
+const old_key: Sql = """
+  insert into acted_once (who, key, sum, status, rank, response)
+  values ('3', repeat(chr(10), 2) || '5cc9ea7d9d58c026ab3ccd865299e3dba4aebecd44a5e2844426fe9b1281464e',
+    decode('1c440bc4c93d0bc975927dd45cd59602aaff20ce2b0ee76e7a4f25c34034eecb', 'hex'), 201, 0,
+    decode(
+      '6b657074318eb6d9c62f538c101f4dd282935150a450da98b9090d32bf719325e160ed1f9190a585'
+        || '70e6c4ff3bfb85e4a36b86b02b0f2d0122a3c1593299ffefdf01ccd2abbd40394c1cad4fbd34648b'
+        || 'c4fcfebc9ae8d85b277e4361653701565ed99bfe8d91a3b49b3d2268b7a1bfbee40732027bd1dde7'
+        || '2225234ac97220b71da21026fb4a1243cc30de915d6d248bef1e80fe3fa03608da97d1fa8225c9', 'hex'))
+  """
+
+test "a reply that was kept before refusals were is still given to its repeat" {
+  with_server(() => {
+    site = guarded_site()
+    with db.Pool = db.new_pool(), db.Db = test_db.of_scene() {
+      _ = db.execute(db.unchecked(old_key))
+    }
+
+    again = site.ann.with_key("k").client.post("{site.path}/zones/1/confirm", `{"round": 1}`)
+    expect again.status() == 201 and again.text_at("at") == "2027-01-07T05:33:36.017437Z"
+    expect site.hold(1) == "unconfirmed"
   })
 }
 

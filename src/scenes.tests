@@ -4,7 +4,7 @@ import sql
 import tasks
 import time
 import server/db { Schema }
-import server/scenarios { Reply, TestClient, as_user, checkpoint, move_clock, wait }
+import server/scenarios { Reply, TestClient, as_user, checkpoint, main_host, move_clock, wait }
 import server/test_db
 import ./database
 import ./main
@@ -41,6 +41,11 @@ pub fn with_new_token(id: Int, name: Str) -> Worker {
     name,
     client: with_token(name, admin().post("/people/{id}/token", "").text_at("token")),
   }
+}
+
+pub fn on_another_copy(worker: Worker) -> Worker {
+  main_host().start_service("PORT=9000")
+  Worker { ..copy worker, client: worker.client.with_port(9000) }
 }
 
 // A blast and its crew. Sue supervises it, Bob fires it, and Ann and Cy are sentries.

@@ -2,19 +2,14 @@
 import sql
 import tasks
 import server/db
-import server/scenarios { Reply, becomes_true, kill, main_host, start, wait }
+import server/scenarios { Reply, becomes_true, kill, start, wait }
 import server/test_db
 import ./scenes {
-  Site, Worker, admin, granted_site, holding, inspected_site, ready_site, server_time, time_of,
-  with_server,
+  Site, Worker, admin, granted_site, holding, inspected_site, on_another_copy, ready_site,
+  server_time, time_of, with_server,
 }
 
 with scenarios
-
-fn on_another_copy(worker: Worker) -> Worker {
-  main_host().start_service("PORT=9000")
-  Worker { ..copy worker, client: worker.client.with_port(9000) }
-}
 
 // Bob is denied because of a withdrawal from zone 1, and every report agrees.
 fn expect_withdrawn(site: Site) {
