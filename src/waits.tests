@@ -6,7 +6,7 @@ import server/scenarios { Reply, becomes_true, kill, start, wait }
 import server/test_db
 import ./scenes {
   Site, Worker, admin, granted_site, holding, inspected_site, on_another_copy, ready_site,
-  server_time, time_of, with_server,
+  short_wait_site, server_time, time_of, with_server,
 }
 
 with scenarios
@@ -165,6 +165,43 @@ test "a withdrawal stops a release that's waiting for the blast, or on its way t
     // If it's judged again, it goes behind the withdrawal, which begins a new round.
     expect released.text_at("code") == if is_decided { "wrong_round" } else { "not_inspected" }
     expect withdrawn.status() == 201 and not site.kinds().has("released")
+  })
+}
+
+test "a word for the next round doesn't count if it queued behind the withdrawal that began it" {
+  with_server(() => {
+    site = short_wait_site()
+    replies = site.queue(4s, 3, at => match at {
+      0 => site.withdraw(1, site.ann)
+      1 => site.confirm(1, site.ann, round: 2)
+      else => site.complete(1, round: 2)
+    })
+
+    expect replies.map(reply => reply.status()) == [201, 409, 409]
+    expect replies[1..].all(reply => reply.text_at("code") == "wrong_round")
+    site.prepare(round: 2)
+    expect site.ask().status() == 200 and site.fired().status() == 201
+
+    wait(3s)
+    later =
+      site.queue(3s, 2, at => if at == 0 { site.withdraw(1, site.ann) } else { site.inspect(4) })
+    expect later[0].int_at("round") == 4 and later[1].text_at("code") == "wrong_round"
+    expect site.inspect(4).status() == 201
+  })
+}
+
+test "an all-clear doesn't count if it queued behind its sender's assignment" {
+  with_server(() => {
+    site = short_wait_site()
+    replies = site.queue(3s, 2, at => if at == 0 {
+      site.assign(1, site.cy)
+    } else {
+      site.confirm(1, site.cy)
+    })
+
+    expect replies.map(reply => reply.status()) == [201, 409]
+    expect replies[1].text_at("code") == "too_early" and site.hold(1) == "unconfirmed"
+    expect site.confirm(1, site.cy).status() == 201 and site.hold(1) == "clear"
   })
 }
 
