@@ -9,7 +9,7 @@ import ./firing { Firing, has_waited }
 pub type AgeLimit = Int where 1 <= it <= 86_400  // in seconds
 
 pub data Person is Json { id: Int, name: Text }
-pub data Assignment is Json { sentry: Person, event: Int }
+pub data Assignment is Json { sentry: Person, event: Int, at: Moment }
 
 pub type Word = confirmed | withdrew
 
@@ -45,6 +45,7 @@ pub data Blast {
   // A misfire, a shot or a reset has arrived in this round, and hasn't been saved.
   is_stopped: Bool,
   round: Int,
+  round_began_at: Moment,
   last_event: Int,
   step_count: Int,
   last_step: StepDone?,

@@ -595,5 +595,12 @@ pub Migrations is db.Schema {
         end $$
         """,
     ),
+    db.step(
+      "index_rounds",
+      """
+        create index concurrently if not exists event_rounds on event (blast_id, number)
+          where kind in ('planned', 'withdrew', 'reset', 'fired', 'misfired', 'not_fired')
+        """,
+    ),
   ]
 }

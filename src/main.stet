@@ -54,6 +54,21 @@ claim before records.append(_, id, event, _) inside db.change {
   }
 }
 
+// Whatever route saves a step, an all-clear or an inspection, it arrived once its round had begun.
+// An all-clear also arrived once its sentry had been assigned.
+claim before records.append(_, id, event, _) inside db.change {
+  if event.kind is :step_done | :confirmed | :inspected {
+    last records.load(id: id) returned blast and any records.arrival(_) returned arrived {
+      arrived >= blast.round_began_at
+        and if event.kind == :confirmed {
+          any zone in blast.zones {
+            event.zone == zone.number and zone.assignment is some(post) and arrived >= post.at
+          }
+        }
+    }
+  }
+}
+
 // Whatever route changes the waits, it saves the end that stood on the records as just read.
 claim before records.append(_, id, event, prior_wait_until) inside db.change {
   if event.kind == :waits_set {

@@ -29,6 +29,7 @@ data BlastRow is Row {
   is_closed: Bool,
   is_stopped: Bool,
   round: Int,
+  round_began_at: Moment,
   last_event: Int,
   step_count: Int,
   last_step: json.AsText<StepDone>?,
@@ -46,6 +47,7 @@ fn BlastRow.to_blast(self) -> Blast {
     is_closed: @is_closed,
     is_stopped: @is_stopped,
     round: @round,
+    round_began_at: @round_began_at,
     last_event: @last_event,
     step_count: @step_count,
     last_step: @last_step?.value,
@@ -60,6 +62,10 @@ fn standing() -> sql.Rows<BlastRow> {
   (people, history) = (access.colleagues(), access.events())
   """
     select b.id, b.name, b.supervisor_id, b.blaster_id, latest.round, latest.number as last_event,
+      (select e.at from {history} e
+        where e.blast_id = b.id
+          and e.kind in ('planned', 'withdrew', 'reset', 'fired', 'misfired', 'not_fired')
+        order by e.number desc limit 1) as round_began_at,
       coalesce(waits.wait_seconds, b.wait_seconds) as wait_seconds,
       coalesce(waits.misfire_wait_seconds, b.misfire_wait_seconds) as misfire_wait_seconds,
       waits.prior_wait_until, coalesce(waits.number, 0) as last_waits_set,
@@ -94,7 +100,7 @@ fn standing() -> sql.Rows<BlastRow> {
           'name', z.name,
           'assignment', case when assigned.number is not null then json_build_object(
             'sentry', json_build_object('id', assigned.sentry_id, 'name', assigned.sentry_name),
-            'event', assigned.number) end,
+            'event', assigned.number, 'at', assigned.at) end,
           'last_report', (
             select json_build_object(
               'word', e.kind, 'sentry_id', e.person_id, 'event', e.number, 'round', e.round,
@@ -120,7 +126,7 @@ fn standing() -> sql.Rows<BlastRow> {
         ) order by z.number), '[]')
         from {access.zones()} z
         left join lateral (
-          select e.number, e.sentry_id,
+          select e.number, e.at, e.sentry_id,
             (select p.name from {people} p where p.id = e.sentry_id) as sentry_name
           from {history} e
           where e.blast_id = z.blast_id and e.zone = z.number and e.kind = 'assigned'

@@ -25,7 +25,7 @@ fn clear_zone(number: Int, name: Str, sentry: Person) -> Zone {
   Zone {
     number,
     name,
-    assignment: Assignment { sentry, event: 3 },
+    assignment: Assignment { sentry, event: 3, at: noon - 1h },
     last_report: all_clear(sentry),
     sentries_ever: [sentry.id],
     is_stopped: false,
@@ -58,6 +58,7 @@ pub fn clear_blast() -> Blast {
     is_closed: false,
     is_stopped: false,
     round: 2,
+    round_began_at: noon - 10m,
     last_event: 12,
     step_count: 2,
     last_step: StepDone { number: 2, round: 2 },
