@@ -32,6 +32,8 @@
 13. Once an allowed misfire, shot or reset has reached the database, nobody is granted or released
     in that round, and the blast isn't closed in it.
 14. Resending a refused word with its key never makes it count.
+15. No step, all-clear or inspection that arrived before a round began counts in it, and no all-clear
+    that arrived before its zone's latest assignment.
 
 ## Other rules that a user would notice
 - An all-clear that's exactly as old as its limit is still fresh.
@@ -42,6 +44,11 @@
 - Ages go by the database's clock, which is trusted. If it's set back, all-clears look younger by
   that much, and one that's dated in the future doesn't count. If it's set back during a
   request for authority, that may fail with 500.
+- While the clock is set back to before the round began, steps, all-clears and inspections get
+  `wrong_round`. A reset mends that, and a new assignment mends an all-clear's `too_early`.
+- An all-clear or an inspection that an earlier build saved doesn't count if it's dated before its
+  round. The zone is then `reset`, or `unconfirmed` if the all-clear is dated before its assignment.
+  Such a step can't be told from any other, and stands.
 - Zones may be confirmed before, during or after the checklist.
 - Every assignment needs a new all-clear, even if it names the same sentry. It voids only that zone.
 - One sentry may guard several zones, and each needs its own all-clear. A withdrawal resets only the

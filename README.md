@@ -119,8 +119,12 @@ for the wrong person, `wrong_phase`, `wrong_round`, and then `wrong_grant`, `too
 - Revoking or replacing a sentry's token ends every all-clear that was given with it.
 - The history is in the order of saving, so the `at` of an all-clear or an inspection may be before
   that of the event ahead of it.
+- **A step, an all-clear or an inspection that arrives before its round has begun gets
+  `wrong_round`,** even if it then queues behind the event that begins it. An all-clear that arrives
+  before its zone's latest assignment gets `too_early`. Both go by that event's `at`, and arriving at
+  exactly that moment is accepted.
 - Zones, steps and rounds are numbered from 1. Name only a round that you've seen begin, since the
-  server can't tell if you guessed the next one.
+  server can't tell if you guessed one that began before your request reached the database.
 - A zone's `hold` is `unguarded`, `unconfirmed`, `withdrawn`, `reset`, `stale` or `future_dated`, or
   null if it's clear.
 - A list gives `items`, and if there are more, a `next` to pass as `?after=`.
@@ -157,6 +161,9 @@ for the wrong person, `wrong_phase`, `wrong_round`, and then `wrong_grant`, `too
   Only a zone's sentry confirms it, and only they or a former one withdraw it.
 - A step is accepted only if it's the next. A step, an all-clear, an inspection or a release has to
   name the current round, and a `not-fired` the latest grant.
+- No step, all-clear or inspection is saved if it arrived before its round began, and no all-clear
+  if it arrived before its zone's latest assignment. No grant or release rests on an all-clear or an
+  inspection that's dated so. Finding those two times is only tested.
 - A withdrawal, a reset, a shot, a misfire or a `not-fired` begins a new round.
 - Each request in the table of phases needs the phase that's listed, and leads to the one that's
   listed. No other request changes the phase.

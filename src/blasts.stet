@@ -332,6 +332,8 @@ fn explain(refusal: Refusal) -> error.Error {
     :out_of_order => error.conflict("That isn't the next step.", code: "out_of_order")
     :wrong_grant => error.conflict("That isn't the latest grant.", code: "wrong_grant")
     :too_early => error.conflict("The wait wasn't over. Inspect after it.", code: "too_early")
+    :not_yet_assigned =>
+      error.conflict("It came before your assignment. Look again.", code: "too_early")
     :not_inspected => error.conflict("No inspection stands in this round.", code: "not_inspected")
     :closed => error.conflict("The blast is closed.", code: "closed")
   }

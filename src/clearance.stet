@@ -64,8 +64,10 @@ pub spec fn has_fresh_all_clear(blast: Blast, zone: Zone, now: Moment) -> Bool {
     and report.word == :confirmed
     and report.sentry_id == assignment.sentry.id
     and report.event > assignment.event
+    and report.at >= assignment.at
     and report.is_token_live
     and report.round == blast.round
+    and report.at >= blast.round_began_at
     and 0 <= now.micros() - report.at.micros() <= blast.max_age_seconds * 1_000_000
     and now.micros() - report.at.micros() <= report.lowest_limit * 1_000_000
 }
@@ -91,9 +93,10 @@ pub spec fn is_true_of(hold: Hold, blast: Blast, zone: Zone, now: Moment) -> Boo
       and not (zone.last_report is some(report)
         and report.sentry_id == assignment.sentry.id
         and report.event > assignment.event
-        and (report.is_token_live or report.word == :withdrew))
+        and ((report.is_token_live and report.at >= assignment.at) or report.word == :withdrew))
     :withdrawn => zone.is_stopped or (zone.last_report is some(report) and report.word == :withdrew)
-    :reset => zone.last_report is some(report) and report.round != blast.round
+    :reset => zone.last_report is some(report)
+      and (report.round != blast.round or report.at < blast.round_began_at)
     :stale => zone.last_report is some(report)
       and now.micros() - report.at.micros()
         > min(blast.max_age_seconds, report.lowest_limit) * 1_000_000
@@ -117,6 +120,10 @@ pub fn Blast.hold_on(self, zone: Zone, now: Moment) -> Hold? {
   if report.word == :withdrew { return :withdrawn }
   if not report.is_token_live { return :unconfirmed }
   if report.round != @round { return :reset }
+
+  // These are refused now, but an earlier build may have saved one.
+  if report.at < assignment.at { return :unconfirmed }
+  if report.at < @round_began_at { return :reset }
 
   // The clock has been set back, so there's no telling how old the all-clear is.
   if report.at > now { return :future_dated }
@@ -155,6 +162,7 @@ pub fn Blast.is_clear(self, now: Moment) -> Bool {
 pub fn Blast.is_inspected(self, now: Moment) -> Bool {
   @firing.inspected_round == @round
     and @firing.inspected_at is some(at)
+    and at >= @round_began_at
     and not @firing.is_waiting(at)  // The wait may have been raised since.
     and not @is_stopped
     and not @zones.any(zone => zone.is_stopped)

@@ -31,6 +31,15 @@ test "only this round's all-clear from the zone's own sentry counts" {
   expect hold_with(Report { ..all_clear(ann), word: :withdrew }) == :withdrawn
 }
 
+test "an all-clear that an earlier build saved doesn't count if it's from before its round or post" {
+  var blast = Blast { ..clear_blast(), round_began_at: noon }
+  blast.zones[0].assignment = Assignment { sentry: ann, event: 3, at: noon }
+  expect blast.is_clear(noon)
+  expect Blast { ..blast, round_began_at: noon + 1us }.hold_on(blast.zones[0], noon + 1s) == :reset
+  blast.zones[0].assignment = Assignment { sentry: ann, event: 3, at: noon + 1us }
+  expect blast.hold_on(blast.zones[0], noon + 1s) == :unconfirmed
+}
+
 test "a zone with no sentry holds up the blast" {
   var blast = clear_blast()
   blast.zones[1].assignment = none

@@ -48,7 +48,7 @@ claim before records.append(_, id, event, _) inside db.change {
   } else {
     last records.load(id: id) returned blast
       and records.lock(id: id) returned _
-      and any sequence.decide(judged, person_id, _, _) returned decided {
+      and any sequence.decide(judged, person_id, _, _, _) returned decided {
         judged == blast and person_id == event.person_id and decided == event
       }
   }

@@ -61,6 +61,7 @@ type Word = silent | clear(age: Int, limit: Int) | crossed_out | withdrew
 
 data ModelZone {
   sentry: Sentry?,
+  assigned_at: Moment? = none,
   word: Word = :silent,
   is_stopped: Bool = false,  // by a withdrawal that wasn't saved
   ever_posted: List<Sentry> = [],
@@ -94,6 +95,7 @@ data Model {
   steps_done: Int = 0,
   limit: Int = 60,
   resets: Int = 0,
+  round_began_at: Moment,
   is_closed: Bool = false,
   is_stopped: Bool = false,  // by an alarm that wasn't saved
   phase: Phase = :preparing,
@@ -108,8 +110,14 @@ data Model {
 }
 
 fn Model.new(site: Site, other_site: Site, step_count: Int) -> Model {
-  history = site.history().json_at("items")
-  Model { site, other_site, step_count, history: history.trim_suffix("]") }
+  history = site.history()
+  Model {
+    site,
+    other_site,
+    step_count,
+    round_began_at: json.decode<Moment>(history.json_at("items.0.at")),
+    history: history.json_at("items").trim_suffix("]"),
+  }
 }
 
 fn Model.worker(self, sentry: Sentry) -> Worker {
@@ -153,7 +161,8 @@ fn Model.expects_first(
   code = if @is_closed { "closed" } else { refusals.first_where(refusal => refusal.0)?.1 else "" }
   if not code.is_empty() {
     expect reply.text_at("code") == code
-    expect reply.status() == if code is "not_blaster" | "not_supervisor" { 403 } else { 409 }
+    expect reply.status()
+      == if code is "not_blaster" | "not_supervisor" | "not_sentry" { 403 } else { 409 }
     return false
   }
 
@@ -179,15 +188,28 @@ fn Model.expects_phase(self, reply: Reply, item: Str = "") {
   expect reply.json_at("{item}wait_until") == json.encode(@wait_until)
 }
 
-fn Model.expects_all_clear(edit self, reply: Reply, post: Post, sentry: Sentry, age: Int) {
-  is_own = @zones[Int(post)].sentry == sentry
-  if not @expects(reply, @worker(sentry), if is_own { 201 } else { 403 }) { return }
+fn Model.expects_all_clear(
+  edit self,
+  reply: Reply,
+  post: Post,
+  sentry: Sentry,
+  sent: Moment,
+  age: Int,
+) {
+  refusals = [
+    (@zones[Int(post)].sentry != sentry, "not_sentry"),
+    (sent < @round_began_at, "wrong_round"),
+    (@zones[Int(post)].assigned_at is some(at) and sent < at, "too_early"),
+  ]
+
+  if not @expects_first(reply, @worker(sentry), "confirmed", refusals) { return }
   @zones[Int(post)].word = :clear(age, @limit)
   @zones[Int(post)].reported_at[sentry] = reply.json_at("at")
 }
 
-fn Model.start_again(edit self) {
+fn Model.start_again(edit self, event: Reply) {
   @resets += 1
+  @round_began_at = time_of(event)
   @steps_done = 0
   @inspected_at = none
   @is_stopped = false
@@ -198,18 +220,20 @@ fn Model.start_again(edit self) {
 }
 
 fn Model.play(edit self, move: Move) {
-  (site, round) = (copy @site, @resets + 1)
+  (site, round, sent) = (copy @site, @resets + 1, server_time())
   match move {
     :assign(post, sentry) => {
-      if not @expects(site.assign(Int(post) + 1, @worker(sentry)), site.sue, 201) { return }
+      reply = site.assign(Int(post) + 1, @worker(sentry))
+      if not @expects(reply, site.sue, 201) { return }
       edit zone = @zones[Int(post)]
       zone.sentry = sentry
+      zone.assigned_at = time_of(reply)
       zone.word = :silent
       zone.ever_posted.push(sentry)
     }
     :confirm(post, sentry) => {
       reply = site.confirm(Int(post) + 1, @worker(sentry), round)
-      @expects_all_clear(reply, post, sentry, age: 0)
+      @expects_all_clear(reply, post, sentry, sent, age: 0)
     }
     :confirm_slowly(post, sentry) => {
       move_clock(-35s)
@@ -221,7 +245,7 @@ fn Model.play(edit self, move: Move) {
         },
       )
 
-      @expects_all_clear(replies[0], post, sentry, age: 35)
+      @expects_all_clear(replies[0], post, sentry, sent - 35s, age: 35)
     }
     :confirm_late(post, sentry) => {
       reply = site.confirm(Int(post) + 1, @worker(sentry), round - 1)
@@ -235,7 +259,7 @@ fn Model.play(edit self, move: Move) {
       expect reply.status() == if may { 201 } else { 403 }
       if not may { return }
       @add_to_history(reply.body, @worker(sentry))
-      @start_again()
+      @start_again(reply)
       edit zone = @zones[Int(post)]
       zone.reported_at[sentry] = reply.json_at("at")
       if zone.sentry == sentry { zone.word = :withdrew }
@@ -266,7 +290,8 @@ fn Model.play(edit self, move: Move) {
     }
     :complete(is_second) => {
       step = if is_second { 2 } else { 1 }
-      status = if step > @step_count { 404 } else if step == @steps_done + 1 { 201 } else { 409 }
+      is_due = step == @steps_done + 1 and sent >= @round_began_at
+      status = if step > @step_count { 404 } else if is_due { 201 } else { 409 }
       if @expects(site.complete(step, round), site.sue, status) { @steps_done = step }
     }
     :set_limit(is_short) => {
@@ -287,7 +312,7 @@ fn Model.play(edit self, move: Move) {
     :reset(asker) => {
       reply = site.reset(reusing_key(@asker(asker)))
       status = if asker is :supervisor | :blaster { 201 } else { 403 }
-      if @expects(reply, @asker(asker), status) { @start_again() }
+      if @expects(reply, @asker(asker), status) { @start_again(reply) }
     }
     :fired(asker) => {
       reply = Site { ..copy site, bob: reusing_key(@asker(asker)) }.fired()
@@ -296,7 +321,7 @@ fn Model.play(edit self, move: Move) {
       @phase = :fired
       @shots.push(time_of(reply))
       @apply_waits()
-      @start_again()
+      @start_again(reply)
     }
     :misfired(asker) => {
       reply = Site { ..copy site, bob: reusing_key(@asker(asker)) }.misfired()
@@ -305,7 +330,7 @@ fn Model.play(edit self, move: Move) {
       @phase = :misfired
       @misfires.push(time_of(reply))
       @apply_waits()
-      @start_again()
+      @start_again(reply)
     }
     :not_fired(asker, is_latest) => {
       grant = (@grant else 0) - if is_latest { 0 } else { 1 }
@@ -318,7 +343,7 @@ fn Model.play(edit self, move: Move) {
 
       if not @expects_first(reply, @asker(asker), "not_fired", refusals) { return }
       @phase = @phase_before_grant
-      @start_again()
+      @start_again(reply)
     }
     :inspect(asker, is_late) => {
       reply =
@@ -326,7 +351,7 @@ fn Model.play(edit self, move: Move) {
       refusals = [
         (asker != :blaster, "not_blaster"),
         (@phase is not :fired | :misfired, "wrong_phase"),
-        (is_late, "wrong_round"),
+        (is_late or sent < @round_began_at, "wrong_round"),
         (@is_waiting(), "too_early"),
       ]
 

@@ -311,7 +311,7 @@ pub fn act(edit tx: Tx, caller: Crew, id: Int, request: Request) -> (Event, Blas
   claim append.calls.size <= 1
 
   // Only the rules or the database can refuse it.
-  claim before sequence.decide(judged, person_id, asked, _) {
+  claim before sequence.decide(judged, person_id, asked, _, _) {
     last load(id: id) returned loaded
       and judged == loaded
       and person_id == caller.id
@@ -322,10 +322,11 @@ pub fn act(edit tx: Tx, caller: Crew, id: Int, request: Request) -> (Event, Blas
     sequence.decide failed _ or lock failed _ or load failed _ or now failed _ or arrival failed _
   }
 
+  arrived = arrival(edit tx)
   lock(edit tx, id)
   blast = load(edit tx, id)
-  at = if request is :confirm(_, _) | :inspect(_) { arrival(edit tx) } else { now(edit tx) }
-  event = sequence.decide(blast, caller.id, request, at)
+  at = if request is :confirm(_, _) | :inspect(_) { arrived } else { now(edit tx) }
+  event = sequence.decide(blast, caller.id, request, arrived, at)
   append(
     edit tx,
     id,

@@ -45,6 +45,7 @@ pub type Refusal =
   | out_of_order
   | wrong_grant
   | too_early
+  | not_yet_assigned
   | not_inspected
   | closed
 
@@ -77,15 +78,22 @@ pub spec fn may_ask(blast: Blast, person_id: Int, request: Request) -> Bool {
 }
 
 // Whether the blast can take the request as it stands, whoever makes it.
-pub spec fn is_in_turn(blast: Blast, request: Request, now: Moment) -> Bool {
+pub spec fn is_in_turn(blast: Blast, request: Request, arrived: Moment, now: Moment) -> Bool {
   phase = blast.firing.phase()
+  had_begun = arrived >= blast.round_began_at
   match request {
     :withdraw(_) | :ask_authority => true
     :set_limit(_) | :set_waits(_, _) | :reset => not blast.is_closed
     :assign(number, _) => not blast.is_closed and blast.zones.any(zone => zone.number == number)
-    :confirm(_, round) => not blast.is_closed and round == blast.round
+    :confirm(number, round) => not blast.is_closed
+      and round == blast.round
+      and had_begun
+      and blast.zones.first_where(zone => zone.number == number) is some(found)
+      and found.assignment is some(assignment)
+      and arrived >= assignment.at
     :complete_step(step, round) => not blast.is_closed
       and round == blast.round
+      and had_begun
       and step == blast.steps_done() + 1
       and 1 <= step <= blast.step_count
     :report_shot => not blast.is_closed and phase == :authorised
@@ -95,12 +103,15 @@ pub spec fn is_in_turn(blast: Blast, request: Request, now: Moment) -> Bool {
     :inspect(round) => not blast.is_closed
       and phase is :fired | :misfired
       and round == blast.round
+      and had_begun
       and has_waited(blast.firing, now)
     :release(round) => not blast.is_closed
       and phase is :fired | :misfired
       and round == blast.round
       and blast.firing.inspected_round == round
-      and (blast.firing.inspected_at is some(at) and has_waited(blast.firing, at))
+      and (blast.firing.inspected_at is some(at)
+        and at >= blast.round_began_at
+        and has_waited(blast.firing, at))
       and not blast.is_stopped
       and (every zone in blast.zones { not zone.is_stopped })
       and has_waited(blast.firing, now)
@@ -137,14 +148,21 @@ pub spec fn says(event: Event, request: Request) -> Bool {
   }
 }
 
-// Returns the event that's to follow the blast's latest.
-pub fn decide(blast: Blast, person_id: Int, request: Request, now: Moment) -> Event {
+// Returns the event that's to follow the blast's latest, which is dated `now`.
+pub fn decide(
+  blast: Blast,
+  person_id: Int,
+  request: Request,
+  arrived: Moment,
+  now: Moment,
+) -> Event {
   claim if succeeds {
     result.number == blast.last_event + 1 and result.person_id == person_id and result.at == now
   }
 
   // Every fair request is accepted, and no other, and it's recorded as it was made.
-  claim succeeds == (may_ask(blast, person_id, request) and is_in_turn(blast, request, now))
+  claim succeeds
+    == (may_ask(blast, person_id, request) and is_in_turn(blast, request, arrived, now))
   claim if succeeds { says(result, request) }
 
   // A stranger to the blast leaves no mark on it.
@@ -282,13 +300,15 @@ pub fn decide(blast: Blast, person_id: Int, request: Request, now: Moment) -> Ev
     :complete_step(step, round) => {
       check_supervisor(blast, person_id)
       if not (1 <= step <= blast.step_count) { fail Refusal.no_such_step }
-      check_round(blast, round)
+      check_word_in_round(blast, round, arrived)
       if step - 1 != blast.steps_done() { fail Refusal.out_of_order }
       Event { ..next_event(blast, person_id, :step_done, now), step }
     }
     :confirm(zone, round) => {
-      if find_zone(blast, zone).assignment?.sentry.id != person_id { fail Refusal.not_sentry }
-      check_round(blast, round)
+      assignment = find_zone(blast, zone).assignment else fail Refusal.not_sentry
+      if assignment.sentry.id != person_id { fail Refusal.not_sentry }
+      check_word_in_round(blast, round, arrived)
+      if arrived < assignment.at { fail Refusal.not_yet_assigned }
       Event { ..next_event(blast, person_id, :confirmed, now), zone }
     }
     // A sentry who has been relieved may still withdraw, since they may have seen something as they
@@ -330,7 +350,7 @@ pub fn decide(blast: Blast, person_id: Int, request: Request, now: Moment) -> Ev
     :inspect(round) => {
       check_blaster(blast, person_id)
       check_phase(blast, [:fired, :misfired])
-      check_round(blast, round)
+      check_word_in_round(blast, round, arrived)
       if blast.firing.is_waiting(now) { fail Refusal.too_early }
       next_event(blast, person_id, :inspected, now)
     }
@@ -368,6 +388,12 @@ fn check_phase(blast: Blast, allowed: [Phase]) {
 
 fn check_round(blast: Blast, round: Int) {
   if round != blast.round { fail Refusal.wrong_round }
+}
+
+// It may have named the round before that began, and then queued behind the event that began it.
+fn check_word_in_round(blast: Blast, round: Int, arrived: Moment) {
+  check_round(blast, round)
+  if arrived < blast.round_began_at { fail Refusal.wrong_round }
 }
 
 fn find_zone(blast: Blast, number: Int) -> read Zone {
