@@ -4,8 +4,8 @@ import server/scenarios { anonymous, wait }
 import server/test_db
 import server/two_worlds
 import ./scenes {
-  Site, Worker, admin, guarded_site, hire, plan_body, planned_site, with_new_token, with_server,
-  with_token,
+  Site, Worker, admin, guarded_site, hire, inspected_site, plan_body, planned_site, with_new_token,
+  with_server, with_token,
 }
 
 with scenarios
@@ -84,7 +84,40 @@ test "ending a sentry's token ends their all-clears on every blast, and nothing 
   })
 }
 
-test "ending the supervisor's or the blaster's token takes nothing back" {
+test "ending the blaster's token ends his inspections on every blast, but not a release" {
+  is_revoked_first = each(true, false)
+  with_server(() => {
+    first = inspected_site()
+    second = first.short_wait_blast()
+    second.prepare()
+    _ = (second.ask(), second.misfired())
+    wait(6s)
+    expect second.inspect(2).status() == 201
+    before = [first.show(), second.show()]
+
+    if is_revoked_first {
+      expect admin().delete("/people/{first.bob.id}/token").status() == 204
+      expect first.release(2).text_at("code") == "not_inspected"
+    }
+
+    bob = with_new_token(first.bob.id, "Bob")
+    sites = [first, second].map(site => Site { ..copy site, bob: copy bob })
+    for at, site in sites {
+      expect site.release(2).text_at("code") == "not_inspected"
+      for field in ["round", "phase", "wait_until"] {
+        expect site.show().json_at(field) == before[at].json_at(field)
+      }
+
+      expect site.inspect(2).status() == 201 and site.release(2).status() == 201
+    }
+
+    expect admin().delete("/people/{bob.id}/token").status() == 204
+    expect first.sue.client.get(first.path).text_at("phase") == "released"
+    expect first.close().status() == 201
+  })
+}
+
+test "ending the supervisor's or the blaster's token takes back none of the sequence" {
   with_server(() => {
     site = guarded_site()
     site.clear()

@@ -168,6 +168,29 @@ test "a withdrawal stops a release that's waiting for the blast, or on its way t
   })
 }
 
+// Holding Sue's row stalls her release after it's been decided.
+test "a release that's overtaken by the end of the inspection's token is judged again" {
+  with_server(() => {
+    site = inspected_site()
+    (_, released, _) = tasks.all(
+      () => holding(
+        db.unchecked("select id from person where name = 'Sue' for update"),
+        () => wait(2s),
+      ),
+      () => {
+        wait(500ms)
+        site.release(2)
+      },
+      () => {
+        wait(1s)
+        expect admin().delete("/people/{site.bob.id}/token").status() == 204
+      },
+    )
+
+    expect released.text_at("code") == "not_inspected"
+  })
+}
+
 test "a word for the next round doesn't count if it queued behind the withdrawal that began it" {
   with_server(() => {
     site = short_wait_site()
