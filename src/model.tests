@@ -15,6 +15,7 @@ type Sentry = ann | cy
 type Post = road | path
 type Asker = supervisor | blaster | sentry | other_supervisor | other_blaster
 
+type Holder = sue | bob | sam | bea | ann | cy
 type Alarm = reset | shot | misfire
 
 // The waits that suit the day, in seconds. These never come near a sum of pauses.
@@ -52,7 +53,7 @@ type Action =
   | pause
   | set_clock_back
   | crash
-  | new_token(Sentry, is_revoked_first: Bool)
+  | new_token(Holder, is_revoked_first: Bool)
 
 type Actions = List<Action> where it.size <= 16
 
@@ -394,10 +395,24 @@ fn Model.pass_time(edit self, seconds: Int) {
   }
 }
 
-fn Model.change_token(edit self, sentry: Sentry, renewed: Worker) {
-  if sentry == :ann { @site.ann = renewed } else { @site.cy = renewed }
-  for edit zone in @zones {
-    if zone.sentry == sentry and zone.word != :withdrew { zone.word = :silent }
+fn with_renewed(site: Site, renewed: Worker) -> Site {
+  [sue, bob, ann, cy] = [site.sue, site.bob, site.ann, site.cy].map(
+    worker => if worker.id == renewed.id { renewed } else { worker }
+  ) else panic("there are four")
+
+  Site { path: site.path, sue, bob, ann, cy }
+}
+
+// Nobody's word that the ground is clear or safe outlasts their token.
+fn Model.change_token(edit self, renewed: Worker) {
+  @site = with_renewed(@site, renewed)
+  @other_site = with_renewed(@other_site, renewed)
+  if renewed.id == @site.bob.id { @inspected_at = none }
+  for sentry in Sentry.all {
+    if @worker(sentry).id != renewed.id { continue }
+    for edit zone in @zones {
+      if zone.sentry == sentry and zone.word != :withdrew { zone.word = :silent }
+    }
   }
 }
 
@@ -485,11 +500,12 @@ fn run_shift(actions: [Action]) {
         move_clock(Duration.from_seconds(seconds))
         for edit model in models { model.pass_time(seconds) }
       }
-      :new_token(sentry, is_revoked_first) => {
-        worker = copy models[0].worker(sentry)
+      :new_token(holder, is_revoked_first) => {
+        (first, second) = (models[0].site, models[1].site)
+        worker = [first.sue, first.bob, second.sue, second.bob, first.ann, first.cy][Int(holder)]
         if is_revoked_first { _ = admin().delete("/people/{worker.id}/token") }
         renewed = with_new_token(worker.id, worker.name)
-        for edit model in models { model.change_token(sentry, renewed) }
+        for edit model in models { model.change_token(renewed) }
       }
       :crash => {
         kill()
@@ -584,6 +600,7 @@ type Turn =
   | set_clock_back
   | withdraw(is_saved: Bool)
   | unsaved(Alarm)
+  | new_token(Holder)
 
 type Turns = List<Turn> where it.size <= 12
 
@@ -603,6 +620,7 @@ fn actions_of(turn: Turn) -> List<Action> {
     :set_clock_back => [:set_clock_back]
     :withdraw(true) => [:on_first(:withdraw(:road, :ann))]
     :withdraw(false) => [:on_first(:withdraw_unsaved(:road, :ann))]
+    :new_token(holder) => [:new_token(holder, is_revoked_first: false)]
     // Everyone raises it, and the blaster is last.
     :unsaved(alarm) => [Asker.sentry, :other_supervisor, :other_blaster, :supervisor, :blaster].map(
       asker => Action.on_first(:unsaved(alarm, asker))
@@ -666,6 +684,22 @@ test "the server agrees with the model when an alarm isn't saved, in every phase
 
   after: List<Turn> = [:release, :close, :prepare, :withdraw(is_saved: true), :prepare]
   run_turns(before + [Turn.unsaved(each(Alarm.all))] + after)
+}
+
+test "the server agrees with the model when anyone's token ends, before or after the release" {
+  set_time_limit(5m)
+  ending = Turn.new_token(each(Holder.all))
+  run_turns([
+    each(Turn.fire, Turn.misfire),
+    ending,
+    :wait_and_inspect,
+    ending,
+    :release,
+    :inspect,
+    :release,
+    ending,
+    :close,
+  ])
 }
 
 test "the server agrees with the model as the waits change in every phase" {
