@@ -34,6 +34,7 @@
 14. Resending a refused word with its key never makes it count.
 15. No step, all-clear or inspection that arrived before a round began counts in it, and no all-clear
     that arrived before its zone's latest assignment.
+16. Sentries are never released on an inspection whose token has ended.
 
 ## Other rules that a user would notice
 - An all-clear that's exactly as old as its limit is still fresh.
@@ -91,8 +92,8 @@
   blast changes.
 - An all-clear from before tokens were tracked counts until its sentry's token next ends. Issuing a
   token to someone who has none ends nothing.
-- Ending a supervisor's or a blaster's token takes nothing back. If it was stolen, revoke it first,
-  and then reset each blast that its owner works on.
+- Ending a supervisor's token takes nothing back, and a blaster's only his inspections. If it was
+  stolen, revoke it first, and then reset each blast that its owner works on.
 - The admin can take anyone's token and speak in their name. Only the server's log shows that a
   token was issued.
 - Replacing or revoking a token waits for the writes that are being made with it. A request whose

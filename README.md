@@ -117,6 +117,9 @@ for the wrong person, `wrong_phase`, `wrong_round`, and then `wrong_grant`, `too
 - Raising the age limit helps only later all-clears. Lowering it applies at once, and for good to
   those that are already saved.
 - Revoking or replacing a sentry's token ends every all-clear that was given with it.
+- Revoking or replacing a blaster's token ends every inspection that was made with it, by the time
+  that the admin is answered. A release then gets `not_inspected` until he has inspected again. An
+  earlier release stands, and so do shots, misfires and waits.
 - The history is in the order of saving, so the `at` of an all-clear or an inspection may be before
   that of the event ahead of it.
 - **A step, an all-clear or an inspection that arrives before its round has begun gets
@@ -169,7 +172,7 @@ for the wrong person, `wrong_phase`, `wrong_round`, and then `wrong_grant`, `too
   listed. No other request changes the phase.
 - An inspection or a release is accepted only once the full wait after every shot and misfire is
   over. A release also needs no withdrawal waiting, and an inspection in this round that's dated no
-  earlier than the present `wait_until`.
+  earlier than the present `wait_until`, and whose token is live. Finding that out is only tested.
 - No request makes `wait_until` earlier, and every reply that has it gives the time that the rules
   go by.
 - A change of the waits counts the new ones from every shot and misfire so far. If one of those ends
@@ -209,7 +212,8 @@ blast, or that timed out there with 503, stops no grant or release.
 - No change of the waits shortens one that has begun, and no release rests on an inspection that a
   raise has put within the wait.
 - No release or closing follows an unanswered grant, and no closing follows a shot or a misfire
-  without a release. A release follows an inspection in its round, which has no stop at the commit.
+  without a release. A release follows an inspection in its round. At its commit, that round has no
+  stop, and the inspection's token hasn't ended.
 - At a closing's commit, its round has no stop from a misfire, a shot or a reset.
 
 The database can't tell who really spoke, so someone who can write to it could add an event in
@@ -222,9 +226,9 @@ another's name. Someone who can alter the schema could remove the checks.
 - That a shot or a misfire is still saved if its sender hangs up.
 - That a stop is left exactly when the rules would accept its request, and doesn't wait for the blast.
 - Signing in, that a fair caller is let in, looking up the role of a new sentry or blaster, and that
-  nobody else's replies depend on a person's token, unless they've given an all-clear with it.
+  nobody else's replies depend on a person's token, unless they've confirmed or inspected with it.
 - That the check refuses a token which has ended, that ending one waits for its lock, and that
-  the database knows which token each all-clear was given with.
+  the database knows which token each all-clear or inspection was made with.
 - Which path leads to which handler, reading requests, idempotency keys, which code a refusal gets,
   the other replies' fields, and the names in all of the JSON.
 

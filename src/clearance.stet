@@ -161,6 +161,7 @@ pub fn Blast.is_clear(self, now: Moment) -> Bool {
 // Whether the blaster's word that the ground is safe still stands.
 pub fn Blast.is_inspected(self, now: Moment) -> Bool {
   @firing.inspected_round == @round
+    and @firing.is_inspection_token_live
     and @firing.inspected_at is some(at)
     and at >= @round_began_at
     and not @firing.is_waiting(at)  // The wait may have been raised since.

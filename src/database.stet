@@ -602,5 +602,33 @@ pub Migrations is db.Schema {
           where kind in ('planned', 'withdrew', 'reset', 'fired', 'misfired', 'not_fired')
         """,
     ),
+    // The end of the blaster's token can overtake a release. This holds his row until the commit,
+    // so the admin isn't answered in between.
+    db.step(
+      "rejudge_releases_on_ended_tokens",
+      """
+        create function refuse_ended_inspection() returns trigger language plpgsql as '
+          begin
+            if (
+              select person.tokens_ended <> inspection.tokens_ended
+              from (
+                select e.person_id, e.tokens_ended from event e
+                where e.blast_id = new.blast_id and e.kind = ''inspected'' and e.number < new.number
+                order by e.number desc limit 1) inspection
+              join person on person.id = inspection.person_id
+              for share of person)
+            then raise serialization_failure using message = ''the inspection no longer stands'';
+            end if;
+            return null;
+          end';
+        create constraint trigger release_has_a_live_inspection after insert on event
+          deferrable initially deferred for each row when (new.kind = 'released')
+          execute function refuse_ended_inspection();
+        do $$ begin
+          execute format(
+            'alter function refuse_ended_inspection set search_path = %I, pg_temp', current_schema());
+        end $$
+        """,
+    ),
   ]
 }

@@ -29,6 +29,7 @@ pub data Firing is Row {
   // Of the latest inspection.
   inspected_round: Int?,
   inspected_at: Moment?,
+  is_inspection_token_live: Bool,
 }
 
 pub fn Firing.phase(self) -> Phase {
@@ -110,7 +111,12 @@ pub spec fn after(firing: Firing, event: Event) -> Firing {
       last_misfire: event.number,
       misfired_at: max(event.at, firing.misfired_at else event.at),
     }
-    :inspected => Firing { ..firing, inspected_round: event.round, inspected_at: event.at }
+    :inspected => Firing {
+      ..firing,
+      inspected_round: event.round,
+      inspected_at: event.at,
+      is_inspection_token_live: true,
+    }
     :released => Firing { ..firing, last_release: event.number }
     :waits_set => Firing {
       ..firing,

@@ -47,7 +47,7 @@ fn revoke_token(admin: Staff<Identity>, edit tx: Tx, id: Int) {
 }
 
 // Once this is committed, nothing more is saved with the person's last token. The database counts
-// that as ended, which ends the all-clears that were given with it.
+// that as ended, which ends the all-clears and the inspections that were made with it.
 fn set_token(admin: Staff<Identity>, edit tx: Tx, id: Int, hash: [u8; 32]?) {
   access.lock_token(edit tx, id)
   tx.must_change("update {access.people_for_admin(admin)} set token_hash = {hash} where id = {id}")

@@ -83,6 +83,9 @@ fn standing() -> sql.Rows<BlastRow> {
       (select max(e.at) from {history} e
         where e.blast_id = b.id and e.kind = 'misfired') as misfired_at,
       inspection.round as inspected_round, inspection.at as inspected_at,
+      exists (select 1 from {access.token_counts()} p
+        where p.id = inspection.person_id and p.tokens_ended = inspection.tokens_ended
+      ) as is_inspection_token_live,
       (select p.name from {people} p where p.id = b.supervisor_id) as supervisor_name,
       (select p.name from {people} p where p.id = b.blaster_id) as blaster_name,
       (select e.max_age_seconds from {history} e
@@ -137,7 +140,8 @@ fn standing() -> sql.Rows<BlastRow> {
       select e.number, e.round from {history} e where e.blast_id = b.id
       order by e.number desc limit 1) latest
     left join lateral (
-      select e.round, e.at from {history} e where e.blast_id = b.id and e.kind = 'inspected'
+      select e.round, e.at, e.person_id, e.tokens_ended from {history} e
+      where e.blast_id = b.id and e.kind = 'inspected'
       order by e.number desc limit 1) inspection on true
     left join lateral (
       select e.number, e.wait_seconds, e.misfire_wait_seconds, e.prior_wait_until from {history} e

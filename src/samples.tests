@@ -46,6 +46,7 @@ pub const never_granted: Firing = Firing {
   misfired_at: none,
   inspected_round: none,
   inspected_at: none,
+  is_inspection_token_live: false,
 }
 
 pub fn clear_blast() -> Blast {

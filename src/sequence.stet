@@ -109,6 +109,7 @@ pub spec fn is_in_turn(blast: Blast, request: Request, arrived: Moment, now: Mom
       and phase is :fired | :misfired
       and round == blast.round
       and blast.firing.inspected_round == round
+      and blast.firing.is_inspection_token_live
       and (blast.firing.inspected_at is some(at)
         and at >= blast.round_began_at
         and has_waited(blast.firing, at))
@@ -246,6 +247,9 @@ pub fn decide(
 
   claim if succeeds and result.kind == :inspected { person_id == blast.blaster.id }
   claim if succeeds and result.kind == :released { blast.firing.inspected_round == blast.round }
+
+  // A stolen token's word lets nobody leave once that token has ended.
+  claim if succeeds and result.kind == :released { blast.firing.is_inspection_token_live }
 
   // The ground was inspected after the wait as it now stands, and not just as it stood then.
   claim if succeeds and result.kind == :released {

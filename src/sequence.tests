@@ -20,7 +20,15 @@ test "an inspection is accepted from exactly the end of the wait" {
 }
 
 test "a release needs an inspection from the end of the wait or later" {
-  fired = Firing { ..never_granted, last_grant: 5, last_shot: 6, shot_at: noon, inspected_round: 2 }
+  fired = Firing {
+    ..never_granted,
+    last_grant: 5,
+    last_shot: 6,
+    shot_at: noon,
+    inspected_round: 2,
+    is_inspection_token_live: true,
+  }
+
   var blast = Blast { ..clear_blast(), firing: fired }
   blast.firing.inspected_at = noon + 2s - 1us
   expect decide_at(blast, sue.id, :release(2), noon + 1m) fails :not_inspected
@@ -51,7 +59,13 @@ test "an all-clear is accepted from exactly when its sentry was assigned" {
 
 test "an inspection that an earlier build saved doesn't count if it's from before its round" {
   fired = Firing { ..never_granted, last_grant: 5, last_shot: 6, shot_at: noon - 1h }
-  firing = Firing { ..fired, inspected_round: 2, inspected_at: noon }
+  firing = Firing {
+    ..fired,
+    inspected_round: 2,
+    inspected_at: noon,
+    is_inspection_token_live: true,
+  }
+
   var blast = Blast { ..clear_blast(), round_began_at: noon + 1us, firing }
   expect decide_at(blast, sue.id, :release(2), noon + 1m) fails :not_inspected
   blast.round_began_at = noon
