@@ -13,10 +13,12 @@ ADMIN = secrets.token_hex(16)
 PORTS = [int(os.environ["PORT"]), int(os.environ["PORT"]) + 1]
 
 
-def send(token, method, path, body=None, copy=0):
+def send(token, method, path, body=None, copy=0, key=None):
     connection = http.client.HTTPConnection("127.0.0.1", PORTS[copy % 2], timeout=60)
     try:
         headers = {"authorization": f"Bearer {token}", "content-type": "application/json"}
+        if key:
+            headers["idempotency-key"] = key
         connection.request(method, path, None if body is None else json.dumps(body), headers)
         reply = connection.getresponse()
         return reply.status, json.loads(reply.read()) if path != "/healthz" else None
@@ -55,11 +57,11 @@ def hire(name, role):
 class Blast:
     def __init__(self, name, zones, steps, **waits):
         _, self.supervisor = hire(name, "supervisor")
-        blaster_id, self.blaster = hire(name, "blaster")
+        self.blaster_id, self.blaster = hire(name, "blaster")
         self.sentry_id, self.sentry = hire(name, "sentry")
         self.zones, self.steps = range(1, len(zones) + 1), range(1, len(steps) + 1)
         plan = dict(name=name, zones=zones, steps=steps)
-        plan.update(blaster_id=blaster_id, max_age_seconds=86400, **waits)
+        plan.update(blaster_id=self.blaster_id, max_age_seconds=86400, **waits)
         self.id = must(self.supervisor, "POST", "/blasts", plan)["id"]
         self.path = f"/blasts/{self.id}"
 
@@ -147,7 +149,7 @@ def largest_plans():
 
 
 @contextmanager
-def holding(lock):
+def holding(lock, then="rollback"):
     """Holds the row that `lock` selects. Gives a function that returns once a request waits."""
     command = ["psql", "-XqAt", "-v", "ON_ERROR_STOP=1", os.environ["DATABASE_URL"]]
     pipes = dict(stdin=subprocess.PIPE, stdout=subprocess.PIPE, text=True)
@@ -164,6 +166,7 @@ def holding(lock):
 
         query(f"begin; {lock};")
         yield wait_for_request
+        query(f"{then}; select 0;")
 
 
 def locked(blast):
@@ -333,6 +336,57 @@ def raise_races_a_release():
         ], outcome
 
 
+def fired_blast(name):
+    blast = Blast(name, ["North"], ["Siren"], wait_seconds=2)
+    blast.guard()
+    blast.clear(1)
+    assert blast.ask()[0] == 200
+    blast.post(blast.blaster, "/fired")
+    return blast
+
+
+def inspected_blast(name):
+    blast = fired_blast(name)
+    time.sleep(2.1)
+    blast.post(blast.blaster, "/inspect", {"round": 2})
+    return blast
+
+
+def misfire_overtakes_a_waiting_release():
+    blast = inspected_blast("Late find")
+    with ThreadPoolExecutor(2) as pool, locked(blast) as wait_for_request:
+        released = pool.submit(send, blast.supervisor, "POST", blast.path + "/release", {"round": 2})
+        wait_for_request()
+        misfired = pool.submit(blast.post, blast.blaster, "/misfired", copy=1)
+        wait_until(lambda: must(blast.blaster, "GET", blast.path)["is_stopped"])
+
+    assert (released.result()[1]["code"], misfired.result()["round"]) == ("not_inspected", 3)
+
+
+def refusal_is_kept_in_a_rush():
+    blast = fired_blast("Resent")
+
+    def inspect(copy):
+        return send(blast.blaster, "POST", blast.path + "/inspect", {"round": 2}, copy, key="i")
+
+    with ThreadPoolExecutor(10) as pool:
+        replies = list(pool.map(inspect, range(10)))
+        time.sleep(2.1)
+        replies += pool.map(inspect, range(10))
+
+    assert all((status, body["code"]) == (409, "too_early") for status, body in replies), replies
+
+
+def release_waits_for_a_revocation_that_has_begun():
+    blast = inspected_blast("Thief's word")
+    revoking = f"update person set token_hash = null where id = {blast.blaster_id} returning id"
+    with ThreadPoolExecutor(1) as pool, holding(revoking, then="commit") as wait_for_request:
+        released = pool.submit(send, blast.supervisor, "POST", blast.path + "/release", {"round": 2})
+        wait_for_request()
+
+    assert released.result()[1]["code"] == "not_inspected", released.result()
+
+
 servers = []
 try:
     for copy, port in enumerate(PORTS):
@@ -351,6 +405,9 @@ try:
     inspection_stays_early_in_the_queue()
     grant_and_release_never_both_win()
     raise_races_a_release()
+    misfire_overtakes_a_waiting_release()
+    refusal_is_kept_in_a_rush()
+    release_waits_for_a_revocation_that_has_begun()
 finally:
     for server in servers:
         server.terminate()
