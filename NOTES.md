@@ -1,10 +1,9 @@
 # Notes
 
 ## Open questions
-- Should lowering the waits after a shot or a misfire end its wait sooner? A wait may go down at any
-  time, but rule 9 says that nothing shortens one. Here the rule wins: the change is saved and
-  shown, and helps only later shots and misfires. So a good wind after the shot opens no road early,
-  and a wait that's raised by mistake holds the crew for up to a day.
+- Should a misfire or a shot that's never saved outlast the round? Its stop ends when any new round
+  begins, even by a withdrawal or a reset that was queued ahead of it. No wait has begun by then, so
+  until the blaster sends it again, the blast can go on as if it hadn't been reported.
 
 ## Rules that must always hold
 1. Nobody gets authority to fire unless the checklist is complete and every zone has an all-clear
@@ -32,8 +31,8 @@
 13. Once an allowed misfire, shot or reset has reached the database, nobody is granted or released
     in that round, and the blast isn't closed in it.
 14. Resending a refused word with its key never makes it count.
-15. No step, all-clear or inspection that arrived before a round began counts in it, and no all-clear
-    that arrived before its zone's latest assignment.
+15. No step, all-clear or inspection that arrived before a round began counts in it, and no
+    all-clear that arrived before its zone's latest assignment.
 16. Sentries are never released on an inspection whose token has ended.
 
 ## Other rules that a user would notice
@@ -45,6 +44,7 @@
 - Ages go by the database's clock, which is trusted. If it's set back, all-clears look younger by
   that much, and one that's dated in the future doesn't count. If it's set back during a
   request for authority, that may fail with 500.
+- A release or a request for authority is judged when its turn comes, whenever it arrived.
 - While the clock is set back to before the round began, steps, all-clears and inspections get
   `wrong_round`. A reset mends that, and a new assignment mends an all-clear's `too_early`.
 - An all-clear or an inspection that an earlier build saved doesn't count if it's dated before its
@@ -59,7 +59,7 @@
   round begins, even if the zone's sentry is changed or the token ends. It isn't in the history, and
   doesn't change the round, the checklist or `last_reported_at`.
 - Whether a misfire, a shot or a reset stops its blast goes by the records when it arrives. One
-  that's refused on those may still be accepted when its turn comes, and then counts once it's saved.
+  that those would refuse may still be accepted in its turn, and then counts once it's saved.
 - A stop outlasts its sender's token. An inspection, a step or an all-clear is still accepted while
   the blast is stopped, and ends with the round.
 - A reset keeps the assignments and the age limit.
@@ -69,6 +69,7 @@
 - Each misfire starts its wait again, even after the release or a `not-fired`.
 - A shot or a misfire is held to the longest of its wait when it was saved and every one set since,
   counted from its `at`. So a higher wait applies at once, and a lower one helps only later ones.
+- Lowering the waits never ends one that has begun, even one that was raised by mistake.
 - A raise can bring back a wait that was over, even a misfire's that a grant or a shot has followed.
   Authority is then denied, though a grant that was already given can still be answered.
 - A change of the waits while the blast is `released` doesn't move `wait_until`, since nobody is held.

@@ -22,6 +22,7 @@ Upgrade every copy together. A build from before there were phases may show a fi
 though the database refuses its grant, and it can't read that blast's history. One from before the
 waits could change goes by the planned ones, and can't read a history that has a change. One from
 before `is_stopped` may show a stopped blast as clear, and only its withdrawals stop one on arrival.
+It also answers the repeat of a newer build's write with a 409 of its own.
 
 This takes a blast from its plan to a withdrawal, on an empty database:
 
@@ -98,9 +99,9 @@ for the wrong person, `wrong_phase`, `wrong_round`, and then `wrong_grant`, `too
   `wrong_phase`, if nothing else refuses them. `is_stopped` is true just then, in `GET /blasts/:id`,
   `GET /holdups` and the authority reply. No zone is held up, and the history, the round and the
   phase change only once it's saved.
-- **None of those four can count if it can't reach the database,** as in an outage or a flood. Only a
-  201 says that it's saved and in the history, and no wait begins before that, so send it again after
-  a 503 or no reply. Send no body, since one that's cut short or over 64 KiB stops the request.
+- **None of those four can count if it can't reach the database,** as in an outage or a flood. Only
+  a 201 says that it's saved and in the history, and no wait begins before that, so send it again
+  after a 503 or no reply. Send no body, since one that's cut short or over 64 KiB fails it.
 - **An all-clear is dated when it reaches the database,** before any wait for the blast. Its age,
   its `at` and `last_reported_at` go by that. Earlier delays aren't counted, whether on the network,
   in a busy server's queue or in its wait for a free connection to the database.
@@ -124,8 +125,8 @@ for the wrong person, `wrong_phase`, `wrong_round`, and then `wrong_grant`, `too
   that of the event ahead of it.
 - **A step, an all-clear or an inspection that arrives before its round has begun gets
   `wrong_round`,** even if it then queues behind the event that begins it. An all-clear that arrives
-  before its zone's latest assignment gets `too_early`. Both go by that event's `at`, and arriving at
-  exactly that moment is accepted.
+  before its zone's latest assignment gets `too_early`. Both go by that event's `at`, and arriving
+  at exactly that moment is accepted.
 - Zones, steps and rounds are numbered from 1. Name only a round that you've seen begin, since the
   server can't tell if you guessed one that began before your request reached the database.
 - A zone's `hold` is `unguarded`, `unconfirmed`, `withdrawn`, `reset`, `stale` or `future_dated`, or
@@ -172,7 +173,8 @@ for the wrong person, `wrong_phase`, `wrong_round`, and then `wrong_grant`, `too
   listed. No other request changes the phase.
 - An inspection or a release is accepted only once the full wait after every shot and misfire is
   over. A release also needs no withdrawal waiting, and an inspection in this round that's dated no
-  earlier than the present `wait_until`, and whose token is live. Finding that out is only tested.
+  earlier than the present `wait_until` and whose token is live. Finding out whether that token is
+  live is only tested.
 - No request makes `wait_until` earlier, and every reply that has it gives the time that the rules
   go by.
 - A change of the waits counts the new ones from every shot and misfire so far. If one of those ends
@@ -224,13 +226,14 @@ another's name. Someone who can alter the schema could remove the checks.
   blast, that a plan or an event is stored as given, that the lock makes requests take turns, and
   that the clock is read as it is after that wait, or for an all-clear or an inspection, before it.
 - That a shot or a misfire is still saved if its sender hangs up.
-- That a stop is left exactly when the rules would accept its request, and doesn't wait for the blast.
+- That a stop is left just when the rules would accept its request, and doesn't wait for the blast.
+- That a route which honours keys passes on its handler's reply, and gives that to a repeat.
 - Signing in, that a fair caller is let in, looking up the role of a new sentry or blaster, and that
   nobody else's replies depend on a person's token, unless they've confirmed or inspected with it.
 - That the check refuses a token which has ended, that ending one waits for its lock, and that
   the database knows which token each all-clear or inspection was made with.
-- Which path leads to which handler, reading requests, idempotency keys, which code a refusal gets,
-  the other replies' fields, and the names in all of the JSON.
+- Which path leads to which handler, reading requests, which routes ignore keys, which code a
+  refusal gets, the other replies' fields, and the names in all of the JSON.
 
 The tests compare the server with a plain model of two blasts, crash it, cut off its database and
 write behind its back. They also queue requests behind a locked blast, and hang up on a busy server.

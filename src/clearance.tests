@@ -31,7 +31,7 @@ test "only this round's all-clear from the zone's own sentry counts" {
   expect hold_with(Report { ..all_clear(ann), word: :withdrew }) == :withdrawn
 }
 
-test "an all-clear that an earlier build saved doesn't count if it's from before its round or post" {
+test "an all-clear that's saved doesn't count if it's dated before its round or its assignment" {
   var blast = Blast { ..clear_blast(), round_began_at: noon }
   blast.zones[0].assignment = Assignment { sentry: ann, event: 3, at: noon }
   expect blast.is_clear(noon)

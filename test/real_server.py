@@ -355,7 +355,8 @@ def inspected_blast(name):
 def misfire_overtakes_a_waiting_release():
     blast = inspected_blast("Late find")
     with ThreadPoolExecutor(2) as pool, locked(blast) as wait_for_request:
-        released = pool.submit(send, blast.supervisor, "POST", blast.path + "/release", {"round": 2})
+        path = blast.path + "/release"
+        released = pool.submit(send, blast.supervisor, "POST", path, {"round": 2})
         wait_for_request()
         misfired = pool.submit(blast.post, blast.blaster, "/misfired", copy=1)
         wait_until(lambda: must(blast.blaster, "GET", blast.path)["is_stopped"])
@@ -381,7 +382,8 @@ def release_waits_for_a_revocation_that_has_begun():
     blast = inspected_blast("Thief's word")
     revoking = f"update person set token_hash = null where id = {blast.blaster_id} returning id"
     with ThreadPoolExecutor(1) as pool, holding(revoking, then="commit") as wait_for_request:
-        released = pool.submit(send, blast.supervisor, "POST", blast.path + "/release", {"round": 2})
+        path = blast.path + "/release"
+        released = pool.submit(send, blast.supervisor, "POST", path, {"round": 2})
         wait_for_request()
 
     assert released.result()[1]["code"] == "not_inspected", released.result()
