@@ -1,39 +1,31 @@
 # Notes
 
-## Open questions
-- Should a misfire or a shot that's never saved outlast the round? Its stop ends when any new round
-  begins, even by a withdrawal or a reset that was queued ahead of it. No wait has begun by then, so
-  until the blaster sends it again, the blast can go on as if it hadn't been reported.
-
 ## Rules that must always hold
-1. Nobody gets authority to fire unless the checklist is complete and every zone has an all-clear
-   from its own sentry, no older than the supervisor's limit at the moment of asking.
-2. When a sentry withdraws, everything starts again. No step or all-clear from before counts ever
-   again, even one that was still on its way.
-3. A sentry can always withdraw. Once that has reached the database, no request that's judged
-   afterwards gets authority until the whole sequence has been done again.
-4. The checklist is done in order, with no step skipped.
-5. Nobody speaks for someone else. Only a zone's sentry confirms it, only the blast's supervisor
-   runs it, and only its blaster gets authority. Once the admin is told that a token has ended,
-   nothing more is saved with it, even by a request that had begun.
-6. The history of who said what and when is never altered, and nor are the people and the plans
-   that it names.
-7. The list of hold-ups shows every zone that would stop a blast, and no other.
-8. Neither a wait for the blast nor a raised limit lengthens an all-clear's life, and none outlives
-   its token.
-9. Sentries are never released until the full wait after the latest shot or misfire is over and the
-   blaster has then inspected. Nothing shortens a wait.
-10. A blast is never released or closed while a grant is unanswered, nor closed after a shot or a
-    misfire without a later release.
-11. After a shot, nobody gets authority again unless a misfire is reported, its wait is over, and
-    the whole sequence has been done since.
-12. Only the blast's own supervisor changes its waits, and the history shows each change.
-13. Once an allowed misfire, shot or reset has reached the database, nobody is granted or released
-    in that round, and the blast isn't closed in it.
-14. Resending a refused word with its key never makes it count.
-15. No step, all-clear or inspection that arrived before a round began counts in it, and no
-    all-clear that arrived before its zone's latest assignment.
-16. Sentries are never released on an inspection whose token has ended.
+1. **Authority.** Nobody gets authority to fire unless the checklist is complete and every zone has
+   an all-clear from its own sentry, no older than the supervisor's limit at the moment of asking.
+   Neither a wait for the blast nor a raised limit lengthens an all-clear's life.
+2. **Rounds.** When a sentry withdraws, everything starts again in a new round. No step, all-clear
+   or inspection from before a round began ever counts in it, even one that was still on its way.
+   Nor does an all-clear that arrived before its zone's latest assignment.
+3. **Stops.** A sentry can always withdraw. Once a withdrawal, or an allowed misfire, shot or reset,
+   has reached the database, no request that's judged afterwards gets authority or releases the
+   sentries in that round. After any of the last three, the blast isn't closed in it either.
+4. **The checklist** is done in order, with no step skipped.
+5. **Nobody speaks for someone else.** Only a zone's sentry confirms it, only the blast's own
+   supervisor runs it and changes its waits, and only its blaster gets authority.
+6. **Tokens.** Once the admin is told that a token has ended, nothing more is saved with it, even by
+   a request that had begun. No grant rests on an all-clear that was given with it, and no release
+   on an inspection.
+7. **The history** of who said what and when, which includes each change of the waits, is never
+   altered. Nor are the people and the plans that it names.
+8. **The hold-ups** show every zone that would stop a blast, and no other.
+9. **Waits.** Sentries are never released until the full wait after the latest shot or misfire is
+   over and the blaster has then inspected. Nothing shortens a wait.
+10. **Every grant is seen through.** A blast is never released or closed while a grant is
+    unanswered, nor closed after a shot or a misfire without a later release.
+11. **Firing again.** After a shot, nobody gets authority again unless a misfire is reported, its
+    wait is over, and the whole sequence has been done since.
+12. **Resending** a refused word with its key never makes it count.
 
 ## Other rules that a user would notice
 - An all-clear that's exactly as old as its limit is still fresh.
@@ -60,6 +52,7 @@
   doesn't change the round, the checklist or `last_reported_at`.
 - Whether a misfire, a shot or a reset stops its blast goes by the records when it arrives. One
   that those would refuse may still be accepted in its turn, and then counts once it's saved.
+- An unsaved misfire's or shot's stop ends with its round, whatever begins the next.
 - A stop outlasts its sender's token. An inspection, a step or an all-clear is still accepted while
   the blast is stopped, and ends with the round.
 - A reset keeps the assignments and the age limit.

@@ -102,6 +102,8 @@ for the wrong person, `wrong_phase`, `wrong_round`, and then `wrong_grant`, `too
 - **None of those four can count if it can't reach the database,** as in an outage or a flood. Only
   a 201 says that it's saved and in the history, and no wait begins before that, so send it again
   after a 503 or no reply. Send no body, since one that's cut short or over 64 KiB fails it.
+- **Send a shot or a misfire again until it's saved, even if `is_stopped` has gone back to false.**
+  Its stop ends with its round, whatever begins the next, and no wait has begun by then.
 - **An all-clear is dated when it reaches the database,** before any wait for the blast. Its age,
   its `at` and `last_reported_at` go by that. Earlier delays aren't counted, whether on the network,
   in a busy server's queue or in its wait for a free connection to the database.
