@@ -45,6 +45,30 @@ test "a plan needs a blaster, distinct zones, steps and a limit in range" {
   })
 }
 
+test "a plan's limits count characters, and its zones' names are compared exactly" {
+  with_server(() => {
+    site = planned_site()
+    plan = plan_body(site.bob.id)
+    good_plans = [
+      plan.replace("Bench 4", "é".repeat(100)),
+      plan_body(site.bob.id, zones: ["Gate", "gate"]),
+      plan_body(site.bob.id, zones: List.filled_by(100, at => "Zone {at}")),
+      plan_body(site.bob.id, steps: List.filled(200, "s".repeat(300))),
+    ]
+
+    bad_plans = [
+      plan.replace("Bench 4", "é".repeat(101)),
+      plan_body(site.bob.id, zones: ["z".repeat(101)]),
+      plan_body(site.bob.id, zones: List.filled_by(101, at => "Zone {at}")),
+      plan_body(site.bob.id, steps: ["s".repeat(301)]),
+      plan_body(site.bob.id, steps: List.filled_by(201, at => "Step {at}")),
+    ]
+
+    for body in good_plans { expect site.sue.client.post("/blasts", body).status() == 201 }
+    for body in bad_plans { expect site.sue.client.post("/blasts", body).status() == 400 }
+  })
+}
+
 test "a plan has two waits, and a misfire's is never the shorter" {
   with_server(() => {
     site = planned_site()

@@ -369,6 +369,15 @@ test "a raise voids an inspection only if that's now within the wait" {
   })
 }
 
+test "a raise that's never saved holds nobody" {
+  with_server(() => {
+    site = inspected_site()
+    expect site.locked(() => site.set_waits(600, 900)).status() == 503
+    expect waits_of(site.show()) == (2, 5) and site.show().json_at("is_stopped") == "false"
+    expect site.release(2).status() == 201
+  })
+}
+
 test "waits that are set after the release hold nobody until a misfire is found" {
   with_server(() => {
     site = inspected_site()

@@ -1,12 +1,26 @@
-// These find each route by themselves, including any that's added later.
+// The server as a whole: how it starts, and what holds of every route.
 import sim
 import server/access_test { Customer }
 import server/request_search
-import server/scenarios
+import server/scenarios { anonymous, becomes_true, run_command, start }
 import server/test_db
 import ./scenes { Site, admin, guarded_site, hire, with_server }
 
 with scenarios
+
+test "the server starts only with an admin's token of 16 bytes or more" {
+  test_db.run(main, database.Migrations.steps, autostart: false, () => {
+    for setting in ["", "ADMIN_TOKEN=0123456789abcde"] {
+      refused = run_command(setting)
+      expect refused.exit_code == 2 and refused.stderr.contains("ADMIN_TOKEN")
+    }
+
+    start(["ADMIN_TOKEN=0123456789abcdef"])
+    expect becomes_true(5s, () => anonymous().get("/healthz").end is :status(200))
+  })
+}
+
+// ## Searches that find each route by themselves, including any that's added later
 
 // Leaves one blast closed after a grant that wasn't used, and one released after a misfire.
 fn see_through(crew: Site) {

@@ -5,8 +5,8 @@ import server/db
 import server/scenarios { Reply, kill, move_clock, start }
 import server/test_db
 import ./scenes {
-  Site, Worker, granted_site, guarded_site, inspected_site, on_another_copy, short_wait_site,
-  time_of, with_new_token, with_server,
+  Site, Worker, admin, hire, plan_body, planned_site, with_token, granted_site, guarded_site,
+  inspected_site, on_another_copy, short_wait_site, time_of, with_new_token, with_server,
 }
 
 with scenarios
@@ -111,6 +111,27 @@ test "a repeat counts as new after any other failure" {
     expect ann.client.post("{site.path}/zones/1/confirm", "\{}").status() == 400
     expect site.locked(() => site.confirm(1, ann)).status() == 503
     expect site.confirm(1, ann).status() == 201
+  })
+}
+
+test "a plan uses up its key only once it's accepted" {
+  with_server(() => {
+    site = planned_site()
+    (sue, plan) = (site.sue.with_key("p").client, plan_body(site.bob.id))
+    refused = sue.post("/blasts", plan_body(site.ann.id))
+    expect refused.status() == 400 and refused.text_at("code") == "not_a_blaster"
+
+    (first, again) = (sue.post("/blasts", plan), sue.post("/blasts", plan))
+    expect first.status() == 201 and again.status() == 201 and again.body == first.body
+    expect sue.post("/blasts", plan.replace("Bench 4", "Bench 5")).text_at("code") == "key_reused"
+  })
+}
+
+test "a token is replaced each time, even with a key that's been used" {
+  with_server(() => {
+    (ann, keyed_admin) = (hire("Ann", "sentry"), admin().with_header("idempotency-key", "t"))
+    tokens = List.filled_by(2, _ => keyed_admin.post("/people/{ann.id}/token", "").text_at("token"))
+    expect tokens.map(token => with_token("Ann", token).get("/people").status()) == [401, 200]
   })
 }
 

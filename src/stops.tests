@@ -2,7 +2,9 @@
 import tasks
 import server/db
 import server/scenarios { kill, start, wait }
-import ./scenes { Site, granted_site, holding, inspected_site, short_wait_site, with_server }
+import ./scenes {
+  Site, admin, with_new_token, granted_site, holding, inspected_site, short_wait_site, with_server,
+}
 
 with scenarios
 
@@ -42,6 +44,34 @@ test "a misfire that's never saved keeps a released blast open" {
   })
 }
 
+test "a misfire that's never saved stops its round whatever the token, and no later round" {
+  with_server(() => {
+    inspected = inspected_site()
+    wait_until = inspected.show().json_at("wait_until")
+    expect inspected.locked(() => inspected.misfired()).status() == 503
+    site = Site { ..copy inspected, bob: with_new_token(inspected.bob.id, "Bob") }
+    expect site.inspect(2).status() == 201
+    expect_shown(site, "fired", round: 2, is_stopped: true)
+    expect site.release(2).text_at("code") == "not_inspected"
+
+    expect site.reset(site.sue).status() == 201
+    expect_shown(site, "fired", round: 3, is_stopped: false)
+    expect site.show().json_at("wait_until") == wait_until and not site.kinds().has("misfired")
+    expect site.release(3).text_at("code") == "not_inspected"
+  })
+}
+
+test "a withdrawal that's never saved stops just its zone, so the blast can still be closed" {
+  with_server(() => {
+    site = short_wait_site()
+    site.prepare()
+    expect site.locked(() => site.withdraw(1, site.ann)).status() == 503
+    expect site.hold(1) == "withdrawn"
+    expect_shown(site, "preparing", round: 1, is_stopped: false)
+    expect site.ask().status() == 409 and site.close().status() == 201
+  })
+}
+
 test "a reset stops a request for authority that was already waiting" {
   with_server(() => {
     site = short_wait_site()
@@ -76,6 +106,21 @@ test "a misfire, a shot or a reset that's refused stops nothing" {
     expect site.reset(site.ann).status() == 403
     expect Site { ..copy site, bob: site.sue }.misfired().status() == 403
     for early in [site.fired(), site.misfired()] { expect early.text_at("code") == "wrong_phase" }
+    expect_shown(site, "preparing", round: 1, is_stopped: false)
+
+    granted = site.ask()
+    expect granted.status() == 200 and granted.int_at("event.round") == 1
+  })
+}
+
+test "nothing is stopped for a zone or a blast that doesn't exist, or by the admin" {
+  with_server(() => {
+    site = short_wait_site()
+    site.prepare()
+    no_zone = site.withdraw(2, site.ann)
+    expect no_zone.status() == 404 and no_zone.text_at("code") == "no_such_zone"
+    expect site.sue.client.post("/blasts/99/reset", "").status() == 404
+    expect admin().post("{site.path}/reset", "").status() == 403
     expect_shown(site, "preparing", round: 1, is_stopped: false)
 
     granted = site.ask()
