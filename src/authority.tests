@@ -173,19 +173,3 @@ test "a grant that's overtaken on its way to the database is judged again" {
     expect site.kinds().has("denied") and not site.kinds().has("granted")
   })
 }
-
-test "whatever fails, a withdrawal that reached the database stops the blast" {
-  set_time_limit(5m)
-  with_server(() => {
-    site = guarded_site()
-    _ = site.set_limit(86_400)  // So that an outage can't stop the blast by making it stale.
-    site.clear()
-    withdrawn = simulate(() => site.withdraw(1, site.ann))
-
-    was_saved = not test_db.rows("select 1 from event where kind = 'withdrew'").is_empty()
-    has_arrived = not test_db.rows("select 1 from stop").is_empty()
-    if withdrawn.end is :status(201) { expect was_saved }
-    if was_saved { expect has_arrived }
-    expect site.ask().status() == if has_arrived { 409 } else { 200 }
-  })
-}

@@ -5,8 +5,8 @@ import server/db
 import server/scenarios { Reply, kill, move_clock, start }
 import server/test_db
 import ./scenes {
-  Site, Worker, admin, hire, plan_body, planned_site, with_token, granted_site, guarded_site,
-  inspected_site, on_another_copy, short_wait_site, time_of, with_new_token, with_server,
+  Site, admin, granted_site, guarded_site, hire, inspected_site, on_another_copy, plan_body,
+  planned_site, short_wait_site, time_of, with_new_token, with_server, with_token,
 }
 
 with scenarios

@@ -1,9 +1,13 @@
-// A misfire, a shot or a reset stops its blast from when it arrives, even if it's never saved.
+// A withdrawal, a misfire, a shot or a reset holds up its blast from when it arrives, even if it's
+// never saved.
+import sql
 import tasks
 import server/db
 import server/scenarios { kill, start, wait }
+import server/test_db
 import ./scenes {
-  Site, admin, with_new_token, granted_site, holding, inspected_site, short_wait_site, with_server,
+  Site, admin, granted_site, guarded_site, holding, inspected_site, on_another_copy, ready_site,
+  short_wait_site, with_new_token, with_server,
 }
 
 with scenarios
@@ -16,6 +20,155 @@ fn expect_shown(site: Site, phase: Str, round: Int, is_stopped: Bool) {
     if is_stopped { expect reply.json_at("{item}is_clear") == "false" }
   }
 }
+
+test "nothing is stopped for a zone or a blast that doesn't exist, or by the admin" {
+  with_server(() => {
+    site = short_wait_site()
+    site.prepare()
+    no_zone = site.withdraw(2, site.ann)
+    expect no_zone.status() == 404 and no_zone.text_at("code") == "no_such_zone"
+    expect site.sue.client.post("/blasts/99/reset", "").status() == 404
+    expect admin().post("{site.path}/reset", "").status() == 403
+    expect_shown(site, "preparing", round: 1, is_stopped: false)
+
+    granted = site.ask()
+    expect granted.status() == 200 and granted.int_at("event.round") == 1
+  })
+}
+
+// ## A withdrawal stops its zone
+
+// Bob is denied because of a withdrawal from zone 1, and every report agrees.
+fn expect_withdrawn(site: Site) {
+  (denied, listed) = (site.ask(), site.sue.client.get("/holdups"))
+  expect denied.status() == 409 and denied.text_at("holdups.zones.0.hold") == "withdrawn"
+  expect listed.json_at("items.0.holdups") == denied.json_at("holdups")
+  expect listed.json_at("items.0.is_clear") == "false"
+  expect site.hold(1) == "withdrawn" and not site.is_clear()
+}
+
+test "a withdrawal that's never saved stops the blast until a new round" {
+  with_server(() => {
+    site = ready_site()
+    _ = site.confirm(1, site.ann)
+    expect site.locked(() => site.withdraw(1, site.ann)).status() == 503
+    expect_withdrawn(site)
+
+    kill()
+    start([])
+    expect_withdrawn(site)
+    expect site.confirm(1, site.ann).status() == 201
+    expect_withdrawn(site)
+    expect not site.kinds().has("withdrew")
+
+    expect site.reset(site.sue).int_at("round") == 2
+    _ = (site.complete(1, round: 2), site.confirm(1, site.ann, round: 2))
+    expect site.ask().status() == 200
+  })
+}
+
+test "a withdrawal on another copy stops a request for authority that was already waiting" {
+  with_server(() => {
+    site = ready_site()
+    ann = on_another_copy(site.ann)
+    _ = site.confirm(1, ann)
+    replies = site.queue(3s, 2, at => if at == 0 { site.ask() } else { site.withdraw(1, ann) })
+    expect replies.map(reply => reply.status()) == [409, 201]
+    expect replies[0].text_at("holdups.zones.0.hold") == "withdrawn"
+    expect site.show().int_at("round") == 2
+    expect site.kinds().last_items(3) == ["confirmed", "denied", "withdrew"]
+  })
+}
+
+test "a stranger's withdrawal stops nothing" {
+  with_server(() => {
+    site = ready_site()
+    _ = site.confirm(1, site.ann)
+    replies = site.queue(3s, 2, at => if at == 0 { site.ask() } else { site.withdraw(1, site.cy) })
+    expect replies.map(reply => reply.status()) == [200, 403]
+    expect site.ask().status() == 200
+  })
+}
+
+test "a withdrawal that's never saved holds the sentries until a new round is inspected" {
+  with_server(() => {
+    site = inspected_site()
+    expect site.locked(() => site.withdraw(1, site.ann)).status() == 503
+    expect site.release(2).text_at("code") == "not_inspected"
+    expect site.inspect(2).status() == 201 and site.release(2).text_at("code") == "not_inspected"
+
+    expect site.reset(site.sue).int_at("round") == 3
+    expect site.inspect(3).status() == 201 and site.release(3).status() == 201
+  })
+}
+
+// Holding Sue's row stalls her release after it's been decided, as a pause in her server would.
+test "a withdrawal stops a release that's waiting for the blast, or on its way to be saved" {
+  is_decided = each(false, true)
+  lock: sql.Statement<Int> = if is_decided {
+    db.unchecked("select id from person where name = 'Sue' for update")
+  } else {
+    db.unchecked("select id from blast where id = 2 for update")
+  }
+
+  with_server(() => {
+    site = inspected_site()
+    (_, released, withdrawn) = tasks.all(
+      () => holding(lock, () => wait(2s)),
+      () => {
+        wait(500ms)
+        site.release(2)
+      },
+      () => {
+        wait(1s)
+        site.withdraw(1, site.ann)
+      },
+    )
+
+    // If it's judged again, it goes behind the withdrawal, which begins a new round.
+    expect released.text_at("code") == if is_decided { "wrong_round" } else { "not_inspected" }
+    expect withdrawn.status() == 201 and not site.kinds().has("released")
+  })
+}
+
+test "a withdrawal gets through when other requests hold every connection that may wait" {
+  with_server(() => {
+    site = ready_site()
+    _ = site.confirm(1, site.ann)
+    replies =
+      site.queue(25s, 21, at => if at < 20 { site.ask() } else { site.withdraw(1, site.ann) })
+    expect replies.map(reply => reply.status()) == List.filled(20, 409) + [201]
+  })
+}
+
+test "a withdrawal that's never saved stops just its zone, so the blast can still be closed" {
+  with_server(() => {
+    site = short_wait_site()
+    site.prepare()
+    expect site.locked(() => site.withdraw(1, site.ann)).status() == 503
+    expect site.hold(1) == "withdrawn"
+    expect_shown(site, "preparing", round: 1, is_stopped: false)
+    expect site.ask().status() == 409 and site.close().status() == 201
+  })
+}
+
+test "whatever fails, a withdrawal that reached the database stops the blast" {
+  set_time_limit(5m)
+  with_server(() => {
+    site = guarded_site()
+    _ = site.set_limit(86_400)  // So that an outage can't stop the blast by making it stale.
+    site.clear()
+    withdrawn = simulate(() => site.withdraw(1, site.ann))
+
+    was_saved = not test_db.rows("select 1 from event where kind = 'withdrew'").is_empty()
+    has_arrived = not test_db.rows("select 1 from stop").is_empty()
+    if withdrawn.end is :status(201) { expect was_saved }
+    if was_saved { expect has_arrived }
+    expect site.ask().status() == if has_arrived { 409 } else { 200 }
+  })
+}
+
+// ## A misfire, a shot or a reset stops the whole blast
 
 test "a misfire that's never saved holds the sentries" {
   with_server(() => {
@@ -61,17 +214,6 @@ test "a misfire that's never saved stops its round whatever the token, and no la
   })
 }
 
-test "a withdrawal that's never saved stops just its zone, so the blast can still be closed" {
-  with_server(() => {
-    site = short_wait_site()
-    site.prepare()
-    expect site.locked(() => site.withdraw(1, site.ann)).status() == 503
-    expect site.hold(1) == "withdrawn"
-    expect_shown(site, "preparing", round: 1, is_stopped: false)
-    expect site.ask().status() == 409 and site.close().status() == 201
-  })
-}
-
 test "a reset stops a request for authority that was already waiting" {
   with_server(() => {
     site = short_wait_site()
@@ -106,21 +248,6 @@ test "a misfire, a shot or a reset that's refused stops nothing" {
     expect site.reset(site.ann).status() == 403
     expect Site { ..copy site, bob: site.sue }.misfired().status() == 403
     for early in [site.fired(), site.misfired()] { expect early.text_at("code") == "wrong_phase" }
-    expect_shown(site, "preparing", round: 1, is_stopped: false)
-
-    granted = site.ask()
-    expect granted.status() == 200 and granted.int_at("event.round") == 1
-  })
-}
-
-test "nothing is stopped for a zone or a blast that doesn't exist, or by the admin" {
-  with_server(() => {
-    site = short_wait_site()
-    site.prepare()
-    no_zone = site.withdraw(2, site.ann)
-    expect no_zone.status() == 404 and no_zone.text_at("code") == "no_such_zone"
-    expect site.sue.client.post("/blasts/99/reset", "").status() == 404
-    expect admin().post("{site.path}/reset", "").status() == 403
     expect_shown(site, "preparing", round: 1, is_stopped: false)
 
     granted = site.ask()

@@ -1,57 +1,14 @@
 // Requests that have to wait, because their blast is locked or the server is busy.
-import sql
 import tasks
 import server/db
-import server/scenarios { Reply, becomes_true, kill, start, wait }
+import server/scenarios { Reply, becomes_true, wait }
 import server/test_db
 import ./scenes {
   Site, Worker, admin, granted_site, holding, inspected_site, on_another_copy, ready_site,
-  short_wait_site, server_time, time_of, with_server,
+  server_time, short_wait_site, time_of, with_server,
 }
 
 with scenarios
-
-// Bob is denied because of a withdrawal from zone 1, and every report agrees.
-fn expect_withdrawn(site: Site) {
-  (denied, listed) = (site.ask(), site.sue.client.get("/holdups"))
-  expect denied.status() == 409 and denied.text_at("holdups.zones.0.hold") == "withdrawn"
-  expect listed.json_at("items.0.holdups") == denied.json_at("holdups")
-  expect listed.json_at("items.0.is_clear") == "false"
-  expect site.hold(1) == "withdrawn" and not site.is_clear()
-}
-
-test "a withdrawal that's never saved stops the blast until a new round" {
-  with_server(() => {
-    site = ready_site()
-    _ = site.confirm(1, site.ann)
-    expect site.locked(() => site.withdraw(1, site.ann)).status() == 503
-    expect_withdrawn(site)
-
-    kill()
-    start([])
-    expect_withdrawn(site)
-    expect site.confirm(1, site.ann).status() == 201
-    expect_withdrawn(site)
-    expect not site.kinds().has("withdrew")
-
-    expect site.reset(site.sue).int_at("round") == 2
-    _ = (site.complete(1, round: 2), site.confirm(1, site.ann, round: 2))
-    expect site.ask().status() == 200
-  })
-}
-
-test "a withdrawal on another copy stops a request for authority that was already waiting" {
-  with_server(() => {
-    site = ready_site()
-    ann = on_another_copy(site.ann)
-    _ = site.confirm(1, ann)
-    replies = site.queue(3s, 2, at => if at == 0 { site.ask() } else { site.withdraw(1, ann) })
-    expect replies.map(reply => reply.status()) == [409, 201]
-    expect replies[0].text_at("holdups.zones.0.hold") == "withdrawn"
-    expect site.show().int_at("round") == 2
-    expect site.kinds().last_items(3) == ["confirmed", "denied", "withdrew"]
-  })
-}
 
 // No request of Ann's follows Bob's, so there's no conflict that would have his run again.
 test "a request that waited is judged on the records as they stand after the wait" {
@@ -61,16 +18,6 @@ test "a request that waited is judged on the records as they stand after the wai
     replies = site.queue(3s, 2, at => send(site, if at == 0 { :ask } else { :end_anns_token }))
     expect replies.map(reply => reply.status()) == [409, 204]
     expect replies[0].text_at("holdups.zones.0.hold") == "unconfirmed"
-  })
-}
-
-test "a stranger's withdrawal stops nothing" {
-  with_server(() => {
-    site = ready_site()
-    _ = site.confirm(1, site.ann)
-    replies = site.queue(3s, 2, at => if at == 0 { site.ask() } else { site.withdraw(1, site.cy) })
-    expect replies.map(reply => reply.status()) == [200, 403]
-    expect site.ask().status() == 200
   })
 }
 
@@ -124,47 +71,6 @@ test "an inspection or a release that's queued behind a raise is held to it" {
     expect replies[0].status() == 201
     expect replies[1].text_at("code") == if is_release { "not_inspected" } else { "too_early" }
     expect site.inspect(2).status() == 201 and site.release(2).status() == 201
-  })
-}
-
-test "a withdrawal that's never saved holds the sentries until a new round is inspected" {
-  with_server(() => {
-    site = inspected_site()
-    expect site.locked(() => site.withdraw(1, site.ann)).status() == 503
-    expect site.release(2).text_at("code") == "not_inspected"
-    expect site.inspect(2).status() == 201 and site.release(2).text_at("code") == "not_inspected"
-
-    expect site.reset(site.sue).int_at("round") == 3
-    expect site.inspect(3).status() == 201 and site.release(3).status() == 201
-  })
-}
-
-// Holding Sue's row stalls her release after it's been decided, as a pause in her server would.
-test "a withdrawal stops a release that's waiting for the blast, or on its way to be saved" {
-  is_decided = each(false, true)
-  lock: sql.Statement<Int> = if is_decided {
-    db.unchecked("select id from person where name = 'Sue' for update")
-  } else {
-    db.unchecked("select id from blast where id = 2 for update")
-  }
-
-  with_server(() => {
-    site = inspected_site()
-    (_, released, withdrawn) = tasks.all(
-      () => holding(lock, () => wait(2s)),
-      () => {
-        wait(500ms)
-        site.release(2)
-      },
-      () => {
-        wait(1s)
-        site.withdraw(1, site.ann)
-      },
-    )
-
-    // If it's judged again, it goes behind the withdrawal, which begins a new round.
-    expect released.text_at("code") == if is_decided { "wrong_round" } else { "not_inspected" }
-    expect withdrawn.status() == 201 and not site.kinds().has("released")
   })
 }
 
@@ -298,16 +204,6 @@ test "whatever else is waiting, a withdrawal or an all-clear counts from its arr
 // The admin waits for Ann's all-clear, which waits for the blast.
 test "a withdrawal doesn't wait behind the ending of its token" {
   check_queue([:ask, :confirm, :end_anns_token, :withdraw], is_lock_long: each(false, true))
-}
-
-test "a withdrawal gets through when other requests hold every connection that may wait" {
-  with_server(() => {
-    site = ready_site()
-    _ = site.confirm(1, site.ann)
-    replies =
-      site.queue(25s, 21, at => if at < 20 { site.ask() } else { site.withdraw(1, site.ann) })
-    expect replies.map(reply => reply.status()) == List.filled(20, 409) + [201]
-  })
 }
 
 // More than the server will run at once, so that whatever comes next has to queue.
