@@ -7,6 +7,7 @@ import server/db { Schema }
 import server/scenarios { Reply, TestClient, as_user, checkpoint, main_host, move_clock, wait }
 import server/test_db
 import ./database
+import ./firing { Phase }
 import ./main
 
 const admin_token: Str = "the admin's token for tests"
@@ -257,6 +258,36 @@ pub fn Site.kinds(self) -> List<Text> {
 
 pub fn server_time() -> Moment { Moment.from_ms(checkpoint().at) }
 
+pub fn move_clock_to(moment: Moment) { move_clock(moment - server_time()) }
+
 pub fn time_of(event: Reply) -> Moment {
   time.parse(event.text_at("at")) else panic("an event has a time")
+}
+
+// Every report gives this phase and this end of the wait.
+pub fn expect_phase(site: Site, phase: Phase, wait_until: Moment?) {
+  shown = site.show()
+  var places: List<(Reply, Text)> = [(shown, ""), (site.cy.client.get("/blasts"), "items.0.")]
+  if shown.json_at("is_closed") == "false" {
+    places.push((site.cy.client.get("/holdups"), "items.0."))
+  }
+
+  for (reply, item) in places {
+    expect reply.text_at("{item}phase") == phase.name
+    expect reply.json_at("{item}wait_until") == json.encode(wait_until)
+  }
+}
+
+pub fn expect_conflict(reply: Reply, code: Str) {
+  expect reply.status() == 409 and reply.text_at("code") == code
+}
+
+// Bob is denied, though the whole sequence has been done.
+pub fn expect_denied(site: Site, phase: Phase, wait_until: Moment) {
+  denied = site.ask()
+  expect denied.status() == 409 and denied.text_at("phase") == phase.name
+  expect denied.json_at("wait_until") == json.encode(wait_until)
+  expect denied.json_at("holdups") == `{"steps_done":1,"step_count":1,"zones":[]}`
+  expect not site.is_clear()
+  expect site.cy.client.get("/holdups").json_at("items.0.is_clear") == "false"
 }
