@@ -284,7 +284,7 @@ fn ask_authority(caller: Crew, edit tx: Tx, id: Int) -> http.Response {
           read_from == id
             and answer.granted == may_fire(blast, answer.event.at)
             and answer.is_closed == blast.is_closed
-            and answer.is_stopped == blast.is_stopped
+            and answer.is_stopped == blast.stops.has(:on_blast)
             and answer.phase == (if answer.granted { :authorised } else { blast.firing.phase() })
             and answer.wait_until == blast.firing.wait_until()
             and reports.lists_holdups(answer.holdups, blast, answer.event.at)
@@ -300,7 +300,7 @@ fn ask_authority(caller: Crew, edit tx: Tx, id: Int) -> http.Response {
   body = json.encode(Answer {
     granted,
     is_closed: blast.is_closed,
-    is_stopped: blast.is_stopped,
+    is_stopped: blast.stops.has(:on_blast),
     phase: if granted { :authorised } else { blast.firing.phase() },
     wait_until: blast.firing.wait_until(),
     event,

@@ -29,10 +29,15 @@ pub data Zone is Json {
   assignment: Assignment?,
   last_report: Report?,      // by its present sentry
   sentries_ever: List<Int>,  // everyone who has been assigned to it
-  is_stopped: Bool,          // A withdrawal has arrived in this round, and hasn't been saved.
 }
 
 pub data StepDone is Json { number: Int, round: Int }
+
+// A request that ends the round has to wait its turn, and may never be saved. So it leaves a stop
+// as soon as it arrives, which lasts until the round does end. A withdrawal's is on its zone, and a
+// misfire's, a shot's or a reset's is on the whole blast. A reply's `is_stopped` is only the
+// latter.
+pub type Stop = on_zone(Int) | on_blast
 
 // A blast as it stands after its latest event.
 pub data Blast {
@@ -42,10 +47,9 @@ pub data Blast {
   blaster: Person,
   max_age_seconds: AgeLimit,
   is_closed: Bool,  // It has been released or called off.
-  // A misfire, a shot or a reset has arrived in this round, and hasn't been saved.
-  is_stopped: Bool,
   round: Int,
   round_began_at: Moment,
+  stops: List<Stop>,  // of this round
   last_event: Int,
   step_count: Int,
   last_step: StepDone?,
@@ -58,7 +62,7 @@ pub type Hold = unguarded | unconfirmed | withdrawn | reset | stale | future_dat
 pub Hold is Json
 
 pub spec fn has_fresh_all_clear(blast: Blast, zone: Zone, now: Moment) -> Bool {
-  not zone.is_stopped
+  not blast.stops.has(:on_zone(zone.number))
     and zone.assignment is some(assignment)
     and zone.last_report is some(report)
     and report.word == :confirmed
@@ -74,7 +78,7 @@ pub spec fn has_fresh_all_clear(blast: Blast, zone: Zone, now: Moment) -> Bool {
 
 pub spec fn may_fire(blast: Blast, now: Moment) -> Bool {
   not blast.is_closed
-    and not blast.is_stopped
+    and not blast.stops.has(:on_blast)
     and blast.firing.phase() is :preparing | :authorised | :misfired
     and has_waited(blast.firing, now)
     and blast.last_step is some(step)
@@ -94,7 +98,8 @@ pub spec fn is_true_of(hold: Hold, blast: Blast, zone: Zone, now: Moment) -> Boo
         and report.sentry_id == assignment.sentry.id
         and report.event > assignment.event
         and ((report.is_token_live and report.at >= assignment.at) or report.word == :withdrew))
-    :withdrawn => zone.is_stopped or (zone.last_report is some(report) and report.word == :withdrew)
+    :withdrawn => blast.stops.has(:on_zone(zone.number))
+      or (zone.last_report is some(report) and report.word == :withdrew)
     :reset => zone.last_report is some(report)
       and (report.round != blast.round or report.at < blast.round_began_at)
     :stale => zone.last_report is some(report)
@@ -108,9 +113,9 @@ pub spec fn is_true_of(hold: Hold, blast: Blast, zone: Zone, now: Moment) -> Boo
 pub fn Blast.hold_on(self, zone: Zone, now: Moment) -> Hold? {
   claim (result is none) == has_fresh_all_clear(self, zone, now)
   claim if result is some(hold) { is_true_of(hold, self, zone, now) }
-  claim if zone.is_stopped { result == :withdrawn }
+  claim if @stops.has(:on_zone(zone.number)) { result == :withdrawn }
 
-  if zone.is_stopped { return :withdrawn }
+  if @stops.has(:on_zone(zone.number)) { return :withdrawn }
   assignment = zone.assignment else return :unguarded
   report = zone.last_report else return :unconfirmed
   if report.sentry_id != assignment.sentry.id { return :unconfirmed }
@@ -151,7 +156,7 @@ pub fn Blast.is_clear(self, now: Moment) -> Bool {
   claim if @zones.is_empty() { not result }
 
   not @is_closed
-    and not @is_stopped
+    and not @stops.has(:on_blast)
     and @firing.allows_a_shot(now)
     and @is_checklist_complete()
     and not @zones.is_empty()
@@ -165,8 +170,7 @@ pub fn Blast.is_inspected(self, now: Moment) -> Bool {
     and @firing.inspected_at is some(at)
     and at >= @round_began_at
     and not @firing.is_waiting(at)  // The wait may have been raised since.
-    and not @is_stopped
-    and not @zones.any(zone => zone.is_stopped)
+    and @stops.is_empty()
     and not @firing.is_waiting(now)  // The clock may have been set back since.
 }
 
@@ -198,6 +202,6 @@ pub proof fn old_word_never_counts(blast: Blast, zone: Zone, now: Moment) {
 
 // A withdrawal that has arrived stops the blast, whatever its sentry or anyone else has said.
 pub proof fn waiting_withdrawal_stops_it(blast: Blast, zone: Zone, now: Moment) {
-  require blast.zones.has(zone), zone.is_stopped
+  require blast.zones.has(zone), blast.stops.has(:on_zone(zone.number))
   claim not blast.is_clear(now)
 }

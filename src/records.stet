@@ -6,7 +6,7 @@ import sql { Row }
 import server/db { Page, Tx }
 import server/row
 import ./access { Crew, Hurried, Supervisor }
-import ./clearance { AgeLimit, Blast, Person, StepDone, Zone }
+import ./clearance { AgeLimit, Blast, Person, StepDone, Stop, Zone }
 import ./events { Event }
 import ./firing { Firing, Wait }
 import ./sequence { Alarm, Request }
@@ -27,9 +27,9 @@ data BlastRow is Row {
   blaster_name: Text,
   max_age_seconds: AgeLimit,
   is_closed: Bool,
-  is_stopped: Bool,
   round: Int,
   round_began_at: Moment,
+  stops: List<Int?>,  // each one's zone, if it has one
   last_event: Int,
   step_count: Int,
   last_step: json.AsText<StepDone>?,
@@ -45,9 +45,9 @@ fn BlastRow.to_blast(self) -> Blast {
     blaster: Person { id: @blaster_id, name: @blaster_name },
     max_age_seconds: @max_age_seconds,
     is_closed: @is_closed,
-    is_stopped: @is_stopped,
     round: @round,
     round_began_at: @round_began_at,
+    stops: @stops.map(zone => if zone is some(number) { Stop.on_zone(number) } else { :on_blast }),
     last_event: @last_event,
     step_count: @step_count,
     last_step: @last_step?.value,
@@ -92,8 +92,8 @@ fn standing() -> sql.Rows<BlastRow> {
         where e.blast_id = b.id and e.max_age_seconds is not null
         order by e.number desc limit 1) as max_age_seconds,
       exists (select 1 from {history} e where e.blast_id = b.id and e.kind = 'closed') as is_closed,
-      exists (select 1 from {access.stops()} s
-        where s.blast_id = b.id and s.round = latest.round and s.zone is null) as is_stopped,
+      array(select distinct s.zone from {access.stops()} s
+        where s.blast_id = b.id and s.round = latest.round) as stops,
       (select count(*) from {access.steps()} s where s.blast_id = b.id) as step_count,
       (select json_build_object('number', e.step, 'round', e.round) from {history} e
         where e.blast_id = b.id and e.kind = 'step_done'
@@ -122,10 +122,7 @@ fn standing() -> sql.Rows<BlastRow> {
             order by e.number desc limit 1),
           'sentries_ever', array(
             select distinct e.sentry_id from {history} e
-            where e.blast_id = z.blast_id and e.zone = z.number and e.kind = 'assigned'),
-          'is_stopped', exists (
-            select 1 from {access.stops()} s
-            where s.blast_id = z.blast_id and s.round = latest.round and s.zone = z.number)
+            where e.blast_id = z.blast_id and e.zone = z.number and e.kind = 'assigned')
         ) order by z.number), '[]')
         from {access.zones()} z
         left join lateral (

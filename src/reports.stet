@@ -97,7 +97,7 @@ spec fn reports_on(item: HeldBlast, blast: Blast, now: Moment) -> Bool {
     and item.round == blast.round
     and item.as_of == now
     and item.is_clear == may_fire(blast, now)
-    and item.is_stopped == blast.is_stopped
+    and item.is_stopped == blast.stops.has(:on_blast)
     and lists_holdups(item.holdups, blast, now)
 }
 
@@ -125,7 +125,7 @@ fn list_holdups(_: Viewer, edit tx: Tx, paging: owned.Wanted<50>) -> Page<HeldBl
     round: blast.round,
     as_of: now,
     is_clear: blast.is_clear(now),
-    is_stopped: blast.is_stopped,
+    is_stopped: blast.stops.has(:on_blast),
     holdups: holdups(blast, now),
   })
 
@@ -193,7 +193,7 @@ fn show_blast(_: Viewer, edit tx: Tx, id: Int) -> BlastView {
         and result.wait_until == blast.firing.wait_until()
         and result.round == blast.round
         and result.is_clear == may_fire(blast, result.as_of)
-        and result.is_stopped == blast.is_stopped
+        and result.is_stopped == blast.stops.has(:on_blast)
         and result.zones.size == blast.zones.size
         and every at, view in result.zones { explains(view, blast, blast.zones[at], result.as_of) }
     }
@@ -216,7 +216,7 @@ fn show_blast(_: Viewer, edit tx: Tx, id: Int) -> BlastView {
     round: blast.round,
     as_of: now,
     is_clear: blast.is_clear(now),
-    is_stopped: blast.is_stopped,
+    is_stopped: blast.stops.has(:on_blast),
     steps_done: blast.steps_done(),
     steps,
     zones: blast.zones.map(zone => view_zone(blast, zone, now)),

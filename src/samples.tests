@@ -28,7 +28,6 @@ fn clear_zone(number: Int, name: Str, sentry: Person) -> Zone {
     assignment: Assignment { sentry, event: 3, at: noon - 1h },
     last_report: all_clear(sentry),
     sentries_ever: [sentry.id],
-    is_stopped: false,
   }
 }
 
@@ -57,9 +56,9 @@ pub fn clear_blast() -> Blast {
     blaster: bob,
     max_age_seconds: 60,
     is_closed: false,
-    is_stopped: false,
     round: 2,
     round_began_at: noon - 10m,
+    stops: [],
     last_event: 12,
     step_count: 2,
     last_step: StepDone { number: 2, round: 2 },

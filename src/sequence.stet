@@ -113,10 +113,10 @@ pub spec fn is_in_turn(blast: Blast, request: Request, arrived: Moment, now: Mom
       and (blast.firing.inspected_at is some(at)
         and at >= blast.round_began_at
         and has_waited(blast.firing, at))
-      and not blast.is_stopped
-      and (every zone in blast.zones { not zone.is_stopped })
+      and blast.stops.is_empty()
       and has_waited(blast.firing, now)
-    :close => not blast.is_closed and not blast.is_stopped and phase is :preparing | :released
+    :close =>
+      not blast.is_closed and not blast.stops.has(:on_blast) and phase is :preparing | :released
   }
 }
 
@@ -264,7 +264,9 @@ pub fn decide(
   }
 
   // Once a misfire, a shot or a reset has arrived, nobody fires or leaves in that round.
-  claim if succeeds and blast.is_stopped { result.kind is not :granted | :released | :closed }
+  claim if succeeds and blast.stops.has(:on_blast) {
+    result.kind is not :granted | :released | :closed
+  }
 
   // Nobody leaves while the blaster may still fire, or before the ground is safe.
   claim if succeeds and result.kind is :released | :closed {
@@ -368,7 +370,7 @@ pub fn decide(
     :close => {
       check_supervisor(blast, person_id)
       check_phase(blast, [:preparing, :released])
-      if blast.is_stopped { fail Refusal.wrong_phase }
+      if blast.stops.has(:on_blast) { fail Refusal.wrong_phase }
       next_event(blast, person_id, :closed, now)
     }
   }
