@@ -5,14 +5,14 @@ import server/db { Tx }
 import server/http { Created }
 import server/verbs { Verbs }
 import ./access { Crew, Hurried, Identity, Supervisor }
-import ./clearance { AgeLimit, Blast, may_fire }
+import ./clearance { AgeLimit, may_fire }
 import ./events { Event }
 import ./firing { Phase, Wait }
 import ./keyed
 import ./people { Name }
-import ./records { Plan }
+import ./records { Acted, Plan, was_saved }
 import ./reports { Holdups }
-import ./sequence { Alarm, Refusal, Request }
+import ./sequence { Alarm, Request }
 
 pub fn add_routes(edit router: http.Router<Identity>) {
   router.with(http.Options { max_body: 1 << 20 }, group => group.change("POST /blasts", plan_blast))
@@ -90,14 +90,6 @@ fn plan_blast(supervisor: Supervisor, edit tx: Tx, new: NewBlast) -> Created<Pla
   Created(Planned { id: records.add_blast(edit tx, supervisor, plan) })
 }
 
-// Whether `event` alone was saved, on this blast, and says that this caller made this request.
-spec fn was_saved(event: Event, caller: Crew, id: Int, request: Request) -> Bool {
-  event.person_id == caller.id
-    and sequence.says(event, request)
-    and records.append.calls.size == 1
-    and any records.append(_, saved_to, saved, _) returned _ { saved_to == id and saved == event }
-}
-
 data NewSentry is Json { sentry_id: Int }
 
 fn assign_sentry(caller: Crew, edit tx: Tx, id: Int, zone: Int, new: NewSentry) -> Created<Event> {
@@ -113,7 +105,7 @@ fn assign_sentry(caller: Crew, edit tx: Tx, id: Int, zone: Int, new: NewSentry) 
     fail error.bad_request("sentry_id isn't a sentry's id", code: "not_a_sentry")
   }
 
-  record(edit tx, caller, id, :assign(zone, new.sentry_id))
+  Created(records.act(edit tx, caller, id, :assign(zone, new.sentry_id)).event)
 }
 
 data NewLimit is Json { max_age_seconds: AgeLimit }
@@ -123,7 +115,7 @@ fn set_limit(caller: Crew, edit tx: Tx, id: Int, new: NewLimit) -> Created<Event
     was_saved(result.value, caller, id, :set_limit(new.max_age_seconds))
   }
 
-  record(edit tx, caller, id, :set_limit(new.max_age_seconds))
+  Created(records.act(edit tx, caller, id, :set_limit(new.max_age_seconds)).event)
 }
 
 data NewWaits is Json { wait_seconds: Wait, misfire_wait_seconds: Wait }
@@ -134,7 +126,9 @@ fn set_waits(caller: Crew, edit tx: Tx, id: Int, new: NewWaits) -> Created<Event
     was_saved(result.value, caller, id, :set_waits(new.wait_seconds, new.misfire_wait_seconds))
   }
 
-  record(edit tx, caller, id, :set_waits(new.wait_seconds, new.misfire_wait_seconds))
+  Created(
+    records.act(edit tx, caller, id, :set_waits(new.wait_seconds, new.misfire_wait_seconds)).event
+  )
 }
 
 data InRound is Json { round: Int }
@@ -144,7 +138,7 @@ fn complete_step(caller: Crew, edit tx: Tx, id: Int, step: Int, seen: InRound) -
     was_saved(result.value, caller, id, :complete_step(step, seen.round))
   }
 
-  record(edit tx, caller, id, :complete_step(step, seen.round))
+  Created(records.act(edit tx, caller, id, :complete_step(step, seen.round)).event)
 }
 
 fn confirm(caller: Crew, edit tx: Tx, id: Int, zone: Int, seen: InRound) -> Created<Event> {
@@ -152,7 +146,7 @@ fn confirm(caller: Crew, edit tx: Tx, id: Int, zone: Int, seen: InRound) -> Crea
     was_saved(result.value, caller, id, :confirm(zone, seen.round))
   }
 
-  record(edit tx, caller, id, :confirm(zone, seen.round))
+  Created(records.act(edit tx, caller, id, :confirm(zone, seen.round)).event)
 }
 
 // Whether the caller's stop has been sent to this blast.
@@ -224,7 +218,7 @@ fn save_alarm(caller: Crew, edit tx: Tx, id: Int, alarm: Alarm) -> Created<Event
   claim if succeeds { was_saved(result.value, caller, id, alarm.request()) }
   claim if fails { records.act failed _ }
 
-  record(edit tx, caller, id, alarm.request())
+  Created(records.act(edit tx, caller, id, alarm.request()).event)
 }
 
 data Unused is Json { grant: Int }
@@ -234,25 +228,25 @@ fn report_not_fired(caller: Crew, edit tx: Tx, id: Int, unused: Unused) -> Creat
     was_saved(result.value, caller, id, :report_not_fired(unused.grant))
   }
 
-  record(edit tx, caller, id, :report_not_fired(unused.grant))
+  Created(records.act(edit tx, caller, id, :report_not_fired(unused.grant)).event)
 }
 
 fn inspect(caller: Crew, edit tx: Tx, id: Int, seen: InRound) -> Created<Event> {
   claim if succeeds { was_saved(result.value, caller, id, :inspect(seen.round)) }
 
-  record(edit tx, caller, id, :inspect(seen.round))
+  Created(records.act(edit tx, caller, id, :inspect(seen.round)).event)
 }
 
 fn release(caller: Crew, edit tx: Tx, id: Int, seen: InRound) -> Created<Event> {
   claim if succeeds { was_saved(result.value, caller, id, :release(seen.round)) }
 
-  record(edit tx, caller, id, :release(seen.round))
+  Created(records.act(edit tx, caller, id, :release(seen.round)).event)
 }
 
 fn close(caller: Crew, edit tx: Tx, id: Int) -> Created<Event> {
   claim if succeeds { was_saved(result.value, caller, id, :close) }
 
-  record(edit tx, caller, id, :close)
+  Created(records.act(edit tx, caller, id, :close).event)
 }
 
 data Answer {
@@ -270,7 +264,7 @@ Answer is Json { writes_null = true }
 // A "no" is a 409, so a client that only looks at the status can't take it for a "yes".
 fn ask_authority(caller: Crew, edit tx: Tx, id: Int) -> http.Response {
   claim if succeeds and result.status != 409 {
-    any records.act(_, _, _, _) returned acted { acted.0.kind == :granted }
+    any records.act(_, _, _, _) returned acted { acted.event.kind == :granted }
   }
 
   // The status and the body both give the decision that was saved for this request.
@@ -295,7 +289,7 @@ fn ask_authority(caller: Crew, edit tx: Tx, id: Int) -> http.Response {
   // A "no" isn't rolled back, as other refusals are.
   claim if succeeds and result.status == 409 { result.is_saved_refusal }
 
-  (event, blast) = act(edit tx, caller, id, :ask_authority)
+  Acted { event, blast } = records.act(edit tx, caller, id, :ask_authority)
   granted = event.kind == :granted
   body = json.encode(Answer {
     granted,
@@ -308,33 +302,4 @@ fn ask_authority(caller: Crew, edit tx: Tx, id: Int) -> http.Response {
   })
 
   if granted { http.json(200, body) } else { http.json(409, body).as_saved_refusal() }
-}
-
-fn record(edit tx: Tx, caller: Crew, id: Int, request: Request) -> Created<Event> {
-  Created(act(edit tx, caller, id, request).0)
-}
-
-fn act(edit tx: Tx, caller: Crew, id: Int, request: Request) -> (Event, Blast) {
-  records.act(edit tx, caller, id, request) catch Refusal(refusal) { fail explain(refusal) }
-}
-
-fn explain(refusal: Refusal) -> error.Error {
-  match refusal {
-    :no_such_zone => error.new(404, "The blast has no such zone.", code: "no_such_zone")
-    :no_such_step => error.new(404, "The blast has no such step.", code: "no_such_step")
-    :not_supervisor => error.new(403, "Only the blast's supervisor may.", code: "not_supervisor")
-    :not_sentry => error.new(403, "Only the zone's sentry may.", code: "not_sentry")
-    :not_blaster => error.new(403, "Only the blast's blaster may.", code: "not_blaster")
-    :not_in_charge => error.new(403, "Only its supervisor or blaster may.", code: "not_in_charge")
-    :wrong_phase => error.conflict("The blast's phase doesn't allow that.", code: "wrong_phase")
-    :wrong_round =>
-      error.conflict("That isn't the current round. Check again.", code: "wrong_round")
-    :out_of_order => error.conflict("That isn't the next step.", code: "out_of_order")
-    :wrong_grant => error.conflict("That isn't the latest grant.", code: "wrong_grant")
-    :too_early => error.conflict("The wait wasn't over. Inspect after it.", code: "too_early")
-    :not_yet_assigned =>
-      error.conflict("It came before your assignment. Look again.", code: "too_early")
-    :not_inspected => error.conflict("No inspection stands in this round.", code: "not_inspected")
-    :closed => error.conflict("The blast is closed.", code: "closed")
-  }
 }

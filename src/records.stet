@@ -9,7 +9,8 @@ import ./access { Crew, Hurried, Supervisor }
 import ./clearance { AgeLimit, Blast, Person, StepDone, Stop, Zone }
 import ./events { Event }
 import ./firing { Firing, Wait }
-import ./sequence { Alarm, Request }
+import ./refusals
+import ./sequence { Alarm, Refusal, Request }
 
 // Every copy of the server goes by the database's clock. Read it after the records that it's to
 // judge, so that a wait for those can't make an all-clear look younger than it is.
@@ -282,31 +283,42 @@ fn blasts_accepting(person_id: Int, alarm: Alarm) -> sql.Rows<access.Blasts> {
   }
 }
 
-// Every event of a planned blast is added here. Returns the event that it added, and the blast
-// as it was just before.
-pub fn act(edit tx: Tx, caller: Crew, id: Int, request: Request) -> (Event, Blast) {
+// The event that a request added, and the blast as it was just before.
+pub data Acted { event: Event, blast: Blast }
+
+// Whether `event` alone was saved, on this blast, and says that this caller made this request.
+pub spec fn was_saved(event: Event, caller: Crew, id: Int, request: Request) -> Bool {
+  event.person_id == caller.id
+    and sequence.says(event, request)
+    and append.calls.size == 1
+    and any append(_, saved_to, saved, _) returned _ { saved_to == id and saved == event }
+}
+
+// Judges a request in its turn, and saves its event or fails with its refusal. Every event after a
+// blast's first is added here.
+pub fn act(edit tx: Tx, caller: Crew, id: Int, request: Request) -> Acted {
   // The records are read under the lock, and the clock after the records.
   claim before load(_, loaded) { lock(id: loaded) returned _ }
   claim before now(_) { load returned _ }
 
   // The caller is told only what was saved, and that was judged on those records.
   claim if succeeds {
-    (any append(_, saved_to, saved, _) returned _ { saved_to == id and saved == result.0 })
-      and (any load(_, read_from) returned loaded { read_from == id and loaded == result.1 })
+    (any append(_, saved_to, saved, _) returned _ { saved_to == id and saved == result.event })
+      and (any load(_, read_from) returned loaded { read_from == id and loaded == result.blast })
   }
 
   // No wait for the blast makes an all-clear or an inspection later, or anything else earlier.
   claim if succeeds {
-    if result.0.kind is :confirmed | :inspected {
-      any arrival(_) returned moment { moment == result.0.at }
+    if result.event.kind is :confirmed | :inspected {
+      any arrival(_) returned moment { moment == result.event.at }
     } else {
-      any now(_) returned moment { moment == result.0.at }
+      any now(_) returned moment { moment == result.event.at }
     }
   }
 
   // It's what this caller asked for, and nothing else is saved with it.
   claim if succeeds {
-    result.0.person_id == caller.id and sequence.says(result.0, request)
+    result.event.person_id == caller.id and sequence.says(result.event, request)
   }
 
   claim append.calls.size <= 1
@@ -327,14 +339,17 @@ pub fn act(edit tx: Tx, caller: Crew, id: Int, request: Request) -> (Event, Blas
   lock(edit tx, id)
   blast = load(edit tx, id)
   at = if request is :confirm(_, _) | :inspect(_) { arrived } else { now(edit tx) }
-  event = sequence.decide(blast, caller.id, request, arrived, at)
+  event = sequence.decide(blast, caller.id, request, arrived, at) catch Refusal(refusal) {
+    fail refusals.explain(refusal)
+  }
+
   append(
     edit tx,
     id,
     event,
     if event.kind == :waits_set { blast.firing.wait_until() } else { none },
   )
-  (event, blast)
+  Acted { event, blast }
 }
 
 // A blast's requests take turns, across all copies of the server. This has to be a statement of its
