@@ -4,7 +4,7 @@ import json { Json }
 import server/db { Tx }
 import server/http { Created }
 import server/verbs { Verbs }
-import ./access { Crew, Hurried, Identity, Supervisor }
+import ./access { Crew, Identity, Supervisor }
 import ./clearance { AgeLimit, may_fire }
 import ./events { Event }
 import ./firing { Phase, Wait }
@@ -12,7 +12,6 @@ import ./keyed
 import ./people { Name }
 import ./records { Acted, Plan, was_saved }
 import ./reports { Holdups }
-import ./sequence { Alarm, Request }
 
 pub fn add_routes(edit router: http.Router<Identity>) {
   router.with(http.Options { max_body: 1 << 20 }, group => group.change("POST /blasts", plan_blast))
@@ -24,15 +23,6 @@ pub fn add_routes(edit router: http.Router<Identity>) {
   keyed.change(edit router, "POST /blasts/:id/not-fired", report_not_fired)
   keyed.change(edit router, "POST /blasts/:id/inspect", inspect)
   keyed.change(edit router, "POST /blasts/:id/close", close)
-
-  // These always run, even if the caller has hung up or reused an idempotency key, and they don't
-  // look at the body. A second reset only costs time, but a lost one could cost a life.
-  router.with(http.Options { slow: :finish }, group => {
-    group.write("POST /blasts/:id/zones/:zone/withdraw", withdraw)
-    group.write("POST /blasts/:id/reset", reset)
-    group.write("POST /blasts/:id/fired", report_shot)
-    group.write("POST /blasts/:id/misfired", report_misfire)
-  })
 
   // These are judged afresh, since a stored "yes" would hide whatever has happened since.
   router.change("POST /blasts/:id/authority", ask_authority, key: :ignored)
@@ -147,78 +137,6 @@ fn confirm(caller: Crew, edit tx: Tx, id: Int, zone: Int, seen: InRound) -> Crea
   }
 
   Created(records.act(edit tx, caller, id, :confirm(zone, seen.round)).event)
-}
-
-// Whether the caller's stop has been sent to this blast.
-spec fn was_stopped(caller: Hurried, id: Int, alarm: Alarm) -> Bool {
-  any records.stop(by, stopped, raised) returned _ {
-    by.id == caller.id and by.token_hash == caller.token_hash and stopped == id and raised == alarm
-  }
-}
-
-// Whether `event` was saved on this blast, and says that this caller made this request.
-spec fn was_raised(event: Event, caller: Hurried, id: Int, request: Request) -> Bool {
-  event.person_id == caller.id
-    and sequence.says(event, request)
-    and db.change.calls.size <= 1
-    and any save_alarm(_, _, saved_to, _) returned saved { saved_to == id and saved.value == event }
-}
-
-fn withdraw(caller: Hurried, id: Int, zone: Int) -> Created<Event> {
-  claim before db.change(_) { was_stopped(caller, id, :withdraw(zone)) }
-  claim if succeeds { was_raised(result.value, caller, id, :withdraw(zone)) }
-  claim never uses records.act except [save_alarm]
-
-  // The route has no refusal of its own.
-  claim if fails { records.stop failed _ or db.change failed _ }
-
-  raise_alarm(caller, id, :withdraw(zone))
-}
-
-fn reset(caller: Hurried, id: Int) -> Created<Event> {
-  claim before db.change(_) { was_stopped(caller, id, :reset) }
-  claim if succeeds { was_raised(result.value, caller, id, :reset) }
-  claim never uses records.act except [save_alarm]
-
-  raise_alarm(caller, id, :reset)
-}
-
-fn report_shot(caller: Hurried, id: Int) -> Created<Event> {
-  claim before db.change(_) { was_stopped(caller, id, :shot) }
-  claim if succeeds { was_raised(result.value, caller, id, :report_shot) }
-  claim never uses records.act except [save_alarm]
-
-  raise_alarm(caller, id, :shot)
-}
-
-fn report_misfire(caller: Hurried, id: Int) -> Created<Event> {
-  claim before db.change(_) { was_stopped(caller, id, :misfire) }
-  claim if succeeds { was_raised(result.value, caller, id, :report_misfire) }
-  claim never uses records.act except [save_alarm]
-
-  raise_alarm(caller, id, :misfire)
-}
-
-// The blast is stopped first, since the event has to wait its turn and may never be saved.
-fn raise_alarm(caller: Hurried, id: Int, alarm: Alarm) -> Created<Event> {
-  // If the save then times out, the reply is still a 503, which says to send it again.
-  db.beside_the_request(() => records.stop(caller, id, alarm))
-  db.change(tx => {
-    claim save_alarm.calls.size <= 1
-    claim if fails {
-      Hurried.as_crew failed _ or save_alarm failed _ or Tx.record failed _
-    }
-
-    tx.record(())  // The library wants a note of each change, and this program keeps none.
-    save_alarm(caller.as_crew(edit tx), edit tx, id, alarm)
-  })
-}
-
-fn save_alarm(caller: Crew, edit tx: Tx, id: Int, alarm: Alarm) -> Created<Event> {
-  claim if succeeds { was_saved(result.value, caller, id, alarm.request()) }
-  claim if fails { records.act failed _ }
-
-  Created(records.act(edit tx, caller, id, alarm.request()).event)
 }
 
 data Unused is Json { grant: Int }

@@ -16,6 +16,7 @@ import ./people
 import ./records
 import ./reports
 import ./sequence
+import ./stops
 
 // Whatever route saves a grant, it's the blaster's, and the blast as just read could be fired.
 claim before records.append(_, id, event, _) inside db.change {
@@ -80,12 +81,12 @@ claim before records.append(_, id, event, prior_wait_until) inside db.change {
 // would see them as they were when it began.
 claim never uses db.all_serializable
 
-// Only an alarm stops a blast.
-claim never uses records.stop except [
-  blasts.withdraw,
-  blasts.reset,
-  blasts.report_shot,
-  blasts.report_misfire,
+// No other route leaves a stop.
+claim never uses records.add_stop except [
+  stops.withdraw,
+  stops.reset,
+  stops.report_shot,
+  stops.report_misfire,
 ]
 
 // No other code writes to the database, so no route can avoid those rules.
@@ -94,7 +95,7 @@ claim never uses records.append except [records.act, records.add_blast]
 claim never uses Db.write except [
   records.append,
   records.add_blast,
-  records.stop,
+  records.add_stop,
   people.add_person,
   people.set_token,
 ]
@@ -102,6 +103,7 @@ claim never uses Db.write except [
 fn add_routes(edit router: http.Router<access.Identity>) {
   people.add_routes(edit router)
   blasts.add_routes(edit router)
+  stops.add_routes(edit router)
   reports.add_routes(edit router)
   router.health("/healthz", () => true)
 }

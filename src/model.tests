@@ -16,7 +16,7 @@ type Post = road | path
 type Asker = supervisor | blaster | sentry | other_supervisor | other_blaster
 
 type Holder = sue | bob | sam | bea | ann | cy
-type Alarm = reset | shot | misfire
+type Stopper = reset | shot | misfire  // These stop a whole blast.
 
 // The waits that suit the day, in seconds. These never come near a sum of pauses.
 table Air | after_shot: Int | after_misfire: Int {
@@ -32,7 +32,7 @@ type Move =
   | confirm_slowly(Post, Sentry)  // It arrived 35 seconds ago, and has waited for the blast.
   | withdraw(Post, Sentry)
   | withdraw_unsaved(Post, Sentry)  // The blast stays locked until the request gives up.
-  | unsaved(Alarm, Asker)
+  | unsaved(Stopper, Asker)
   | complete(is_second: Bool)
   | set_limit(is_short: Bool)
   | set_waits(Asker, Air)
@@ -98,7 +98,7 @@ data Model {
   resets: Int = 0,
   round_began_at: Moment,
   is_closed: Bool = false,
-  is_stopped: Bool = false,  // by an alarm that wasn't saved
+  is_stopped: Bool = false,  // by a reset, a shot or a misfire that wasn't saved
   phase: Phase = :preparing,
   phase_before_grant: Phase = :preparing,
   grant: Int? = none,
@@ -271,9 +271,9 @@ fn Model.play(edit self, move: Move) {
       edit zone = @zones[Int(post)]
       if zone.ever_posted.has(sentry) { zone.is_stopped = true }
     }
-    :unsaved(alarm, asker) => {
+    :unsaved(stopper, asker) => {
       usurped = Site { ..copy site, bob: reusing_key(@asker(asker)) }
-      reply = site.locked(() => match alarm {
+      reply = site.locked(() => match stopper {
         :reset => usurped.reset(usurped.bob)
         :shot => usurped.fired()
         :misfire => usurped.misfired()
@@ -281,7 +281,7 @@ fn Model.play(edit self, move: Move) {
 
       expect reply.status() == 503
       move_clock(-30s)
-      is_allowed = match alarm {
+      is_allowed = match stopper {
         :reset => asker is :supervisor | :blaster
         :shot => asker == :blaster and @phase == :authorised
         :misfire => asker == :blaster and @grant is not none
@@ -599,7 +599,7 @@ type Turn =
   | pause
   | set_clock_back
   | withdraw(is_saved: Bool)
-  | unsaved(Alarm)
+  | unsaved(Stopper)
   | new_token(Holder)
 
 type Turns = List<Turn> where it.size <= 12
@@ -621,10 +621,14 @@ fn actions_of(turn: Turn) -> List<Action> {
     :withdraw(true) => [:on_first(:withdraw(:road, :ann))]
     :withdraw(false) => [:on_first(:withdraw_unsaved(:road, :ann))]
     :new_token(holder) => [:new_token(holder, is_revoked_first: false)]
-    // Everyone raises it, and the blaster is last.
-    :unsaved(alarm) => [Asker.sentry, :other_supervisor, :other_blaster, :supervisor, :blaster].map(
-      asker => Action.on_first(:unsaved(alarm, asker))
-    )
+    // Everyone sends it, and the blaster is last.
+    :unsaved(stopper) => [
+      Asker.sentry,
+      :other_supervisor,
+      :other_blaster,
+      :supervisor,
+      :blaster,
+    ].map(asker => Action.on_first(:unsaved(stopper, asker)))
   }
 }
 
@@ -671,7 +675,7 @@ test "the server agrees with the model through every phase" {
   ])
 }
 
-test "the server agrees with the model when an alarm isn't saved, in every phase" {
+test "the server agrees with the model when a stop is all that's saved, in every phase" {
   set_time_limit(5m)
   before: List<Turn> = each(
     [],
@@ -683,7 +687,7 @@ test "the server agrees with the model when an alarm isn't saved, in every phase
   )
 
   after: List<Turn> = [:release, :close, :prepare, :withdraw(is_saved: true), :prepare]
-  run_turns(before + [Turn.unsaved(each(Alarm.all))] + after)
+  run_turns(before + [Turn.unsaved(each(Stopper.all))] + after)
 }
 
 test "the server agrees with the model when anyone's token ends, before or after the release" {

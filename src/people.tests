@@ -198,8 +198,8 @@ test "a request that's still arriving is refused if its own token ends, and only
 
       expect reply.status() == if is_own { 401 } else { fair_status }
       expect added == if method == "POST" and not is_own { 1 } else { 0 }
-      is_alarm = path.ends_with("withdraw") or path.ends_with("reset")
-      expect stopped == if is_alarm and not is_own { 1 } else { 0 }
+      leaves_a_stop = path.ends_with("withdraw") or path.ends_with("reset")
+      expect stopped == if leaves_a_stop and not is_own { 1 } else { 0 }
     }
   })
 }

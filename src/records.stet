@@ -10,7 +10,7 @@ import ./clearance { AgeLimit, Blast, Person, StepDone, Stop, Zone }
 import ./events { Event }
 import ./firing { Firing, Wait }
 import ./refusals
-import ./sequence { Alarm, Refusal, Request }
+import ./sequence { Refusal, Request, StopRequest }
 
 // Every copy of the server goes by the database's clock. Read it after the records that it's to
 // judge, so that a wait for those can't make an all-clear look younger than it is.
@@ -240,29 +240,29 @@ pub fn add_blast(edit tx: Tx, supervisor: Supervisor, plan: Plan) -> Int {
   id
 }
 
-// Stops the blast's present round, if the rules would accept the alarm now and the database finds
-// that the caller's token is live. It counts at once, whoever holds the blast. It's a single
-// statement, so it can use the connections that are kept back from transactions, which may all be
-// waiting.
-pub fn stop(caller: Hurried, id: Int, alarm: Alarm) {
+// Leaves a stop in the blast's present round, if the rules would accept the request now and the
+// database finds that the caller's token is live. It counts at once, whoever holds the blast. It's
+// a single statement, so it can use the connections that are kept back from transactions, which may
+// all be waiting.
+pub fn add_stop(caller: Hurried, id: Int, request: StopRequest) {
   history = access.events()
-  zone: Int? = if alarm is :withdraw(number) { number } else { none }
+  zone: Int? = if request is :withdraw(number) { number } else { none }
   _ = db.execute("""
     insert into {access.stops()} (blast_id, zone, person_id, token_hash, round)
     select b.id, {zone}::bigint, {caller.id}::bigint, {caller.token_hash}::bytea,
       (select e.round from {history} e where e.blast_id = b.id order by e.number desc limit 1)
-    from {blasts_accepting(caller.id, alarm)} b where b.id = {id}
+    from {blasts_accepting(caller.id, request)} b where b.id = {id}
     """)
 }
 
-// The blasts on which `sequence.decide` would accept this alarm from this person.
-fn blasts_accepting(person_id: Int, alarm: Alarm) -> sql.Rows<access.Blasts> {
+// The blasts on which `sequence.decide` would accept this request from this person.
+fn blasts_accepting(person_id: Int, request: StopRequest) -> sql.Rows<access.Blasts> {
   (blasts, history) = (access.blasts().read_only(), access.events())
   open = blasts.where(
     "not exists (select 1 from {history} e where e.blast_id = blast.id and e.kind = 'closed')"
   )
 
-  match alarm {
+  match request {
     :withdraw(zone) => blasts.where("""
       exists (
         select 1 from {history} e
@@ -270,13 +270,13 @@ fn blasts_accepting(person_id: Int, alarm: Alarm) -> sql.Rows<access.Blasts> {
           and e.sentry_id = {person_id})
       """)
     :reset => open.where("{person_id} in (supervisor_id, blaster_id)")
-    :shot => open.where("""
+    :report_shot => open.where("""
       blaster_id = {person_id} and 'granted' = (
         select e.kind from {history} e
         where e.blast_id = blast.id and e.kind in ('granted', 'fired', 'misfired', 'not_fired')
         order by e.number desc limit 1)
       """)
-    :misfire => open.where("""
+    :report_misfire => open.where("""
       blaster_id = {person_id}
         and exists (select 1 from {history} e where e.blast_id = blast.id and e.kind = 'granted')
       """)

@@ -11,27 +11,15 @@ pub type Request =
   | set_waits(after_shot: Wait, after_misfire: Wait)
   | complete_step(step: Int, round: Int)
   | confirm(zone: Int, round: Int)
-  | withdraw(zone: Int)
-  | reset
+  | stop(StopRequest)
   | ask_authority
-  | report_shot
-  | report_misfire
   | report_not_fired(grant: Int)
   | inspect(round: Int)
   | release(round: Int)
   | close
 
-// A request that stops its blast from when it arrives, even if it's never saved.
-pub type Alarm = withdraw(zone: Int) | reset | shot | misfire
-
-pub fn Alarm.request(self) -> Request {
-  match self {
-    :withdraw(zone) => :withdraw(zone)
-    :reset => :reset
-    :shot => :report_shot
-    :misfire => :report_misfire
-  }
-}
+// The requests that leave a stop from when they arrive, even if they're never saved.
+pub type StopRequest = withdraw(zone: Int) | reset | report_shot | report_misfire
 
 pub type Refusal =
   | no_such_zone
@@ -70,9 +58,9 @@ pub spec fn may_ask(blast: Blast, person_id: Int, request: Request) -> Bool {
       | :release(_)
       | :close => person_id == blast.supervisor.id
     :confirm(zone, _) => guards_now(blast, zone, person_id)
-    :withdraw(zone) => has_guarded(blast, zone, person_id)
-    :reset => person_id == blast.supervisor.id or person_id == blast.blaster.id
-    :ask_authority | :report_shot | :report_misfire | :report_not_fired(_) | :inspect(_) =>
+    :stop(:withdraw(zone)) => has_guarded(blast, zone, person_id)
+    :stop(:reset) => person_id == blast.supervisor.id or person_id == blast.blaster.id
+    :ask_authority | :stop(:report_shot | :report_misfire) | :report_not_fired(_) | :inspect(_) =>
       person_id == blast.blaster.id
   }
 }
@@ -82,8 +70,8 @@ pub spec fn is_in_turn(blast: Blast, request: Request, arrived: Moment, now: Mom
   phase = blast.firing.phase()
   had_begun = arrived >= blast.round_began_at
   match request {
-    :withdraw(_) | :ask_authority => true
-    :set_limit(_) | :set_waits(_, _) | :reset => not blast.is_closed
+    :stop(:withdraw(_)) | :ask_authority => true
+    :set_limit(_) | :set_waits(_, _) | :stop(:reset) => not blast.is_closed
     :assign(number, _) => not blast.is_closed and blast.zones.any(zone => zone.number == number)
     :confirm(number, round) => not blast.is_closed
       and round == blast.round
@@ -96,8 +84,8 @@ pub spec fn is_in_turn(blast: Blast, request: Request, arrived: Moment, now: Mom
       and had_begun
       and step == blast.steps_done() + 1
       and 1 <= step <= blast.step_count
-    :report_shot => not blast.is_closed and phase == :authorised
-    :report_misfire => not blast.is_closed and blast.firing.last_grant > 0
+    :stop(:report_shot) => not blast.is_closed and phase == :authorised
+    :stop(:report_misfire) => not blast.is_closed and blast.firing.last_grant > 0
     :report_not_fired(grant) =>
       not blast.is_closed and phase == :authorised and grant == blast.firing.last_grant
     :inspect(round) => not blast.is_closed
@@ -137,11 +125,11 @@ pub spec fn says(event: Event, request: Request) -> Bool {
     :complete_step(step, round) =>
       said == (:step_done, none, none, step, none) and event.round == round
     :confirm(zone, round) => said == (:confirmed, zone, none, none, none) and event.round == round
-    :withdraw(zone) => said == (:withdrew, zone, none, none, none)
-    :reset => said == (:reset, none, none, none, none)
+    :stop(:withdraw(zone)) => said == (:withdrew, zone, none, none, none)
+    :stop(:reset) => said == (:reset, none, none, none, none)
     :ask_authority => said is (:granted | :denied, none, none, none, none)
-    :report_shot => said == (:fired, none, none, none, none)
-    :report_misfire => said == (:misfired, none, none, none, none)
+    :stop(:report_shot) => said == (:fired, none, none, none, none)
+    :stop(:report_misfire) => said == (:misfired, none, none, none, none)
     :report_not_fired(_) => said == (:not_fired, none, none, none, none)
     :inspect(round) => said == (:inspected, none, none, none, none) and event.round == round
     :release(round) => said == (:released, none, none, none, none) and event.round == round
@@ -220,7 +208,7 @@ pub fn decide(
 
   // Each of these begins a new round, and nothing goes back to an old one.
   claim if succeeds {
-    if request is :withdraw(_) | :reset | :report_shot | :report_misfire | :report_not_fired(_) {
+    if request is :stop(_) | :report_not_fired(_) {
       result.round == blast.round + 1
     } else {
       result.round == blast.round
@@ -228,7 +216,7 @@ pub fn decide(
   }
 
   // Nothing about the state of the blast can refuse a sentry's withdrawal.
-  claim if request is :withdraw(number) and has_guarded(blast, number, person_id) {
+  claim if request is :stop(:withdraw(number)) and has_guarded(blast, number, person_id) {
     succeeds and result.kind == :withdrew
   }
 
@@ -287,7 +275,7 @@ pub fn decide(
       and has_waited(blast.firing, now)
   }
 
-  if blast.is_closed and request is not :withdraw(_) | :ask_authority { fail Refusal.closed }
+  if blast.is_closed and request is not :stop(:withdraw(_)) | :ask_authority { fail Refusal.closed }
 
   match request {
     :assign(zone, sentry_id) => {
@@ -319,11 +307,11 @@ pub fn decide(
     }
     // A sentry who has been relieved may still withdraw, since they may have seen something as they
     // left, or sent it a moment too late.
-    :withdraw(zone) => {
+    :stop(:withdraw(zone)) => {
       if not find_zone(blast, zone).sentries_ever.has(person_id) { fail Refusal.not_sentry }
       Event { ..next_event(blast, person_id, :withdrew, now), round: blast.round + 1, zone }
     }
-    :reset => {
+    :stop(:reset) => {
       if person_id != blast.supervisor.id and person_id != blast.blaster.id {
         fail Refusal.not_in_charge
       }
@@ -336,13 +324,13 @@ pub fn decide(
       next_event(blast, person_id, if blast.is_clear(now) { :granted } else { :denied }, now)
     }
     // What happened has to be recorded, so these don't ask whether the all-clears still stand.
-    :report_shot => {
+    :stop(:report_shot) => {
       check_blaster(blast, person_id)
       check_phase(blast, [:authorised])
       Event { ..next_event(blast, person_id, :fired, now), round: blast.round + 1 }
     }
     // A misfire may be found late, even after the release.
-    :report_misfire => {
+    :stop(:report_misfire) => {
       check_blaster(blast, person_id)
       if blast.firing.last_grant <= 0 { fail Refusal.wrong_phase }
       Event { ..next_event(blast, person_id, :misfired, now), round: blast.round + 1 }

@@ -256,14 +256,14 @@ test "a misfire, a shot or a reset that's refused stops nothing" {
 }
 
 // Holding its sender's row stalls a request after it's been decided, as a pause in a server would.
-test "a grant, a release or a closing that's overtaken by an alarm is judged again" {
+test "a grant, a release or a closing that's overtaken by a stop is judged again" {
   kind = each("granted", "released", "closed")
   with_server(() => {
     site = if kind == "granted" { granted_site() } else { inspected_site() }
     if kind == "closed" { expect site.release(2).status() == 201 }
     (sender, before) =
       (if kind == "granted" { site.bob.id } else { site.sue.id }, site.kinds().size)
-    (_, overtaken, alarm) = tasks.all(
+    (_, overtaken, stopping) = tasks.all(
       () => holding(
         db.unchecked("select id from person where id = {sender} for update"),
         () => wait(2s),
@@ -282,7 +282,7 @@ test "a grant, a release or a closing that's overtaken by an alarm is judged aga
       },
     )
 
-    expect overtaken.status() == 409 and alarm.status() == 201
+    expect overtaken.status() == 409 and stopping.status() == 201
     expect not site.kinds()[before..].has(kind)
   })
 }
