@@ -1,20 +1,19 @@
-// The routes that plan a blast and work through it.
+// The routes that work through a blast.
 import error
 import json { Json }
 import server/db { Tx }
 import server/http { Created }
 import server/verbs { Verbs }
-import ./access { Crew, Identity, Supervisor }
+import ./access { Crew, Identity }
 import ./clearance { AgeLimit, may_fire }
 import ./events { Event }
-import ./firing { Phase, Wait }
+import ./firing { Phase, Wait, are_in_order }
 import ./keyed
-import ./people { Name }
-import ./records { Acted, Plan, was_saved }
+import ./people
+import ./records { Acted, was_saved }
 import ./reports { Holdups }
 
 pub fn add_routes(edit router: http.Router<Identity>) {
-  router.with(http.Options { max_body: 1 << 20 }, group => group.change("POST /blasts", plan_blast))
   keyed.change(edit router, "POST /blasts/:id/zones/:zone/assign", assign_sentry)
   keyed.change(edit router, "POST /blasts/:id/limit", set_limit)
   keyed.change(edit router, "POST /blasts/:id/waits", set_waits)
@@ -27,57 +26,6 @@ pub fn add_routes(edit router: http.Router<Identity>) {
   // These are judged afresh, since a stored "yes" would hide whatever has happened since.
   router.change("POST /blasts/:id/authority", ask_authority, key: :ignored)
   router.change("POST /blasts/:id/release", release, key: :ignored)
-}
-
-type Title = Text
-  where it.char_count() <= 300 and not it.is_blank(), "must be 1 to 300 characters, and not blank"
-
-type ZoneNames = List<Name>
-  where 1 <= it.size <= 100 and Set.of(it).size == it.size, "must be 1 to 100 different names"
-
-type Checklist = List<Title> where 1 <= it.size <= 200, "must have 1 to 200 steps"
-
-data NewBlast is Json {
-  name: Name,
-  blaster_id: Int,
-  max_age_seconds: AgeLimit,
-  wait_seconds: Wait = 300,
-  misfire_wait_seconds: Wait = 1800,
-  zones: ZoneNames,
-  steps: Checklist,
-} where misfire_wait_seconds >= wait_seconds, "misfire_wait_seconds must be at least wait_seconds"
-
-data Planned is Json { id: Int }
-
-fn plan_blast(supervisor: Supervisor, edit tx: Tx, new: NewBlast) -> Created<Planned> {
-  claim before records.add_blast(_, by, plan) {
-    by.id == supervisor.id
-      and plan.name == new.name
-      and plan.blaster_id == new.blaster_id
-      and plan.max_age_seconds == new.max_age_seconds
-      and plan.wait_seconds == new.wait_seconds
-      and plan.misfire_wait_seconds == new.misfire_wait_seconds
-      and plan.wait_seconds <= plan.misfire_wait_seconds
-      and plan.zones == new.zones
-      and plan.steps == new.steps
-      and people.has_role(id: new.blaster_id, role: :blaster) returned true
-  }
-
-  if not people.has_role(edit tx, new.blaster_id, :blaster) {
-    fail error.bad_request("blaster_id isn't a blaster's id", code: "not_a_blaster")
-  }
-
-  plan = Plan {
-    name: new.name,
-    blaster_id: new.blaster_id,
-    max_age_seconds: new.max_age_seconds,
-    wait_seconds: new.wait_seconds,
-    misfire_wait_seconds: new.misfire_wait_seconds,
-    zones: new.zones.map(name => name),
-    steps: new.steps.map(title => title),
-  }
-
-  Created(Planned { id: records.add_blast(edit tx, supervisor, plan) })
 }
 
 data NewSentry is Json { sentry_id: Int }
@@ -109,7 +57,8 @@ fn set_limit(caller: Crew, edit tx: Tx, id: Int, new: NewLimit) -> Created<Event
 }
 
 data NewWaits is Json { wait_seconds: Wait, misfire_wait_seconds: Wait }
-  where misfire_wait_seconds >= wait_seconds, "misfire_wait_seconds must be at least wait_seconds"
+  where are_in_order(wait_seconds, misfire_wait_seconds),
+    "misfire_wait_seconds must be at least wait_seconds"
 
 fn set_waits(caller: Crew, edit tx: Tx, id: Int, new: NewWaits) -> Created<Event> {
   claim if succeeds {

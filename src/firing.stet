@@ -5,6 +5,9 @@ import ./events { Event }
 
 pub type Wait = Int where 1 <= it <= 86_400  // in seconds
 
+// The rule on a blast's two waits, whether they're planned or set later.
+pub fn are_in_order(after_shot: Wait, after_misfire: Wait) -> Bool { after_shot <= after_misfire }
+
 pub type Phase = preparing | authorised | fired | misfired | released
 pub Phase is Json
 

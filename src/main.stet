@@ -13,6 +13,7 @@ import ./blasts
 import ./clearance
 import ./database
 import ./people
+import ./plans
 import ./records
 import ./reports
 import ./sequence
@@ -102,6 +103,7 @@ claim never uses Db.write except [
 
 fn add_routes(edit router: http.Router<access.Identity>) {
   people.add_routes(edit router)
+  plans.add_routes(edit router)
   blasts.add_routes(edit router)
   stops.add_routes(edit router)
   reports.add_routes(edit router)

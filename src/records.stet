@@ -8,7 +8,8 @@ import server/row
 import ./access { Crew, Hurried, Supervisor }
 import ./clearance { AgeLimit, Blast, Person, StepDone, Stop, Zone }
 import ./events { Event }
-import ./firing { Firing, Wait }
+import ./firing { Firing }
+import ./plans { Plan }
 import ./refusals
 import ./sequence { Refusal, Request, StopRequest }
 
@@ -182,16 +183,6 @@ pub fn history(edit tx: Tx, id: Int, wanted: db.PageRequest) -> Page<HistoryEntr
     """
 
   tx.page<HistoryEntry>(entries, "number", wanted)
-}
-
-pub data Plan {
-  name: Text,
-  blaster_id: Int,
-  max_age_seconds: AgeLimit,
-  wait_seconds: Wait,
-  misfire_wait_seconds: Wait,
-  zones: List<Text>,
-  steps: List<Text>,
 }
 
 // Returns the new blast's id.
