@@ -1,17 +1,17 @@
-// The routes that work through a blast.
+// The plain routes that work through a blast, each of which saves one event and replies with it.
+// Those that do more are in plans.stet, stops.stet and authority.stet.
 import error
 import json { Json }
 import server/db { Tx }
 import server/http { Created }
 import server/verbs { Verbs }
 import ./access { Crew, Identity }
-import ./clearance { AgeLimit, may_fire }
+import ./clearance { AgeLimit }
 import ./events { Event }
-import ./firing { Phase, Wait, are_in_order }
+import ./firing { Wait, are_in_order }
 import ./keyed
 import ./people
-import ./records { Acted, was_saved }
-import ./reports { Holdups }
+import ./records { was_saved }
 
 pub fn add_routes(edit router: http.Router<Identity>) {
   keyed.change(edit router, "POST /blasts/:id/zones/:zone/assign", assign_sentry)
@@ -23,8 +23,7 @@ pub fn add_routes(edit router: http.Router<Identity>) {
   keyed.change(edit router, "POST /blasts/:id/inspect", inspect)
   keyed.change(edit router, "POST /blasts/:id/close", close)
 
-  // These are judged afresh, since a stored "yes" would hide whatever has happened since.
-  router.change("POST /blasts/:id/authority", ask_authority, key: :ignored)
+  // A release is judged afresh, since a stored one would hide a misfire that's been found since.
   router.change("POST /blasts/:id/release", release, key: :ignored)
 }
 
@@ -114,59 +113,4 @@ fn close(caller: Crew, edit tx: Tx, id: Int) -> Created<Event> {
   claim if succeeds { was_saved(result.value, caller, id, :close) }
 
   Created(records.act(edit tx, caller, id, :close).event)
-}
-
-data Answer {
-  granted: Bool,
-  is_closed: Bool,
-  is_stopped: Bool,
-  phase: Phase,
-  wait_until: Moment?,
-  event: Event,
-  holdups: Holdups,
-}
-
-Answer is Json { writes_null = true }
-
-// A "no" is a 409, so a client that only looks at the status can't take it for a "yes".
-fn ask_authority(caller: Crew, edit tx: Tx, id: Int) -> http.Response {
-  claim if succeeds and result.status != 409 {
-    any records.act(_, _, _, _) returned acted { acted.event.kind == :granted }
-  }
-
-  // The status and the body both give the decision that was saved for this request.
-  claim if succeeds {
-    result.bytes() is some(sent) and any answer: Answer {
-      json.spells(sent, answer)
-        and was_saved(answer.event, caller, id, :ask_authority)
-        and answer.granted == (answer.event.kind == :granted)
-        and result.status == if answer.granted { 200 } else { 409 }
-        and any records.load(_, read_from) returned blast {
-          read_from == id
-            and answer.granted == may_fire(blast, answer.event.at)
-            and answer.is_closed == blast.is_closed
-            and answer.is_stopped == blast.stops.has(:on_blast)
-            and answer.phase == (if answer.granted { :authorised } else { blast.firing.phase() })
-            and answer.wait_until == blast.firing.wait_until()
-            and reports.lists_holdups(answer.holdups, blast, answer.event.at)
-        }
-    }
-  }
-
-  // A "no" isn't rolled back, as other refusals are.
-  claim if succeeds and result.status == 409 { result.is_saved_refusal }
-
-  Acted { event, blast } = records.act(edit tx, caller, id, :ask_authority)
-  granted = event.kind == :granted
-  body = json.encode(Answer {
-    granted,
-    is_closed: blast.is_closed,
-    is_stopped: blast.stops.has(:on_blast),
-    phase: if granted { :authorised } else { blast.firing.phase() },
-    wait_until: blast.firing.wait_until(),
-    event,
-    holdups: reports.holdups(blast, event.at),
-  })
-
-  if granted { http.json(200, body) } else { http.json(409, body).as_saved_refusal() }
 }

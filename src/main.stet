@@ -9,6 +9,7 @@ import server/config
 import server/db { Db }
 import server/http
 import ./access
+import ./authority
 import ./blasts
 import ./clearance
 import ./database
@@ -106,6 +107,7 @@ fn add_routes(edit router: http.Router<access.Identity>) {
   plans.add_routes(edit router)
   blasts.add_routes(edit router)
   stops.add_routes(edit router)
+  authority.add_routes(edit router)
   reports.add_routes(edit router)
   router.health("/healthz", () => true)
 }
