@@ -61,11 +61,11 @@ claim before records.append(_, id, event, _) inside db.change {
 // An all-clear also arrived once its sentry had been assigned.
 claim before records.append(_, id, event, _) inside db.change {
   if event.kind is :step_done | :confirmed | :inspected {
-    last records.load(id: id) returned blast and any records.arrival(_) returned arrived {
-      arrived >= blast.round_began_at
+    last records.load(id: id) returned blast and any records.times(_) returned time {
+      time.arrived >= blast.round_began_at
         and if event.kind == :confirmed {
           any zone in blast.zones {
-            event.zone == zone.number and zone.assignment is some(post) and arrived >= post.at
+            event.zone == zone.number and zone.assignment is some(post) and time.arrived >= post.at
           }
         }
     }

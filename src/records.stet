@@ -17,8 +17,12 @@ import ./sequence { Refusal, Request, StopRequest }
 // judge, so that a wait for those can't make an all-clear look younger than it is.
 pub fn now(edit tx: Tx) -> Moment { row.required(tx.one<Moment>("select clock_timestamp()")) }
 
-// When the request's transaction began, which was before it waited for any lock.
-fn arrival(edit tx: Tx) -> Moment { row.required(tx.one<Moment>("select now()")) }
+// A request arrived when its transaction began, which was before it waited for any lock.
+data Times is Row { arrived: Moment, now: Moment }
+
+fn times(edit tx: Tx) -> Times {
+  row.required(tx.one<Times>("select now() as arrived, clock_timestamp() as now"))
+}
 
 data BlastRow is Row {
   id: Int,
@@ -290,7 +294,7 @@ pub spec fn was_saved(event: Event, caller: Crew, id: Int, request: Request) -> 
 pub fn act(edit tx: Tx, caller: Crew, id: Int, request: Request) -> Acted {
   // The records are read under the lock, and the clock after the records.
   claim before load(_, loaded) { lock(id: loaded) returned _ }
-  claim before now(_) { load returned _ }
+  claim before times(_) { load returned _ }
 
   // The caller is told only what was saved, and that was judged on those records.
   claim if succeeds {
@@ -300,10 +304,9 @@ pub fn act(edit tx: Tx, caller: Crew, id: Int, request: Request) -> Acted {
 
   // No wait for the blast makes an all-clear or an inspection later, or anything else earlier.
   claim if succeeds {
-    if result.event.kind is :confirmed | :inspected {
-      any arrival(_) returned moment { moment == result.event.at }
-    } else {
-      any now(_) returned moment { moment == result.event.at }
+    any times(_) returned time {
+      result.event.at
+        == if result.event.kind is :confirmed | :inspected { time.arrived } else { time.now }
     }
   }
 
@@ -323,14 +326,13 @@ pub fn act(edit tx: Tx, caller: Crew, id: Int, request: Request) -> Acted {
   }
 
   claim if fails {
-    sequence.decide failed _ or lock failed _ or load failed _ or now failed _ or arrival failed _
+    sequence.decide failed _ or lock failed _ or load failed _ or times failed _
   }
 
-  arrived = arrival(edit tx)
   lock(edit tx, id)
   blast = load(edit tx, id)
-  at = if request is :confirm(_, _) | :inspect(_) { arrived } else { now(edit tx) }
-  event = sequence.decide(blast, caller.id, request, arrived, at) catch Refusal(refusal) {
+  Times { arrived, now } = times(edit tx)
+  event = sequence.decide(blast, caller.id, request, arrived, now) catch Refusal(refusal) {
     fail refusals.explain(refusal)
   }
 

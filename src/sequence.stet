@@ -92,7 +92,7 @@ pub spec fn is_in_turn(blast: Blast, request: Request, arrived: Moment, now: Mom
       and phase is :fired | :misfired
       and round == blast.round
       and had_begun
-      and has_waited(blast.firing, now)
+      and has_waited(blast.firing, arrived)
     :release(round) => not blast.is_closed
       and phase is :fired | :misfired
       and round == blast.round
@@ -137,7 +137,8 @@ pub spec fn says(event: Event, request: Request) -> Bool {
   }
 }
 
-// Returns the event that's to follow the blast's latest, which is dated `now`.
+// Returns the event that's to follow the blast's latest. The request reached the database at
+// `arrived`, and its turn has come `now`.
 pub fn decide(
   blast: Blast,
   person_id: Int,
@@ -146,7 +147,9 @@ pub fn decide(
   now: Moment,
 ) -> Event {
   claim if succeeds {
-    result.number == blast.last_event + 1 and result.person_id == person_id and result.at == now
+    result.number == blast.last_event + 1
+      and result.person_id == person_id
+      and result.at == if request is :confirm(_, _) | :inspect(_) { arrived } else { now }
   }
 
   // Every fair request is accepted, and no other, and it's recorded as it was made.
@@ -231,7 +234,9 @@ pub fn decide(
 
   // The harms that follow a grant, without trusting `phase`. An inspection waits for every shot and
   // misfire, and a release needs one from this round, which began with the last of those or later.
-  claim if succeeds and result.kind is :inspected | :released { has_waited(blast.firing, now) }
+  claim if succeeds and result.kind is :inspected | :released {
+    has_waited(blast.firing, result.at)
+  }
 
   claim if succeeds and result.kind == :inspected { person_id == blast.blaster.id }
   claim if succeeds and result.kind == :released { blast.firing.inspected_round == blast.round }
@@ -248,7 +253,9 @@ pub fn decide(
 
   // Waits that are set after a release hold nobody, but that lets nobody fire, inspect or leave.
   claim if succeeds and is_possible(blast.firing, blast.last_event) {
-    if result.kind is :granted | :inspected | :released { has_waited_as_set(blast.firing, now) }
+    if result.kind is :granted | :inspected | :released {
+      has_waited_as_set(blast.firing, result.at)
+    }
   }
 
   // Once a misfire, a shot or a reset has arrived, nobody fires or leaves in that round.
@@ -298,12 +305,13 @@ pub fn decide(
       if step - 1 != blast.steps_done() { fail Refusal.out_of_order }
       Event { ..next_event(blast, person_id, :step_done, now), step }
     }
+    // An all-clear is dated by its arrival, so that a wait for the blast can't make it fresher.
     :confirm(zone, round) => {
       assignment = find_zone(blast, zone).assignment else fail Refusal.not_sentry
       if assignment.sentry.id != person_id { fail Refusal.not_sentry }
       check_word_in_round(blast, round, arrived)
       if arrived < assignment.at { fail Refusal.not_yet_assigned }
-      Event { ..next_event(blast, person_id, :confirmed, now), zone }
+      Event { ..next_event(blast, person_id, :confirmed, arrived), zone }
     }
     // A sentry who has been relieved may still withdraw, since they may have seen something as they
     // left, or sent it a moment too late.
@@ -341,12 +349,13 @@ pub fn decide(
       if grant != blast.firing.last_grant { fail Refusal.wrong_grant }
       Event { ..next_event(blast, person_id, :not_fired, now), round: blast.round + 1, grant }
     }
+    // An inspection is dated by its arrival too, so that it can't queue until the wait is over.
     :inspect(round) => {
       check_blaster(blast, person_id)
       check_phase(blast, [:fired, :misfired])
       check_word_in_round(blast, round, arrived)
-      if blast.firing.is_waiting(now) { fail Refusal.too_early }
-      next_event(blast, person_id, :inspected, now)
+      if blast.firing.is_waiting(arrived) { fail Refusal.too_early }
+      next_event(blast, person_id, :inspected, arrived)
     }
     :release(round) => {
       check_supervisor(blast, person_id)
@@ -364,8 +373,8 @@ pub fn decide(
   }
 }
 
-fn next_event(blast: Blast, person_id: Int, kind: Kind, now: Moment) -> Event {
-  Event { number: blast.last_event + 1, round: blast.round, at: now, person_id, kind }
+fn next_event(blast: Blast, person_id: Int, kind: Kind, at: Moment) -> Event {
+  Event { number: blast.last_event + 1, round: blast.round, at, person_id, kind }
 }
 
 fn check_supervisor(blast: Blast, person_id: Int) {

@@ -49,6 +49,15 @@ test "a word is accepted from exactly when its round began, however late it's ju
   expect decide(blast, person.id, request, noon, noon + 1m).round == 2
 }
 
+test "an all-clear or an inspection is dated by its arrival, and a step by its turn" {
+  firing = Firing { ..never_granted, last_grant: 5, last_shot: 6, shot_at: noon - 2s }
+  (blast, turn) = (Blast { ..clear_blast(), last_step: none, firing }, noon + 1m)
+  expect decide(blast, ann.id, :confirm(1, 2), noon, turn).at == noon
+  expect decide(blast, bob.id, :inspect(2), noon, turn).at == noon
+  expect decide(blast, bob.id, :inspect(2), noon - 1us, turn) fails :too_early
+  expect decide(blast, sue.id, :complete_step(1, 2), noon, turn).at == turn
+}
+
 test "an all-clear is accepted from exactly when its sentry was assigned" {
   var blast = clear_blast()
   blast.zones[0].assignment = Assignment { sentry: ann, event: 11, at: noon }
