@@ -25,7 +25,7 @@ pub type Kind =
 pub Kind is Json
 pub Kind is Row
 
-pub data Event is Json {
+pub data Event {
   number: Int,
   round: Int,
   at: Moment,
@@ -38,6 +38,8 @@ pub data Event is Json {
   grant: Int? = none,  // the number of the one that wasn't used
   wait_seconds: Wait? = none,
   misfire_wait_seconds: Wait? = none,
+  prior_wait_until: Moment? = none,  // A change of the waits keeps the end that stood.
 }
 
+pub Event is Json { skip prior_wait_until }
 pub Event is Row { grant as "grant_number" }  // SQL reserves the word.

@@ -21,7 +21,7 @@ import ./sequence
 import ./stops
 
 // Whatever route saves a grant, it's the blaster's, and the blast as just read could be fired.
-claim before records.append(_, id, event, _) inside db.change {
+claim before records.append(_, id, event) inside db.change {
   if event.kind == :granted {
     last records.load(id: id) returned blast
       and event.person_id == blast.blaster.id
@@ -30,7 +30,7 @@ claim before records.append(_, id, event, _) inside db.change {
 }
 
 // Whatever route saves an event, it's in the name of whoever was let in for that request.
-claim before records.append(_, _, event, _) inside db.change {
+claim before records.append(_, _, event) inside db.change {
   if event.kind == :planned {
     any access.Supervisor.admit(_, _, _) returned caller { caller.id == event.person_id }
   } else {
@@ -40,12 +40,12 @@ claim before records.append(_, _, event, _) inside db.change {
 }
 
 // That person's token was checked in the same transaction, and can't end before it does.
-claim before records.append(_, _, event, _) inside db.change {
+claim before records.append(_, _, event) inside db.change {
   access.hold_token(id: event.person_id) returned _
 }
 
 // Each event after a blast's first is what the rules decided, on its records as just read.
-claim before records.append(_, id, event, _) inside db.change {
+claim before records.append(_, id, event) inside db.change {
   if event.kind == :planned {
     event.number == 1
   } else {
@@ -59,7 +59,7 @@ claim before records.append(_, id, event, _) inside db.change {
 
 // Whatever route saves a step, an all-clear or an inspection, it arrived once its round had begun.
 // An all-clear also arrived once its sentry had been assigned.
-claim before records.append(_, id, event, _) inside db.change {
+claim before records.append(_, id, event) inside db.change {
   if event.kind is :step_done | :confirmed | :inspected {
     last records.load(id: id) returned blast and any records.times(_) returned time {
       time.arrived >= blast.round_began_at
@@ -73,9 +73,9 @@ claim before records.append(_, id, event, _) inside db.change {
 }
 
 // Whatever route changes the waits, it saves the end that stood on the records as just read.
-claim before records.append(_, id, event, prior_wait_until) inside db.change {
+claim before records.append(_, id, event) inside db.change {
   if event.kind == :waits_set {
-    last records.load(id: id) returned blast and prior_wait_until == blast.firing.wait_until()
+    last records.load(id: id) returned blast and event.prior_wait_until == blast.firing.wait_until()
   }
 }
 

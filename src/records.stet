@@ -195,7 +195,7 @@ pub fn add_blast(edit tx: Tx, supervisor: Supervisor, plan: Plan) -> Int {
   claim never uses access.events except [append]
   claim append.calls.size <= 1
   claim if succeeds {
-    any append(_, id, event, _) returned _ {
+    any append(_, id, event) returned _ {
       id == result
         and event.kind == :planned
         and event.person_id == supervisor.id
@@ -231,7 +231,7 @@ pub fn add_blast(edit tx: Tx, supervisor: Supervisor, plan: Plan) -> Int {
     max_age_seconds: plan.max_age_seconds,
   }
 
-  append(edit tx, id, planned, prior_wait_until: none)
+  append(edit tx, id, planned)
   id
 }
 
@@ -286,7 +286,7 @@ pub spec fn was_saved(event: Event, caller: Crew, id: Int, request: Request) -> 
   event.person_id == caller.id
     and sequence.says(event, request)
     and append.calls.size == 1
-    and any append(_, saved_to, saved, _) returned _ { saved_to == id and saved == event }
+    and any append(_, saved_to, saved) returned _ { saved_to == id and saved == event }
 }
 
 // Judges a request in its turn, and saves its event or fails with its refusal. Every event after a
@@ -298,7 +298,7 @@ pub fn act(edit tx: Tx, caller: Crew, id: Int, request: Request) -> Acted {
 
   // The caller is told only what was saved, and that was judged on those records.
   claim if succeeds {
-    (any append(_, saved_to, saved, _) returned _ { saved_to == id and saved == result.event })
+    (any append(_, saved_to, saved) returned _ { saved_to == id and saved == result.event })
       and (any load(_, read_from) returned loaded { read_from == id and loaded == result.blast })
   }
 
@@ -336,12 +336,7 @@ pub fn act(edit tx: Tx, caller: Crew, id: Int, request: Request) -> Acted {
     fail refusals.explain(refusal)
   }
 
-  append(
-    edit tx,
-    id,
-    event,
-    if event.kind == :waits_set { blast.firing.wait_until() } else { none },
-  )
+  append(edit tx, id, event)
   Acted { event, blast }
 }
 
@@ -351,9 +346,8 @@ fn lock(edit tx: Tx, id: Int) {
   _ = error.found(tx.one<Int>("select id from {access.blasts()} where id = {id} for no key update"))
 }
 
-// A change of the waits is saved with the end that stood, so that it can't bring that forward.
-data EventRow is Row { blast_id: Int, event: Event, prior_wait_until: Moment? }
+data EventRow is Row { blast_id: Int, event: Event }
 
-fn append(edit tx: Tx, blast_id: Int, event: Event, prior_wait_until: Moment?) {
-  tx.insert(access.events(), EventRow { blast_id, event, prior_wait_until })
+fn append(edit tx: Tx, blast_id: Int, event: Event) {
+  tx.insert(access.events(), EventRow { blast_id, event })
 }

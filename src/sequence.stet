@@ -115,7 +115,7 @@ pub spec fn says(event: Event, request: Request) -> Bool {
   waits = (event.wait_seconds, event.misfire_wait_seconds)
   has_its_waits = match request {
     :set_waits(after_shot, after_misfire) => waits == (after_shot, after_misfire)
-    else => waits is (none, none)
+    else => waits is (none, none) and event.prior_wait_until is none
   }
 
   event.grant == unused_grant and has_its_waits and match request {
@@ -296,7 +296,12 @@ pub fn decide(
     }
     :set_waits(wait_seconds, misfire_wait_seconds) => {
       check_supervisor(blast, person_id)
-      Event { ..next_event(blast, person_id, :waits_set, now), wait_seconds, misfire_wait_seconds }
+      Event {
+        ..next_event(blast, person_id, :waits_set, now),
+        wait_seconds,
+        misfire_wait_seconds,
+        prior_wait_until: blast.firing.wait_until(),
+      }
     }
     :complete_step(step, round) => {
       check_supervisor(blast, person_id)
