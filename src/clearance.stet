@@ -33,6 +33,9 @@ pub data Zone is Json {
 
 pub data StepDone is Json { number: Int, round: Int }
 
+// The blaster's word that the ground is safe.
+pub data Inspection is Json { round: Int, at: Moment, is_token_live: Bool }
+
 // A request that ends the round has to wait its turn, and may never be saved. So it leaves a stop
 // as soon as it arrives, which lasts until the round does end. A withdrawal's is on its zone, and a
 // misfire's, a shot's or a reset's is on the whole blast. A reply's `is_stopped` is only the
@@ -55,6 +58,7 @@ pub data Blast {
   last_step: StepDone?,
   zones: List<Zone>,
   firing: Firing,
+  last_inspection: Inspection?,
 }
 
 // Why a zone is holding up its blast.
@@ -165,11 +169,11 @@ pub fn Blast.is_clear(self, now: Moment) -> Bool {
 
 // Whether the blaster's word that the ground is safe still stands.
 pub fn Blast.is_inspected(self, now: Moment) -> Bool {
-  @firing.inspected_round == @round
-    and @firing.is_inspection_token_live
-    and @firing.inspected_at is some(at)
-    and at >= @round_began_at
-    and not @firing.is_waiting(at)  // The wait may have been raised since.
+  @last_inspection is some(inspection)
+    and inspection.round == @round
+    and inspection.is_token_live
+    and inspection.at >= @round_began_at
+    and not @firing.is_waiting(inspection.at)  // The wait may have been raised since.
     and @stops.is_empty()
     and not @firing.is_waiting(now)  // The clock may have been set back since.
 }

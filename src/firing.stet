@@ -28,11 +28,6 @@ pub data Firing is Row {
   // The greatest `at` of each kind, so that setting the clock back can't shorten a wait.
   shot_at: Moment?,
   misfired_at: Moment?,
-
-  // Of the latest inspection.
-  inspected_round: Int?,
-  inspected_at: Moment?,
-  is_inspection_token_live: Bool,
 }
 
 pub fn Firing.phase(self) -> Phase {
@@ -113,12 +108,6 @@ pub spec fn after(firing: Firing, event: Event) -> Firing {
       ..firing,
       last_misfire: event.number,
       misfired_at: max(event.at, firing.misfired_at else event.at),
-    }
-    :inspected => Firing {
-      ..firing,
-      inspected_round: event.round,
-      inspected_at: event.at,
-      is_inspection_token_live: true,
     }
     :released => Firing { ..firing, last_release: event.number }
     :waits_set => Firing {

@@ -6,7 +6,7 @@ import sql { Row }
 import server/db { Page, Tx }
 import server/row
 import ./access { Crew, Hurried, Supervisor }
-import ./clearance { AgeLimit, Blast, Person, StepDone, Stop, Zone }
+import ./clearance { AgeLimit, Blast, Inspection, Person, StepDone, Stop, Zone }
 import ./events { Event }
 import ./firing { Firing }
 import ./plans { Plan }
@@ -41,6 +41,7 @@ data BlastRow is Row {
   last_step: json.AsText<StepDone>?,
   zones: json.AsText<List<Zone>>,
   firing: Firing,
+  last_inspection: json.AsText<Inspection>?,
 }
 
 fn BlastRow.to_blast(self) -> Blast {
@@ -59,6 +60,7 @@ fn BlastRow.to_blast(self) -> Blast {
     last_step: @last_step?.value,
     zones: @zones.value,
     firing: @firing,
+    last_inspection: @last_inspection?.value,
   }
 }
 
@@ -88,10 +90,12 @@ fn standing() -> sql.Rows<BlastRow> {
       (select max(e.at) from {history} e where e.blast_id = b.id and e.kind = 'fired') as shot_at,
       (select max(e.at) from {history} e
         where e.blast_id = b.id and e.kind = 'misfired') as misfired_at,
-      inspection.round as inspected_round, inspection.at as inspected_at,
-      exists (select 1 from {access.token_counts()} p
-        where p.id = inspection.person_id and p.tokens_ended = inspection.tokens_ended
-      ) as is_inspection_token_live,
+      (select json_build_object(
+          'round', e.round, 'at', e.at,
+          'is_token_live', e.tokens_ended = (
+            select p.tokens_ended from {access.token_counts()} p where p.id = e.person_id))
+        from {history} e where e.blast_id = b.id and e.kind = 'inspected'
+        order by e.number desc limit 1) as last_inspection,
       (select p.name from {people} p where p.id = b.supervisor_id) as supervisor_name,
       (select p.name from {people} p where p.id = b.blaster_id) as blaster_name,
       (select e.max_age_seconds from {history} e
@@ -142,10 +146,6 @@ fn standing() -> sql.Rows<BlastRow> {
     cross join lateral (
       select e.number, e.round from {history} e where e.blast_id = b.id
       order by e.number desc limit 1) latest
-    left join lateral (
-      select e.round, e.at, e.person_id, e.tokens_ended from {history} e
-      where e.blast_id = b.id and e.kind = 'inspected'
-      order by e.number desc limit 1) inspection on true
     left join lateral (
       select e.number, e.wait_seconds, e.misfire_wait_seconds, e.prior_wait_until from {history} e
       where e.blast_id = b.id and e.kind = 'waits_set'

@@ -43,9 +43,6 @@ pub const never_granted: Firing = Firing {
   last_waits_set: 0,
   shot_at: none,
   misfired_at: none,
-  inspected_round: none,
-  inspected_at: none,
-  is_inspection_token_live: false,
 }
 
 pub fn clear_blast() -> Blast {
@@ -64,5 +61,6 @@ pub fn clear_blast() -> Blast {
     last_step: StepDone { number: 2, round: 2 },
     zones: [clear_zone(1, "Haul road", ann), clear_zone(2, "Footpath", cy)],
     firing: never_granted,
+    last_inspection: none,
   }
 }

@@ -96,11 +96,11 @@ pub spec fn is_in_turn(blast: Blast, request: Request, arrived: Moment, now: Mom
     :release(round) => not blast.is_closed
       and phase is :fired | :misfired
       and round == blast.round
-      and blast.firing.inspected_round == round
-      and blast.firing.is_inspection_token_live
-      and (blast.firing.inspected_at is some(at)
-        and at >= blast.round_began_at
-        and has_waited(blast.firing, at))
+      and blast.last_inspection is some(inspection)
+      and inspection.round == round
+      and inspection.is_token_live
+      and inspection.at >= blast.round_began_at
+      and has_waited(blast.firing, inspection.at)
       and blast.stops.is_empty()
       and has_waited(blast.firing, now)
     :close =>
@@ -239,16 +239,16 @@ pub fn decide(
   }
 
   claim if succeeds and result.kind == :inspected { person_id == blast.blaster.id }
-  claim if succeeds and result.kind == :released { blast.firing.inspected_round == blast.round }
+  claim if succeeds and result.kind == :released { blast.last_inspection?.round == blast.round }
 
   // A stolen token's word lets nobody leave once that token has ended.
-  claim if succeeds and result.kind == :released { blast.firing.is_inspection_token_live }
+  claim if succeeds and result.kind == :released { blast.last_inspection?.is_token_live == true }
 
   // The ground was inspected after the wait as it now stands, and not just as it stood then.
   claim if succeeds and result.kind == :released {
-    blast.firing.inspected_at is some(at)
-      and has_waited(blast.firing, at)
-      and has_waited_as_set(blast.firing, at)
+    blast.last_inspection is some(inspection)
+      and has_waited(blast.firing, inspection.at)
+      and has_waited_as_set(blast.firing, inspection.at)
   }
 
   // Waits that are set after a release hold nobody, but that lets nobody fire, inspect or leave.

@@ -1,4 +1,4 @@
-import ./clearance { Assignment }
+import ./clearance { Assignment, Inspection }
 import ./firing { Firing }
 import ./samples { ann, bob, clear_blast, never_granted, noon, sue }
 
@@ -19,20 +19,13 @@ test "an inspection is accepted from exactly the end of the wait" {
   expect decide_at(blast, bob.id, :inspect(2), noon + wait).kind == :inspected
 }
 
-test "a release needs an inspection from the end of the wait or later" {
-  fired = Firing {
-    ..never_granted,
-    last_grant: 5,
-    last_shot: 6,
-    shot_at: noon,
-    inspected_round: 2,
-    is_inspection_token_live: true,
-  }
+fn inspected(at: Moment) -> Inspection { Inspection { round: 2, at, is_token_live: true } }
 
-  var blast = Blast { ..clear_blast(), firing: fired }
-  blast.firing.inspected_at = noon + 2s - 1us
+test "a release needs an inspection from the end of the wait or later" {
+  firing = Firing { ..never_granted, last_grant: 5, last_shot: 6, shot_at: noon }
+  var blast = Blast { ..clear_blast(), firing, last_inspection: inspected(noon + 2s - 1us) }
   expect decide_at(blast, sue.id, :release(2), noon + 1m) fails :not_inspected
-  blast.firing.inspected_at = noon + 2s
+  blast.last_inspection = inspected(noon + 2s)
   expect decide_at(blast, sue.id, :release(2), noon + 1m).kind == :released
 }
 
@@ -67,15 +60,9 @@ test "an all-clear is accepted from exactly when its sentry was assigned" {
 }
 
 test "an inspection that an earlier build saved doesn't count if it's from before its round" {
-  fired = Firing { ..never_granted, last_grant: 5, last_shot: 6, shot_at: noon - 1h }
-  firing = Firing {
-    ..fired,
-    inspected_round: 2,
-    inspected_at: noon,
-    is_inspection_token_live: true,
-  }
-
-  var blast = Blast { ..clear_blast(), round_began_at: noon + 1us, firing }
+  firing = Firing { ..never_granted, last_grant: 5, last_shot: 6, shot_at: noon - 1h }
+  var blast = Blast { ..clear_blast(), firing, last_inspection: inspected(noon) }
+  blast.round_began_at = noon + 1us
   expect decide_at(blast, sue.id, :release(2), noon + 1m) fails :not_inspected
   blast.round_began_at = noon
   expect decide_at(blast, sue.id, :release(2), noon + 1m).kind == :released
