@@ -1,4 +1,6 @@
 // Reads and writes the records of blasts.
+part standing
+
 import error
 import format
 import json { Json }
@@ -22,135 +24,6 @@ data Times is Row { arrived: Moment, now: Moment }
 
 fn times(edit tx: Tx) -> Times {
   row.required(tx.one<Times>("select now() as arrived, clock_timestamp() as now"))
-}
-
-data BlastRow is Row {
-  id: Int,
-  name: Text,
-  supervisor_id: Int,
-  supervisor_name: Text,
-  blaster_id: Int,
-  blaster_name: Text,
-  max_age_seconds: AgeLimit,
-  is_closed: Bool,
-  round: Int,
-  round_began_at: Moment,
-  stops: List<Int?>,  // each one's zone, if it has one
-  last_event: Int,
-  step_count: Int,
-  last_step: json.AsText<StepDone>?,
-  zones: json.AsText<List<Zone>>,
-  firing: Firing,
-  last_inspection: json.AsText<Inspection>?,
-}
-
-fn BlastRow.to_blast(self) -> Blast {
-  Blast {
-    id: @id,
-    name: @name,
-    supervisor: Person { id: @supervisor_id, name: @supervisor_name },
-    blaster: Person { id: @blaster_id, name: @blaster_name },
-    max_age_seconds: @max_age_seconds,
-    is_closed: @is_closed,
-    round: @round,
-    round_began_at: @round_began_at,
-    stops: @stops.map(zone => if zone is some(number) { Stop.on_zone(number) } else { :on_blast }),
-    last_event: @last_event,
-    step_count: @step_count,
-    last_step: @last_step?.value,
-    zones: @zones.value,
-    firing: @firing,
-    last_inspection: @last_inspection?.value,
-  }
-}
-
-// The one query that says how blasts stand. It only gathers the latest facts, and clearance.stet
-// judges them. Each comes from an index, so a long run of all-clears doesn't slow it.
-fn standing() -> sql.Rows<BlastRow> {
-  (people, history) = (access.colleagues(), access.events())
-  """
-    select b.id, b.name, b.supervisor_id, b.blaster_id, latest.round, latest.number as last_event,
-      (select e.at from {history} e
-        where e.blast_id = b.id
-          and e.kind in ('planned', 'withdrew', 'reset', 'fired', 'misfired', 'not_fired')
-        order by e.number desc limit 1) as round_began_at,
-      coalesce(waits.wait_seconds, b.wait_seconds) as wait_seconds,
-      coalesce(waits.misfire_wait_seconds, b.misfire_wait_seconds) as misfire_wait_seconds,
-      waits.prior_wait_until, coalesce(waits.number, 0) as last_waits_set,
-      (select coalesce(max(e.number), 0) from {history} e
-        where e.blast_id = b.id and e.kind = 'granted') as last_grant,
-      (select coalesce(max(e.number), 0) from {history} e
-        where e.blast_id = b.id and e.kind = 'not_fired') as last_not_fired,
-      (select coalesce(max(e.number), 0) from {history} e
-        where e.blast_id = b.id and e.kind = 'fired') as last_shot,
-      (select coalesce(max(e.number), 0) from {history} e
-        where e.blast_id = b.id and e.kind = 'misfired') as last_misfire,
-      (select coalesce(max(e.number), 0) from {history} e
-        where e.blast_id = b.id and e.kind = 'released') as last_release,
-      (select max(e.at) from {history} e where e.blast_id = b.id and e.kind = 'fired') as shot_at,
-      (select max(e.at) from {history} e
-        where e.blast_id = b.id and e.kind = 'misfired') as misfired_at,
-      (select json_build_object(
-          'round', e.round, 'at', e.at,
-          'is_token_live', e.tokens_ended = (
-            select p.tokens_ended from {access.token_counts()} p where p.id = e.person_id))
-        from {history} e where e.blast_id = b.id and e.kind = 'inspected'
-        order by e.number desc limit 1) as last_inspection,
-      (select p.name from {people} p where p.id = b.supervisor_id) as supervisor_name,
-      (select p.name from {people} p where p.id = b.blaster_id) as blaster_name,
-      (select e.max_age_seconds from {history} e
-        where e.blast_id = b.id and e.max_age_seconds is not null
-        order by e.number desc limit 1) as max_age_seconds,
-      exists (select 1 from {history} e where e.blast_id = b.id and e.kind = 'closed') as is_closed,
-      array(select distinct s.zone from {access.stops()} s
-        where s.blast_id = b.id and s.round = latest.round) as stops,
-      (select count(*) from {access.steps()} s where s.blast_id = b.id) as step_count,
-      (select json_build_object('number', e.step, 'round', e.round) from {history} e
-        where e.blast_id = b.id and e.kind = 'step_done'
-        order by e.number desc limit 1) as last_step,
-      (select coalesce(json_agg(json_build_object(
-          'number', z.number,
-          'name', z.name,
-          'assignment', case when assigned.number is not null then json_build_object(
-            'sentry', json_build_object('id', assigned.sentry_id, 'name', assigned.sentry_name),
-            'event', assigned.number, 'at', assigned.at) end,
-          'last_report', (
-            select json_build_object(
-              'word', e.kind, 'sentry_id', e.person_id, 'event', e.number, 'round', e.round,
-              'at', e.at,
-              'is_token_live', e.tokens_ended = (
-                select p.tokens_ended from {access.token_counts()} p where p.id = e.person_id),
-              'lowest_limit', (
-                select min(since.max_age_seconds) from {history} since
-                where since.blast_id = e.blast_id and since.max_age_seconds is not null
-                  and since.number >= (
-                    select max(prior.number) from {history} prior
-                    where prior.blast_id = e.blast_id and prior.max_age_seconds is not null
-                      and prior.number < e.number)))
-            from {history} e
-            where e.blast_id = z.blast_id and e.zone = z.number and e.person_id = assigned.sentry_id
-            order by e.number desc limit 1),
-          'sentries_ever', array(
-            select distinct e.sentry_id from {history} e
-            where e.blast_id = z.blast_id and e.zone = z.number and e.kind = 'assigned')
-        ) order by z.number), '[]')
-        from {access.zones()} z
-        left join lateral (
-          select e.number, e.at, e.sentry_id,
-            (select p.name from {people} p where p.id = e.sentry_id) as sentry_name
-          from {history} e
-          where e.blast_id = z.blast_id and e.zone = z.number and e.kind = 'assigned'
-          order by e.number desc limit 1) assigned on true
-        where z.blast_id = b.id) as zones
-    from {access.blasts()} b
-    cross join lateral (
-      select e.number, e.round from {history} e where e.blast_id = b.id
-      order by e.number desc limit 1) latest
-    left join lateral (
-      select e.number, e.wait_seconds, e.misfire_wait_seconds, e.prior_wait_until from {history} e
-      where e.blast_id = b.id and e.kind = 'waits_set'
-      order by e.number desc limit 1) waits on true
-    """
 }
 
 // Fails with 404 if there's no such blast.
