@@ -13,6 +13,7 @@ import ./events { Event }
 import ./firing { Firing }
 import ./plans { Plan }
 import ./refusals
+import ./rules
 import ./sequence { Refusal, Request, StopRequest }
 
 // Every copy of the server goes by the database's clock. Read it after the records that it's to
@@ -157,7 +158,7 @@ pub data Acted { event: Event, blast: Blast }
 // Whether `event` alone was saved, on this blast, and says that this caller made this request.
 pub spec fn was_saved(event: Event, caller: Crew, id: Int, request: Request) -> Bool {
   event.person_id == caller.id
-    and sequence.says(event, request)
+    and rules.says(event, request)
     and append.calls.size == 1
     and any append(_, saved_to, saved) returned _ { saved_to == id and saved == event }
 }
@@ -185,7 +186,7 @@ pub fn act(edit tx: Tx, caller: Crew, id: Int, request: Request) -> Acted {
 
   // It's what this caller asked for, and nothing else is saved with it.
   claim if succeeds {
-    result.event.person_id == caller.id and sequence.says(result.event, request)
+    result.event.person_id == caller.id and rules.says(result.event, request)
   }
 
   claim append.calls.size <= 1
