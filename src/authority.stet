@@ -5,7 +5,7 @@ import server/http
 import server/verbs { Verbs }
 import ./access { Crew, Identity }
 import ./clearance { may_fire }
-import ./events { Event }
+import ./events { Event, Kind }
 import ./firing { Phase }
 import ./records { Acted, was_saved }
 import ./reports { Holdups }
@@ -15,13 +15,26 @@ pub fn add_routes(edit router: http.Router<Identity>) {
   router.change("POST /blasts/:id/authority", ask_authority, key: :ignored)
 }
 
+// All that the event of a grant or a denial has. The reply can't hold the `Event` itself, since
+// nothing can be proved of JSON that skips a field.
+data Verdict is Json { number: Int, round: Int, at: Moment, person_id: Int, kind: Kind }
+
+fn Verdict.of(event: Event) -> Verdict {
+  Event { number, round, at, person_id, kind, .. } = event
+  Verdict { number, round, at, person_id, kind }
+}
+
+spec fn Verdict.in_full(self) -> Event {
+  Event { number: @number, round: @round, at: @at, person_id: @person_id, kind: @kind }
+}
+
 data Answer {
   granted: Bool,
   is_closed: Bool,
   is_stopped: Bool,
   phase: Phase,
   wait_until: Moment?,
-  event: Event,
+  event: Verdict,
   holdups: Holdups,
 }
 
@@ -37,7 +50,7 @@ fn ask_authority(caller: Crew, edit tx: Tx, id: Int) -> http.Response {
   claim if succeeds {
     result.bytes() is some(sent) and any answer: Answer {
       json.spells(sent, answer)
-        and was_saved(answer.event, caller, id, :ask_authority)
+        and was_saved(answer.event.in_full(), caller, id, :ask_authority)
         and answer.granted == (answer.event.kind == :granted)
         and result.status == if answer.granted { 200 } else { 409 }
         and any records.load(_, read_from) returned blast {
@@ -63,7 +76,7 @@ fn ask_authority(caller: Crew, edit tx: Tx, id: Int) -> http.Response {
     is_stopped: blast.stops.has(:on_blast),
     phase: if granted { :authorised } else { blast.firing.phase() },
     wait_until: blast.firing.wait_until(),
-    event,
+    event: Verdict.of(event),
     holdups: reports.holdups(blast, event.at),
   })
 
