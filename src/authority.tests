@@ -4,7 +4,7 @@ import server/db
 import server/scenarios { kill, move_clock, set_peer, start, wait }
 import server/test_db
 import ./scenes {
-  Site, admin, guarded_site, hire, holding, ready_site, server_time, time_of, with_server,
+  admin, guarded_site, hire, holding, ready_site, server_time, time_of, with_server,
 }
 
 with scenarios
@@ -108,14 +108,14 @@ test "there's no authority if the clock is set back to before an all-clear" {
 
 test "repeating a granted request after a withdrawal doesn't repeat the grant" {
   with_server(() => {
-    guarded = guarded_site()
-    site = Site { ..copy guarded, bob: guarded.bob.with_key("k") }
+    site = guarded_site()
+    bob = site.bob.with_key("k")
     site.clear()
-    expect site.ask().status() == 200
+    expect site.ask(by: bob).status() == 200
     _ = site.withdraw(2, site.cy)
     kill()
     start([])
-    expect site.ask().status() == 409
+    expect site.ask(by: bob).status() == 409
   })
 }
 

@@ -1,5 +1,5 @@
 import server/scenarios { checkpoint, move_clock }
-import ./scenes { Site, admin, guarded_site, hire, planned_site, with_server }
+import ./scenes { Site, Worker, admin, guarded_site, hire, planned_site, with_server }
 
 with scenarios
 
@@ -39,13 +39,12 @@ test "the supervisor changes the age limit" {
 test "nobody but the blast's own supervisor runs it" {
   with_server(() => {
     site = planned_site()
-    others = [hire("Sam", "supervisor").client, site.bob.client, site.ann.client, admin()]
-    for client in others {
-      usurped = Site { ..copy site, sue: scenes.Worker { id: 0, name: "", client } }
-      expect usurped.assign(1, site.ann).status() == 403
-      expect usurped.set_limit(600).status() == 403
-      expect usurped.complete(1).status() == 403
-      expect usurped.close().status() == 403
+    the_admin = Worker { id: 0, name: "admin", client: admin() }
+    for other in [hire("Sam", "supervisor"), site.bob, site.ann, the_admin] {
+      expect site.assign(1, site.ann, by: other).status() == 403
+      expect site.set_limit(600, by: other).status() == 403
+      expect site.complete(1, by: other).status() == 403
+      expect site.close(by: other).status() == 403
     }
   })
 }

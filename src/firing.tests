@@ -41,7 +41,7 @@ test "a shot is recorded even after a withdrawal, and ends authority" {
 
     site.prepare()
     expect site.ask().status() == 200
-    expect Site { ..copy site, bob: site.sue }.fired().status() == 403
+    expect site.fired(by: site.sue).status() == 403
 
     expect site.withdraw(1, site.ann).int_at("round") == 2
     expect_phase(site, :authorised, none)
@@ -98,12 +98,12 @@ test "firing again after a misfire takes the wait and the whole sequence" {
 
 test "a misfire runs each time that it's sent, and starts its wait again" {
   with_server(() => {
-    granted = granted_site()
-    site = Site { ..copy granted, bob: granted.bob.with_key("always the same") }
-    expect granted.not_fired(grant: 5).status() == 201
-    expect site.misfired().int_at("round") == 3
+    site = granted_site()
+    bob = site.bob.with_key("always the same")
+    expect site.not_fired(grant: 5).status() == 201
+    expect site.misfired(by: bob).int_at("round") == 3
     move_clock(1m)
-    again = site.misfired()
+    again = site.misfired(by: bob)
     expect again.int_at("round") == 4
     expect_phase(site, :misfired, time_of(again) + 5s)
   })
@@ -166,13 +166,12 @@ test "there's no release while the clock is set back into the wait" {
 
 // Each of these also has the wrong round or grant.
 fn reports_by(site: Site, as_blaster: Worker, as_supervisor: Worker) -> List<Reply> {
-  usurped = Site { ..copy site, bob: as_blaster, sue: as_supervisor }
   [
-    usurped.fired(),
-    usurped.misfired(),
-    usurped.not_fired(9),
-    usurped.inspect(9),
-    usurped.release(9),
+    site.fired(by: as_blaster),
+    site.misfired(by: as_blaster),
+    site.not_fired(9, by: as_blaster),
+    site.inspect(9, by: as_blaster),
+    site.release(9, by: as_supervisor),
   ]
 }
 

@@ -87,10 +87,17 @@ type Phase = preparing | authorised | fired | misfired | released
 // Each blast is planned for the usual air.
 const waits: Str = `"wait_seconds":20,"misfire_wait_seconds":50`
 
+data Leaders { supervisor: Worker, blaster: Worker }
+
+fn Leaders.with_renewed(self, renewed: Worker) -> Leaders {
+  Leaders { supervisor: @supervisor.or_renewed(renewed), blaster: @blaster.or_renewed(renewed) }
+}
+
 // One blast. Its methods send a request, and check the reply against the model.
 data Model {
   site: Site,
-  other_site: Site,
+  own: Leaders,
+  others: Leaders,  // the other blast's
   zones: List<ModelZone> = [ModelZone { sentry: none }, ModelZone { sentry: none }],
   step_count: Int,
   steps_done: Int = 0,
@@ -110,11 +117,12 @@ data Model {
   history: Text,  // as JSON, without the closing bracket
 }
 
-fn Model.new(site: Site, other_site: Site, step_count: Int) -> Model {
+fn Model.new(site: Site, own: Leaders, others: Leaders, step_count: Int) -> Model {
   history = site.history()
   Model {
     site,
-    other_site,
+    own,
+    others,
     step_count,
     round_began_at: json.decode<Moment>(history.json_at("items.0.at")),
     history: history.json_at("items").trim_suffix("]"),
@@ -127,11 +135,11 @@ fn Model.worker(self, sentry: Sentry) -> Worker {
 
 fn Model.asker(self, asker: Asker) -> Worker {
   match asker {
-    :supervisor => @site.sue
-    :blaster => @site.bob
+    :supervisor => @own.supervisor
+    :blaster => @own.blaster
     :sentry => @site.ann
-    :other_supervisor => @other_site.sue
-    :other_blaster => @other_site.bob
+    :other_supervisor => @others.supervisor
+    :other_blaster => @others.blaster
   }
 }
 
@@ -222,10 +230,11 @@ fn Model.start_again(edit self, event: Reply) {
 
 fn Model.play(edit self, move: Move) {
   (site, round, sent) = (copy @site, @resets + 1, server_time())
+  supervisor = @asker(:supervisor)
   match move {
     :assign(post, sentry) => {
-      reply = site.assign(Int(post) + 1, @worker(sentry))
-      if not @expects(reply, site.sue, 201) { return }
+      reply = site.assign(Int(post) + 1, @worker(sentry), by: supervisor)
+      if not @expects(reply, supervisor, 201) { return }
       edit zone = @zones[Int(post)]
       zone.sentry = sentry
       zone.assigned_at = time_of(reply)
@@ -272,11 +281,11 @@ fn Model.play(edit self, move: Move) {
       if zone.ever_posted.has(sentry) { zone.is_stopped = true }
     }
     :unsaved(stopper, asker) => {
-      usurped = Site { ..copy site, bob: reusing_key(@asker(asker)) }
+      sender = reusing_key(@asker(asker))
       reply = site.locked(() => match stopper {
-        :reset => usurped.reset(usurped.bob)
-        :shot => usurped.fired()
-        :misfire => usurped.misfired()
+        :reset => site.reset(sender)
+        :shot => site.fired(by: sender)
+        :misfire => site.misfired(by: sender)
       })
 
       expect reply.status() == 503
@@ -293,18 +302,20 @@ fn Model.play(edit self, move: Move) {
       step = if is_second { 2 } else { 1 }
       is_due = step == @steps_done + 1 and sent >= @round_began_at
       status = if step > @step_count { 404 } else if is_due { 201 } else { 409 }
-      if @expects(site.complete(step, round), site.sue, status) { @steps_done = step }
+      if @expects(site.complete(step, round, by: supervisor), supervisor, status) {
+        @steps_done = step
+      }
     }
     :set_limit(is_short) => {
       limit = if is_short { 30 } else { 60 }
-      if not @expects(site.set_limit(limit), site.sue, 201) { return }
+      if not @expects(site.set_limit(limit, by: supervisor), supervisor, 201) { return }
       @limit = limit
       for edit zone in @zones {
         if zone.word is :clear(age, own) { zone.word = :clear(age, min(own, limit)) }
       }
     }
     :set_waits(asker, air) => {
-      reply = Site { ..copy site, sue: @asker(asker) }.set_waits(air.after_shot, air.after_misfire)
+      reply = site.set_waits(air.after_shot, air.after_misfire, by: @asker(asker))
       refusals = [(asker != :supervisor, "not_supervisor")]
       if not @expects_first(reply, @asker(asker), "waits_set", refusals) { return }
       @air = air
@@ -316,7 +327,7 @@ fn Model.play(edit self, move: Move) {
       if @expects(reply, @asker(asker), status) { @start_again(reply) }
     }
     :fired(asker) => {
-      reply = Site { ..copy site, bob: reusing_key(@asker(asker)) }.fired()
+      reply = site.fired(by: reusing_key(@asker(asker)))
       refusals = [(asker != :blaster, "not_blaster"), (@phase != :authorised, "wrong_phase")]
       if not @expects_first(reply, @asker(asker), "fired", refusals) { return }
       @phase = :fired
@@ -325,7 +336,7 @@ fn Model.play(edit self, move: Move) {
       @start_again(reply)
     }
     :misfired(asker) => {
-      reply = Site { ..copy site, bob: reusing_key(@asker(asker)) }.misfired()
+      reply = site.misfired(by: reusing_key(@asker(asker)))
       refusals = [(asker != :blaster, "not_blaster"), (@grant is none, "wrong_phase")]
       if not @expects_first(reply, @asker(asker), "misfired", refusals) { return }
       @phase = :misfired
@@ -335,7 +346,7 @@ fn Model.play(edit self, move: Move) {
     }
     :not_fired(asker, is_latest) => {
       grant = (@grant else 0) - if is_latest { 0 } else { 1 }
-      reply = Site { ..copy site, bob: @asker(asker) }.not_fired(grant)
+      reply = site.not_fired(grant, by: @asker(asker))
       refusals = [
         (asker != :blaster, "not_blaster"),
         (@phase != :authorised, "wrong_phase"),
@@ -347,8 +358,7 @@ fn Model.play(edit self, move: Move) {
       @start_again(reply)
     }
     :inspect(asker, is_late) => {
-      reply =
-        Site { ..copy site, bob: @asker(asker) }.inspect(if is_late { round - 1 } else { round })
+      reply = site.inspect(if is_late { round - 1 } else { round }, by: @asker(asker))
       refusals = [
         (asker != :blaster, "not_blaster"),
         (@phase is not :fired | :misfired, "wrong_phase"),
@@ -361,8 +371,8 @@ fn Model.play(edit self, move: Move) {
       }
     }
     :release(asker, is_late) => {
-      usurped = Site { ..copy site, sue: reusing_key(@asker(asker)) }
-      reply = usurped.release(if is_late { round - 1 } else { round })
+      sender = reusing_key(@asker(asker))
+      reply = site.release(if is_late { round - 1 } else { round }, by: sender)
       refusals = [
         (asker != :supervisor, "not_supervisor"),
         (@phase is not :fired | :misfired, "wrong_phase"),
@@ -374,7 +384,7 @@ fn Model.play(edit self, move: Move) {
       if @expects_first(reply, @asker(asker), "released", refusals) { @phase = :released }
     }
     :close(asker) => {
-      reply = @asker(asker).client.post("{site.path}/close", "")
+      reply = site.close(by: @asker(asker))
       refusals = [
         (asker != :supervisor, "not_supervisor"),
         (@phase is not :preparing | :released or @is_stopped, "wrong_phase"),
@@ -395,19 +405,12 @@ fn Model.pass_time(edit self, seconds: Int) {
   }
 }
 
-fn with_renewed(site: Site, renewed: Worker) -> Site {
-  [sue, bob, ann, cy] = [site.sue, site.bob, site.ann, site.cy].map(
-    worker => if worker.id == renewed.id { renewed } else { worker }
-  ) else panic("there are four")
-
-  Site { path: site.path, sue, bob, ann, cy }
-}
-
 // Nobody's word that the ground is clear or safe outlasts their token.
 fn Model.change_token(edit self, renewed: Worker) {
-  @site = with_renewed(@site, renewed)
-  @other_site = with_renewed(@other_site, renewed)
-  if renewed.id == @site.bob.id { @inspected_at = none }
+  @site = @site.with_renewed(renewed)
+  @own = @own.with_renewed(renewed)
+  @others = @others.with_renewed(renewed)
+  if renewed.id == @own.blaster.id { @inspected_at = none }
   for sentry in Sentry.all {
     if @worker(sentry).id != renewed.id { continue }
     for edit zone in @zones {
@@ -447,13 +450,13 @@ fn Model.holdups(self) -> Text {
 }
 
 fn Model.compare(edit self) {
-  answer = Site { ..copy @site, bob: reusing_key(@site.bob) }.ask()
+  answer = @site.ask(by: reusing_key(@own.blaster))
   expect answer.status() == if @is_clear() { 200 } else { 409 }
   expect answer.json_at("granted") == "{@is_clear()}"
   expect answer.json_at("is_closed") == "{@is_closed}"
   expect answer.json_at("is_stopped") == "{@is_stopped}"
   expect answer.json_at("holdups") == @holdups()
-  @add_to_history(answer.json_at("event"), @site.bob)
+  @add_to_history(answer.json_at("event"), @own.blaster)
   if @is_clear() {
     if @phase != :authorised { @phase_before_grant = @phase }
     @phase = :authorised
@@ -475,9 +478,12 @@ fn begin_shift() -> List<Model> {
   (sam, bea) = (hire("Sam", "supervisor"), hire("Bea", "blaster"))
   plan = plan_body(bea.id, steps: ["Siren sounded"], waits: waits)
   id = sam.client.post("/blasts", plan).int_at("id")
-  other = Site { ..copy site, path: "/blasts/{id}", sue: sam, bob: bea }
+  other = Site { ..copy site, path: "/blasts/{id}" }
 
-  var first = Model(site, other, step_count: 2), second = Model(other, site, step_count: 1)
+  (sues, sams) =
+    (Leaders { supervisor: crew.sue, blaster: crew.bob }, Leaders { supervisor: sam, blaster: bea })
+  var first = Model(site, sues, sams, step_count: 2)
+  var second = Model(other, sams, sues, step_count: 1)
   for move in [Move.assign(:road, :ann), :assign(:path, :cy), :redo_checklist, :all_confirm] {
     first.play(move)
   }
@@ -501,8 +507,8 @@ fn run_shift(actions: [Action]) {
         for edit model in models { model.pass_time(seconds) }
       }
       :new_token(holder, is_revoked_first) => {
-        (first, second) = (models[0].site, models[1].site)
-        worker = [first.sue, first.bob, second.sue, second.bob, first.ann, first.cy][Int(holder)]
+        (site, sams) = (models[0].site, models[1].own)
+        worker = [site.sue, site.bob, sams.supervisor, sams.blaster, site.ann, site.cy][Int(holder)]
         if is_revoked_first { _ = admin().delete("/people/{worker.id}/token") }
         renewed = with_new_token(worker.id, worker.name)
         for edit model in models { model.change_token(renewed) }

@@ -101,7 +101,7 @@ test "ending the blaster's token ends his inspections on every blast, but not a 
     }
 
     bob = with_new_token(first.bob.id, "Bob")
-    sites = [first, second].map(site => Site { ..copy site, bob: copy bob })
+    sites = [first, second].map(site => site.with_renewed(bob))
     for at, site in sites {
       expect site.release(2).text_at("code") == "not_inspected"
       for field in ["round", "phase", "wait_until"] {
@@ -122,7 +122,7 @@ test "ending the supervisor's or the blaster's token takes back none of the sequ
     site = guarded_site()
     site.clear()
     expect admin().delete("/people/{site.sue.id}/token").status() == 204
-    expect Site { ..copy site, bob: with_new_token(site.bob.id, "Bob") }.ask().status() == 200
+    expect site.ask(by: with_new_token(site.bob.id, "Bob")).status() == 200
   })
 }
 

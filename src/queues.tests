@@ -62,9 +62,9 @@ test "an inspection or a release that's queued behind a raise is held to it" {
   is_release = each(false, true)
   with_server(() => {
     site = inspected_site()
-    elsewhere = Site { ..copy site, sue: on_another_copy(site.sue) }
+    sue_elsewhere = on_another_copy(site.sue)
     replies = site.queue(9s, 2, at => {
-      if at == 0 { return elsewhere.set_waits(8, 8) }
+      if at == 0 { return site.set_waits(8, 8, by: sue_elsewhere) }
       if is_release { site.release(2) } else { site.inspect(2) }
     })
 

@@ -11,22 +11,17 @@ import ./scenes {
 
 with scenarios
 
-// The same blast, on which Sue and Bob send this key with every request.
-fn keyed(site: Site, key: Str) -> Site {
-  Site { ..copy site, sue: site.sue.with_key(key), bob: site.bob.with_key(key) }
-}
-
 test "a shot is judged each time, even with a key that's been used" {
   with_server(() => {
     site = granted_site()
-    expect keyed(site, "f").fired().status() == 201
-    expect keyed(site, "f").fired().text_at("code") == "wrong_phase"
+    expect site.fired(by: site.bob.with_key("f")).status() == 201
+    expect site.fired(by: site.bob.with_key("f")).text_at("code") == "wrong_phase"
 
     expect site.misfired().status() == 201
     move_clock(6s)
     site.prepare(round: 3)
     expect site.ask().status() == 200
-    shot = keyed(site, "f").fired()
+    shot = site.fired(by: site.bob.with_key("f"))
     expect shot.status() == 201 and shot.int_at("round") == 4
     expect site.show().json_at("wait_until") == json.encode(time_of(shot) + 2s)
     expect site.ask().status() == 409
@@ -36,10 +31,10 @@ test "a shot is judged each time, even with a key that's been used" {
 test "a release is judged each time, even with a key that's been used" {
   with_server(() => {
     site = inspected_site()
-    expect keyed(site, "r").release(2).status() == 201
-    expect keyed(site, "r").release(2).text_at("code") == "wrong_phase"
+    expect site.release(2, by: site.sue.with_key("r")).status() == 201
+    expect site.release(2, by: site.sue.with_key("r")).text_at("code") == "wrong_phase"
     expect site.misfired().status() == 201
-    expect keyed(site, "r").release(2).text_at("code") == "wrong_round"
+    expect site.release(2, by: site.sue.with_key("r")).text_at("code") == "wrong_round"
   })
 }
 
@@ -47,19 +42,19 @@ test "an inspection that was too early is too early when it's sent again" {
   with_server(() => {
     site = granted_site()
     expect site.fired().status() == 201
-    early = keyed(site, "i").inspect(2)
+    early = site.inspect(2, by: site.bob.with_key("i"))
     expect early.status() == 409 and early.text_at("code") == "too_early"
 
     kill()
     start([])
     move_clock(3s)
-    again = keyed(site, "i").inspect(2)
+    again = site.inspect(2, by: site.bob.with_key("i"))
     expect again.status() == 409 and again.body == early.body
     expect not site.kinds().has("inspected")
     expect site.release(2).text_at("code") == "not_inspected"
 
-    inspected = keyed(site, "j").inspect(2)
-    repeated = keyed(site, "j").inspect(2)
+    inspected = site.inspect(2, by: site.bob.with_key("j"))
+    repeated = site.inspect(2, by: site.bob.with_key("j"))
     expect inspected.status() == 201
       and repeated.status() == 201
       and repeated.body == inspected.body
@@ -83,14 +78,14 @@ test "a refusal is kept for a day, on every copy, and outlasts its sender's toke
   with_server(() => {
     site = granted_site()
     expect site.fired().status() == 201
-    expect keyed(site, "i").inspect(2).text_at("code") == "too_early"
+    expect site.inspect(2, by: site.bob.with_key("i")).text_at("code") == "too_early"
 
     move_clock(23h)
-    renewed = Site { ..copy site, bob: on_another_copy(with_new_token(site.bob.id, "Bob")) }
-    expect keyed(renewed, "i").inspect(2).text_at("code") == "too_early"
-    expect keyed(renewed, "i").inspect(3).text_at("code") == "key_reused"
+    renewed = on_another_copy(with_new_token(site.bob.id, "Bob")).with_key("i")
+    expect site.inspect(2, by: renewed).text_at("code") == "too_early"
+    expect site.inspect(3, by: renewed).text_at("code") == "key_reused"
     move_clock(2h)
-    expect keyed(renewed, "i").inspect(2).status() == 201
+    expect site.inspect(2, by: renewed).status() == 201
   })
 }
 
@@ -98,7 +93,7 @@ test "a repeat that comes while the first is still queued gets its refusal" {
   with_server(() => {
     site = granted_site()
     expect site.fired().status() == 201
-    replies = site.queue(6s, 5, _ => keyed(site, "i").inspect(2))
+    replies = site.queue(6s, 5, _ => site.inspect(2, by: site.bob.with_key("i")))
     expect replies.all(reply => reply.text_at("code") == "too_early")
   })
 }
@@ -170,17 +165,16 @@ data Sending { write: Write, sender: Sender, is_round_two: Bool, key: Key }
 fn send(site: Site, sending: Sending) -> Reply {
   crew = [site.sue, site.bob, site.ann, site.cy]
   worker = crew[Int(sending.sender)].with_key(sending.key.name)
-  usurped = Site { ..copy site, sue: worker, bob: worker }
   round = if sending.is_round_two { 2 } else { 1 }
   match sending.write {
-    :assign => usurped.assign(1, site.ann)
-    :set_limit => usurped.set_limit(100)
-    :set_waits => usurped.set_waits(1, 4)
-    :complete => usurped.complete(1, round)
-    :confirm => usurped.confirm(1, worker, round)
-    :not_fired => usurped.not_fired(grant: 5)
-    :inspect => usurped.inspect(round)
-    :close => usurped.close()
+    :assign => site.assign(1, site.ann, by: worker)
+    :set_limit => site.set_limit(100, by: worker)
+    :set_waits => site.set_waits(1, 4, by: worker)
+    :complete => site.complete(1, round, by: worker)
+    :confirm => site.confirm(1, worker, round)
+    :not_fired => site.not_fired(grant: 5, by: worker)
+    :inspect => site.inspect(round, by: worker)
+    :close => site.close(by: worker)
   }
 }
 

@@ -44,13 +44,33 @@ pub fn with_new_token(id: Int, name: Str) -> Worker {
   }
 }
 
+// The same person, sending one idempotency key with every request.
+pub fn Worker.with_key(self, key: Str) -> Worker {
+  Worker { id: @id, name: @name, client: @client.with_header("idempotency-key", key) }
+}
+
 pub fn on_another_copy(worker: Worker) -> Worker {
   main_host().start_service("PORT=9000")
   Worker { ..copy worker, client: worker.client.with_port(9000) }
 }
 
-// A blast and its crew. Sue supervises it, Bob fires it, and Ann and Cy are sentries.
+// A blast and the usual crew. Sue supervises, Bob is the blaster, and Ann and Cy are sentries.
 pub data Site { path: Text, sue: Worker, bob: Worker, ann: Worker, cy: Worker }
+
+// The same blast and people, once one of them has been given a new token.
+pub fn Site.with_renewed(self, renewed: Worker) -> Site {
+  Site {
+    path: @path,
+    sue: @sue.or_renewed(renewed),
+    bob: @bob.or_renewed(renewed),
+    ann: @ann.or_renewed(renewed),
+    cy: @cy.or_renewed(renewed),
+  }
+}
+
+pub fn Worker.or_renewed(self, renewed: Worker) -> Worker {
+  if renewed.id == @id { renewed } else { self }
+}
 
 pub fn plan_body(
   blaster_id: Int,
@@ -82,32 +102,6 @@ pub fn Site.show(self) -> Reply { @bob.client.get(@path) }
 
 pub fn Site.history(self) -> Reply { @bob.client.get("{@path}/history") }
 
-pub fn Site.assign(self, zone: Int, sentry: Worker) -> Reply {
-  @sue.client.post(
-    "{@path}/zones/{zone}/assign",
-    json.object().put("sentry_id", sentry.id).finish(),
-  )
-}
-
-pub fn Site.set_limit(self, seconds: Int) -> Reply {
-  @sue.client.post("{@path}/limit", json.object().put("max_age_seconds", seconds).finish())
-}
-
-pub fn Site.set_waits(self, after_shot: Int, after_misfire: Int) -> Reply {
-  body = json.object().put("wait_seconds", after_shot).put("misfire_wait_seconds", after_misfire)
-  @sue.client.post("{@path}/waits", body.finish())
-}
-
-fn in_round(round: Int) -> Text { json.object().put("round", round).finish() }
-
-pub fn Site.complete(self, step: Int, round: Int = 1) -> Reply {
-  @sue.client.post("{@path}/steps/{step}/complete", in_round(round))
-}
-
-pub fn Site.confirm(self, zone: Int, sentry: Worker, round: Int = 1) -> Reply {
-  sentry.client.post("{@path}/zones/{zone}/confirm", in_round(round))
-}
-
 // Ann guards zone 1, and Cy zone 2.
 pub fn guarded_site() -> Site {
   site = planned_site()
@@ -121,12 +115,6 @@ pub fn Site.hold(self, zone: Int) -> Text {
   if shown.json_at(field) == "null" { "clear" } else { shown.text_at(field) }
 }
 
-pub fn Site.withdraw(self, zone: Int, sentry: Worker) -> Reply {
-  sentry.client.post("{@path}/zones/{zone}/withdraw", "")
-}
-
-pub fn Site.reset(self, by: Worker) -> Reply { by.client.post("{@path}/reset", "") }
-
 // Does the whole sequence on a guarded site.
 pub fn Site.clear(self, round: Int = 1) {
   expect @complete(1, round).status() == 201 and @complete(2, round).status() == 201
@@ -134,31 +122,6 @@ pub fn Site.clear(self, round: Int = 1) {
 }
 
 pub fn Site.is_clear(self) -> Bool { @show().json_at("is_clear") == "true" }
-
-// The same person, sending one idempotency key with every request.
-pub fn Worker.with_key(self, key: Str) -> Worker {
-  Worker { id: @id, name: @name, client: @client.with_header("idempotency-key", key) }
-}
-
-pub fn Site.ask(self) -> Reply { @bob.client.post("{@path}/authority", "") }
-
-pub fn Site.fired(self) -> Reply { @bob.client.post("{@path}/fired", "") }
-
-pub fn Site.misfired(self) -> Reply { @bob.client.post("{@path}/misfired", "") }
-
-pub fn Site.not_fired(self, grant: Int) -> Reply {
-  @bob.client.post("{@path}/not-fired", json.object().put("grant", grant).finish())
-}
-
-pub fn Site.inspect(self, round: Int) -> Reply {
-  @bob.client.post("{@path}/inspect", in_round(round))
-}
-
-pub fn Site.release(self, round: Int) -> Reply {
-  @sue.client.post("{@path}/release", in_round(round))
-}
-
-pub fn Site.close(self) -> Reply { @sue.client.post("{@path}/close", "") }
 
 // Another blast for the same crew, with a zone for each of these sentries and a limit of two
 // minutes. Its only step is done.
@@ -291,3 +254,59 @@ pub fn expect_denied(site: Site, phase: Phase, wait_until: Moment) {
   expect not site.is_clear()
   expect site.cy.client.get("/holdups").json_at("items.0.is_clear") == "false"
 }
+
+// ## Requests
+// Each is sent by whichever of Sue and Bob it's for, unless `by` names someone.
+
+fn Site.post(self, sender: Worker, route: Str, body: Str = "") -> Reply {
+  sender.client.post("{@path}/{route}", body)
+}
+
+fn body_of(name: Str, value: Int) -> Text { json.object().put(name, value).finish() }
+
+pub fn Site.assign(self, zone: Int, sentry: Worker, by: Worker? = none) -> Reply {
+  @post(by else @sue, "zones/{zone}/assign", body_of("sentry_id", sentry.id))
+}
+
+pub fn Site.set_limit(self, seconds: Int, by: Worker? = none) -> Reply {
+  @post(by else @sue, "limit", body_of("max_age_seconds", seconds))
+}
+
+pub fn Site.set_waits(self, after_shot: Int, after_misfire: Int, by: Worker? = none) -> Reply {
+  body = json.object().put("wait_seconds", after_shot).put("misfire_wait_seconds", after_misfire)
+  @post(by else @sue, "waits", body.finish())
+}
+
+pub fn Site.complete(self, step: Int, round: Int = 1, by: Worker? = none) -> Reply {
+  @post(by else @sue, "steps/{step}/complete", body_of("round", round))
+}
+
+pub fn Site.confirm(self, zone: Int, sentry: Worker, round: Int = 1) -> Reply {
+  @post(sentry, "zones/{zone}/confirm", body_of("round", round))
+}
+
+pub fn Site.withdraw(self, zone: Int, sentry: Worker) -> Reply {
+  @post(sentry, "zones/{zone}/withdraw")
+}
+
+pub fn Site.reset(self, by: Worker) -> Reply { @post(by, "reset") }
+
+pub fn Site.ask(self, by: Worker? = none) -> Reply { @post(by else @bob, "authority") }
+
+pub fn Site.fired(self, by: Worker? = none) -> Reply { @post(by else @bob, "fired") }
+
+pub fn Site.misfired(self, by: Worker? = none) -> Reply { @post(by else @bob, "misfired") }
+
+pub fn Site.not_fired(self, grant: Int, by: Worker? = none) -> Reply {
+  @post(by else @bob, "not-fired", body_of("grant", grant))
+}
+
+pub fn Site.inspect(self, round: Int, by: Worker? = none) -> Reply {
+  @post(by else @bob, "inspect", body_of("round", round))
+}
+
+pub fn Site.release(self, round: Int, by: Worker? = none) -> Reply {
+  @post(by else @sue, "release", body_of("round", round))
+}
+
+pub fn Site.close(self, by: Worker? = none) -> Reply { @post(by else @sue, "close") }

@@ -192,7 +192,7 @@ test "a misfire that's never saved keeps a released blast open" {
     expect site.release(2).status() == 201
     expect site.locked(() => site.misfired()).status() == 503
     expect site.close().text_at("code") == "wrong_phase"
-    expect Site { ..copy site, sue: site.bob }.close().text_at("code") == "not_supervisor"
+    expect site.close(by: site.bob).text_at("code") == "not_supervisor"
     expect_shown(site, "released", round: 2, is_stopped: true)
   })
 }
@@ -202,7 +202,7 @@ test "a misfire that's never saved stops its round whatever the token, and no la
     inspected = inspected_site()
     wait_until = inspected.show().json_at("wait_until")
     expect inspected.locked(() => inspected.misfired()).status() == 503
-    site = Site { ..copy inspected, bob: with_new_token(inspected.bob.id, "Bob") }
+    site = inspected.with_renewed(with_new_token(inspected.bob.id, "Bob"))
     expect site.inspect(2).status() == 201
     expect_shown(site, "fired", round: 2, is_stopped: true)
     expect site.release(2).text_at("code") == "not_inspected"
@@ -246,7 +246,7 @@ test "a misfire, a shot or a reset that's refused stops nothing" {
     site = short_wait_site()
     site.prepare()
     expect site.reset(site.ann).status() == 403
-    expect Site { ..copy site, bob: site.sue }.misfired().status() == 403
+    expect site.misfired(by: site.sue).status() == 403
     for early in [site.fired(), site.misfired()] { expect early.text_at("code") == "wrong_phase" }
     expect_shown(site, "preparing", round: 1, is_stopped: false)
 

@@ -2,8 +2,8 @@
 import json
 import server/scenarios { Reply, move_clock }
 import ./scenes {
-  Site, expect_conflict, expect_denied, expect_phase, granted_site, hire, inspected_site,
-  move_clock_to, short_wait_site, time_of, with_server,
+  expect_conflict, expect_denied, expect_phase, granted_site, hire, inspected_site, move_clock_to,
+  short_wait_site, time_of, with_server,
 }
 
 with scenarios
@@ -18,11 +18,11 @@ test "a change of the waits is one event, on one blast" {
     site = other.short_wait_blast()
     expect other.close().status() == 201
     before = site.history().json_at("items")
-    keyed = Site { ..copy site, sue: site.sue.with_key("still air") }
-    changed = keyed.set_waits(4, 8)
+    sue = site.sue.with_key("still air")
+    changed = site.set_waits(4, 8, by: sue)
     expect changed.status() == 201 and changed.int_at("number") == 3
     expect changed.int_at("round") == 1 and waits_of(changed) == (4, 8)
-    again = keyed.set_waits(4, 8)
+    again = site.set_waits(4, 8, by: sue)
     expect again.status() == 201 and again.body == changed.body
 
     expect site.kinds() == ["planned", "assigned", "waits_set"]
@@ -45,7 +45,7 @@ test "only its supervisor changes an open blast's waits, and only within the pla
     }
 
     for other in [site.bob, site.ann, hire("Sam", "supervisor")] {
-      expect Site { ..copy site, sue: other }.set_waits(4, 8).status() == 403
+      expect site.set_waits(4, 8, by: other).status() == 403
     }
 
     expect site.kinds() == ["planned", "assigned"]
@@ -55,7 +55,7 @@ test "only its supervisor changes an open blast's waits, and only within the pla
 
     expect site.close().status() == 201
     expect_conflict(site.set_waits(4, 8), "closed")
-    expect_conflict(Site { ..copy site, sue: site.bob }.set_waits(4, 8), "closed")
+    expect_conflict(site.set_waits(4, 8, by: site.bob), "closed")
   })
 }
 
