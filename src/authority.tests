@@ -4,7 +4,7 @@ import server/db
 import server/scenarios { kill, move_clock, set_peer, start, wait }
 import server/test_db
 import ./scenes {
-  admin, guarded_site, hire, holding, ready_site, server_time, time_of, with_server,
+  admin, guarded_site, hire, holding, prepared_site, server_time, small_site, time_of, with_server,
 }
 
 with scenarios
@@ -32,7 +32,7 @@ test "authority comes once the checklist is complete and every zone is clear" {
 test "only the blast's own blaster gets authority" {
   with_server(() => {
     site = guarded_site()
-    site.clear()
+    site.prepare()
     for client in [hire("Bea", "blaster").client, site.sue.client, site.ann.client, admin()] {
       expect client.post("{site.path}/authority", "").status() == 403
     }
@@ -42,7 +42,7 @@ test "only the blast's own blaster gets authority" {
 test "a closed blast's answer is a no in its status, its body and its history" {
   with_server(() => {
     site = guarded_site()
-    site.clear()
+    site.prepare()
     _ = site.close()
     denied = site.ask()
     expect denied.status() == 409 and denied.json_at("granted") == "false"
@@ -54,7 +54,7 @@ test "a closed blast's answer is a no in its status, its body and its history" {
 test "freshness is judged at each asking, and a lower limit applies at once" {
   with_server(() => {
     site = guarded_site()
-    site.clear()
+    site.prepare()
     move_clock(58s)
     expect site.ask().status() == 200
     _ = site.confirm(1, site.ann)
@@ -69,7 +69,8 @@ test "freshness is judged at each asking, and a lower limit applies at once" {
 
 test "a raised limit helps only later all-clears" {
   with_server(() => {
-    site = ready_site()
+    site = small_site()
+    _ = site.complete(1)
     _ = (site.set_limit(1), site.confirm(1, site.ann))
     move_clock(2s)
     expect site.ask().status() == 409
@@ -85,7 +86,8 @@ test "a raised limit helps only later all-clears" {
 // A request takes a little time, so clearance.tests and database.tests try the exact moment.
 test "a limit that was lowered for a moment still binds the all-clears from before" {
   with_server(() => {
-    site = ready_site()
+    site = small_site()
+    _ = site.complete(1)
     confirmed_at = time_of(site.confirm(1, site.ann))
     _ = (site.set_limit(5), site.set_limit(120))
     move_clock(confirmed_at + 4.9s - server_time())
@@ -100,7 +102,7 @@ test "a limit that was lowered for a moment still binds the all-clears from befo
 test "there's no authority if the clock is set back to before an all-clear" {
   with_server(() => {
     site = guarded_site()
-    site.clear()
+    site.prepare()
     move_clock(-1h)
     expect site.ask().text_at("holdups.zones.0.hold") == "future_dated"
   })
@@ -110,7 +112,7 @@ test "repeating a granted request after a withdrawal doesn't repeat the grant" {
   with_server(() => {
     site = guarded_site()
     bob = site.bob.with_key("k")
-    site.clear()
+    site.prepare()
     expect site.ask(by: bob).status() == 200
     _ = site.withdraw(2, site.cy)
     kill()
@@ -122,7 +124,7 @@ test "repeating a granted request after a withdrawal doesn't repeat the grant" {
 test "there's no authority while the database is away" {
   with_server(() => {
     site = guarded_site()
-    site.clear()
+    site.prepare()
     set_peer("sql", :down)
     expect site.ask().status() == 503
   })
@@ -131,7 +133,7 @@ test "there's no authority while the database is away" {
 test "when a withdrawal races with the others, nothing from before it counts after it" {
   with_server(() => {
     site = guarded_site()
-    site.clear()
+    site.prepare()
     (withdrawn, asked, confirmed) = simulate(only: [], () => {
       tasks.all(() => site.withdraw(1, site.ann), () => site.ask(), () => site.confirm(2, site.cy))
     })
@@ -152,8 +154,7 @@ test "when a withdrawal races with the others, nothing from before it counts aft
 test "a grant that's overtaken on its way to the database is judged again" {
   is_withdrawal = each(true, false)
   with_server(() => {
-    site = ready_site()
-    _ = site.confirm(1, site.ann)
+    site = prepared_site()
     bobs_row =
       db.unchecked<sql.Statement<Int>>("select id from person where name = 'Bob' for update")
     (_, asked, _) = tasks.all(

@@ -105,7 +105,7 @@ test "an all-clear ends with its sentry's assignment, even if they're put back" 
 test "a withdrawal resets the checklist and every zone" {
   with_server(() => {
     site = guarded_site()
-    site.clear()
+    site.prepare()
     expect site.is_clear()
 
     expect site.withdraw(1, site.ann).int_at("round") == 2
@@ -149,7 +149,7 @@ test "a sentry can withdraw without having confirmed, again, and after being rel
 test "the supervisor and the blaster can reset the sequence too" {
   with_server(() => {
     site = guarded_site()
-    site.clear()
+    site.prepare()
     expect site.reset(hire("Bea", "blaster")).status() == 403 and site.is_clear()
     expect site.reset(each(site.sue, site.bob)).int_at("round") == 2
     expect site.hold(1) == "reset" and site.show().int_at("steps_done") == 0
@@ -161,7 +161,7 @@ test "a reset runs each time, even with an idempotency key that's been used" {
     site = guarded_site()
     bob = site.bob.with_key("always the same")
     expect site.reset(bob).int_at("round") == 2
-    site.clear(round: 2)
+    site.prepare(round: 2)
     expect site.reset(bob).int_at("round") == 3 and not site.is_clear()
   })
 }
@@ -169,7 +169,7 @@ test "a reset runs each time, even with an idempotency key that's been used" {
 test "a closed blast is never fired, and leaves the hold-ups but not the records" {
   with_server(() => {
     (site, _) = (guarded_site(), guarded_site())
-    site.clear()
+    site.prepare()
     expect site.close().status() == 201
     expect site.ask().status() == 409 and site.ask().json_at("is_closed") == "true"
     for refused in [site.close(), site.confirm(1, site.ann), site.set_limit(5)] {

@@ -5,7 +5,7 @@ import server/db
 import server/scenarios
 import server/test_db
 import ./scenes {
-  admin, granted_site, guarded_site, inspected_site, planned_site, ready_site, with_new_token,
+  admin, granted_site, guarded_site, inspected_site, planned_site, small_site, with_new_token,
   with_old_rows, with_server,
 }
 
@@ -189,7 +189,8 @@ test "the database refuses a grant that hasn't been earned" {
 
 test "the database holds an all-clear to the lowest limit that it has known, to the microsecond" {
   with_server(() => {
-    site = ready_site()
+    site = small_site()
+    _ = site.complete(1)
     _ = if each(true, false) {
       (site.set_limit(5), site.confirm(1, site.ann))
     } else {
@@ -220,11 +221,11 @@ const grant_by_sentry: Sql = """
 test "the database refuses a grant in anyone's name but the blaster's, or on a closed blast" {
   with_server(() => {
     site = guarded_site()
-    site.clear()
+    site.prepare()
     expect breaks("event_is_in_the_right_name", [grant_by_sentry])
     expect not is_refused(forged_grant)
     _ = site.not_fired(grant: 8)
-    site.clear(round: 2)
+    site.prepare(round: 2)
     expect site.close().status() == 201
     expect breaks("grant_is_for_an_open_blast", [forged_grant])
   })
@@ -232,7 +233,7 @@ test "the database refuses a grant in anyone's name but the blaster's, or on a c
 
 test "the database refuses a grant that's dated back to when the all-clears were fresh" {
   with_server(() => {
-    guarded_site().clear()
+    guarded_site().prepare()
     scenarios.move_clock(61s)
     backdated: Sql = "insert into event values (1, 8, 1, now() - interval '30s', 2, 'granted')"
     expect breaks("grant_is_made_now", [backdated])
@@ -340,7 +341,7 @@ test "a blast from before there were phases is authorised if it had a grant" {
 test "putting a token back doesn't bring back its all-clears" {
   with_server(() => {
     site = guarded_site()
-    site.clear()
+    site.prepare()
     expect not is_refused("update person set token_hash = token_hash || 'x'::bytea")
     expect not is_refused(
       "update person set token_hash = substr(token_hash, 1, 32), tokens_ended = 0"

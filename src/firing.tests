@@ -3,14 +3,14 @@ import json
 import server/scenarios { Reply, move_clock }
 import ./scenes {
   Site, Worker, expect_conflict, expect_denied, expect_phase, granted_site, hire, inspected_site,
-  move_clock_to, short_wait_site, time_of, with_server,
+  move_clock_to, small_site, time_of, with_server,
 }
 
 with scenarios
 
 test "a blast is fired, inspected after its wait, released and closed" {
   with_server(() => {
-    site = short_wait_site()
+    site = small_site()
     expect_phase(site, :preparing, none)
     site.prepare()
     granted = site.ask()
@@ -34,7 +34,7 @@ test "a blast is fired, inspected after its wait, released and closed" {
 
 test "a shot is recorded even after a withdrawal, and ends authority" {
   with_server(() => {
-    site = short_wait_site()
+    site = small_site()
     for early in [site.fired(), site.misfired(), site.inspect(1)] {
       expect_conflict(early, "wrong_phase")
     }
@@ -177,7 +177,7 @@ fn reports_by(site: Site, as_blaster: Worker, as_supervisor: Worker) -> List<Rep
 
 test "a closed blast is refused first, then the wrong person, and then the wrong phase" {
   with_server(() => {
-    site = short_wait_site()
+    site = small_site()
     for reply in reports_by(site, site.bob, site.sue) { expect_conflict(reply, "wrong_phase") }
     for reply in reports_by(site, site.sue, site.bob) { expect reply.status() == 403 }
     for reply in reports_by(site, hire("Bea", "blaster"), hire("Sam", "supervisor")) {

@@ -24,11 +24,11 @@ test "the server starts only with an admin's token of 16 bytes or more" {
 
 // Leaves one blast closed after a grant that wasn't used, and one released after a misfire.
 fn see_through(crew: Site) {
-  called_off = crew.short_wait_blast()
+  called_off = crew.small_blast()
   called_off.prepare()
   _ = (called_off.ask(), called_off.not_fired(grant: 5), called_off.close())
 
-  site = crew.short_wait_blast()
+  site = crew.small_blast()
   site.prepare()
   _ = (site.ask(), site.fired(), site.misfired())
   scenarios.move_clock(6s)
@@ -39,7 +39,7 @@ fn see_through(crew: Site) {
 fn set_up_crew(name: Str) -> Customer {
   (site, outsider) = (guarded_site(), hire(name, "sentry"))
   _ = (site.set_limit(90), site.set_waits(4, 8), site.withdraw(1, site.ann), site.reset(site.bob))
-  site.clear(round: 3)
+  site.prepare(round: 3)
   _ = (site.ask(), guarded_site())
   see_through(site)
   for list in ["/people", "/blasts", "/holdups", "{site.path}/history"] {

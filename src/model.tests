@@ -99,7 +99,6 @@ data Model {
   own: Leaders,
   others: Leaders,  // the other blast's
   zones: List<ModelZone> = [ModelZone { sentry: none }, ModelZone { sentry: none }],
-  step_count: Int,
   steps_done: Int = 0,
   limit: Int = 60,
   resets: Int = 0,
@@ -117,13 +116,12 @@ data Model {
   history: Text,  // as JSON, without the closing bracket
 }
 
-fn Model.new(site: Site, own: Leaders, others: Leaders, step_count: Int) -> Model {
+fn Model.new(site: Site, own: Leaders, others: Leaders) -> Model {
   history = site.history()
   Model {
     site,
     own,
     others,
-    step_count,
     round_began_at: json.decode<Moment>(history.json_at("items.0.at")),
     history: history.json_at("items").trim_suffix("]"),
   }
@@ -301,7 +299,7 @@ fn Model.play(edit self, move: Move) {
     :complete(is_second) => {
       step = if is_second { 2 } else { 1 }
       is_due = step == @steps_done + 1 and sent >= @round_began_at
-      status = if step > @step_count { 404 } else if is_due { 201 } else { 409 }
+      status = if step > @site.step_count { 404 } else if is_due { 201 } else { 409 }
       if @expects(site.complete(step, round, by: supervisor), supervisor, status) {
         @steps_done = step
       }
@@ -424,7 +422,7 @@ fn Model.is_clear(self) -> Bool {
     and not @is_stopped
     and @phase is not :fired | :released
     and not @is_waiting()
-    and @steps_done == @step_count
+    and @steps_done == @site.step_count
     and @zones.all(zone => zone.hold() is none)
 }
 
@@ -446,7 +444,7 @@ fn Model.holdups(self) -> Text {
     )
   }
 
-  "\{\"steps_done\":{@steps_done},\"step_count\":{@step_count},\"zones\":[{listed.join(",")}]}"
+  "\{\"steps_done\":{@steps_done},\"step_count\":{@site.step_count},\"zones\":[{listed.join(",")}]}"
 }
 
 fn Model.compare(edit self) {
@@ -478,12 +476,12 @@ fn begin_shift() -> List<Model> {
   (sam, bea) = (hire("Sam", "supervisor"), hire("Bea", "blaster"))
   plan = plan_body(bea.id, steps: ["Siren sounded"], waits: waits)
   id = sam.client.post("/blasts", plan).int_at("id")
-  other = Site { ..copy site, path: "/blasts/{id}" }
+  other = Site { ..copy site, path: "/blasts/{id}", step_count: 1 }
 
   (sues, sams) =
     (Leaders { supervisor: crew.sue, blaster: crew.bob }, Leaders { supervisor: sam, blaster: bea })
-  var first = Model(site, sues, sams, step_count: 2)
-  var second = Model(other, sams, sues, step_count: 1)
+  var first = Model(site, sues, sams)
+  var second = Model(other, sams, sues)
   for move in [Move.assign(:road, :ann), :assign(:path, :cy), :redo_checklist, :all_confirm] {
     first.play(move)
   }

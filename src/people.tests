@@ -63,7 +63,8 @@ test "ending a sentry's token ends their all-clears on every blast, and nothing 
   is_revoked_first = each(true, false)
   with_server(() => {
     crew = planned_site()
-    (first, second) = (crew.ready_blast([crew.ann, crew.cy]), crew.ready_blast([crew.ann]))
+    (first, second) = (crew.small_blast(["Haul road", "Footpath"]), crew.small_blast())
+    _ = (first.complete(1), second.complete(1))
     reported_at = first.confirm(1, crew.ann).text_at("at")
     _ = (first.confirm(2, crew.cy), second.confirm(1, crew.ann))
     expect first.is_clear() and second.is_clear()
@@ -88,7 +89,7 @@ test "ending the blaster's token ends his inspections on every blast, but not a 
   is_revoked_first = each(true, false)
   with_server(() => {
     first = inspected_site()
-    second = first.short_wait_blast()
+    second = first.small_blast()
     second.prepare()
     _ = (second.ask(), second.misfired())
     wait(6s)
@@ -120,7 +121,7 @@ test "ending the blaster's token ends his inspections on every blast, but not a 
 test "ending the supervisor's or the blaster's token takes back none of the sequence" {
   with_server(() => {
     site = guarded_site()
-    site.clear()
+    site.prepare()
     expect admin().delete("/people/{site.sue.id}/token").status() == 204
     expect site.ask(by: with_new_token(site.bob.id, "Bob")).status() == 200
   })

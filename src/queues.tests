@@ -4,8 +4,8 @@ import server/db
 import server/scenarios { Reply, becomes_true, wait }
 import server/test_db
 import ./scenes {
-  Site, Worker, admin, granted_site, holding, inspected_site, on_another_copy, ready_site,
-  server_time, short_wait_site, time_of, with_server,
+  Site, Worker, admin, granted_site, holding, inspected_site, on_another_copy, prepared_site,
+  server_time, small_site, time_of, with_server,
 }
 
 with scenarios
@@ -13,8 +13,7 @@ with scenarios
 // No request of Ann's follows Bob's, so there's no conflict that would have his run again.
 test "a request that waited is judged on the records as they stand after the wait" {
   with_server(() => {
-    site = ready_site()
-    _ = site.confirm(1, site.ann)
+    site = prepared_site()
     replies = site.queue(3s, 2, at => send(site, if at == 0 { :ask } else { :end_anns_token }))
     expect replies.map(reply => reply.status()) == [409, 204]
     expect replies[0].text_at("holdups.zones.0.hold") == "unconfirmed"
@@ -23,7 +22,8 @@ test "a request that waited is judged on the records as they stand after the wai
 
 test "an all-clear that had to wait is as old as its wait" {
   with_server(() => {
-    site = ready_site()
+    site = small_site()
+    _ = site.complete(1)
     _ = site.set_limit(2)
     sent = server_time()
     confirmed = site.queue(4s, 1, _ => site.confirm(1, site.ann))[0]
@@ -99,7 +99,7 @@ test "a release that's overtaken by the end of the inspection's token is judged 
 
 test "a word for the next round doesn't count if it queued behind the withdrawal that began it" {
   with_server(() => {
-    site = short_wait_site()
+    site = small_site()
     replies = site.queue(4s, 3, at => match at {
       0 => site.withdraw(1, site.ann)
       1 => site.confirm(1, site.ann, round: 2)
@@ -121,7 +121,7 @@ test "a word for the next round doesn't count if it queued behind the withdrawal
 
 test "an all-clear doesn't count if it queued behind its sender's assignment" {
   with_server(() => {
-    site = short_wait_site()
+    site = small_site()
     replies = site.queue(3s, 2, at => if at == 0 {
       site.assign(1, site.cy)
     } else {
@@ -157,8 +157,7 @@ fn ann_withdraws(queue: [Queued]) -> Bool {
 // If the lock is long, the requests give up before it's released.
 fn check_queue(queue: [Queued], is_lock_long: Bool) {
   with_server(() => {
-    site = ready_site()
-    _ = site.confirm(1, site.ann)
+    site = prepared_site()
     began = server_time()
     (replies, _) = tasks.all(
       () => site.queue(
@@ -209,14 +208,15 @@ test "a withdrawal doesn't wait behind the ending of its token" {
 // More than the server will run at once, so that whatever comes next has to queue.
 const backlog = 700
 
-// Runs `meanwhile` while the server is busy with requests for another blast.
+// Runs `meanwhile` while the server is busy with requests for another blast, which leave no stop
+// since the zone is Cy's. They're Ann's so that her own next one can't be let in ahead of them.
 fn during_backlog(site: Site, meanwhile: concurrent fn()) {
-  other = site.ready_blast([site.cy])
+  other = site.small_blast(["Haul road", "Footpath"])
   _ = tasks.all(
     () => other.locked(() => wait(3s)),
     () => {
       wait(100ms)
-      tasks.map_index(backlog, _ => other.withdraw(1, site.ann))
+      tasks.map_index(backlog, _ => other.withdraw(2, site.ann))
     },
     () => {
       wait(1s)
@@ -232,8 +232,7 @@ fn hasty(worker: Worker) -> Worker {
 test "a withdrawal is saved even if the server is busy and its sender has hung up" {
   set_time_limit(5m)
   with_server(() => {
-    site = ready_site()
-    _ = site.confirm(1, site.ann)
+    site = prepared_site()
     during_backlog(site, () => {
       expect site.withdraw(1, hasty(site.ann)).end is :gave_up
       wait(1s)

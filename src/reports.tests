@@ -9,7 +9,7 @@ test "the hold-ups say which zones stop each blast, who guards them and when the
     reported_at = first.confirm(1, first.ann).text_at("at")
     move_clock(2m)
     _ = first.confirm(2, first.cy)
-    second.clear()
+    second.prepare()
 
     listed = first.ann.client.get("/holdups")
     expect listed.int_at("items.0.holdups.zones.size") == 1
@@ -39,7 +39,7 @@ test "the hold-ups come a page at a time" {
 test "a withdrawal counts as a report" {
   with_server(() => {
     site = guarded_site()
-    site.clear()
+    site.prepare()
     move_clock(10s)
     withdrawn_at = site.withdraw(2, site.cy).text_at("at")
     listed = site.sue.client.get("/holdups")

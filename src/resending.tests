@@ -6,7 +6,7 @@ import server/scenarios { Reply, kill, move_clock, start }
 import server/test_db
 import ./scenes {
   Site, admin, granted_site, guarded_site, hire, inspected_site, on_another_copy, plan_body,
-  planned_site, short_wait_site, time_of, with_new_token, with_server, with_token,
+  planned_site, small_site, time_of, with_new_token, with_server, with_token,
 }
 
 with scenarios
@@ -64,7 +64,7 @@ test "an inspection that was too early is too early when it's sent again" {
 
 test "an all-clear that was refused is refused when it's sent again" {
   with_server(() => {
-    site = short_wait_site()
+    site = small_site()
     expect site.confirm(1, site.cy.with_key("c")).text_at("code") == "not_sentry"
     expect site.assign(1, site.cy).status() == 201
     again = site.confirm(1, site.cy.with_key("c"))
@@ -100,7 +100,7 @@ test "a repeat that comes while the first is still queued gets its refusal" {
 
 test "a repeat counts as new after any other failure" {
   with_server(() => {
-    site = short_wait_site()
+    site = small_site()
     ann = site.ann.with_key("k")
     expect site.confirm(2, ann).status() == 404
     expect ann.client.post("{site.path}/zones/1/confirm", "\{}").status() == 400
@@ -195,7 +195,7 @@ fn reach(site: Site, stage: Stage) {
 // Each write is first sent just before its stage, and then again after that and every later one.
 fn check_repeats(writes: [(Stage, Sending)]) {
   with_server(() => {
-    site = short_wait_site()
+    site = small_site()
     var sent = List<(Sending, Reply)>()
     for stage in Stage.all {
       for (before, sending) in writes {

@@ -23,6 +23,8 @@ pub fn with_old_rows(migrations: Size, inserts: [Sql], scene: fn()) {
   test_db.run(main.main, steps, settings: settings, inserts: inserts, scene)
 }
 
+// ## People
+
 pub fn with_token(name: Str, token: Str) -> TestClient {
   as_user(name).with_header("authorization", "Bearer {token}")
 }
@@ -49,27 +51,37 @@ pub fn Worker.with_key(self, key: Str) -> Worker {
   Worker { id: @id, name: @name, client: @client.with_header("idempotency-key", key) }
 }
 
+pub fn Worker.or_renewed(self, renewed: Worker) -> Worker {
+  if renewed.id == @id { renewed } else { self }
+}
+
 pub fn on_another_copy(worker: Worker) -> Worker {
   main_host().start_service("PORT=9000")
   Worker { ..copy worker, client: worker.client.with_port(9000) }
 }
 
+// ## Blasts to start from
+
 // A blast and the usual crew. Sue supervises, Bob is the blaster, and Ann and Cy are sentries.
-pub data Site { path: Text, sue: Worker, bob: Worker, ann: Worker, cy: Worker }
+pub data Site {
+  path: Text,
+  zone_count: Int = 2,
+  step_count: Int = 2,
+  sue: Worker,
+  bob: Worker,
+  ann: Worker,
+  cy: Worker,
+}
 
 // The same blast and people, once one of them has been given a new token.
 pub fn Site.with_renewed(self, renewed: Worker) -> Site {
   Site {
-    path: @path,
+    ..copy self,
     sue: @sue.or_renewed(renewed),
     bob: @bob.or_renewed(renewed),
     ann: @ann.or_renewed(renewed),
     cy: @cy.or_renewed(renewed),
   }
-}
-
-pub fn Worker.or_renewed(self, renewed: Worker) -> Worker {
-  if renewed.id == @id { renewed } else { self }
 }
 
 pub fn plan_body(
@@ -90,7 +102,7 @@ pub fn plan_body(
   if waits.is_empty() { body } else { "{body.trim_suffix("}")},{waits}}" }
 }
 
-// It has two zones, two steps and a limit of a minute, and nobody is assigned yet.
+// It has two zones, two steps, a limit of a minute and the default waits. Nobody is assigned yet.
 pub fn planned_site() -> Site {
   (sue, bob) = (hire("Sue", "supervisor"), hire("Bob", "blaster"))
   (ann, cy) = (hire("Ann", "sentry"), hire("Cy", "sentry"))
@@ -98,80 +110,46 @@ pub fn planned_site() -> Site {
   Site { path: "/blasts/{id}", sue, bob, ann, cy }
 }
 
-pub fn Site.show(self) -> Reply { @bob.client.get(@path) }
-
-pub fn Site.history(self) -> Reply { @bob.client.get("{@path}/history") }
-
-// Ann guards zone 1, and Cy zone 2.
+// The same, with its sentries assigned.
 pub fn guarded_site() -> Site {
   site = planned_site()
-  expect site.assign(1, site.ann).status() == 201 and site.assign(2, site.cy).status() == 201
+  site.guard()
   site
 }
 
-// Why the zone is holding up the blast, or "clear".
-pub fn Site.hold(self, zone: Int) -> Text {
-  (shown, field) = (@show(), "zones.{zone - 1}.hold")
-  if shown.json_at(field) == "null" { "clear" } else { shown.text_at(field) }
-}
-
-// Does the whole sequence on a guarded site.
-pub fn Site.clear(self, round: Int = 1) {
-  expect @complete(1, round).status() == 201 and @complete(2, round).status() == 201
-  expect @confirm(1, @ann, round).status() == 201 and @confirm(2, @cy, round).status() == 201
-}
-
-pub fn Site.is_clear(self) -> Bool { @show().json_at("is_clear") == "true" }
-
-// Another blast for the same crew, with a zone for each of these sentries and a limit of two
-// minutes. Its only step is done.
-pub fn Site.ready_blast(self, sentries: [Worker]) -> Site {
-  zones = List.filled_by(sentries.size, at => "Zone {at + 1}")
-  plan = plan_body(@bob.id, zones, ["Siren sounded"], 120)
-  site = Site { ..copy self, path: "/blasts/{@sue.client.post("/blasts", plan).int_at("id")}" }
-  for at, sentry in sentries { expect site.assign(at + 1, sentry).status() == 201 }
-  expect site.complete(1).status() == 201
-  site
-}
-
-// It only lacks an all-clear from Ann, who guards its one zone.
-pub fn ready_site() -> Site {
-  crew = planned_site()
-  expect crew.close().status() == 201
-  crew.ready_blast([crew.ann])
-}
-
-// Another blast for the same crew, of one step and one zone, which Ann guards. Its waits are 2 and
-// 5 seconds.
-pub fn Site.short_wait_blast(self) -> Site {
+// Another blast for the same crew, with its sentries assigned. It has one step, a limit of two
+// minutes, and waits of 2 and 5 seconds.
+pub fn Site.small_blast(self, zones: List<Text> = ["Haul road"]) -> Site {
   waits = `"wait_seconds":2,"misfire_wait_seconds":5`
-  plan = plan_body(@bob.id, ["Haul road"], ["Siren sounded"], 120, waits)
-  site = Site { ..copy self, path: "/blasts/{@sue.client.post("/blasts", plan).int_at("id")}" }
-  expect site.assign(1, @ann).status() == 201
+  plan = plan_body(@bob.id, zones, ["Siren sounded"], 120, waits)
+  path = "/blasts/{@sue.client.post("/blasts", plan).int_at("id")}"
+  site = Site { ..copy self, path, zone_count: zones.size, step_count: 1 }
+  site.guard()
   site
 }
 
-// Such a blast, and no other that's open.
-pub fn short_wait_site() -> Site {
+// A small blast of one zone. Its id is 2, and it's the only one that's open.
+pub fn small_site() -> Site {
   crew = planned_site()
   expect crew.close().status() == 201
-  crew.short_wait_blast()
+  crew.small_blast()
 }
 
-// Does the whole sequence on such a blast.
-pub fn Site.prepare(self, round: Int = 1) {
-  expect @complete(1, round).status() == 201 and @confirm(1, @ann, round).status() == 201
-}
-
-// Such a blast, with a grant as event 5.
-pub fn granted_site() -> Site {
-  site = short_wait_site()
+// The same, clear to fire.
+pub fn prepared_site() -> Site {
+  site = small_site()
   site.prepare()
+  site
+}
+
+// The same, with a grant as event 5.
+pub fn granted_site() -> Site {
+  site = prepared_site()
   expect site.ask().status() == 200
   site
 }
 
-// Such a blast, which has been fired and then inspected in round 2.
+// The same, fired and then inspected in round 2.
 pub fn inspected_site() -> Site {
   site = granted_site()
   expect site.fired().status() == 201
@@ -180,51 +158,41 @@ pub fn inspected_site() -> Site {
   site
 }
 
-// Holds the blast from outside until `meanwhile` returns, as a frozen copy of the server would.
-pub fn Site.locked<R: Owned>(self, meanwhile: fn() -> R) -> R {
-  id = @path.trim_prefix("/blasts/").to_int() else panic("a blast's path ends with its id")
-  holding(db.unchecked("select id from blast where id = {id} for update"), meanwhile)
+// Ann guards zone 1, and Cy zone 2 if there is one.
+fn Site.sentry_of(self, zone: Int) -> Worker {
+  if zone == 1 { @ann } else { @cy }
 }
 
-pub fn holding<R>(lock: sql.Statement<Int>, meanwhile: fn() -> R) -> R {
-  var database = test_db.of_scene()
-  database.idle_transaction_timeout = none
-  with db.Pool = db.new_pool(), db.Db = database {
-    db.transaction_no_retry(tx => {
-      _ = tx.one<Int>(lock)
-      meanwhile()
-    })
+fn Site.guard(self) {
+  for zone in 1..=@zone_count { expect @assign(zone, @sentry_of(zone)).status() == 201 }
+}
+
+// Does every step, and has each sentry confirm.
+pub fn Site.prepare(self, round: Int = 1) {
+  for step in 1..=@step_count { expect @complete(step, round).status() == 201 }
+  for zone in 1..=@zone_count {
+    expect @confirm(zone, @sentry_of(zone), round).status() == 201
   }
 }
 
-// Locks the blast for `time`. Meanwhile it sends `count` requests, a second apart, and each waits.
-pub fn Site.queue(
-  self,
-  time: Duration,
-  count: Int,
-  send: concurrent fn(Int) -> Reply,
-) -> List<Reply> {
-  tasks.all(
-    () => @locked(() => wait(time)),
-    () => tasks.map_index(count, at => {
-      wait(1s * at + 100ms)
-      send(at)
-    }),
-  ).1
+// ## What the server shows
+
+pub fn Site.show(self) -> Reply { @bob.client.get(@path) }
+
+pub fn Site.history(self) -> Reply { @bob.client.get("{@path}/history") }
+
+// Why the zone is holding up the blast, or "clear".
+pub fn Site.hold(self, zone: Int) -> Text {
+  (shown, field) = (@show(), "zones.{zone - 1}.hold")
+  if shown.json_at(field) == "null" { "clear" } else { shown.text_at(field) }
 }
+
+pub fn Site.is_clear(self) -> Bool { @show().json_at("is_clear") == "true" }
 
 // The kind of each event in its history.
 pub fn Site.kinds(self) -> List<Text> {
   history = @history()
   List.filled_by(history.int_at("items.size"), at => history.text_at("items.{at}.kind"))
-}
-
-pub fn server_time() -> Moment { Moment.from_ms(checkpoint().at) }
-
-pub fn move_clock_to(moment: Moment) { move_clock(moment - server_time()) }
-
-pub fn time_of(event: Reply) -> Moment {
-  time.parse(event.text_at("at")) else panic("an event has a time")
 }
 
 // Every report gives this phase and this end of the wait.
@@ -310,3 +278,48 @@ pub fn Site.release(self, round: Int, by: Worker? = none) -> Reply {
 }
 
 pub fn Site.close(self, by: Worker? = none) -> Reply { @post(by else @sue, "close") }
+
+// ## Requests that have to wait
+
+// Holds the blast from outside until `meanwhile` returns, as a frozen copy of the server would.
+pub fn Site.locked<R: Owned>(self, meanwhile: fn() -> R) -> R {
+  id = @path.trim_prefix("/blasts/").to_int() else panic("a blast's path ends with its id")
+  holding(db.unchecked("select id from blast where id = {id} for update"), meanwhile)
+}
+
+pub fn holding<R>(lock: sql.Statement<Int>, meanwhile: fn() -> R) -> R {
+  var database = test_db.of_scene()
+  database.idle_transaction_timeout = none
+  with db.Pool = db.new_pool(), db.Db = database {
+    db.transaction_no_retry(tx => {
+      _ = tx.one<Int>(lock)
+      meanwhile()
+    })
+  }
+}
+
+// Locks the blast for `time`. Meanwhile it sends `count` requests, a second apart, and each waits.
+pub fn Site.queue(
+  self,
+  time: Duration,
+  count: Int,
+  send: concurrent fn(Int) -> Reply,
+) -> List<Reply> {
+  tasks.all(
+    () => @locked(() => wait(time)),
+    () => tasks.map_index(count, at => {
+      wait(1s * at + 100ms)
+      send(at)
+    }),
+  ).1
+}
+
+// ## Time
+
+pub fn server_time() -> Moment { Moment.from_ms(checkpoint().at) }
+
+pub fn move_clock_to(moment: Moment) { move_clock(moment - server_time()) }
+
+pub fn time_of(event: Reply) -> Moment {
+  time.parse(event.text_at("at")) else panic("an event has a time")
+}

@@ -6,8 +6,8 @@ import server/db
 import server/scenarios { kill, start, wait }
 import server/test_db
 import ./scenes {
-  Site, admin, granted_site, guarded_site, holding, inspected_site, on_another_copy, ready_site,
-  short_wait_site, with_new_token, with_server,
+  Site, admin, granted_site, guarded_site, holding, inspected_site, on_another_copy, prepared_site,
+  small_site, with_new_token, with_server,
 }
 
 with scenarios
@@ -23,8 +23,7 @@ fn expect_shown(site: Site, phase: Str, round: Int, is_stopped: Bool) {
 
 test "nothing is stopped for a zone or a blast that doesn't exist, or by the admin" {
   with_server(() => {
-    site = short_wait_site()
-    site.prepare()
+    site = prepared_site()
     no_zone = site.withdraw(2, site.ann)
     expect no_zone.status() == 404 and no_zone.text_at("code") == "no_such_zone"
     expect site.sue.client.post("/blasts/99/reset", "").status() == 404
@@ -49,8 +48,7 @@ fn expect_withdrawn(site: Site) {
 
 test "a withdrawal that's never saved stops the blast until a new round" {
   with_server(() => {
-    site = ready_site()
-    _ = site.confirm(1, site.ann)
+    site = prepared_site()
     expect site.locked(() => site.withdraw(1, site.ann)).status() == 503
     expect_withdrawn(site)
 
@@ -69,7 +67,8 @@ test "a withdrawal that's never saved stops the blast until a new round" {
 
 test "a withdrawal on another copy stops a request for authority that was already waiting" {
   with_server(() => {
-    site = ready_site()
+    site = small_site()
+    _ = site.complete(1)
     ann = on_another_copy(site.ann)
     _ = site.confirm(1, ann)
     replies = site.queue(3s, 2, at => if at == 0 { site.ask() } else { site.withdraw(1, ann) })
@@ -82,8 +81,7 @@ test "a withdrawal on another copy stops a request for authority that was alread
 
 test "a stranger's withdrawal stops nothing" {
   with_server(() => {
-    site = ready_site()
-    _ = site.confirm(1, site.ann)
+    site = prepared_site()
     replies = site.queue(3s, 2, at => if at == 0 { site.ask() } else { site.withdraw(1, site.cy) })
     expect replies.map(reply => reply.status()) == [200, 403]
     expect site.ask().status() == 200
@@ -133,8 +131,7 @@ test "a withdrawal stops a release that's waiting for the blast, or on its way t
 
 test "a withdrawal gets through when other requests hold every connection that may wait" {
   with_server(() => {
-    site = ready_site()
-    _ = site.confirm(1, site.ann)
+    site = prepared_site()
     replies =
       site.queue(25s, 21, at => if at < 20 { site.ask() } else { site.withdraw(1, site.ann) })
     expect replies.map(reply => reply.status()) == List.filled(20, 409) + [201]
@@ -143,8 +140,7 @@ test "a withdrawal gets through when other requests hold every connection that m
 
 test "a withdrawal that's never saved stops just its zone, so the blast can still be closed" {
   with_server(() => {
-    site = short_wait_site()
-    site.prepare()
+    site = prepared_site()
     expect site.locked(() => site.withdraw(1, site.ann)).status() == 503
     expect site.hold(1) == "withdrawn"
     expect_shown(site, "preparing", round: 1, is_stopped: false)
@@ -157,7 +153,7 @@ test "whatever fails, a withdrawal that reached the database stops the blast" {
   with_server(() => {
     site = guarded_site()
     _ = site.set_limit(86_400)  // So that an outage can't stop the blast by making it stale.
-    site.clear()
+    site.prepare()
     withdrawn = simulate(() => site.withdraw(1, site.ann))
 
     was_saved = not test_db.rows("select 1 from event where kind = 'withdrew'").is_empty()
@@ -216,8 +212,7 @@ test "a misfire that's never saved stops its round whatever the token, and no la
 
 test "a reset stops a request for authority that was already waiting" {
   with_server(() => {
-    site = short_wait_site()
-    site.prepare()
+    site = prepared_site()
     replies = site.queue(3s, 2, at => if at == 0 { site.ask() } else { site.reset(site.sue) })
     expect replies.map(reply => reply.status()) == [409, 201]
     expect replies[0].json_at("is_stopped") == "true"
@@ -243,8 +238,7 @@ test "a shot that's never saved ends authority" {
 
 test "a misfire, a shot or a reset that's refused stops nothing" {
   with_server(() => {
-    site = short_wait_site()
-    site.prepare()
+    site = prepared_site()
     expect site.reset(site.ann).status() == 403
     expect site.misfired(by: site.sue).status() == 403
     for early in [site.fired(), site.misfired()] { expect early.text_at("code") == "wrong_phase" }

@@ -3,7 +3,7 @@ import json
 import server/scenarios { Reply, move_clock }
 import ./scenes {
   expect_conflict, expect_denied, expect_phase, granted_site, hire, inspected_site, move_clock_to,
-  short_wait_site, time_of, with_server,
+  prepared_site, small_site, time_of, with_server,
 }
 
 with scenarios
@@ -14,8 +14,8 @@ fn waits_of(reply: Reply, item: Str = "") -> (Int, Int) {
 
 test "a change of the waits is one event, on one blast" {
   with_server(() => {
-    other = short_wait_site()
-    site = other.short_wait_blast()
+    other = small_site()
+    site = other.small_blast()
     expect other.close().status() == 201
     before = site.history().json_at("items")
     sue = site.sue.with_key("still air")
@@ -35,7 +35,7 @@ test "a change of the waits is one event, on one blast" {
 
 test "only its supervisor changes an open blast's waits, and only within the plan's limits" {
   with_server(() => {
-    site = short_wait_site()
+    site = small_site()
     for (after_shot, after_misfire) in [(0, 5), (2, 86_401), (10, 9)] {
       expect site.set_waits(after_shot, after_misfire).status() == 400
     }
@@ -61,8 +61,7 @@ test "only its supervisor changes an open blast's waits, and only within the pla
 
 test "waits that are lowered before the shot apply to it, and the sequence stands" {
   with_server(() => {
-    site = short_wait_site()
-    site.prepare()
+    site = prepared_site()
     expect site.set_waits(1, 3).status() == 201
     granted = site.ask()
     expect granted.status() == 200 and granted.int_at("event.round") == 1
