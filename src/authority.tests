@@ -1,10 +1,8 @@
-import sql
 import tasks
-import server/db
-import server/scenarios { kill, move_clock, set_peer, start, wait }
+import server/scenarios { kill, move_clock, set_peer, start }
 import server/test_db
 import ./scenes {
-  admin, guarded_site, hire, holding, prepared_site, server_time, small_site, time_of, with_server,
+  admin, guarded_site, hire, overtake, prepared_site, server_time, small_site, time_of, with_server,
 }
 
 with scenarios
@@ -150,21 +148,14 @@ test "when a withdrawal races with the others, nothing from before it counts aft
   })
 }
 
-// Holding Bob's row stalls his grant after it's been decided, as a pause in his server would.
 test "a grant that's overtaken on its way to the database is judged again" {
   is_withdrawal = each(true, false)
   with_server(() => {
     site = prepared_site()
-    bobs_row =
-      db.unchecked<sql.Statement<Int>>("select id from person where name = 'Bob' for update")
-    (_, asked, _) = tasks.all(
-      () => holding(bobs_row, () => wait(2s)),
+    (asked, _) = overtake(
+      site.bob.row_lock(),
+      () => site.ask(),
       () => {
-        wait(500ms)
-        site.ask()
-      },
-      () => {
-        wait(1s)
         if is_withdrawal { site.withdraw(1, site.ann) } else { admin().delete("/people/3/token") }
       },
     )

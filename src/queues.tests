@@ -1,10 +1,9 @@
 // Requests that have to wait, because their blast is locked or the server is busy.
 import tasks
-import server/db
 import server/scenarios { Reply, becomes_true, wait }
 import server/test_db
 import ./scenes {
-  Site, Worker, admin, granted_site, holding, inspected_site, on_another_copy, prepared_site,
+  Site, Worker, admin, granted_site, inspected_site, on_another_copy, overtake, prepared_site,
   server_time, small_site, time_of, with_server,
 }
 
@@ -74,26 +73,15 @@ test "an inspection or a release that's queued behind a raise is held to it" {
   })
 }
 
-// Holding Sue's row stalls her release after it's been decided.
 test "a release that's overtaken by the end of the inspection's token is judged again" {
   with_server(() => {
     site = inspected_site()
-    (_, released, _) = tasks.all(
-      () => holding(
-        db.unchecked("select id from person where name = 'Sue' for update"),
-        () => wait(2s),
-      ),
-      () => {
-        wait(500ms)
-        site.release(2)
-      },
-      () => {
-        wait(1s)
-        expect admin().delete("/people/{site.bob.id}/token").status() == 204
-      },
+    (released, revoked) = overtake(
+      site.sue.row_lock(),
+      () => site.release(2),
+      () => admin().delete("/people/{site.bob.id}/token"),
     )
-
-    expect released.text_at("code") == "not_inspected"
+    expect revoked.status() == 204 and released.text_at("code") == "not_inspected"
   })
 }
 

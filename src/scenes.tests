@@ -281,13 +281,20 @@ pub fn Site.close(self, by: Worker? = none) -> Reply { @post(by else @sue, "clos
 
 // ## Requests that have to wait
 
-// Holds the blast from outside until `meanwhile` returns, as a frozen copy of the server would.
-pub fn Site.locked<R: Owned>(self, meanwhile: fn() -> R) -> R {
+pub fn Site.row_lock(self) -> sql.Statement<Int> {
   id = @path.trim_prefix("/blasts/").to_int() else panic("a blast's path ends with its id")
-  holding(db.unchecked("select id from blast where id = {id} for update"), meanwhile)
+  db.unchecked("select id from blast where id = {id} for update")
 }
 
-pub fn holding<R>(lock: sql.Statement<Int>, meanwhile: fn() -> R) -> R {
+// Holding this stalls the person's request after it's been decided, as a pause in a server would.
+pub fn Worker.row_lock(self) -> sql.Statement<Int> {
+  db.unchecked("select id from person where id = {@id} for update")
+}
+
+// Holds the blast from outside until `meanwhile` returns, as a frozen copy of the server would.
+pub fn Site.locked<R: Owned>(self, meanwhile: fn() -> R) -> R { holding(@row_lock(), meanwhile) }
+
+fn holding<R>(lock: sql.Statement<Int>, meanwhile: fn() -> R) -> R {
   var database = test_db.of_scene()
   database.idle_transaction_timeout = none
   with db.Pool = db.new_pool(), db.Db = database {
@@ -312,6 +319,28 @@ pub fn Site.queue(
       send(at)
     }),
   ).1
+}
+
+// Sends `stalled`, which has to wait for the lock, and then `overtaking` while that's still held.
+// Returns their replies in that order.
+pub fn overtake(
+  lock: sql.Statement<Int>,
+  stalled: concurrent fn() -> Reply,
+  overtaking: concurrent fn() -> Reply,
+) -> (Reply, Reply) {
+  (_, first, second) = tasks.all(
+    () => holding(lock, () => wait(2s)),
+    () => {
+      wait(500ms)
+      stalled()
+    },
+    () => {
+      wait(1s)
+      overtaking()
+    },
+  )
+
+  (first, second)
 }
 
 // ## Time

@@ -1,12 +1,9 @@
 // A withdrawal, a misfire, a shot or a reset holds up its blast from when it arrives, even if it's
 // never saved.
-import sql
-import tasks
-import server/db
-import server/scenarios { kill, start, wait }
+import server/scenarios { kill, start }
 import server/test_db
 import ./scenes {
-  Site, admin, granted_site, guarded_site, holding, inspected_site, on_another_copy, prepared_site,
+  Site, admin, granted_site, guarded_site, inspected_site, on_another_copy, overtake, prepared_site,
   small_site, with_new_token, with_server,
 }
 
@@ -100,28 +97,12 @@ test "a withdrawal that's never saved holds the sentries until a new round is in
   })
 }
 
-// Holding Sue's row stalls her release after it's been decided, as a pause in her server would.
 test "a withdrawal stops a release that's waiting for the blast, or on its way to be saved" {
   is_decided = each(false, true)
-  lock: sql.Statement<Int> = if is_decided {
-    db.unchecked("select id from person where name = 'Sue' for update")
-  } else {
-    db.unchecked("select id from blast where id = 2 for update")
-  }
-
   with_server(() => {
     site = inspected_site()
-    (_, released, withdrawn) = tasks.all(
-      () => holding(lock, () => wait(2s)),
-      () => {
-        wait(500ms)
-        site.release(2)
-      },
-      () => {
-        wait(1s)
-        site.withdraw(1, site.ann)
-      },
-    )
+    lock = if is_decided { site.sue.row_lock() } else { site.row_lock() }
+    (released, withdrawn) = overtake(lock, () => site.release(2), () => site.withdraw(1, site.ann))
 
     // If it's judged again, it goes behind the withdrawal, which begins a new round.
     expect released.text_at("code") == if is_decided { "wrong_round" } else { "not_inspected" }
@@ -249,31 +230,20 @@ test "a misfire, a shot or a reset that's refused stops nothing" {
   })
 }
 
-// Holding its sender's row stalls a request after it's been decided, as a pause in a server would.
 test "a grant, a release or a closing that's overtaken by a stop is judged again" {
   kind = each("granted", "released", "closed")
   with_server(() => {
     site = if kind == "granted" { granted_site() } else { inspected_site() }
     if kind == "closed" { expect site.release(2).status() == 201 }
-    (sender, before) =
-      (if kind == "granted" { site.bob.id } else { site.sue.id }, site.kinds().size)
-    (_, overtaken, stopping) = tasks.all(
-      () => holding(
-        db.unchecked("select id from person where id = {sender} for update"),
-        () => wait(2s),
-      ),
-      () => {
-        wait(500ms)
-        match kind {
-          "granted" => site.ask()
-          "released" => site.release(2)
-          else => site.close()
-        }
+    (sender, before) = (if kind == "granted" { site.bob } else { site.sue }, site.kinds().size)
+    (overtaken, stopping) = overtake(
+      sender.row_lock(),
+      () => match kind {
+        "granted" => site.ask()
+        "released" => site.release(2)
+        else => site.close()
       },
-      () => {
-        wait(1s)
-        if kind == "granted" { site.reset(site.sue) } else { site.misfired() }
-      },
+      () => if kind == "granted" { site.reset(site.sue) } else { site.misfired() },
     )
 
     expect overtaken.status() == 409 and stopping.status() == 201
