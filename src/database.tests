@@ -271,73 +271,6 @@ test "the database refuses the supervisor's part in anyone else's name" {
   })
 }
 
-test "an all-clear from before tokens were counted lasts until its sentry's token next ends" {
-  old_rows: Sql = """
-    do $$ begin
-      insert into person (name, role, token_hash)
-        values ('Sue', 'supervisor', null), ('Bob', 'blaster', null), ('Ann', 'sentry', 'a hash');
-      insert into blast (name, supervisor_id, blaster_id) values ('Bench 4', 1, 2);
-      insert into zone values (1, 1, 'Haul road');
-      insert into step values (1, 1, 'Siren sounded');
-      insert into event values
-        (1, 1, 1, now(), 1, 'planned', 86400, null, null, null),
-        (1, 2, 1, now(), 1, 'assigned', null, 1, 3, null),
-        (1, 3, 1, now(), 1, 'step_done', null, null, null, 1),
-        (1, 4, 1, now(), 3, 'confirmed', null, 1, null, null);
-    end $$
-    """
-
-  with_old_rows(29, [old_rows], () => {
-    bob = with_new_token(2, "Bob").client
-    expect bob.post("/blasts/1/authority", "").status() == 200
-    expect admin().call(each("POST", "DELETE"), "/people/3/token", "").status() < 300
-    expect bob.post("/blasts/1/authority", "").text_at("holdups.zones.0.hold") == "unconfirmed"
-  })
-}
-
-test "a blast from before there were phases is authorised if it had a grant" {
-  three_clear_blasts: Sql = """
-    do $$ begin
-      insert into person (name, role)
-        values ('Sue', 'supervisor'), ('Bob', 'blaster'), ('Ann', 'sentry');
-      for n in 1..3 loop
-        insert into blast (name, supervisor_id, blaster_id) values ('Bench 4', 1, 2);
-        insert into zone values (n, 1, 'Haul road');
-        insert into step values (n, 1, 'Siren sounded');
-        insert into event values
-          (n, 1, 1, now(), 1, 'planned', 86400, null, null, null),
-          (n, 2, 1, now(), 1, 'assigned', null, 1, 3, null),
-          (n, 3, 1, now(), 1, 'step_done', null, null, null, 1),
-          (n, 4, 1, now(), 3, 'confirmed', null, 1, null, null);
-      end loop;
-    end $$
-    """
-
-  old_rows: List<Sql> = [
-    three_clear_blasts,
-    "insert into event values (2, 5, 1, now(), 2, 'granted'), (3, 5, 1, now(), 2, 'granted')",
-    "insert into event values (3, 6, 1, now(), 1, 'closed')",
-  ]
-
-  with_old_rows(37, old_rows, () => {
-    bob = with_new_token(2, "Bob").client
-    for at, phase in ["preparing", "authorised", "authorised"] {
-      shown = bob.get("/blasts/{at + 1}")
-      expect shown.text_at("phase") == phase and shown.json_at("wait_until") == "null"
-      expect shown.int_at("wait_seconds") == 300 and shown.int_at("misfire_wait_seconds") == 1800
-      expect shown.json_at("is_closed") == "{at == 2}"
-
-      history = bob.get("/blasts/{at + 1}/history")
-      expect history.int_at("items.size") == at + 4
-      expect history.text_at("items.{at + 3}.kind") == ["confirmed", "granted", "closed"][at]
-    }
-
-    expect bob.post("/blasts/1/fired", "").text_at("code") == "wrong_phase"
-    expect bob.post("/blasts/2/fired", "").status() == 201
-    expect bob.post("/blasts/3/fired", "").text_at("code") == "closed"
-  })
-}
-
 test "putting a token back doesn't bring back its all-clears" {
   with_server(() => {
     site = guarded_site()
@@ -443,29 +376,78 @@ test "the database keeps a raised wait, and wants an inspection after it" {
   })
 }
 
-test "a blast that was fired before waits could change keeps its own until they do" {
-  clear_blast: Sql = """
-    do $$ begin
-      insert into person (name, role)
-        values ('Sue', 'supervisor'), ('Bob', 'blaster'), ('Ann', 'sentry');
-      insert into blast values (1, 'Bench 4', 1, 2, 600, 900);
-      insert into zone values (1, 1, 'Haul road');
-      insert into step values (1, 1, 'Siren sounded');
-      insert into event values
-        (1, 1, 1, now(), 1, 'planned', 120, null, null, null),
-        (1, 2, 1, now(), 1, 'assigned', null, 1, 3, null),
-        (1, 3, 1, now(), 1, 'step_done', null, null, null, 1),
-        (1, 4, 1, now(), 3, 'confirmed', null, 1, null, null);
-    end $$
-    """
+// ## Rows that earlier builds saved
 
+const old_crew: Sql = """
+  insert into person (name, role, token_hash)
+  values ('Sue', 'supervisor', null), ('Bob', 'blaster', null), ('Ann', 'sentry', 'a hash')
+  """
+
+const bench_four: Sql =
+  "insert into blast (name, supervisor_id, blaster_id) values ('Bench 4', 1, 2)"
+
+// Adds a blast, with a zone, a step and the four events that leave it clear to fire. It's one
+// statement, since a blast has to be committed with its whole plan.
+fn old_clear_blast(insert_blast: Sql) -> Sql {
+  """
+    with added as ({insert_blast} returning id),
+      its_zone as (insert into zone select id, 1, 'Haul road' from added returning 1),
+      its_step as (insert into step select id, 1, 'Siren sounded' from added returning 1)
+    insert into event select added.id, said.* from added, its_zone, its_step, (values
+      (1, 1, now(), 1, 'planned', 86400, null, null, null),
+      (2, 1, now(), 1, 'assigned', null, 1, 3, null),
+      (3, 1, now(), 1, 'step_done', null, null, null, 1),
+      (4, 1, now(), 3, 'confirmed', null, 1, null, null)) said
+    """
+}
+
+test "an all-clear from before tokens were counted lasts until its sentry's token next ends" {
+  with_old_rows(before: "create table stop", [old_crew, old_clear_blast(bench_four)], () => {
+    bob = with_new_token(2, "Bob").client
+    expect bob.post("/blasts/1/authority", "").status() == 200
+    expect admin().call(each("POST", "DELETE"), "/people/3/token", "").status() < 300
+    expect bob.post("/blasts/1/authority", "").text_at("holdups.zones.0.hold") == "unconfirmed"
+  })
+}
+
+test "a blast from before there were phases is authorised if it had a grant" {
   old_rows: List<Sql> = [
-    clear_blast,
+    old_crew,
+    old_clear_blast(bench_four),
+    old_clear_blast(bench_four),
+    old_clear_blast(bench_four),
+    "insert into event values (2, 5, 1, now(), 2, 'granted'), (3, 5, 1, now(), 2, 'granted')",
+    "insert into event values (3, 6, 1, now(), 1, 'closed')",
+  ]
+
+  with_old_rows(before: "add column wait_seconds", old_rows, () => {
+    bob = with_new_token(2, "Bob").client
+    for at, phase in ["preparing", "authorised", "authorised"] {
+      shown = bob.get("/blasts/{at + 1}")
+      expect shown.text_at("phase") == phase and shown.json_at("wait_until") == "null"
+      expect shown.int_at("wait_seconds") == 300 and shown.int_at("misfire_wait_seconds") == 1800
+      expect shown.json_at("is_closed") == "{at == 2}"
+
+      history = bob.get("/blasts/{at + 1}/history")
+      expect history.int_at("items.size") == at + 4
+      expect history.text_at("items.{at + 3}.kind") == ["confirmed", "granted", "closed"][at]
+    }
+
+    expect bob.post("/blasts/1/fired", "").text_at("code") == "wrong_phase"
+    expect bob.post("/blasts/2/fired", "").status() == 201
+    expect bob.post("/blasts/3/fired", "").text_at("code") == "closed"
+  })
+}
+
+test "a blast that was fired before waits could change keeps its own until they do" {
+  old_rows: List<Sql> = [
+    old_crew,
+    old_clear_blast("insert into blast values (1, 'Bench 4', 1, 2, 600, 900)"),
     "insert into event values (1, 5, 1, now(), 2, 'granted')",
     "insert into event values (1, 6, 2, '2027-03-01T09:00:00Z', 2, 'fired')",
   ]
 
-  with_old_rows(47, old_rows, () => {
+  with_old_rows(before: "add column prior_wait_until", old_rows, () => {
     sue = with_new_token(1, "Sue").client
     (shown, history) = (sue.get("/blasts/1"), sue.get("/blasts/1/history"))
     shot_at = json.decode<Moment>(`"2027-03-01T09:00:00Z"`)

@@ -17,10 +17,20 @@ pub fn with_server(scene: fn()) {
   test_db.run(main.main, database.Migrations.steps, settings: settings, scene)
 }
 
-// The server starts on rows that were saved when there were only this many migrations.
-pub fn with_old_rows(migrations: Size, inserts: [Sql], scene: fn()) {
-  (settings, steps) = (["ADMIN_TOKEN={admin_token}"], database.Migrations.steps[..migrations])
-  test_db.run(main.main, steps, settings: settings, inserts: inserts, scene)
+// The server starts on rows that were saved before a migration, and runs that and the rest. A
+// migration doesn't show its name, so `before` is some of its SQL.
+pub fn with_old_rows(before: Str, inserts: [Sql], scene: fn()) {
+  steps = database.Migrations.steps
+  first_new =
+    steps.find_where(step => step.statement().text_if_constant()?.contains(before) == true)
+  old_steps = steps[..first_new else panic("a migration has that SQL")]
+  test_db.run(
+    main.main,
+    old_steps,
+    settings: ["ADMIN_TOKEN={admin_token}"],
+    inserts: inserts,
+    scene,
+  )
 }
 
 // ## People
