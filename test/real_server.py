@@ -55,13 +55,13 @@ def hire(name, role):
 
 
 class Blast:
-    def __init__(self, name, zones, steps, **waits):
+    def __init__(self, name, zones, steps, **settings):
         _, self.supervisor = hire(name, "supervisor")
         self.blaster_id, self.blaster = hire(name, "blaster")
         self.sentry_id, self.sentry = hire(name, "sentry")
         self.zones, self.steps = range(1, len(zones) + 1), range(1, len(steps) + 1)
-        plan = dict(name=name, zones=zones, steps=steps)
-        plan.update(blaster_id=self.blaster_id, max_age_seconds=86400, **waits)
+        plan = dict(name=name, zones=zones, steps=steps, max_age_seconds=86400)
+        plan.update(blaster_id=self.blaster_id, **settings)
         self.id = must(self.supervisor, "POST", "/blasts", plan)["id"]
         self.path = f"/blasts/{self.id}"
 
@@ -72,7 +72,7 @@ class Blast:
         for zone in self.zones:
             self.post(self.supervisor, f"/zones/{zone}/assign", {"sentry_id": self.sentry_id})
 
-    def clear(self, round):
+    def prepare(self, round):
         for step in self.steps:
             self.post(self.supervisor, f"/steps/{step}/complete", {"round": round})
         for zone in self.zones:
@@ -86,11 +86,43 @@ class Blast:
         return [event["kind"] for event in history]
 
 
+# Each of these goes a stage further than the one before, on a blast of one zone and one step.
+def guarded_blast(name, **settings):
+    blast = Blast(name, ["North"], ["Siren"], **settings)
+    blast.guard()
+    return blast
+
+
+def prepared_blast(name, **settings):
+    blast = guarded_blast(name, **settings)
+    blast.prepare(1)
+    return blast
+
+
+def granted_blast(name, **settings):
+    blast = prepared_blast(name, **settings)
+    assert blast.ask()[0] == 200
+    return blast
+
+
+def fired_blast(name, wait_seconds=2):
+    blast = granted_blast(name, wait_seconds=wait_seconds)
+    blast.post(blast.blaster, "/fired")
+    return blast
+
+
+def inspected_blast(name):
+    blast = fired_blast(name)
+    time.sleep(2.1)
+    blast.post(blast.blaster, "/inspect", {"round": 2})
+    return blast
+
+
 def withdrawal_wins_a_rush():
     blast = Blast("Rush", ["North", "South"], ["Siren"])
     blast.guard()
     for round in range(1, 16):
-        blast.clear(round)
+        blast.prepare(round)
         assert blast.ask()[0] == 200
 
         def withdraw():
@@ -128,7 +160,7 @@ def largest_plans():
     last = blasts[-1]
     last.guard()
     assert len(last.ask()[1]["holdups"]["zones"]) == 100
-    last.clear(1)
+    last.prepare(1)
     assert last.ask()[0] == 200
     assert must(last.blaster, "GET", last.path)["steps"] == steps
 
@@ -174,10 +206,7 @@ def locked(blast):
 
 
 def all_clear_goes_stale_in_the_queue():
-    blast = Blast("Queue", ["North"], ["Siren"])
-    blast.guard()
-    blast.post(blast.supervisor, "/limit", {"max_age_seconds": 1})
-    blast.clear(1)
+    blast = prepared_blast("Queue", max_age_seconds=1)
     with ThreadPoolExecutor(1) as pool, locked(blast) as wait_for_request:
         asked = pool.submit(blast.ask)
         wait_for_request()
@@ -188,10 +217,7 @@ def all_clear_goes_stale_in_the_queue():
 
 
 def all_clear_ages_in_the_queue():
-    blast = Blast("Slow word", ["North"], ["Siren"])
-    blast.guard()
-    blast.post(blast.supervisor, "/limit", {"max_age_seconds": 1})
-    blast.clear(1)
+    blast = prepared_blast("Slow word", max_age_seconds=1)
     with ThreadPoolExecutor(1) as pool, locked(blast) as wait_for_request:
         confirmed = pool.submit(blast.post, blast.sentry, "/zones/1/confirm", {"round": 1})
         wait_for_request()
@@ -205,9 +231,7 @@ def all_clear_ages_in_the_queue():
 
 
 def withdrawal_overtakes_a_waiting_request():
-    blast = Blast("Overtaking", ["North"], ["Siren"])
-    blast.guard()
-    blast.clear(1)
+    blast = prepared_blast("Overtaking")
     with ThreadPoolExecutor(2) as pool, locked(blast) as wait_for_request:
         asked = pool.submit(blast.ask)
         wait_for_request()
@@ -215,14 +239,11 @@ def withdrawal_overtakes_a_waiting_request():
         wait_until(lambda: must(blast.blaster, "GET", blast.path)["zones"][0]["hold"] == "withdrawn")
 
     assert (asked.result()[0], withdrawn.result()["round"]) == (409, 2)
-    history = must(blast.blaster, "GET", blast.path + "/history")["items"]
-    assert [event["kind"] for event in history[-3:]] == ["confirmed", "denied", "withdrew"]
+    assert blast.kinds()[-3:] == ["confirmed", "denied", "withdrew"]
 
 
 def withdrawal_outlasts_its_connection():
-    blast = Blast("Hang-up", ["North"], ["Siren"])
-    blast.guard()
-    blast.clear(1)
+    blast = prepared_blast("Hang-up")
     with locked(blast) as wait_for_request:
         connection = http.client.HTTPConnection("127.0.0.1", PORTS[0], timeout=60)
         headers = {"authorization": f"Bearer {blast.sentry}"}
@@ -237,8 +258,7 @@ def withdrawal_outlasts_its_connection():
 
 
 def revocation_is_not_overtaken():
-    blast = Blast("Theft", ["North"], ["Siren"])
-    blast.guard()
+    blast = guarded_blast("Theft")
 
     # Any write in the sentry's name holds this until it's committed.
     writing = holding(f"select id from person where id = {blast.sentry_id} for key share")
@@ -253,8 +273,7 @@ def revocation_is_not_overtaken():
 
 
 def nothing_is_saved_once_a_token_has_ended():
-    blast = Blast("Theft in the queue", ["North"], ["Siren"])
-    blast.guard()
+    blast = guarded_blast("Theft in the queue")
     with ThreadPoolExecutor(2) as pool, locked(blast) as wait_for_request:
         path = blast.path + "/zones/1/confirm"
         queued = pool.submit(send, blast.sentry, "POST", path, {"round": 1})
@@ -268,10 +287,7 @@ def nothing_is_saved_once_a_token_has_ended():
 
 
 def inspection_stays_early_in_the_queue():
-    blast = Blast("Early", ["North"], ["Siren"], wait_seconds=1, misfire_wait_seconds=3)
-    blast.guard()
-    blast.clear(1)
-    assert blast.ask()[0] == 200
+    blast = granted_blast("Early", wait_seconds=1, misfire_wait_seconds=3)
     path = blast.path + "/inspect"
     blast.post(blast.blaster, "/misfired", copy=1)
     with ThreadPoolExecutor(1) as pool, locked(blast) as wait_for_request:
@@ -284,16 +300,10 @@ def inspection_stays_early_in_the_queue():
 
 
 def grant_and_release_never_both_win():
-    blasts = [
-        Blast("Race", ["North"], ["Siren"], wait_seconds=1, misfire_wait_seconds=1)
-        for _ in range(10)
-    ]
+    blasts = [granted_blast("Race", wait_seconds=1, misfire_wait_seconds=1) for _ in range(10)]
     for blast in blasts:
-        blast.guard()
-        blast.clear(1)
-        assert blast.ask()[0] == 200
         blast.post(blast.blaster, "/misfired")
-        blast.clear(2)
+        blast.prepare(2)
 
     time.sleep(1.1)
     for blast in blasts:
@@ -311,13 +321,7 @@ def grant_and_release_never_both_win():
 
 
 def raise_races_a_release():
-    blasts = [Blast("Still air", ["North"], ["Siren"], wait_seconds=1) for _ in range(10)]
-    for blast in blasts:
-        blast.guard()
-        blast.clear(1)
-        assert blast.ask()[0] == 200
-        blast.post(blast.blaster, "/fired")
-
+    blasts = [fired_blast("Still air", wait_seconds=1) for _ in range(10)]
     time.sleep(1.1)
     waits = {"wait_seconds": 86400, "misfire_wait_seconds": 86400}
     for blast in blasts:
@@ -334,22 +338,6 @@ def raise_races_a_release():
             (201, False, ["released", "waits_set"]),
             (409, True, ["inspected", "waits_set"]),
         ], outcome
-
-
-def fired_blast(name):
-    blast = Blast(name, ["North"], ["Siren"], wait_seconds=2)
-    blast.guard()
-    blast.clear(1)
-    assert blast.ask()[0] == 200
-    blast.post(blast.blaster, "/fired")
-    return blast
-
-
-def inspected_blast(name):
-    blast = fired_blast(name)
-    time.sleep(2.1)
-    blast.post(blast.blaster, "/inspect", {"round": 2})
-    return blast
 
 
 def misfire_overtakes_a_waiting_release():
