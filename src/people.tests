@@ -1,6 +1,6 @@
 import codec
 import tasks
-import server/scenarios { anonymous, wait }
+import server/scenarios { anonymous, served_routes, wait }
 import server/test_db
 import server/two_worlds
 import ./scenes {
@@ -149,18 +149,29 @@ test "a stolen token can't clear a zone once it's revoked and the blast is reset
   })
 }
 
-// A request for each route that a person's token can use, as (who, method, path, body).
-fn fair_requests(site: Site) -> List<(Worker, Text, Text, Text)> {
+// A request for each route that a person's token can use, as (who, method, path, body). Each call
+// makes a new crew, with a blast at each stage that they need.
+fn fair_requests() -> List<(Worker, Text, Text, Text)> {
+  inspected = inspected_site()
+  (site, granted) = (inspected.small_blast(), inspected.small_blast())
+  granted.prepare()
+  expect granted.ask().status() == 200
   [
     (site.sue, "POST", "/blasts", plan_body(site.bob.id)),
     (site.sue, "POST", "{site.path}/zones/1/assign", "\{\"sentry_id\":{site.cy.id}}"),
     (site.sue, "POST", "{site.path}/limit", `{"max_age_seconds":600}`),
+    (site.sue, "POST", "{site.path}/waits", `{"wait_seconds":4,"misfire_wait_seconds":8}`),
     (site.sue, "POST", "{site.path}/steps/1/complete", `{"round":1}`),
     (site.sue, "POST", "{site.path}/close", "\{}"),
     (site.ann, "POST", "{site.path}/zones/1/confirm", `{"round":1}`),
     (site.ann, "POST", "{site.path}/zones/1/withdraw", "\{}"),
     (site.bob, "POST", "{site.path}/reset", "\{}"),
     (site.bob, "POST", "{site.path}/authority", "\{}"),
+    (site.bob, "POST", "{granted.path}/fired", "\{}"),
+    (site.bob, "POST", "{granted.path}/misfired", "\{}"),
+    (site.bob, "POST", "{granted.path}/not-fired", `{"grant":5}`),
+    (site.bob, "POST", "{inspected.path}/inspect", `{"round":2}`),
+    (site.sue, "POST", "{inspected.path}/release", `{"round":2}`),
     (site.cy, "GET", "/holdups", "\{}"),
     (site.cy, "GET", "/people", "\{}"),
     (site.cy, "GET", "/blasts", "\{}"),
@@ -169,13 +180,30 @@ fn fair_requests(site: Site) -> List<(Worker, Text, Text, Text)> {
   ]
 }
 
+// The same for a path and for its route's pattern.
+fn shape_of(method: Str, path: Str) -> Text {
+  words = path.split('/')
+    .map(word => if word.starts_with(":") or word.to_int() is not none { "*" } else { word })
+  "{method} {words.join("/")}"
+}
+
+test "there's a fair request for every route but the admin's and the health check" {
+  with_server(() => {
+    fair = fair_requests().map(((_, method, path, _)) => shape_of(method, path))
+    others = served_routes()
+      .map(((method, path)) => shape_of(method, path))
+      .filter(route => not fair.has(route))
+    expect others.sorted()
+      == ["DELETE /people/*/token", "GET /healthz", "POST /people", "POST /people/*/token"]
+  })
+}
+
 test "a request that's still arriving is refused if its own token ends, and only then" {
   set_time_limit(5m)
   (ending, is_own) = (each("POST", "DELETE"), each(true, false))
   with_server(() => {
-    for at in 0..fair_requests(guarded_site()).size {
-      site = guarded_site()
-      (worker, method, path, body) = fair_requests(site)[at]
+    for at in 0..fair_requests().size {
+      (worker, method, path, body) = fair_requests()[at]
       ended = if is_own { worker.id } else { hire("Di", "sentry").id }
       events = test_db.rows("select * from event").size
       stops = test_db.rows("select 1 from stop").size
@@ -199,7 +227,7 @@ test "a request that's still arriving is refused if its own token ends, and only
 
       expect reply.status() == if is_own { 401 } else { fair_status }
       expect added == if method == "POST" and not is_own { 1 } else { 0 }
-      leaves_a_stop = path.ends_with("withdraw") or path.ends_with("reset")
+      leaves_a_stop = ["/withdraw", "/reset", "/fired", "/misfired"].any(end => path.ends_with(end))
       expect stopped == if leaves_a_stop and not is_own { 1 } else { 0 }
     }
   })
