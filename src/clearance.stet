@@ -49,7 +49,7 @@ pub data Blast {
   supervisor: Person,
   blaster: Person,
   max_age_seconds: AgeLimit,
-  is_closed: Bool,  // It has been released or called off.
+  is_closed: Bool,  // Its supervisor has ended it. A release alone leaves it open.
   round: Int,
   round_began_at: Moment,
   stops: List<Stop>,  // of this round

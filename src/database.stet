@@ -99,7 +99,7 @@ pub Migrations is db.Schema {
           where zone is not null
         """,
     ),
-    // Nothing is slipped into the past, and a new round begins at each reset and only then.
+    // No longer in force. `event_follows_in_its_round` takes its place, and a later step drops it.
     db_rules.on_insert(
       "event_follows_the_last",
       "event",
@@ -227,7 +227,7 @@ pub Migrations is db.Schema {
         end $$
         """,
     ).ignorable(),
-    // A withdrawal leaves a stop here before it waits for its blast. This has no unique key and
+    // A request leaves its stop here before it waits for its blast. This has no unique key and
     // doesn't refer to the blast's own row, since either could make it wait too.
     db.step(
       "create_stop",
@@ -386,8 +386,8 @@ pub Migrations is db.Schema {
         create index event_waits on event (blast_id, kind, at) where kind in ('fired', 'misfired')
         """,
     ),
-    // The blaster's word on a grant begins a round too. The old rule goes only once this is in
-    // force.
+    // Nothing is slipped into the past. A new round begins at each withdrawal, reset, shot, misfire
+    // and `not_fired`, and only then. The rule that this replaces goes only once it's in force.
     db_rules.on_insert(
       "event_follows_in_its_round",
       "event",
@@ -401,7 +401,8 @@ pub Migrations is db.Schema {
         """,
     ),
     db_rules.drop("event_follows_the_last"),
-    // A stop can overtake a release in the same way.
+    // A stop doesn't wait for the blast, so it can land between a release's decision and its
+    // commit. That's reported as a conflict, and so the request is judged again.
     db.step(
       "rejudge_overtaken_releases",
       """
@@ -456,6 +457,7 @@ pub Migrations is db.Schema {
           order by e.number desc limit 1), true)
         """,
     ),
+    // No longer in force. `every_wait_is_kept_as_set` takes its place, and a later step drops it.
     db_rules.on_insert(
       "every_wait_is_kept",
       "event",
@@ -492,7 +494,8 @@ pub Migrations is db.Schema {
         create index event_wait_changes on event (blast_id, number) where kind = 'waits_set'
         """,
     ),
-    // This goes by the waits that were last set. The old rule goes only once it's in force.
+    // No grant, inspection or release is dated within a wait, going by those that were last set.
+    // The rule that this replaces goes only once it's in force.
     db_rules.on_insert(
       "every_wait_is_kept_as_set",
       "event",

@@ -139,7 +139,7 @@ test "a withdrawal voids an inspection, and a late misfire takes back the releas
   })
 }
 
-test "a released blast takes the old requests, but is never fired" {
+test "a released blast can be reset and prepared again, but gets no authority" {
   with_server(() => {
     site = inspected_site()
     expect site.release(2).status() == 201
