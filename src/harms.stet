@@ -3,7 +3,7 @@
 //
 // Most of this repeats `rules.may_ask` and `rules.is_in_turn`, on purpose. Those go by the request,
 // and share `phase` and `steps_done` with the code. These start from the event that's saved, so a
-// slip that's made in both the code and its rule still breaks one. Don't merge the two.
+// slip that's made in both the code and its rule can still break one. Don't merge the two.
 import ./clearance { Blast }
 import ./events { Event }
 import ./firing { after, has_waited, has_waited_as_set, is_possible }
